@@ -1,0 +1,57 @@
+// The expressions that make up a formula's sides, and how they're written.
+
+pub type Digit = Int where 1 <= it <= 9
+pub type Unary = square | root
+
+pub table Binary | sign: Str | precedence: Int {
+  add            | "+"       | 1
+  subtract       | "-"       | 1
+  multiply       | "*"       | 2
+  divide         | "/"       | 2
+}
+
+pub type Expression =
+  | size
+  | pi
+  | digit(Digit)
+  | unary(Unary, Expression)
+  | binary(Binary, Expression, Expression)
+
+const square_precedence = 3
+const atom_precedence = 4
+
+// Counts the symbols. Each number, name and operation is one, and parentheses are free.
+pub fn Expression.length(self) -> Int {
+  match self {
+    :size | :pi | :digit(_) => 1
+    :unary(_, operand) => 1 + operand.length()
+    :binary(_, left, right) => 1 + left.length() + right.length()
+  }
+}
+
+// Writes the expression as a calculator would read it, with no more parentheses than it takes to
+// keep the order of its operations.
+pub fn Expression.written(self) -> Text {
+  match self {
+    :size => "size"
+    :pi => "pi"
+    :digit(digit) => "{digit}"
+    :unary(:square, operand) => "{operand.written_above(square_precedence)}^2"
+    :unary(:root, operand) => "sqrt({operand.written()})"
+    :binary(operation, left, right) => {
+      first = left.written_above(operation.precedence - 1)
+      "{first} {operation.sign} {right.written_above(operation.precedence)}"
+    }
+  }
+}
+
+// Adds parentheses unless the expression binds more tightly than `precedence`.
+fn Expression.written_above(self, precedence: Int) -> Text {
+  own = match self {
+    :size | :pi | :digit(_) | :unary(:root, _) => atom_precedence
+    :unary(:square, _) => square_precedence
+    :binary(operation, _, _) => operation.precedence
+  }
+
+  if own > precedence { @written() } else { "({@written()})" }
+}

@@ -1,0 +1,28 @@
+// The numbers that the user types, kept exactly.
+import big { Nat }
+
+// A larger exponent would take a long time to expand, and no shoe or tolerance needs one.
+const max_exponent = 9999
+
+// A number that's zero or more.
+pub data Fraction { numerator: Nat, denominator: Nat } where not denominator.is_zero()
+
+// Reads a decimal such as 42, 9.5, .001 or 1e-9.
+pub fn Fraction.parse(text: Str) -> Fraction? {
+  lowered = text.lower_ascii()
+  (mantissa, exponent_text) = lowered.cut('e')
+  exponent = try (exponent_text else "0").to_int()
+  if not -max_exponent <= exponent <= max_exponent { return none }
+
+  (whole, after_point) = mantissa.cut('.')
+  decimals = after_point else ""
+  digits = try Nat.parse_decimal("{whole}{decimals}", text.size)
+  shift = exponent - decimals.size
+  ten = Nat.from_u64(10)
+  Fraction { numerator: digits.mul(ten.pow(max(shift, 0))), denominator: ten.pow(max(-shift, 0)) }
+}
+
+// Returns the nearest F64, which is infinity if the number is too large for any other.
+pub fn Fraction.to_float(self) -> F64 {
+  @numerator.to_integer().divide_to_float(@denominator.to_integer()) else F64.infinity()
+}

@@ -1,0 +1,28 @@
+fn shown(text: Str) -> Text? {
+  Fraction.parse(text).map(number => "{number.numerator}/{number.denominator}")
+}
+
+test "a decimal is read exactly" {
+  expect shown("42") == "42/1"
+  expect shown("9.5") == "95/10"
+  expect shown(".001") == "1/1000"
+  expect shown("0") == "0/1"
+  expect shown("2.5E-3") == "25/10000"
+  expect shown("1.5e+3") == "1500/1"
+  expect shown("0.30000000000000000001") == "30000000000000000001/100000000000000000000"
+}
+
+test "anything else is refused" {
+  text = each("", ".", "e5", "1e", "-1", "1.2.3", "1e2e3", "4 2", "9,5", "nan", "inf", "1e10000")
+  expect shown(text) is none
+}
+
+test "it converts to the nearest float" (digits: u32, exponent: i8) {
+  text = "{digits}.5e{exponent}"
+  expect Fraction.parse(text)?.to_float() == text.to_float()
+}
+
+test "a number may be beyond the range of floats" {
+  expect Fraction.parse("1e9999")?.to_float() == F64.infinity()
+  expect Fraction.parse("1e-9999")?.to_float() == 0.0
+}
