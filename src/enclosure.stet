@@ -1,0 +1,141 @@
+// Interval arithmetic at any precision. A positive real number is held between two whole numbers
+// of a small unit, and each operation rounds outward. `one` is how many units make 1.
+//
+// Each claim says that the result reaches from the least value that the operands allow to the
+// greatest, so that the true value can't escape.
+import big { Nat }
+import ./fraction { Fraction }
+
+pub data Enclosure { low: Nat, high: Nat }
+
+pub fn Enclosure.of(number: Fraction, one: Nat) -> Enclosure {
+  claim result.low.value() * number.denominator.value() <= number.numerator.value() * one.value()
+  claim result.high.value() * number.denominator.value() >= number.numerator.value() * one.value()
+
+  units = number.numerator.mul(one)
+  Enclosure {
+    low: divide_down(units, number.denominator),
+    high: divide_up(units, number.denominator),
+  }
+}
+
+// Uses Machin's formula, pi = 16 arctan(1/5) - 4 arctan(1/239).
+pub fn Enclosure.pi(one: Nat) -> Enclosure {
+  arctangent(5, one.mul(Nat.from_u64(16))).subtract(arctangent(239, one.mul(Nat.from_u64(4))))
+}
+
+pub fn Enclosure.add(self, other: Enclosure) -> Enclosure {
+  claim result.low.value() == @low.value() + other.low.value()
+  claim result.high.value() == @high.value() + other.high.value()
+
+  Enclosure { low: @low.add(other.low), high: @high.add(other.high) }
+}
+
+pub fn Enclosure.subtract(self, other: Enclosure) -> Enclosure {
+  claim result.low.value() == @low.value() - other.high.value()
+  claim result.high.value() == @high.value() - other.low.value()
+
+  Enclosure {
+    low: @low.checked_sub(other.high) else panic("a difference isn't positive"),
+    high: @high.checked_sub(other.low) else panic("a difference isn't positive"),
+  }
+}
+
+pub fn Enclosure.multiply(self, other: Enclosure, one: Nat) -> Enclosure {
+  claim result.low.value() * one.value() <= @low.value() * other.low.value()
+  claim result.high.value() * one.value() >= @high.value() * other.high.value()
+
+  Enclosure {
+    low: divide_down(@low.mul(other.low), one),
+    high: divide_up(@high.mul(other.high), one),
+  }
+}
+
+pub fn Enclosure.divide(self, other: Enclosure, one: Nat) -> Enclosure {
+  claim result.low.value() * other.high.value() <= @low.value() * one.value()
+  claim result.high.value() * other.low.value() >= @high.value() * one.value()
+
+  Enclosure {
+    low: divide_down(@low.mul(one), other.high),
+    high: divide_up(@high.mul(one), other.low),
+  }
+}
+
+pub fn Enclosure.root(self, one: Nat) -> Enclosure {
+  // These can't be proved, since the library's square root isn't.
+  tested claim result.low.mul(result.low).compare(@low.mul(one)) <= 0
+  tested claim result.high.mul(result.high).compare(@high.mul(one)) >= 0
+
+  Enclosure { low: @low.mul(one).sqrt(), high: @high.mul(one).sqrt().add(Nat.from_u64(1)) }
+}
+
+// Encloses the size of the difference, whichever of the two is larger.
+pub fn Enclosure.distance(self, other: Enclosure) -> Enclosure {
+  claim result.low.value()
+    == max(0, max(@low.value() - other.high.value(), other.low.value() - @high.value()))
+  claim result.high.value()
+    == max(0, max(@high.value() - other.low.value(), other.high.value() - @low.value()))
+
+  Enclosure {
+    low: larger(excess(@low, other.high), excess(other.low, @high)),
+    high: larger(excess(@high, other.low), excess(other.high, @low)),
+  }
+}
+
+// Returns whether the number is at most `limit`, or none if that takes more precision to tell.
+pub fn Enclosure.is_at_most(self, limit: Fraction, one: Nat) -> Bool? {
+  spec allowed = limit.numerator.value() * one.value()
+  claim (result == true) == (@high.value() * limit.denominator.value() <= allowed)
+  claim if result == false { @low.value() * limit.denominator.value() > allowed }
+
+  units = limit.numerator.mul(one)
+  if @high.mul(limit.denominator).compare(units) <= 0 { return true }
+  if @low.mul(limit.denominator).compare(units) > 0 { return false }
+  none
+}
+
+// Returns the F64 that's nearest to the number, or none if that takes more precision to tell.
+pub fn Enclosure.to_float(self, one: Nat) -> F64? {
+  low = Fraction { numerator: @low, denominator: one }.to_float()
+  high = Fraction { numerator: @high, denominator: one }.to_float()
+  if low == high { low } else { none }
+}
+
+// Encloses arctan(1/k) by its series, 1/k - 1/3k^3 + 1/5k^5 and so on.
+fn arctangent(k: u64, one: Nat) -> Enclosure {
+  var power = divide_down(one, Nat.from_u64(k)), terms = u64(0)
+  var added = Nat.zero(), subtracted = Nat.zero()
+  while not power.is_zero() {
+    term = divide_down(power, Nat.from_u64(2 * terms + 1))
+    if terms % 2 == 0 { added = added.add(term) } else { subtracted = subtracted.add(term) }
+    power = divide_down(power, Nat.from_u64(k * k))
+    terms += 1
+  }
+
+  // Each term is off by less than a unit, and all those that were left out come to less than one.
+  sum = excess(added, subtracted)
+  error = Nat.from_u64(terms + 1)
+  Enclosure { low: excess(sum, error), high: sum.add(error) }
+}
+
+fn divide_down(dividend: Nat, divisor: Nat) -> Nat {
+  claim result.value() * divisor.value() <= dividend.value()
+
+  division = dividend.div_rem(divisor) else panic("a divisor isn't positive")
+  division.quotient
+}
+
+fn divide_up(dividend: Nat, divisor: Nat) -> Nat {
+  claim result.value() * divisor.value() >= dividend.value()
+
+  division = dividend.div_rem(divisor) else panic("a divisor isn't positive")
+  if division.remainder.is_zero() { return division.quotient }
+  division.quotient.add(Nat.from_u64(1))
+}
+
+// Returns how far `a` is above `b`, which is zero if it isn't above.
+fn excess(a: Nat, b: Nat) -> Nat { a.checked_sub(b) else Nat.zero() }
+
+fn larger(a: Nat, b: Nat) -> Nat {
+  if a.compare(b) >= 0 { a } else { b }
+}
