@@ -1,0 +1,36 @@
+import ./reader { read_expression }
+
+fn check(size: Str, left: Str, right: Str, tolerance: Str) -> Measures? {
+  checker = Checker.new(fraction(size), fraction(tolerance))
+  checker.check(read_expression(left), read_expression(right))
+}
+
+fn fraction(text: Str) -> Fraction { Fraction.parse(text) else panic("not a number") }
+
+test "22/7 is within 0.0013 of pi, but not 0.0012" {
+  expect check("22", "size / 7", "pi", "0.0013")
+    == Measures { left: 22.0 / 7.0, right: 3.141592653589793, gap: 0.0012644892673496187 }
+  expect check("22", "size / 7", "pi", "0.0012") is none
+}
+
+test "every operation is worked out" {
+  measures = check("4", "sqrt(size^2 + 9) * 3 / 2 - 1", "pi * 2", "1") else panic("it holds")
+  expect measures.left == 6.5
+}
+
+test "a tolerance that agrees with the gap to 70 places is still told from it" {
+  digits = "0.141592653589793238462643383279502884197169399375105820974944592307816"
+  expect check("3", "size", "pi", "{digits}4") is none
+  expect check("3", "size", "pi", "{digits}5") is not none
+}
+
+test "a size that a float can't tell from pi isn't pi" {
+  expect check("3.141592653589793", "size", "pi", "0") is none
+  expect check("3.141592653589793", "size", "pi", "2e-16") is none
+  expect check("3.141592653589793", "size", "pi", "3e-16")?.gap == 2.384626433832795e-16
+}
+
+test "rearranging a formula doesn't change its gap" {
+  expect check("9.5", "size / 3", "pi", "1")?.gap
+    == check("9.5", "size / 3 + 7", "pi + 7", "1")?.gap
+}
