@@ -1,0 +1,50 @@
+// The quick arithmetic that fills the tables. A positive value is held between two floats, so
+// rounding can blur it but never lose it.
+import ./expression { Binary, Unary }
+
+// A value outside this range is discarded. That rules out overflow, division by zero and the root
+// of a negative number. It also rules out formulas that only hold because the size and pi have both
+// been shrunk to nothing.
+pub const smallest_value = 0.001
+pub const largest_value = 1_000_000.0
+
+// Multiplying by these moves a float by at least one place, which is more than an operation's
+// error.
+const round_down = 1.0 - F64.epsilon()
+const round_up = 1.0 + F64.epsilon()
+
+pub data Estimate { low: F64, high: F64 }
+
+// Encloses any number whose nearest float is `value`.
+pub inline fn Estimate.around(value: F64) -> Estimate { widened(value, value) }
+
+pub inline fn Estimate.apply(self, operation: Unary) -> Estimate {
+  match operation {
+    :square => widened(@low * @low, @high * @high)
+    :root => widened(@low.sqrt(), @high.sqrt())
+  }
+}
+
+// A difference that isn't positive gives a result that's only good for discarding.
+pub inline fn Estimate.combine(self, operation: Binary, other: Estimate) -> Estimate {
+  match operation {
+    :add => widened(@low + other.low, @high + other.high)
+    :subtract => widened(@low - other.high, @high - other.low)
+    :multiply => widened(@low * other.low, @high * other.high)
+    :divide => widened(@low / other.high, @high / other.low)
+  }
+}
+
+// Whether a table may hold the value. One that's within rounding of an end of the range may be
+// exactly on it, so it's kept.
+pub inline fn Estimate.is_usable(self) -> Bool {
+  @low > 0.0 and @high >= smallest_value and @low <= largest_value and u32.of(@width()) is not none
+}
+
+// Counts the floats from one end to the other. A value whose width doesn't fit in a u32 has lost
+// all but six or so of its digits to rounding.
+pub inline fn Estimate.width(self) -> u64 { @high.bits() - @low.bits() }
+
+inline fn widened(low: F64, high: F64) -> Estimate {
+  Estimate { low: low * round_down, high: high * round_up }
+}
