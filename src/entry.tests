@@ -1,0 +1,17 @@
+fn near(value: F64, recipe: Int) -> Entry { Entry.new(Estimate.around(value), recipe) }
+
+test "an entry gives back its estimate" {
+  value = Estimate.around(each(0.001, 1.0, 9.5, 1e6))
+  expect Entry.new(value, 1).value() == value
+}
+
+test "the first recipe is kept for each new value, in order of value" {
+  entries = [near(3.0, 5), near(2.0, 4), near(3.0000000000000004, 2), near(1.0, 3), near(2.0, 1)]
+  expect new_values(copy entries[..]).map(entry => entry.recipe) == [3, 1, 2]
+  expect new_values([near(2.0, 1), near(2.0, 7).as_known(), near(4.0, 2)]) == [near(4.0, 2)]
+  expect new_values([]).is_empty()
+}
+
+test "values that agree to 14 digits are still told apart" {
+  expect new_values([near(1.0, 1), near(1.00000000000001, 2)]).size == 2
+}

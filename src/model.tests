@@ -1,0 +1,50 @@
+// The plain version, written from the README's rules. It lists every expression's value, repeats
+// and all, with ordinary floats and one thread.
+import math
+import ./expression { Expression }
+
+// How far ordinary floats may be from the truth, in expressions as short as the tests use.
+pub const noise = 1e-11
+
+pub fn is_close(a: F64, b: F64) -> Bool { (a - b).abs() <= noise * max(1.0, a) }
+
+fn is_in_range(value: F64) -> Bool { 0.001 * (1.0 - noise) <= value <= 1e6 * (1.0 + noise) }
+
+// Item n has the value of each expression of n symbols that uses `name` once. With no name, the
+// expressions have only digits.
+pub fn values_by_length(name: F64?, limit: Int) -> List<List<F64>> {
+  leaves: List<F64> = if name is some(value) { [value] } else { List.filled_by(9, i => F64(i + 1)) }
+  var values: List<List<F64>> = [[], leaves]
+  for length in 2..=limit {
+    numbers = values_by_length(none, length - 2)
+    var found = values[length - 1].flat_map(x => [x * x, x.sqrt()])
+    for own in 1..length - 1 {
+      for x in values[own] {
+        for n in numbers[length - 1 - own] {
+          found.extend([x + n, x - n, n - x, x * n, x / n, n / x])
+        }
+      }
+    }
+
+    values.push(found.filter(value => is_in_range(value)))
+  }
+
+  values
+}
+
+pub fn evaluate(expression: Expression, size: F64) -> F64 {
+  value = match expression {
+    :size => size
+    :pi => math.pi
+    :digit(digit) => F64(digit)
+    :unary(:square, x) => evaluate(x, size).powi(2)
+    :unary(:root, x) => evaluate(x, size).sqrt()
+    :binary(:add, x, y) => evaluate(x, size) + evaluate(y, size)
+    :binary(:subtract, x, y) => evaluate(x, size) - evaluate(y, size)
+    :binary(:multiply, x, y) => evaluate(x, size) * evaluate(y, size)
+    :binary(:divide, x, y) => evaluate(x, size) / evaluate(y, size)
+  }
+
+  if not is_in_range(value) { panic("a part of the expression is out of range") }
+  value
+}

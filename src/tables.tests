@@ -1,0 +1,64 @@
+import ./model
+
+fn tables_for(size: F64, length: Int) -> Tables {
+  var tables = Tables.new(size)
+  tables.extend_to(length)
+  tables
+}
+
+fn Tables.written(self, family: Family, length: Int) -> List<Text> {
+  List.filled_by(@entries(family, length).size, at => @expression(family, length, at).written())
+}
+
+test "a level is in order of value, and leaves out what's been seen before" {
+  expect tables_for(42.0, 2).written(:size, 2) == ["sqrt(size)", "size^2"]
+  expect tables_for(1.0, 2).written(:size, 2).is_empty()
+  expect tables_for(42.0, 4).written(:numbers, 2).first_items(3)
+    == ["sqrt(2)", "sqrt(3)", "sqrt(5)"]
+}
+
+test "each entry points back to an expression of its length, family and value" {
+  size = each(1.0, 9.5, 42.0)
+  tables = tables_for(size, 5)
+  for family in [Family.size, Family.pi] {
+    for length in 1..=5 {
+      for at, entry in tables.entries(family, length) {
+        expression = tables.expression(family, length, at)
+        text = expression.written()
+        expect expression.length() == length
+        expect model.is_close(model.evaluate(expression, size), entry.low)
+        expect text.count(family.name) == 1 and text.count("size") + text.count("pi") == 1
+      }
+    }
+  }
+}
+
+// Returns the values at `length` that the model has at no shorter one, in order and once each.
+fn first_seen(values: [List<F64>], length: Int) -> List<F64> {
+  var all = List<(F64, Int)>(), distinct = List<(F64, Int)>()
+  for own in 1..=length { all.extend(values[own].map(value => (value, own))) }
+  for (value, own) in all.sorted_by(((value, _)) => value) {
+    if edit distinct.last() is some(last) and model.is_close(last.0, value) {
+      last.1 = min(last.1, own)
+    } else {
+      distinct.push((value, own))
+    }
+  }
+
+  distinct.filter(((_, own)) => own == length).map(((value, _)) => value)
+}
+
+test "each level has exactly the values that first appear at its length" {
+  size = each(0.001, 1.0, 7.0, 9.5, 42.0, 1000.0, 1e6)
+  tables = tables_for(size, 5)
+  for (family, name) in [(Family.size, size), (Family.pi, math.pi)] {
+    values = model.values_by_length(name, 5)
+    for length in 1..=5 {
+      expected = first_seen(values, length)
+      expect tables.entries(family, length).size == expected.size
+      for at, entry in tables.entries(family, length) {
+        expect model.is_close(entry.low, expected[at])
+      }
+    }
+  }
+}
