@@ -48,3 +48,38 @@ pub fn evaluate(expression: Expression, size: F64) -> F64 {
   if not is_in_range(value) { panic("a part of the expression is out of range") }
   value
 }
+
+pub data Match { left_length: Int, right_length: Int, left: F64, right: F64 }
+
+// Compares every pair of expressions, and picks the best that holds.
+pub fn best_match(size: F64, tolerance: F64, limit: Int) -> Match? {
+  (lefts, rights) = (values_by_length(size, limit), values_by_length(math.pi, limit))
+  var best: Match? = none
+  for left_length in 1..=limit {
+    for right_length in 1..=limit {
+      for left in lefts[left_length] {
+        for right in rights[right_length] {
+          if (left - right).abs() > tolerance or min(left, right) < 1.0 - noise { continue }
+          found = Match { left_length, right_length, left, right }
+          if best is some(other) and not found.is_before(other) { continue }
+          best = found
+        }
+      }
+    }
+  }
+
+  best
+}
+
+fn Match.is_before(self, other: Match) -> Bool {
+  theirs = other.rank()
+  for at, own in @rank() {
+    if not is_close(own, theirs[at]) { return own < theirs[at] }
+  }
+
+  false
+}
+
+fn Match.rank(self) -> List<F64> {
+  [F64(@left_length + @right_length), (@left - @right).abs(), F64(@left_length), @left, @right]
+}

@@ -1,0 +1,81 @@
+// Finds the shortest formula, by sweeping the size's tables against pi's on all cores.
+//
+// Each shard is swept by itself, and the shards' results are compared in a fixed order, so nothing
+// depends on which thread ran which, or when.
+import parallel
+import ./exact { Checker, Measures }
+import ./expression { Expression }
+import ./fraction { Fraction }
+import ./sweep
+import ./tables { Family, Tables }
+
+// Any two numbers are close if they're small enough, so a side has to be at least this.
+const smallest_side = 1.0
+
+pub const default_shard_size = 8192
+
+// The most symbols on a side. Past 11, a table's recipes would outgrow their 32 bits.
+pub type Limit = Int where 1 <= it <= 11
+pub type ShardSize = Int where it >= 1
+
+pub data Formula { left: Expression, right: Expression, measures: Measures }
+
+// Some of the size's entries of one length, to be swept against all of pi's of another.
+data Shard { left_length: Int, right_length: Int, start: Int, end: Int }
+
+// Returns the shortest formula that holds, if any does. Ties go to the one with the smallest gap,
+// and then to the shorter left side, the smaller left side and the smaller right side.
+pub fn shortest_formula(
+  size: Fraction,
+  tolerance: Fraction,
+  limit: Limit,
+  shard_size: ShardSize = default_shard_size,
+) -> Formula? {
+  checker = Checker.new(size, tolerance)
+  reach = tolerance.to_float()
+  var tables = Tables.new(size.to_float())
+  for length in 2..=2 * limit {
+    tables.extend_to(min(length - 1, limit))
+    shards = shards_for(tables, length, limit, shard_size)
+    found = parallel.map(shards, shard => formulas_in(shard, tables, reach, checker)).flatten()
+    if found.min_by(formula => formula.measures.gap) is some(closest) { return closest }
+  }
+
+  none
+}
+
+// Covers every way of sharing `length` symbols between the two sides.
+fn shards_for(tables: Tables, length: Int, limit: Limit, shard_size: ShardSize) -> List<Shard> {
+  var shards = List<Shard>()
+  for left_length in max(1, length - limit)..=min(limit, length - 1) {
+    count = tables.entries(:size, left_length).size
+    for start in first_side(tables, :size, left_length)..count by shard_size {
+      end = min(start + shard_size, count)
+      shards.push(Shard { left_length, right_length: length - left_length, start, end })
+    }
+  }
+
+  shards
+}
+
+// The sweep proposes pairs, and the exact check decides.
+fn formulas_in(shard: Shard, tables: Tables, reach: F64, checker: Checker) -> List<Formula> {
+  right_start = first_side(tables, :pi, shard.right_length)
+  lefts = tables.entries(:size, shard.left_length)[shard.start..shard.end]
+  rights = tables.entries(:pi, shard.right_length)[right_start..]
+  var found = List<Formula>()
+  sweep.each_near_pair(lefts, rights, reach, (left_at, right_at) => {
+    left = tables.expression(:size, shard.left_length, shard.start + left_at)
+    right = tables.expression(:pi, shard.right_length, right_start + right_at)
+    if checker.check(left, right) is some(measures) {
+      found.push(Formula { left, right, measures })
+    }
+  })
+
+  found
+}
+
+// Returns the position of the first entry that's large enough to be a whole side.
+fn first_side(tables: Tables, family: Family, length: Int) -> Int {
+  tables.entries(family, length).partition_point(entry => entry.high() < smallest_side)
+}

@@ -1,0 +1,67 @@
+import ./model
+
+type Halves = Int where 1 <= it <= 700
+type Places = Int where 0 <= it <= 6
+type SmallLimit = Int where 1 <= it <= 4
+
+fn fraction(text: Str) -> Fraction { Fraction.parse(text) else panic("not a number") }
+
+fn written(size: Str, tolerance: Str, limit: Limit) -> Text? {
+  formula = try shortest_formula(fraction(size), fraction(tolerance), limit)
+  "{formula.left.written()} = {formula.right.written()}"
+}
+
+fn expect_same_as_model(size: Str, tolerance: Str, limit: Limit) {
+  (shoe, reach) = (size.to_float() else panic("size"), tolerance.to_float() else panic("tolerance"))
+  found = shortest_formula(fraction(size), fraction(tolerance), limit)
+  expected = model.best_match(shoe, reach, limit)
+  expect (found is none) == (expected is none)
+  if found is some(formula) and expected is some(best) {
+    expect formula.left.length() == best.left_length and formula.right.length() == best.right_length
+    expect model.is_close(model.evaluate(formula.left, shoe), best.left)
+    expect model.is_close(model.evaluate(formula.right, shoe), best.right)
+  }
+}
+
+test "it agrees with a comparison of every pair" (
+  halves: Halves,
+  places: Places,
+  limit: SmallLimit,
+) {
+  expect_same_as_model("{F64(halves) / 2.0}", "1e-{places}", limit)
+}
+
+test "it agrees on larger tables, and at the ends of the range" {
+  (size, tolerance) =
+    each(("7", "1e-5"), ("42", "1e-5"), ("9.5", "1e-6"), ("0.001", "1e-4"), ("1e6", "1e-7"))
+  expect_same_as_model(size, tolerance, 5)
+}
+
+test "the answer doesn't depend on how the tables are split" {
+  (size, tolerance) = (fraction(each("7", "38.5")), fraction(each("1e-2", "1e-4", "1e-5")))
+  whole = shortest_formula(size, tolerance, 5, shard_size: 1_000_000)
+  expect whole is not none or tolerance == fraction("1e-5")
+  expect shortest_formula(size, tolerance, 5, shard_size: each(1, 2, 7, 100)) == whole
+}
+
+test "a tie in length and gap goes to the shorter left side" {
+  // size - 7 = pi is just as short and as close.
+  expect written("10.1416", "1e-4", 3) == "size = pi + 7"
+}
+
+test "a side may be exactly 1, but no less" {
+  expect written("1", "2.2", 1) == "size = pi"
+  expect written("0.999", "2.2", 1) is none
+}
+
+test "floats don't decide a close call" {
+  // The gap is 0.14159265358979323846…, and these two tolerances are the same float.
+  expect written("3", "0.14159265358979323846", 1) is none
+  expect written("3", "0.14159265358979323847", 1) == "size = pi"
+}
+
+test "no formula is exact, even if floats can't tell the size from pi" {
+  expect written("3.141592653589793", "0", 3) is none
+}
+
+test "a huge tolerance needs no operations" { expect written("42", "1e400", 5) == "size = pi" }

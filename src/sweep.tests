@@ -1,0 +1,24 @@
+import ./estimate { Estimate }
+
+// Each number n stands for the range from 2n + 1 to 2n + 2 floats above 1, so all is exact.
+fn entries(numbers: [u8]) -> List<Entry> {
+  unit = F64.epsilon()
+  numbers.map(n => {
+    low = 1.0 + F64(2 * Int(n) + 1) * unit
+    Entry.new(Estimate { low, high: low + unit }, 1)
+  })
+}
+
+test "it visits the same pairs as a comparison of every pair" (a: Set<u8>, b: Set<u8>, reach: u8) {
+  (left, right) = (a.keys().sorted(), b.keys().sorted())
+  var expected = List<(Int, Int)>(), visited = List<(Int, Int)>()
+  for i, x in left {
+    for j, y in right {
+      if 2 * (Int(x) - Int(y)).abs() - 1 <= Int(reach) { expected.push((i, j)) }
+    }
+  }
+
+  tolerance = F64(reach) * F64.epsilon()
+  each_near_pair(entries(left), entries(right), tolerance, (i, j) => visited.push((i, j)))
+  expect visited == expected
+}
