@@ -7,16 +7,15 @@ import ./exact { Checker, Measures }
 import ./expression { Expression }
 import ./fraction { Fraction }
 import ./sweep
-import ./tables { Family, Tables }
+import ./tables { Family, ShardSize, Tables }
 
 // Any two numbers are close if they're small enough, so a side has to be at least this.
 const smallest_side = 1.0
 
-pub const default_shard_size = 8192
+pub const default_shard_size = 2048
 
 // The most symbols on a side. Past 11, a table's recipes would outgrow their 32 bits.
 pub type Limit = Int where 1 <= it <= 11
-pub type ShardSize = Int where it >= 1
 
 pub data Formula { left: Expression, right: Expression, measures: Measures }
 
@@ -33,7 +32,7 @@ pub fn shortest_formula(
 ) -> Formula? {
   checker = Checker.new(size, tolerance)
   reach = tolerance.to_float()
-  var tables = Tables.new(size.to_float())
+  var tables = Tables.new(size.to_float(), shard_size)
   for length in 2..=2 * limit {
     tables.extend_to(min(length - 1, limit))
     shards = shards_for(tables, length, limit, shard_size)

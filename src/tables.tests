@@ -1,7 +1,7 @@
 import ./model
 
-fn tables_for(size: F64, length: Int) -> Tables {
-  var tables = Tables.new(size)
+fn tables_for(size: F64, length: Int, shard_size: ShardSize = 50) -> Tables {
+  var tables = Tables.new(size, shard_size)
   tables.extend_to(length)
   tables
 }
@@ -60,5 +60,15 @@ test "each level has exactly the values that first appear at its length" {
         expect model.is_close(entry.low, expected[at])
       }
     }
+  }
+}
+
+test "the tables don't depend on how they're split, and no two entries overlap" {
+  size = each(1.0, 7.0, 38.5)
+  whole = tables_for(size, 6, shard_size: 1_000_000)
+  expect tables_for(size, 6, shard_size: each(1, 3, 64)).levels == whole.levels
+  for levels in whole.levels {
+    all = levels.flat_map(level => level.entries).sorted_by(entry => entry.low)
+    for at in 1..all.size { expect all[at - 1].high() < all[at].low }
   }
 }
