@@ -12,7 +12,7 @@ import ./tables { Family, ShardSize, Tables }
 // Any two numbers are close if they're small enough, so a side has to be at least this.
 const smallest_side = 1.0
 
-pub const default_shard_size = 2048
+pub const default_shard_size = 4096
 
 // The most symbols on a side. Past 11, a table's recipes would outgrow their 32 bits.
 pub type Limit = Int where 1 <= it <= 11

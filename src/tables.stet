@@ -6,7 +6,7 @@
 // it's in the cache, and there's nothing to merge afterward.
 import math
 import parallel
-import ./entry { Entry, new_values }
+import ./entry { Entry, joined, new_values }
 import ./estimate { Estimate, largest_value, smallest_value }
 import ./expression { Binary, Digit, Expression, Unary }
 
@@ -138,7 +138,7 @@ fn Tables.build(self, id: LevelId) -> Level {
     @build_shard(id.family, blocks, Span { from: cuts[at], to: cuts[at + 1] })
   })
 
-  Level { entries: shards.flatten(), blocks }
+  Level { entries: joined(shards), blocks }
 }
 
 // Divides the range of values at some of the previous level's entries. That makes shards of similar
