@@ -7,6 +7,11 @@
   it's what bounds a table. "Shortest" counts both sides together.
 - **May a side use the size, or pi, more than once?** No. Otherwise the answer to nearly everything
   would be `size / size = pi / pi`.
+- **When are two values the same?** A table keeps one expression for each value, and takes two to be
+  the same if they agree to within their rounding, which is usually about 15 digits. So rules 2 and
+  3 have one exception: if two different values agree that closely, and the tolerance falls between
+  their gaps, the one that was dropped is missed. Rule 1 has none. Keeping every expression would
+  close this, at the cost of tables that are many times larger.
 
 ## Rules that must always hold
 1. The printed formula is true: worked out afresh, in exact arithmetic, its sides differ by no more
@@ -17,3 +22,14 @@
 5. The formula really links my size to pi: my size is on the left, pi is on the right, and no part
    of it is undefined or has overflowed.
 6. Tables of a few million entries are built and searched in seconds.
+
+## Other rules
+- Of the shortest expressions for one value, the one that's printed is the first by its outermost
+  operation, in the order `+`, `-`, `*`, `/`, `^2`, `sqrt`. After that it's the one whose operand of
+  plain digits is shorter, then the one with that operand on the right, and then the one whose
+  operands are smaller, left first.
+- A value that's within rounding of 0.001, 1 or 1,000,000 counts as being on that boundary.
+- A value is also discarded if rounding has left it with fewer than about six good digits.
+- The size has to be from 0.001 to 1,000,000, like every other value.
+- A tolerance of 0 is accepted, and never has a formula, since pi is transcendental.
+- A number is written with a point and no sign, and an exponent is from -9999 to 9999.

@@ -14,7 +14,8 @@ const smallest_side = 1.0
 
 pub const default_shard_size = 4096
 
-// The most symbols on a side. Past 11, a table's recipes would outgrow their 32 bits.
+// The most symbols on a side. At 12, the tables would take some 60 GB, and recipes would come close
+// to outgrowing their 32 bits.
 pub type Limit = Int where 1 <= it <= 11
 
 pub data Formula { left: Expression, right: Expression, measures: Measures }

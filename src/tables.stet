@@ -102,7 +102,7 @@ fn Tables.extend_family(edit self, family: Family, length: Int) {
 }
 
 // Lists the ways to make a level's expressions. Where several give the same value, the first is how
-// it's written, so those with fewer squares and roots on the outside come first.
+// it's written, so changing this order changes what's printed.
 fn forms_of(id: LevelId) -> List<Form> {
   var forms = List<Form>()
   for operation in Binary.all {
