@@ -1,7 +1,9 @@
 import ./model
+import ./plain
 
 type Halves = Int where 1 <= it <= 700
 type Places = Int where 0 <= it <= 6
+type Thousandths = Int where 1 <= it <= 1_000_000_000
 type SmallLimit = Int where 1 <= it <= 4
 
 fn fraction(text: Str) -> Fraction { Fraction.parse(text) else panic("not a number") }
@@ -35,6 +37,25 @@ test "it agrees on larger tables, and at the ends of the range" {
   (size, tolerance) =
     each(("7", "1e-5"), ("42", "1e-5"), ("9.5", "1e-6"), ("0.001", "1e-4"), ("1e6", "1e-7"))
   expect_same_as_model(size, tolerance, 5)
+}
+
+fn expect_same_as_plain(size: Str, tolerance: Str, limit: Limit) {
+  found = shortest_formula(fraction(size), fraction(tolerance), limit)
+  expect found.map(formula => (formula.left, formula.right, formula.measures))
+    == plain.shortest_formula(fraction(size), fraction(tolerance), limit)
+}
+
+test "it gives the plain version's formula for any size" (
+  size: Thousandths,
+  places: Places,
+  limit: SmallLimit,
+) {
+  expect_same_as_plain("{size}e-3", "3e-{places}", limit + 1)
+}
+
+test "it gives the plain version's formula for real and odd sizes" {
+  size = each("7", "9.5", "42", "1", "0.001", "1e6", "3.141592653589793", "1.7724538509")
+  expect_same_as_plain(size, each("1e-4", "1e-6", "2e-8", "1e-17"), 6)
 }
 
 test "the answer doesn't depend on how the tables are split" {

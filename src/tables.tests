@@ -1,4 +1,5 @@
 import ./model
+import ./plain { Term }
 
 fn tables_for(size: F64, length: Int, shard_size: ShardSize = 50) -> Tables {
   var tables = Tables.new(size, shard_size)
@@ -71,4 +72,20 @@ test "the tables don't depend on how they're split, and no two entries overlap" 
     all = levels.flat_map(level => level.entries).sorted_by(entry => entry.low)
     for at in 1..all.size { expect all[at - 1].high() < all[at].low }
   }
+}
+
+fn Tables.terms(self, family: Family, length: Int) -> List<Term> {
+  entries = @entries(family, length)
+  List.filled_by(entries.size, at => Term {
+    value: entries[at].value(),
+    expression: @expression(family, length, at),
+  })
+}
+
+test "the tables have the plain version's estimates and expressions" {
+  size = each(0.001, 1.0, 7.0, 9.5, 42.0, 1e6)
+  tables = tables_for(size, 6)
+  (sides, numbers) = (plain.sides(:size, size, 6), plain.numbers(4))
+  for length in 1..=6 { expect tables.terms(:size, length) == sides[length] }
+  for length in 1..=4 { expect tables.terms(:numbers, length) == numbers[length] }
 }

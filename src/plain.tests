@@ -1,0 +1,108 @@
+// The method with nothing done for speed: every table is built whole on one thread, and its entries
+// hold their expressions. Unlike the model, it rounds as the program does and has the same exact
+// check, so the two have to agree on every digit, and on how each value is written.
+import math
+import ./estimate { Estimate }
+import ./exact { Checker, Measures }
+import ./expression { Binary, Digit, Expression, Unary }
+import ./fraction { Fraction }
+
+pub data Term { value: Estimate, expression: Expression }
+
+// Item n of the result has the digits-only values whose shortest expression has n symbols.
+pub fn numbers(limit: Int) -> List<List<Term>> {
+  digits = List.filled_by(9, at => leaf(F64(at + 1), :digit(Digit(at + 1))))
+  var levels: List<List<Term>> = [[], digits]
+  for _ in 2..=limit { levels.push(next_level(levels, levels, has_name: false)) }
+  levels
+}
+
+// The same, for the expressions that use `name` once.
+pub fn sides(name: Expression, value: F64, limit: Int) -> List<List<Term>> {
+  operands = numbers(limit - 2)
+  var levels: List<List<Term>> = [[], [leaf(value, name)]]
+  for _ in 2..=limit { levels.push(next_level(levels, operands, has_name: true)) }
+  levels
+}
+
+pub fn shortest_formula(
+  size: Fraction,
+  tolerance: Fraction,
+  limit: Int,
+) -> (Expression, Expression, Measures)? {
+  (lefts, rights) = (sides(:size, size.to_float(), limit), sides(:pi, math.pi, limit))
+  checker = Checker.new(size, tolerance)
+  reach = tolerance.to_float()
+  for length in 2..=2 * limit {
+    var found = List<(Expression, Expression, Measures)>()
+    for left_length in max(1, length - limit)..=min(limit, length - 1) {
+      others = rights[length - left_length]
+      for left in lefts[left_length] {
+        start = others.partition_point(right => left.value.low - right.value.high > reach)
+        for right in others[start..] {
+          if right.value.low - left.value.high > reach { break }
+          if min(left.value.high, right.value.high) < 1.0 { continue }
+          if checker.check(left.expression, right.expression) is some(measures) {
+            found.push((left.expression, right.expression, measures))
+          }
+        }
+      }
+    }
+
+    if found.min_by(((_, _, measures)) => measures.gap) is some(closest) { return closest }
+  }
+
+  none
+}
+
+fn leaf(value: F64, take expression: Expression) -> Term {
+  Term { value: Estimate.around(value), expression }
+}
+
+fn next_level(shorter: [List<Term>], operands: [List<Term>], has_name: Bool) -> List<Term> {
+  length = shorter.size
+  var terms = List<Term>()
+  for operation in Binary.all {
+    for number_length in 1..length - 1 {
+      (own, others) = (shorter[length - 1 - number_length], operands[number_length])
+      terms.append(every_pair(operation, own, others))
+      if has_name and operation is :subtract | :divide {
+        terms.append(every_pair(operation, others, own))
+      }
+    }
+  }
+
+  for operation in Unary.all {
+    for x in shorter[length - 1] {
+      expression = Expression.unary(operation, x.expression)
+      terms.push(Term { value: x.value.apply(operation), expression })
+    }
+  }
+
+  first_of_each_value(shorter.flat_map(level => copy level), terms.filter(x => x.value.is_usable()))
+}
+
+fn every_pair(operation: Binary, lefts: [Term], rights: [Term]) -> List<Term> {
+  lefts.flat_map(x => rights.map(y => Term {
+    value: x.value.combine(operation, y.value),
+    expression: :binary(operation, x.expression, y.expression),
+  }))
+}
+
+// Estimates that overlap are of one value. Its first term is kept, unless it's already known.
+fn first_of_each_value(known: List<Term>, fresh: List<Term>) -> List<Term> {
+  terms = known + fresh
+  order = List.filled_by(terms.size, at => at).sorted_by(at => terms[at].value.low)
+  var firsts = List<Int>(), reach = 0.0
+  for at in order {
+    if edit firsts.last() is some(first) and terms[at].value.low <= reach {
+      first = min(first, at)
+    } else {
+      firsts.push(at)
+    }
+
+    reach = max(reach, terms[at].value.high)
+  }
+
+  firsts.filter(at => at >= known.size).map(at => copy terms[at])
+}
