@@ -1,108 +1,127 @@
-// A table's entries, and how a batch of them is put in order without repeats.
-import parallel
+// A table's entries, and how a batch of candidates for them is put in order without repeats.
+import cpu/simd512
+import sorted/numbers
 import ./estimate { Estimate }
+import ./level { Lane, row_size }
 
 // A value in 16 bytes. Its recipe is a number that stands for an operation and for the positions of
 // the operands in the tables of shorter expressions.
 pub data Entry { low: F64, width: u32, recipe: u32 }
 
 // Marks a value that a shorter expression already has. Real recipes are all above it.
-const already_known: u32 = 0
+pub const already_known = 0
 
-const blank = Entry { low: 0.0, width: 0, recipe: 0 }
+// Expressions that have been worked out, in columns and in no order.
+pub data Candidates { lows: List<F64>, highs: List<F64>, recipes: List<u32> }
 
-// A bucket that has more entries than this is too slow to sort by insertion.
-const crowded_bucket = 48
+// Candidates whose estimates overlap, directly or through others, and the first of them by recipe.
+data Cluster { extent: Estimate, recipe: u32, position: u32 }
 
 pub inline fn Entry.new(value: Estimate, recipe: Int) -> Entry {
   Entry { low: value.low, width: u32(value.width()), recipe: u32(recipe) }
 }
 
-pub inline fn Entry.high(self) -> F64 { F64.from_bits(@low.bits() + u64(@width)) }
+pub fn Candidates.new(size: Int) -> Candidates {
+  Candidates {
+    lows: List.filled(size, 0.0),
+    highs: List.filled(size, 0.0),
+    recipes: List.filled(size, u32(0)),
+  }
+}
 
-pub inline fn Entry.value(self) -> Estimate { Estimate { low: @low, high: @high() } }
-
-pub inline fn Entry.as_known(self) -> Entry { Entry { ..self, recipe: already_known } }
-
-// Sorts the entries, and keeps one for each value that isn't already known: the one with the first
-// recipe. Entries have the same value if their estimates overlap, as those of 2 * (pi + 1) and
-// pi * 2 + 2 must, however they were rounded.
-pub fn new_values(unsorted: [Entry]) -> List<Entry> {
-  entries = sorted(unsorted)
-  var kept = List<Entry>(), at = 0
-  while at < entries.size {
-    var first = entries[at], reach = first.high()
-    at += 1
-    while at < entries.size and entries[at].low <= reach {
-      if entries[at].recipe < first.recipe { first = entries[at] }
-      reach = max(reach, entries[at].high())
-      at += 1
-    }
-
-    if first.recipe != already_known { kept.push(first) }
+pub inline fn Candidates.put_row(
+  edit self,
+  at: Int,
+  value: fn(Lane) -> Estimate,
+  recipe: fn(Lane) -> u32,
+) {
+  var lows = [0.0; row_size], highs = [0.0; row_size], recipes = [u32(0); row_size]
+  for k in 0..row_size {
+    result = value(k)
+    (lows[k], highs[k], recipes[k]) = (result.low, result.high, recipe(k))
   }
 
+  @lows[at..at + row_size].copy_from(lows)
+  @highs[at..at + row_size].copy_from(highs)
+  @recipes[at..at + row_size].copy_from(recipes)
+}
+
+pub fn Candidates.truncate(edit self, size: Int) {
+  @lows.truncate(size)
+  @highs.truncate(size)
+  @recipes.truncate(size)
+}
+
+// Sorts the usable candidates that overlap the span, and keeps one for each value that isn't
+// already known: the one with the first recipe. Candidates have the same value if their estimates
+// overlap, as those of 2 * (pi + 1) and pi * 2 + 2 must, however they were rounded.
+pub fn Candidates.new_values(self, span: Estimate) -> List<Entry> {
+  clusters = @clusters(@rough_order(span))
+  var kept = List.filled(clusters.size, Entry { low: 0.0, width: 0, recipe: 0 }), count = 0
+  for cluster in clusters {
+    kept[count] = Entry.new(@value(cluster.position), cluster.recipe)
+    count += Int(cluster.recipe != already_known)
+  }
+
+  kept.truncate(count)
   kept
 }
 
-// Positive floats are in the same order as their bits.
-inline fn Entry.key(self) -> Int { Int(@low.bits()) }
-
-// A shard's values are spread fairly evenly. So dealing them into about one bucket each nearly
-// sorts them, and an insertion sort has little left to do.
-fn sorted(entries: [Entry]) -> List<Entry> {
-  first = entries.first() else return []
-  var least = first.key(), greatest = least
-  for entry in entries {
-    (least, greatest) = (min(least, entry.key()), max(greatest, entry.key()))
-  }
-
-  shift = u64((greatest - least) / (2 * entries.size)).bit_width()
-
-  var next = List.filled(((greatest - least) >> shift) + 1, u32(0))
-  for entry in entries { next[(entry.key() - least) >> shift] += 1 }
-
-  var crowded = List<(Int, Int)>(), total = u32(0)
-  for edit slot in next {
-    count = replace(edit slot, total)
-    if count > crowded_bucket { crowded.push((total, total + count)) }
-    total += count
-  }
-
-  var dealt = List.filled(entries.size, blank)
-  for entry in entries {
-    edit slot = next[(entry.key() - least) >> shift]
-    dealt[slot] = entry
-    slot += 1
-  }
-
-  for (start, end) in crowded { dealt[start..end].sort_by_int(entry => entry.key()) }
-  insertion_sort(edit dealt)
-  dealt
+inline fn Candidates.value(self, at: Int) -> Estimate {
+  Estimate { low: @lows[at], high: @highs[at] }
 }
 
-fn insertion_sort(edit entries: [Entry]) {
-  for next in 1..entries.size {
-    entry = entries[next]
-    var at = next
-    while at > 0 and entries[at - 1].low > entry.low {
-      entries[at] = entries[at - 1]
-      at -= 1
+// Returns the positions of the usable candidates that overlap the span, nearly in order of value.
+// It sorts 32-bit keys, each of which is a position below as much of the value as fits.
+simd fn Candidates.rough_order(self, span: Estimate) -> List<u32> {
+  simd512.enable()
+  position_bits = u64(@lows.size).bit_width()
+  shift = max(0, span.width().bit_width() + position_bits - 31)
+  floor = span.low.bits()
+  var keys = List.filled(@lows.size, u32(0))
+  highs = @highs[..@lows.size]
+  for at, low in @lows {
+    value = Estimate { low, high: highs[at] }
+    rank = (max(low.bits(), floor) -% floor) >> shift
+    key = u32.wrap(rank <<% position_bits) | u32.wrap(at)
+    keys[at] = if value.is_usable() & value.overlaps(span) { key } else { u32.max_value() }
+  }
+
+  numbers.sort_u32s(edit keys)
+  keys.truncate(keys.partition_point(key => key != u32.max_value()))
+  position_mask = u32((1 << position_bits) - 1)
+  for edit key in keys { key &= position_mask }
+  keys
+}
+
+// Any order gives the same clusters, but it's quick if nearly all of it is by value.
+fn Candidates.clusters(self, order: [u32]) -> List<Cluster> {
+  var clusters = List<Cluster>()
+  clusters.reserve(order.size)
+  for position in order {
+    var cluster = Cluster { extent: @value(position), recipe: @recipes[position], position }
+    var end = clusters.size
+    while end > 0 and clusters[end - 1].extent.low > cluster.extent.high { end -= 1 }
+    var start = end
+    while start > 0 and clusters[start - 1].extent.high >= cluster.extent.low {
+      start -= 1
+      cluster = cluster.joined(clusters[start])
     }
 
-    entries[at] = entry
+    if start == clusters.size {
+      clusters.push(cluster)
+    } else if start == end {
+      clusters.insert(start, cluster)
+    } else {
+      clusters[start] = cluster
+      if start + 1 < end { clusters.remove_range(start + 1, end) }
+    }
   }
+
+  clusters
 }
 
-// Joins the shards on all cores, which also shares out the cost of touching new memory.
-pub fn joined(shards: [List<Entry>]) -> List<Entry> {
-  var bounds: List<Int> = [0], total = 0
-  for shard in shards {
-    total += shard.size
-    bounds.push(total)
-  }
-
-  var entries = List.filled(total, blank)
-  parallel.parts(edit entries, bounds, (at, edit part) => part.copy_from(shards[at]))
-  entries
+inline fn Cluster.joined(self, other: Cluster) -> Cluster {
+  first = if @recipe < other.recipe { self } else { other }
+  Cluster { ..first, extent: @extent.hull(other.extent) }
 }

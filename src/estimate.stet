@@ -13,7 +13,15 @@ pub const largest_value = 1_000_000.0
 const round_down = 1.0 - F64.epsilon()
 const round_up = 1.0 + F64.epsilon()
 
+// No usable estimate's high end is above its low end by this share of it.
+const widest_share = 1e-6
+
+// It also serves for a span of values.
 pub data Estimate { low: F64, high: F64 }
+
+pub inline fn Estimate.of_width(low: F64, width: u32) -> Estimate {
+  Estimate { low, high: F64.from_bits(low.bits() +% u64(width)) }
+}
 
 // Encloses any number whose nearest float is `value`.
 pub inline fn Estimate.around(value: F64) -> Estimate { widened(value, value) }
@@ -38,12 +46,35 @@ pub inline fn Estimate.combine(self, operation: Binary, other: Estimate) -> Esti
 // Whether a table may hold the value. One that's within rounding of an end of the range may be
 // exactly on it, so it's kept.
 pub inline fn Estimate.is_usable(self) -> Bool {
-  @low > 0.0 and @high >= smallest_value and @low <= largest_value and u32.of(@width()) is not none
+  is_in_range = (@low > 0.0) & (@high >= smallest_value) & (@low <= largest_value)
+  is_in_range & (@width() <= u64(u32.max_value()))
 }
 
 // Counts the floats from one end to the other. A value whose width doesn't fit in a u32 has lost
 // all but six or so of its digits to rounding.
-pub inline fn Estimate.width(self) -> u64 { @high.bits() - @low.bits() }
+pub inline fn Estimate.width(self) -> u64 { @high.bits() -% @low.bits() }
+
+pub inline fn Estimate.overlaps(self, other: Estimate) -> Bool {
+  (@low <= other.high) & (other.low <= @high)
+}
+
+pub inline fn Estimate.hull(self, other: Estimate) -> Estimate {
+  Estimate { low: min(@low, other.low), high: max(@high, other.high) }
+}
+
+// Encloses every number that's within `tolerance`, which may itself have been rounded.
+pub inline fn Estimate.blurred(self, tolerance: F64) -> Estimate {
+  reach = tolerance * round_up
+  widened(@low - reach, @high + reach)
+}
+
+// No usable estimate that overlaps this one starts below the result.
+pub inline fn Estimate.lowest_overlapping(self) -> F64 { @low * (1.0 - widest_share) }
+
+// Widens it by more than one operation's rounding can add to a result.
+pub inline fn Estimate.loosened(self) -> Estimate {
+  Estimate { low: @low * (1.0 - 4.0 * F64.epsilon()), high: @high * (1.0 + 4.0 * F64.epsilon()) }
+}
 
 inline fn widened(low: F64, high: F64) -> Estimate {
   Estimate { low: low * round_down, high: high * round_up }

@@ -7,12 +7,12 @@ import ./exact { Checker, Measures }
 import ./expression { Expression }
 import ./fraction { Fraction }
 import ./sweep
-import ./tables { Family, ShardSize, Tables }
+import ./tables { LevelId, ShardSize, Tables }
 
 // Any two numbers are close if they're small enough, so a side has to be at least this.
 const smallest_side = 1.0
 
-pub const default_shard_size = 4096
+pub const default_shard_size = 1024
 
 // The most symbols on a side. At 12, the tables would take some 60 GB, and recipes would come close
 // to outgrowing their 32 bits.
@@ -21,7 +21,7 @@ pub type Limit = Int where 1 <= it <= 11
 pub data Formula { left: Expression, right: Expression, measures: Measures }
 
 // Some of the size's entries of one length, to be swept against all of pi's of another.
-data Shard { left_length: Int, right_length: Int, start: Int, end: Int }
+data Shard { left: LevelId, right: LevelId, start: Int, end: Int }
 
 // Returns the shortest formula that holds, if any does. Ties go to the one with the smallest gap,
 // and then to the shorter left side, the smaller left side and the smaller right side.
@@ -48,10 +48,11 @@ pub fn shortest_formula(
 fn shards_for(tables: Tables, length: Int, limit: Limit, shard_size: ShardSize) -> List<Shard> {
   var shards = List<Shard>()
   for left_length in max(1, length - limit)..=min(limit, length - 1) {
-    count = tables.entries(:size, left_length).size
-    for start in first_side(tables, :size, left_length)..count by shard_size {
-      end = min(start + shard_size, count)
-      shards.push(Shard { left_length, right_length: length - left_length, start, end })
+    left = LevelId { family: :size, length: left_length }
+    right = LevelId { family: :pi, length: length - left_length }
+    count = tables.level(left).size
+    for start in 0..count by shard_size {
+      shards.push(Shard { left, right, start, end: min(start + shard_size, count) })
     }
   }
 
@@ -60,22 +61,16 @@ fn shards_for(tables: Tables, length: Int, limit: Limit, shard_size: ShardSize) 
 
 // The sweep proposes pairs, and the exact check decides.
 fn formulas_in(shard: Shard, tables: Tables, reach: F64, checker: Checker) -> List<Formula> {
-  right_start = first_side(tables, :pi, shard.right_length)
-  lefts = tables.entries(:size, shard.left_length)[shard.start..shard.end]
-  rights = tables.entries(:pi, shard.right_length)[right_start..]
+  (lefts, rights) = (tables.level(shard.left), tables.level(shard.right))
   var found = List<Formula>()
-  sweep.each_near_pair(lefts, rights, reach, (left_at, right_at) => {
-    left = tables.expression(:size, shard.left_length, shard.start + left_at)
-    right = tables.expression(:pi, shard.right_length, right_start + right_at)
+  sweep.each_near_pair(lefts, shard.start, shard.end, rights, reach, (left_at, right_at) => {
+    if min(lefts.value(left_at).high, rights.value(right_at).high) < smallest_side { return }
+    left = tables.expression(shard.left, left_at)
+    right = tables.expression(shard.right, right_at)
     if checker.check(left, right) is some(measures) {
       found.push(Formula { left, right, measures })
     }
   })
 
   found
-}
-
-// Returns the position of the first entry that's large enough to be a whole side.
-fn first_side(tables: Tables, family: Family, length: Int) -> Int {
-  tables.entries(family, length).partition_point(entry => entry.high() < smallest_side)
 }

@@ -1,15 +1,23 @@
-// Finds the values in two sorted lists that nearly meet.
-import ./entry { Entry }
+// Finds the values in two sorted tables that nearly meet.
+import ./estimate { Estimate }
+import ./level { Level }
 
-// Calls `visit` with the positions of each pair that may be within `tolerance`, in order. The
-// entries in each list have to be in order, and mustn't overlap.
-pub inline fn each_near_pair(left: [Entry], right: [Entry], tolerance: F64, visit: fn(Int, Int)) {
-  first = left.first() else return
-  var start = right.partition_point(other => is_far_below(other, first, tolerance))
-  for left_at, entry in left {
-    while start < right.size and is_far_below(right[start], entry, tolerance) { start += 1 }
-    for right_at in start..right.size {
-      if is_far_below(entry, right[right_at], tolerance) { break }
+// Calls `visit` with the positions of each pair that may be within `tolerance`, in order, for the
+// left entries from `start` up to `end`.
+pub inline fn each_near_pair(
+  left: Level,
+  start: Int,
+  end: Int,
+  right: Level,
+  tolerance: F64,
+  visit: fn(Int, Int),
+) {
+  var first = right.around(left.value(start).blurred(tolerance)).0
+  for left_at in start..end {
+    entry = left.value(left_at)
+    while first < right.size and is_far_below(right.value(first), entry, tolerance) { first += 1 }
+    for right_at in first..right.size {
+      if is_far_below(entry, right.value(right_at), tolerance) { break }
       visit(left_at, right_at)
     }
   }
@@ -17,6 +25,6 @@ pub inline fn each_near_pair(left: [Entry], right: [Entry], tolerance: F64, visi
 
 // Rounding never swaps the order of two numbers, so this is never true of a pair that's really
 // within the tolerance, even though the difference and the tolerance have both been rounded.
-inline fn is_far_below(lower: Entry, upper: Entry, tolerance: F64) -> Bool {
-  upper.low - lower.high() > tolerance
+inline fn is_far_below(lower: Estimate, upper: Estimate, tolerance: F64) -> Bool {
+  upper.low - lower.high > tolerance
 }

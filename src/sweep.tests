@@ -1,12 +1,14 @@
-import ./estimate { Estimate }
+import ./entry { Entry }
 
 // Each number n stands for the range from 2n + 1 to 2n + 2 floats above 1, so all is exact.
-fn entries(numbers: [u8]) -> List<Entry> {
+fn level_of(numbers: [u8]) -> Level {
   unit = F64.epsilon()
-  numbers.map(n => {
+  entries = numbers.map(n => {
     low = 1.0 + F64(2 * Int(n) + 1) * unit
     Entry.new(Estimate { low, high: low + unit }, 1)
   })
+
+  Level.new([entries])
 }
 
 test "it visits the same pairs as a comparison of every pair" (a: Set<u8>, b: Set<u8>, reach: u8) {
@@ -19,6 +21,9 @@ test "it visits the same pairs as a comparison of every pair" (a: Set<u8>, b: Se
   }
 
   tolerance = F64(reach) * F64.epsilon()
-  each_near_pair(entries(left), entries(right), tolerance, (i, j) => visited.push((i, j)))
+  each_near_pair(level_of(left), 0, left.size, level_of(right), tolerance, (i, j) => {
+    visited.push((i, j))
+  })
+
   expect visited == expected
 }

@@ -1,43 +1,46 @@
 // Builds the tables of values, shortest expressions first.
 //
 // A level is built in shards, each of which has a span of values to itself. With one operand fixed,
-// an operation only rises or only falls along a sorted level, so a binary search finds just the
-// operands whose results land in a span. A thread therefore makes, sorts and thins its shard while
-// it's in the cache, and there's nothing to merge afterward.
+// an operation only rises or only falls along a sorted level, so undoing it finds just the operands
+// whose results land in a span. A thread therefore makes, sorts and thins its shard while it's in
+// the cache, and there's nothing to merge afterward.
 import math
 import parallel
-import ./entry { Entry, joined, new_values }
+import cpu/simd512
+import ./entry { Candidates, Entry, already_known }
 import ./estimate { Estimate, largest_value, smallest_value }
 import ./expression { Binary, Digit, Expression, Unary }
+import ./level { Level, row_size }
+import ./step { Step }
 
 // An expression uses the size exactly once, or pi exactly once, or else only digits.
 pub type Family = size | pi | numbers
 
-// Names the level that has one family's expressions of one length.
-data LevelId { family: Family, length: Int }
+// Names the level that has one family's expressions of one length. A level has the values that no
+// shorter expression of its family has.
+pub data LevelId { family: Family, length: Int }
 
 // One operation, applied to every entry of a level or to every pair from two levels.
 type Form = unary(Unary, LevelId) | binary(Binary, LevelId, LevelId)
 
-// A form's expressions are numbered from `first_recipe`, in order of their left operand's position
-// and then their right one's.
-data Block { form: Form, first_recipe: Int }
+// A form's expressions, as runs along its longer operand's level: one for each `fixed` value of
+// the other operand.
+pub data Runs { step: Step, along: LevelId, fixed: List<Estimate> }
 
-// It has the values that no shorter expression of its family has, in order, and no two overlap.
-data Level { entries: List<Entry>, blocks: List<Block> }
+// A form's expressions are numbered from `first`, in order of their left operand's position and
+// then their right one's. That's `per_run` from one run to the next, and `per_entry` along a run.
+data Numbering { first: Int, per_run: Int, per_entry: Int }
 
-// The estimates whose low end is at least `from` and below `to`.
-data Span { from: F64, to: F64 }
-
-// The expressions that one operation makes from a level, with any other operand fixed. `stride` is
-// the step from one's recipe to the next.
-data Run { first_recipe: Int, stride: Int, rises: Bool }
+data Block { runs: Runs, numbering: Numbering }
 
 // How many entries of an existing level go to each job. It only affects the speed.
 pub type ShardSize = Int where it >= 1
 
 // For each family, it has a level for each length from 1 up.
 pub type Tables { levels: List<List<Level>>, shard_size: ShardSize }
+
+// The one run of a step that has no other operand.
+const no_operand: List<Estimate> = [Estimate { low: 1.0, high: 1.0 }]
 
 pub fn Tables.new(size: F64, shard_size: ShardSize) -> Tables {
   levels = Family.all.map(family => {
@@ -48,7 +51,7 @@ pub fn Tables.new(size: F64, shard_size: ShardSize) -> Tables {
     }
 
     entries = List.filled_by(values.size, at => Entry.new(Estimate.around(values[at]), at + 1))
-    List.filled(1, Level { entries, blocks: [] })
+    List.filled(1, Level.new([entries]))
   })
 
   Tables { levels, shard_size }
@@ -56,45 +59,58 @@ pub fn Tables.new(size: F64, shard_size: ShardSize) -> Tables {
 
 // Builds whatever is missing for both sides to have their expressions of up to `length` symbols.
 pub fn Tables.extend_to(edit self, length: Int) {
-  // A number that's joined to a side leaves room for the name and an operation.
-  @extend_family(:numbers, length - 2)
   @extend_family(:size, length)
   @extend_family(:pi, length)
 }
 
-pub fn Tables.entries(self, family: Family, length: Int) -> [Entry] {
-  @levels[Int(family)][length - 1].entries
+pub inline fn Tables.level(self, id: LevelId) -> read Level {
+  @levels[Int(id.family)][id.length - 1]
 }
 
 // Follows an entry's recipe back to the size, pi and digits that it was made from.
-pub fn Tables.expression(self, family: Family, length: Int, position: Int) -> Expression {
-  level = @levels[Int(family)][length - 1]
-  recipe = Int(level.entries[position].recipe)
-  block = level.blocks.last_where(block => block.first_recipe <= recipe) else {
-    return match family {
+pub fn Tables.expression(self, id: LevelId, position: Int) -> Expression {
+  recipe = @level(id).recipe(position)
+  if id.length == 1 {
+    return match id.family {
       :size => :size
       :pi => :pi
       :numbers => :digit(Digit(recipe))
     }
   }
 
-  offset = recipe - block.first_recipe
-  match block.form {
-    :unary(operation, part) => :unary(operation, @expression(part.family, part.length, offset))
+  var offset = recipe - 1
+  for form in forms_of(id) {
+    if offset < @count(form) { return @expression_of(form, offset) }
+    offset -= @count(form)
+  }
+
+  panic("a recipe is beyond its level's last form")
+}
+
+fn Tables.expression_of(self, form: Form, offset: Int) -> Expression {
+  match form {
+    :unary(operation, part) => :unary(operation, @expression(part, offset))
     :binary(operation, left, right) => {
-      right_count = @operands(right).size
+      right_count = @level(right).size
       :binary(
         operation,
-        @expression(left.family, left.length, offset / right_count),
-        @expression(right.family, right.length, offset % right_count),
+        @expression(left, offset / right_count),
+        @expression(right, offset % right_count),
       )
     }
   }
 }
 
-fn Tables.operands(self, id: LevelId) -> [Entry] { @entries(id.family, id.length) }
+fn Tables.count(self, form: Form) -> Int {
+  match form {
+    :unary(_, part) => @level(part).size
+    :binary(_, left, right) => @level(left).size * @level(right).size
+  }
+}
 
 fn Tables.extend_family(edit self, family: Family, length: Int) {
+  // A number that's joined to a side leaves room for the name and an operation.
+  if family != :numbers { @extend_family(:numbers, length - 2) }
   for next in @levels[Int(family)].size + 1..=length {
     level = @build(LevelId { family, length: next })
     @levels[Int(family)].push(level)
@@ -109,10 +125,12 @@ fn forms_of(id: LevelId) -> List<Form> {
     for number_length in 1..id.length - 1 {
       own = LevelId { family: id.family, length: id.length - 1 - number_length }
       number = LevelId { family: :numbers, length: number_length }
+      commutes = operation is :add | :multiply
+
+      // Two numbers that commute have already been listed the other way around.
+      if commutes and id.family == :numbers and own.length < number.length { continue }
       forms.push(:binary(operation, own, number))
-      if operation is :subtract | :divide and id.family != :numbers {
-        forms.push(:binary(operation, number, own))
-      }
+      if not commutes and id.family != :numbers { forms.push(:binary(operation, number, own)) }
     }
   }
 
@@ -123,92 +141,103 @@ fn forms_of(id: LevelId) -> List<Form> {
   forms
 }
 
-fn Tables.build(self, id: LevelId) -> Level {
-  var blocks = List<Block>(), first_recipe = 1
-  for form in forms_of(id) {
-    blocks.push(Block { form, first_recipe })
-    first_recipe += match form {
-      :unary(_, part) => @operands(part).size
-      :binary(_, left, right) => @operands(left).size * @operands(right).size
+fn Tables.runs_of(self, form: Form) -> Runs {
+  match form {
+    :unary(operation, part) => {
+      Runs { step: Step.of_unary(operation), along: part, fixed: no_operand }
+    }
+    :binary(operation, left, right) => {
+      is_fixed_left = left.length < right.length
+      (along, other) = if is_fixed_left { (right, left) } else { (left, right) }
+      Runs { step: Step.of_binary(operation, is_fixed_left), along, fixed: @level(other).values() }
     }
   }
+}
 
-  cuts = cuts_of(@entries(id.family, id.length - 1), @shard_size)
-  shards = parallel.filled_by(cuts.size - 1, at => {
-    @build_shard(id.family, blocks, Span { from: cuts[at], to: cuts[at + 1] })
-  })
+// Lists all of a level's candidates, including the shorter levels' values that rule some out.
+fn Tables.blocks_of(self, id: LevelId) -> List<Block> {
+  var blocks = List<Block>(), first = 1
+  for length in 1..id.length {
+    blocks.push(Block {
+      runs: Runs { step: :keep, along: LevelId { ..id, length }, fixed: no_operand },
+      numbering: Numbering { first: already_known, per_run: 0, per_entry: 0 },
+    })
+  }
 
-  Level { entries: joined(shards), blocks }
+  for form in forms_of(id) {
+    runs = @runs_of(form)
+    numbering = if form is :binary(_, left, right) and left != runs.along {
+      Numbering { first, per_run: @level(right).size, per_entry: 1 }
+    } else {
+      Numbering { first, per_run: 1, per_entry: runs.fixed.size }
+    }
+
+    blocks.push(Block { runs, numbering })
+    first += @count(form)
+  }
+
+  if u32.of(first) is none { panic("the recipes don't fit in 32 bits") }
+  blocks
+}
+
+fn Tables.build(self, id: LevelId) -> Level {
+  blocks = @blocks_of(id)
+  cuts = cuts_of(@level(LevelId { ..id, length: id.length - 1 }), @shard_size)
+  Level.new(parallel.filled_by(cuts.size - 1, at => {
+    span = Estimate { low: cuts[at], high: cuts[at + 1] }
+    @candidates_around(blocks, span).new_values(span)
+  }))
 }
 
 // Divides the range of values at some of the previous level's entries. That makes shards of similar
 // sizes. It also means that an estimate which straddles a cut is of a value that's already known,
 // so no shard needs to look at its neighbors.
-fn cuts_of(previous: [Entry], shard_size: ShardSize) -> List<F64> {
+fn cuts_of(previous: Level, shard_size: ShardSize) -> List<F64> {
   var cuts: List<F64> = [smallest_value / 2.0]
-  for at in shard_size..previous.size by shard_size { cuts.push(previous[at].low) }
+  for at in shard_size..previous.size by shard_size { cuts.push(previous.lows[at]) }
   cuts.push(largest_value * 2.0)
   cuts
 }
 
-fn Tables.build_shard(self, family: Family, blocks: [Block], span: Span) -> List<Entry> {
-  var entries = List<Entry>()
-  for shorter in @levels[Int(family)] {
-    // This takes in the entry at the upper cut too.
-    start = shorter.entries.partition_point(entry => entry.low < span.from)
-    end = shorter.entries.partition_point(entry => entry.low <= span.to)
-    for entry in shorter.entries[start..end] { entries.push(entry.as_known()) }
-  }
-
-  for block in blocks { @add_block(edit entries, block, span) }
-  new_values(entries)
-}
-
-fn Tables.add_block(self, edit entries: List<Entry>, block: Block, span: Span) {
-  match block.form {
-    :unary(operation, part) => {
-      run = Run { first_recipe: block.first_recipe, stride: 1, rises: true }
-      add_run(edit entries, @operands(part), run, span, x => x.apply(operation))
-    }
-    :binary(operation, left, right) => {
-      lefts = @operands(left)
-      rights = @operands(right)
-
-      // Each run costs a search, so they go along the longer list.
-      if lefts.size >= rights.size {
-        for column, fixed in rights {
-          run = Run { first_recipe: block.first_recipe + column, stride: rights.size, rises: true }
-          add_run(edit entries, lefts, run, span, x => x.combine(operation, fixed.value()))
-        }
-      } else {
-        rises = operation is :add | :multiply
-        for row, fixed in lefts {
-          run = Run { first_recipe: block.first_recipe + row * rights.size, stride: 1, rises }
-          add_run(edit entries, rights, run, span, x => fixed.value().combine(operation, x))
-        }
+// Works out every candidate that overlaps the span, and a few that don't.
+simd fn Tables.candidates_around(self, blocks: [Block], span: Estimate) -> Candidates {
+  simd512.enable()
+  var ranges = List<(u32, u32)>(), total = 0
+  for block in blocks {
+    level = @level(block.runs.along)
+    block.runs.step.specialize(step => {
+      for fixed in block.runs.fixed {
+        (start, end) = level.around(step.undo(span, fixed))
+        ranges.push((u32(start), u32(end)))
+        total += end - start
       }
-    }
+    })
   }
-}
 
-// Adds the part of a run that falls in the span.
-inline fn add_run(
-  edit entries: List<Entry>,
-  operands: [Entry],
-  run: Run,
-  span: Span,
-  compute: fn(Estimate) -> Estimate,
-) {
-  start = operands.partition_point(operand => {
-    low = compute(operand.value()).low
-    if run.rises { low < span.from } else { low >= span.to }
-  })
+  // A run's last row may reach past its end, and the next run then writes over that part.
+  var candidates = Candidates.new(total + row_size), count = 0, next_range = 0
+  for Block { runs, numbering } in blocks {
+    level = @level(runs.along)
+    runs.step.specialize(step => {
+      for run, fixed in runs.fixed {
+        (start, end) = ranges[next_range + run]
+        for at in Int(start)..Int(end) by row_size {
+          row = level.row(at)
+          recipe = u32(numbering.first + run * numbering.per_run + at * numbering.per_entry)
+          candidates.put_row(
+            count + at - start,
+            k => step.apply(row.value(k), fixed),
+            k => recipe +% u32.wrap(k) *% u32.wrap(numbering.per_entry),
+          )
+        }
 
-  for at in start..operands.size {
-    value = compute(operands[at].value())
-    if not span.from <= value.low < span.to { break }
-    if value.is_usable() {
-      entries.push(Entry.new(value, run.first_recipe + at * run.stride))
-    }
+        count += end - start
+      }
+    })
+
+    next_range += runs.fixed.size
   }
+
+  candidates.truncate(total)
+  candidates
 }

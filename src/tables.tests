@@ -7,8 +7,14 @@ fn tables_for(size: F64, length: Int, shard_size: ShardSize = 50) -> Tables {
   tables
 }
 
+fn Tables.terms(self, family: Family, length: Int) -> List<Term> {
+  id = LevelId { family, length }
+  level = @level(id)
+  List.filled_by(level.size, at => Term { value: level.value(at), expression: @expression(id, at) })
+}
+
 fn Tables.written(self, family: Family, length: Int) -> List<Text> {
-  List.filled_by(@entries(family, length).size, at => @expression(family, length, at).written())
+  @terms(family, length).map(term => term.expression.written())
 }
 
 test "a level is in order of value, and leaves out what's been seen before" {
@@ -23,11 +29,10 @@ test "each entry points back to an expression of its length, family and value" {
   tables = tables_for(size, 5)
   for family in [Family.size, Family.pi] {
     for length in 1..=5 {
-      for at, entry in tables.entries(family, length) {
-        expression = tables.expression(family, length, at)
+      for Term { value, expression } in tables.terms(family, length) {
         text = expression.written()
         expect expression.length() == length
-        expect model.is_close(model.evaluate(expression, size), entry.low)
+        expect model.is_close(model.evaluate(expression, size), value.low)
         expect text.count(family.name) == 1 and text.count("size") + text.count("pi") == 1
       }
     }
@@ -56,10 +61,9 @@ test "each level has exactly the values that first appear at its length" {
     values = model.values_by_length(name, 5)
     for length in 1..=5 {
       expected = first_seen(values, length)
-      expect tables.entries(family, length).size == expected.size
-      for at, entry in tables.entries(family, length) {
-        expect model.is_close(entry.low, expected[at])
-      }
+      found = tables.level(LevelId { family, length }).values()
+      expect found.size == expected.size
+      for at, value in found { expect model.is_close(value.low, expected[at]) }
     }
   }
 }
@@ -69,17 +73,9 @@ test "the tables don't depend on how they're split, and no two entries overlap" 
   whole = tables_for(size, 6, shard_size: 1_000_000)
   expect tables_for(size, 6, shard_size: each(1, 3, 64)).levels == whole.levels
   for levels in whole.levels {
-    all = levels.flat_map(level => level.entries).sorted_by(entry => entry.low)
-    for at in 1..all.size { expect all[at - 1].high() < all[at].low }
+    all = levels.flat_map(level => level.values()).sorted_by(value => value.low)
+    for at in 1..all.size { expect all[at - 1].high < all[at].low }
   }
-}
-
-fn Tables.terms(self, family: Family, length: Int) -> List<Term> {
-  entries = @entries(family, length)
-  List.filled_by(entries.size, at => Term {
-    value: entries[at].value(),
-    expression: @expression(family, length, at),
-  })
 }
 
 test "the tables have the plain version's estimates and expressions" {

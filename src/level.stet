@@ -1,0 +1,135 @@
+// A sorted table of values, with an index that finds a value's place in one step.
+import parallel
+import ./entry { Entry }
+import ./estimate { Estimate }
+
+// How many entries a vector loop reads at once.
+pub const row_size = 8
+
+pub type Lane = Int where 0 <= it < row_size
+
+// Some neighboring entries, in a form that stays in vector registers.
+pub data Row { lows: [F64; row_size], highs: [F64; row_size] }
+
+// Every usable value is well inside these 32 octaves.
+const index_floor = 1.0 / 2048.0
+const index_ceiling = 2_097_152.0
+const index_octaves = 32
+
+const fraction_bits = 52
+
+// An index of more than 1,024 buckets to the octave would crowd the cache.
+const most_bucket_bits = 10
+
+// Smaller jobs aren't worth a thread.
+const entries_per_job = 16_384
+
+type Shift = Int where 0 <= it <= fraction_bits
+
+// Its entries are in order, and no two overlap. They're kept in columns, each of which has a spare
+// row at its end, so that a loop can read whole rows.
+pub type Level {
+  pub readonly size: Size,
+  pub readonly lows: List<F64>,
+  pub readonly widths: List<u32>,
+  recipes: List<u32>,
+  // A value's bucket comes from the bits of its float, without the last `shift` of them.
+  shift: Shift,
+  bucket_starts: List<u32>,
+}
+
+// Joins shards that are in order. Doing so on all cores shares out the cost of touching new memory.
+pub fn Level.new(shards: [List<Entry>]) -> Level {
+  var bounds: List<Int> = [0], size = 0
+  for shard in shards {
+    size += shard.size
+    bounds.push(size)
+  }
+
+  lows = column(shards, bounds, 0.0, entry => entry.low)
+  bucket_bits = min(u64(size / 8).bit_width(), most_bucket_bits)
+  shift = Shift(fraction_bits - bucket_bits)
+  Level {
+    size,
+    widths: column(shards, bounds, u32(0), entry => entry.width),
+    recipes: column(shards, bounds, u32(0), entry => entry.recipe),
+    shift,
+    bucket_starts: bucket_starts(lows[..size], shift),
+    lows,
+  }
+}
+
+pub inline fn Level.value(self, at: Int) -> Estimate { Estimate.of_width(@lows[at], @widths[at]) }
+
+pub inline fn Level.row(self, at: Int) -> Row {
+  (lows, widths) = (@lows[at..at + row_size], @widths[at..at + row_size])
+  var row = Row { lows: [0.0; row_size], highs: [0.0; row_size] }
+  for k in 0..row_size {
+    value = Estimate.of_width(lows[k], widths[k])
+    (row.lows[k], row.highs[k]) = (value.low, value.high)
+  }
+
+  row
+}
+
+pub inline fn Row.value(self, k: Lane) -> Estimate { Estimate { low: @lows[k], high: @highs[k] } }
+
+pub fn Level.recipe(self, at: Int) -> Int { @recipes[at] }
+
+pub fn Level.values(self) -> List<Estimate> { List.filled_by(@size, at => @value(at)) }
+
+// Returns a range of positions that has every entry that overlaps the span, and a few more.
+pub inline fn Level.around(self, span: Estimate) -> (Int, Int) {
+  (
+    @bucket_starts[bucket_of(span.lowest_overlapping(), @shift)],
+    @bucket_starts[bucket_of(span.high, @shift) + 1],
+  )
+}
+
+// Returns the range of positions of just the entries that overlap the span.
+pub inline fn Level.overlapping(self, span: Estimate) -> (Int, Int) {
+  (first, last) = @around(span)
+  var start = first + @lows[first..last].partition_point(low => low < span.low)
+  var end = start
+  if start > first and @value(start - 1).high >= span.low { start -= 1 }
+  while end < last and @lows[end] <= span.high { end += 1 }
+  (start, end)
+}
+
+inline fn bucket_of(value: F64, shift: Shift) -> Int {
+  inside = if value < index_floor { index_floor } else { min(value, index_ceiling) }
+  Int.wrap((inside.bits() -% index_floor.bits()) >> shift)
+}
+
+// Item n is the number of entries whose low ends are in buckets before the nth.
+fn bucket_starts(lows: [F64], shift: Shift) -> List<u32> {
+  var starts = List.filled((index_octaves << (fraction_bits - shift)) + 2, u32(0))
+  jobs = lows.size / entries_per_job + 1
+  starts.parallel_chunks(starts.size.ceil_div(jobs), (first, edit part) => {
+    start = lows.partition_point(low => bucket_of(low, shift) < first)
+    end = lows.partition_point(low => bucket_of(low, shift) < first + part.size - 1)
+    for at in start..end { part[bucket_of(lows[at], shift) + 1 - first] = u32(at + 1) }
+
+    var before = u32(start)
+    for edit slot in part {
+      before = max(before, slot)
+      slot = before
+    }
+  })
+
+  starts
+}
+
+inline fn column<T: Plain>(
+  shards: [List<Entry>],
+  bounds: [Int],
+  blank: T,
+  field: pure fn(Entry) -> T,
+) -> List<T> {
+  var items = List.filled(bounds[shards.size] + row_size, blank)
+  parallel.parts(edit items, bounds, (shard, edit part) => {
+    for at, entry in shards[shard] { part[at] = field(entry) }
+  })
+
+  items
+}

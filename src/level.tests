@@ -1,0 +1,37 @@
+// Spreads the numbers over the whole range of values. Each entry is as wide as one can be.
+fn level_of(numbers: [u16]) -> Level {
+  entries = numbers.map(n => Entry { low: value_of(n), width: u32.max_value(), recipe: u32(n) })
+  Level.new(entries.chunks(3).map(shard => copy shard))
+}
+
+fn value_of(n: u16) -> F64 { 0.001 * 10.0.pow(F64(n) / 7282.0) }
+
+test "a level has its shards' entries" (numbers: Set<u16>) {
+  level = level_of(numbers.keys().sorted())
+  expect List.filled_by(level.size, at => level.recipe(at)) == numbers.map(n => Int(n)).sorted()
+}
+
+fn expect_found(level: Level, span: Estimate) {
+  (start, end) = level.overlapping(span)
+  expect level.values()[start..end] == level.values().filter(value => value.overlaps(span))
+}
+
+test "the index finds the entries that overlap a span" (numbers: Set<u16>, a: u16, b: u16) {
+  level = level_of(numbers.keys().sorted())
+  expect_found(level, Estimate { low: value_of(min(a, b)), high: value_of(max(a, b)) })
+  for value in level.values().first_items(3) {
+    expect_found(level, Estimate { low: value.high, high: value.high })
+    expect_found(level, Estimate { low: -1.0, high: value.low })
+    expect_found(level, Estimate { low: value.low, high: F64.infinity() })
+  }
+}
+
+test "an entry is found from the bucket after its own" {
+  level = Level.new([[Entry { low: 1.9999999, width: u32.max_value(), recipe: 1 }]])
+  expect level.overlapping(Estimate { low: 2.0, high: 2.0 }) == (0, 1)
+}
+
+test "an index that's built in several jobs finds every entry" {
+  level = level_of(List.filled_by(40_000, n => u16(n)))
+  for at in 0..level.size { expect level.overlapping(level.value(at)) == (at, at + 1) }
+}

@@ -1,0 +1,74 @@
+// An operation as one of its operands sees it, when the other is a fixed number.
+import ./estimate { Estimate }
+import ./expression { Binary, Unary }
+
+// `subtract_from` and `divide_into` have the fixed number on the left. The last three ignore it.
+pub type Step =
+  | add
+  | subtract
+  | subtract_from
+  | multiply
+  | divide
+  | divide_into
+  | square
+  | root
+  | keep
+
+pub table Step.of_binary(operation: Binary, is_fixed_left: Bool) -> Step {
+  :add      | _     => :add
+  :subtract | false => :subtract
+  :subtract | true  => :subtract_from
+  :multiply | _     => :multiply
+  :divide   | false => :divide
+  :divide   | true  => :divide_into
+}
+
+pub table Step.of_unary(operation: Unary) -> Step {
+  :square => :square
+  :root   => :root
+}
+
+pub inline fn Step.apply(self, operand: Estimate, fixed: Estimate) -> Estimate {
+  match self {
+    :add => operand.combine(:add, fixed)
+    :subtract => operand.combine(:subtract, fixed)
+    :subtract_from => fixed.combine(:subtract, operand)
+    :multiply => operand.combine(:multiply, fixed)
+    :divide => operand.combine(:divide, fixed)
+    :divide_into => fixed.combine(:divide, operand)
+    :square => operand.apply(:square)
+    :root => operand.apply(:root)
+    :keep => operand
+  }
+}
+
+// Returns a span that an operand has to overlap, if its result is to overlap `results`.
+pub inline fn Step.undo(self, results: Estimate, fixed: Estimate) -> Estimate {
+  span = results.loosened()
+  match self {
+    :add => span.combine(:subtract, fixed)
+    :subtract => span.combine(:add, fixed)
+    :subtract_from => fixed.combine(:subtract, span)
+    :multiply => span.combine(:divide, fixed)
+    :divide => span.combine(:multiply, fixed)
+    :divide_into => fixed.combine(:divide, span)
+    :square => span.apply(:root)
+    :root => span.apply(:square)
+    :keep => results
+  }
+}
+
+// Calls `body` with the step as a constant, so that a loop in it is compiled once for each step.
+pub inline fn Step.specialize(self, body: fn(Step)) {
+  match self {
+    :add => body(:add)
+    :subtract => body(:subtract)
+    :subtract_from => body(:subtract_from)
+    :multiply => body(:multiply)
+    :divide => body(:divide)
+    :divide_into => body(:divide_into)
+    :square => body(:square)
+    :root => body(:root)
+    :keep => body(:keep)
+  }
+}
