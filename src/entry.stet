@@ -29,6 +29,12 @@ pub fn Candidates.new(size: Int) -> Candidates {
   }
 }
 
+pub fn Candidates.push(edit self, value: Estimate, recipe: u32) {
+  @lows.push(value.low)
+  @highs.push(value.high)
+  @recipes.push(recipe)
+}
+
 pub inline fn Candidates.put_row(
   edit self,
   at: Int,
@@ -65,6 +71,16 @@ pub fn Candidates.new_values(self, span: Estimate) -> List<Entry> {
 
   kept.truncate(count)
   kept
+}
+
+// Returns how far the longest chain of overlapping estimates reaches, as a share of its value.
+pub fn Candidates.longest_chain(self, span: Estimate) -> F64 {
+  var longest = 0.0
+  for Cluster { extent, .. } in @clusters(@rough_order(span)) {
+    longest = max(longest, (extent.high - extent.low) / extent.low)
+  }
+
+  longest
 }
 
 inline fn Candidates.value(self, at: Int) -> Estimate {

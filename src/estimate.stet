@@ -19,6 +19,9 @@ const widest_share = 1e-6
 // It also serves for a span of values.
 pub data Estimate { low: F64, high: F64 }
 
+// Every usable estimate is inside this span.
+pub const all_values = Estimate { low: smallest_value / 2.0, high: largest_value * 2.0 }
+
 pub inline fn Estimate.of_width(low: F64, width: u32) -> Estimate {
   Estimate { low, high: F64.from_bits(low.bits() +% u64(width)) }
 }
@@ -60,6 +63,10 @@ pub inline fn Estimate.overlaps(self, other: Estimate) -> Bool {
 
 pub inline fn Estimate.hull(self, other: Estimate) -> Estimate {
   Estimate { low: min(@low, other.low), high: max(@high, other.high) }
+}
+
+pub inline fn Estimate.intersection(self, other: Estimate) -> Estimate {
+  Estimate { low: max(@low, other.low), high: min(@high, other.high) }
 }
 
 // Encloses every number that's within `tolerance`, which may itself have been rounded.

@@ -7,7 +7,7 @@ import ./exact { Checker, Measures }
 import ./expression { Expression }
 import ./fraction { Fraction }
 import ./sweep
-import ./tables { LevelId, ShardSize, Tables }
+import ./tables { LevelId, Request, ShardSize, Tables }
 
 // Any two numbers are close if they're small enough, so a side has to be at least this.
 const smallest_side = 1.0
@@ -35,7 +35,7 @@ pub fn shortest_formula(
   reach = tolerance.to_float()
   var tables = Tables.new(size.to_float(), shard_size)
   for length in 2..=2 * limit {
-    tables.extend_to(min(length - 1, limit))
+    request_partners(edit tables, length, limit, reach)
     shards = shards_for(tables, length, limit, shard_size)
     found = parallel.map(shards, shard => formulas_in(shard, tables, reach, checker)).flatten()
     if found.min_by(formula => formula.measures.gap) is some(closest) { return closest }
@@ -44,12 +44,39 @@ pub fn shortest_formula(
   none
 }
 
-// Covers every way of sharing `length` symbols between the two sides.
+// Lists every way of sharing `length` symbols between the two sides.
+fn splits(length: Int, limit: Limit) -> List<(LevelId, LevelId)> {
+  var pairs = List<(LevelId, LevelId)>()
+  for left in max(1, length - limit)..=min(limit, length - 1) {
+    pairs.push(
+      (LevelId { family: :size, length: left }, LevelId { family: :pi, length: length - left })
+    )
+  }
+
+  pairs
+}
+
+// Builds each split's shorter side whole, and of its longer side, just what's near to that.
+fn request_partners(edit tables: Tables, length: Int, limit: Limit, reach: F64) {
+  var requests = List<Request>()
+  for (left, right) in splits(length, limit) {
+    (shorter, longer) = if left.length <= right.length { (left, right) } else { (right, left) }
+    tables.extend(shorter.family, shorter.length)
+    if longer.length == shorter.length { tables.extend(longer.family, longer.length) }
+    if longer.length <= tables.whole_length(longer.family) { continue }
+    spans = tables.level(shorter).values().filter_map(value => {
+      if value.high >= smallest_side { value.blurred(reach) } else { none }
+    })
+
+    requests.push(Request { id: longer, spans })
+  }
+
+  tables.provide(requests)
+}
+
 fn shards_for(tables: Tables, length: Int, limit: Limit, shard_size: ShardSize) -> List<Shard> {
   var shards = List<Shard>()
-  for left_length in max(1, length - limit)..=min(limit, length - 1) {
-    left = LevelId { family: :size, length: left_length }
-    right = LevelId { family: :pi, length: length - left_length }
+  for (left, right) in splits(length, limit) {
     count = tables.level(left).size
     for start in 0..count by shard_size {
       shards.push(Shard { left, right, start, end: min(start + shard_size, count) })

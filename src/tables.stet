@@ -6,9 +6,12 @@
 // the cache, and there's nothing to merge afterward.
 import math
 import parallel
+
+part excerpts
+
 import cpu/simd512
 import ./entry { Candidates, Entry, already_known }
-import ./estimate { Estimate, largest_value, smallest_value }
+import ./estimate { Estimate, all_values }
 import ./expression { Binary, Digit, Expression, Unary }
 import ./level { Level, row_size }
 import ./step { Step }
@@ -36,8 +39,9 @@ data Block { runs: Runs, numbering: Numbering }
 // How many entries of an existing level go to each job. It only affects the speed.
 pub type ShardSize = Int where it >= 1
 
-// For each family, it has a level for each length from 1 up.
-pub type Tables { levels: List<List<Level>>, shard_size: ShardSize }
+// For each family, it has a level for each length from 1 up. Those beyond the family's whole length
+// are excerpts.
+pub type Tables { levels: List<List<Level>>, whole_lengths: [Int; 3], shard_size: ShardSize }
 
 // The one run of a step that has no other operand.
 const no_operand: List<Estimate> = [Estimate { low: 1.0, high: 1.0 }]
@@ -54,14 +58,26 @@ pub fn Tables.new(size: F64, shard_size: ShardSize) -> Tables {
     List.filled(1, Level.new([entries]))
   })
 
-  Tables { levels, shard_size }
+  Tables { levels, whole_lengths: [1; 3], shard_size }
 }
 
-// Builds whatever is missing for both sides to have their expressions of up to `length` symbols.
-pub fn Tables.extend_to(edit self, length: Int) {
-  @extend_family(:size, length)
-  @extend_family(:pi, length)
+// Builds whatever is missing for a family to have whole levels of up to `length` symbols.
+pub fn Tables.extend(edit self, family: Family, length: Int) {
+  @drop_excerpts()
+
+  // A number that's joined to a side leaves room for the name and an operation.
+  if family != :numbers { @extend(:numbers, length - 2) }
+  for next in @whole_length(family) + 1..=length {
+    level = @build(LevelId { family, length: next })
+    @levels[Int(family)].push(level)
+    @whole_lengths[Int(family)] = next
+  }
 }
+
+pub fn Tables.whole_length(self, family: Family) -> Int { @whole_lengths[Int(family)] }
+
+// Guesses how many entries a level has, to within a factor of two or so.
+pub fn usual_size(length: Int) -> Int { 7.pow(length - 1) / 2 }
 
 pub inline fn Tables.level(self, id: LevelId) -> read Level {
   @levels[Int(id.family)][id.length - 1]
@@ -108,13 +124,8 @@ fn Tables.count(self, form: Form) -> Int {
   }
 }
 
-fn Tables.extend_family(edit self, family: Family, length: Int) {
-  // A number that's joined to a side leaves room for the name and an operation.
-  if family != :numbers { @extend_family(:numbers, length - 2) }
-  for next in @levels[Int(family)].size + 1..=length {
-    level = @build(LevelId { family, length: next })
-    @levels[Int(family)].push(level)
-  }
+fn Tables.drop_excerpts(edit self) {
+  for family, edit levels in @levels { levels.truncate(@whole_lengths[family]) }
 }
 
 // Lists the ways to make a level's expressions. Where several give the same value, the first is how
@@ -154,18 +165,24 @@ fn Tables.runs_of(self, form: Form) -> Runs {
   }
 }
 
-// Lists all of a level's candidates, including the shorter levels' values that rule some out.
-fn Tables.blocks_of(self, id: LevelId) -> List<Block> {
-  var blocks = List<Block>(), first = 1
-  for length in 1..id.length {
-    blocks.push(Block {
-      runs: Runs { step: :keep, along: LevelId { ..id, length }, fixed: no_operand },
-      numbering: Numbering { first: already_known, per_run: 0, per_entry: 0 },
-    })
-  }
+// Lists all of a level's candidates: first the shorter levels' values, which rule some out, and
+// then each form's expressions.
+fn Tables.all_runs(self, id: LevelId) -> List<Runs> {
+  known = List.filled_by(id.length - 1, at => Runs {
+    step: :keep,
+    along: LevelId { ..id, length: at + 1 },
+    fixed: no_operand,
+  })
 
+  known + forms_of(id).map(form => @runs_of(form))
+}
+
+// Gives recipes to the result of `all_runs`.
+fn Tables.numbered(self, id: LevelId, all: [Runs]) -> List<Block> {
+  known = Numbering { first: already_known, per_run: 0, per_entry: 0 }
+  var blocks = all[..id.length - 1].map(runs => Block { runs, numbering: known }), first = 1
   for form in forms_of(id) {
-    runs = @runs_of(form)
+    runs = all[blocks.size]
     numbering = if form is :binary(_, left, right) and left != runs.along {
       Numbering { first, per_run: @level(right).size, per_entry: 1 }
     } else {
@@ -180,8 +197,12 @@ fn Tables.blocks_of(self, id: LevelId) -> List<Block> {
   blocks
 }
 
+inline fn Numbering.recipe(self, run: Int, position: Int) -> u32 {
+  u32(@first + run * @per_run + position * @per_entry)
+}
+
 fn Tables.build(self, id: LevelId) -> Level {
-  blocks = @blocks_of(id)
+  blocks = @numbered(id, @all_runs(id))
   cuts = cuts_of(@level(LevelId { ..id, length: id.length - 1 }), @shard_size)
   Level.new(parallel.filled_by(cuts.size - 1, at => {
     span = Estimate { low: cuts[at], high: cuts[at + 1] }
@@ -193,9 +214,9 @@ fn Tables.build(self, id: LevelId) -> Level {
 // sizes. It also means that an estimate which straddles a cut is of a value that's already known,
 // so no shard needs to look at its neighbors.
 fn cuts_of(previous: Level, shard_size: ShardSize) -> List<F64> {
-  var cuts: List<F64> = [smallest_value / 2.0]
+  var cuts: List<F64> = [all_values.low]
   for at in shard_size..previous.size by shard_size { cuts.push(previous.lows[at]) }
-  cuts.push(largest_value * 2.0)
+  cuts.push(all_values.high)
   cuts
 }
 
@@ -223,7 +244,7 @@ simd fn Tables.candidates_around(self, blocks: [Block], span: Estimate) -> Candi
         (start, end) = ranges[next_range + run]
         for at in Int(start)..Int(end) by row_size {
           row = level.row(at)
-          recipe = u32(numbering.first + run * numbering.per_run + at * numbering.per_entry)
+          recipe = numbering.recipe(run, at)
           candidates.put_row(
             count + at - start,
             k => step.apply(row.value(k), fixed),

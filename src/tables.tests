@@ -3,7 +3,8 @@ import ./plain { Term }
 
 fn tables_for(size: F64, length: Int, shard_size: ShardSize = 50) -> Tables {
   var tables = Tables.new(size, shard_size)
-  tables.extend_to(length)
+  tables.extend(:size, length)
+  tables.extend(:pi, length)
   tables
 }
 
@@ -84,4 +85,36 @@ test "the tables have the plain version's estimates and expressions" {
   (sides, numbers) = (plain.sides(:size, size, 6), plain.numbers(4))
   for length in 1..=6 { expect tables.terms(:size, length) == sides[length] }
   for length in 1..=4 { expect tables.terms(:numbers, length) == numbers[length] }
+}
+
+// Requests spans around some of a level's own entries, and compares the excerpt with the level.
+fn expect_exact_excerpt(size: F64, id: LevelId, picks: [u16], blur: F64, margin: F64) {
+  var whole = Tables.new(size, 1000)
+  whole.extend(id.family, id.length)
+  all = whole.terms(id.family, id.length)
+  spans = picks.map(pick => all[Int(pick) * all.size / 65_536].value.blurred(blur))
+
+  var tables = Tables.new(size, 1000)
+  tables.provide([Request { id, spans }], margin)
+  expect tables.whole_length(id.family) < id.length
+  expect tables.terms(id.family, id.length)
+    == all.filter(term => spans.any(span => span.overlaps(term.value)))
+}
+
+test "an excerpt has the whole level's entries in its spans" (picks: [u16; 8], halves: u8) {
+  id = LevelId { family: Family.all[Int(halves % 3)], length: 5 }
+  expect_exact_excerpt(F64(halves) / 2.0 + 0.5, id, picks, 0.01, first_margin)
+}
+
+test "so does an excerpt that's made from others, even if the first margin is too narrow" {
+  id = LevelId { family: each(Family.size, Family.numbers), length: 7 }
+  picks = List.filled_by(12, at => u16(at * 5957))
+  expect_exact_excerpt(each(1.0, 42.0), id, picks, 0.0, each(first_margin, 1e-17))
+}
+
+test "a request for much of a level builds it whole" {
+  var tables = Tables.new(42.0, 1000)
+  spans = List.filled_by(1000, at => Estimate.around(F64(at + 1)))
+  tables.provide([Request { id: LevelId { family: :pi, length: 5 }, spans }])
+  expect tables.whole_length(:pi) == 5
 }
