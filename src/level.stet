@@ -74,6 +74,16 @@ pub inline fn Level.row(self, at: Int) -> Row {
 
 pub inline fn Row.value(self, k: Lane) -> Estimate { Estimate { low: @lows[k], high: @highs[k] } }
 
+pub inline fn Row.map(self, change: fn(Estimate) -> Estimate) -> Row {
+  var row = Row { lows: [0.0; row_size], highs: [0.0; row_size] }
+  for k in 0..row_size {
+    value = change(@value(k))
+    (row.lows[k], row.highs[k]) = (value.low, value.high)
+  }
+
+  row
+}
+
 pub fn Level.recipe(self, at: Int) -> Int { @recipes[at] }
 
 pub fn Level.values(self) -> List<Estimate> { List.filled_by(@size, at => @value(at)) }

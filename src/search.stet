@@ -3,25 +3,37 @@
 // Each shard is swept by itself, and the shards' results are compared in a fixed order, so nothing
 // depends on which thread ran which, or when.
 import parallel
+import ./estimate { Estimate, all_values }
 import ./exact { Checker, Measures }
 import ./expression { Expression }
 import ./fraction { Fraction }
+import ./sieve { Crowded, Goal, Spot }
 import ./sweep
 import ./tables { LevelId, Request, ShardSize, Tables }
 
 // Any two numbers are close if they're small enough, so a side has to be at least this.
 const smallest_side = 1.0
 
-pub const default_shard_size = 1024
+// Every side is inside this span, even one that's only within rounding of the smallest.
+const all_sides = Estimate { low: smallest_side * 0.999, high: all_values.high }
 
-// The most symbols on a side. At 12, the tables would take some 60 GB, and recipes would come close
-// to outgrowing their 32 bits.
+// The most symbols on a side. At 12, recipes would come close to outgrowing their 32 bits.
 pub type Limit = Int where 1 <= it <= 11
 
 pub data Formula { left: Expression, right: Expression, measures: Measures }
 
+// How the work is divided. It only affects the speed.
+pub data Tuning {
+  shard_size: ShardSize = 1024,
+  marks_per_shard: Int = 180_000,
+  // The length of the first formulas to be found by the sieve, if not the usual one.
+  sift_from: Int? = none,
+}
+
 // Some of the size's entries of one length, to be swept against all of pi's of another.
 data Shard { left: LevelId, right: LevelId, start: Int, end: Int }
+
+type Search { tables: Tables, checker: Checker, reach: F64, limit: Limit, tuning: Tuning }
 
 // Returns the shortest formula that holds, if any does. Ties go to the one with the smallest gap,
 // and then to the shorter left side, the smaller left side and the smaller right side.
@@ -29,61 +41,105 @@ pub fn shortest_formula(
   size: Fraction,
   tolerance: Fraction,
   limit: Limit,
-  shard_size: ShardSize = default_shard_size,
+  tuning: Tuning = Tuning {},
 ) -> Formula? {
-  checker = Checker.new(size, tolerance)
-  reach = tolerance.to_float()
-  var tables = Tables.new(size.to_float(), shard_size)
+  var search = Search {
+    tables: Tables.new(size.to_float(), tuning.shard_size),
+    checker: Checker.new(size, tolerance),
+    reach: tolerance.to_float(),
+    limit,
+    tuning,
+  }
+
+  sift_from = tuning.sift_from else usual_sift_from(search.reach, limit)
+  var spots = List<Spot>(), sifted_to = 0, is_crowded = false
   for length in 2..=2 * limit {
-    request_partners(edit tables, length, limit, reach)
-    shards = shards_for(tables, length, limit, shard_size)
-    found = parallel.map(shards, shard => formulas_in(shard, tables, reach, checker)).flatten()
-    if found.min_by(formula => formula.measures.gap) is some(closest) { return closest }
+    if length >= sift_from and length > sifted_to and not is_crowded {
+      goal = search.goal_from(length)
+      {
+        spots = sieve.spots(edit search.tables, goal, tuning.marks_per_shard)
+        sifted_to = goal.longest
+      } catch Crowded(_) {
+        is_crowded = true
+      }
+    }
+
+    places = if length <= sifted_to {
+      search.provide_spots(spots, length)
+    } else {
+      search.provide_partners(length)
+    }
+
+    if search.closest(places) is some(formula) { return formula }
   }
 
   none
 }
 
-// Lists every way of sharing `length` symbols between the two sides.
-fn splits(length: Int, limit: Limit) -> List<(LevelId, LevelId)> {
-  var pairs = List<(LevelId, LevelId)>()
-  for left in max(1, length - limit)..=min(limit, length - 1) {
-    pairs.push(
-      (LevelId { family: :size, length: left }, LevelId { family: :pi, length: length - left })
-    )
-  }
-
-  pairs
+// Guesses the length of the shortest formula. Each symbol makes one about 7.5 times as close.
+fn likely_length(tolerance: F64) -> Int {
+  (4.6 - tolerance.log2() / 7.5.log2()).round().to_int_clamped(2, 100)
 }
 
-// Builds each split's shorter side whole, and of its longer side, just what's near to that.
-fn request_partners(edit tables: Tables, length: Int, limit: Limit, reach: F64) {
-  var requests = List<Request>()
-  for (left, right) in splits(length, limit) {
+// While the shorter side is very short, it's quicker to look up its partners than to sift the whole
+// of the longer one. But if sifting will probably be needed anyway, it may as well start early.
+fn usual_sift_from(tolerance: F64, limit: Limit) -> Int {
+  break_even = 3 * limit / 2
+  if likely_length(tolerance) > break_even { limit } else { break_even }
+}
+
+// Sifting costs much the same for each length, so it covers as many as are likely to be needed. An
+// odd length comes free with the one before it.
+fn Search.goal_from(self, shortest: Int) -> Goal {
+  longest = min(max(shortest, likely_length(@reach)) | 1, 2 * @limit)
+  Goal { shortest, longest, limit: @limit, sides: all_sides, tolerance: @reach }
+}
+
+// Builds the entries at the spots for formulas of one length, and returns those spots in order.
+fn Search.provide_spots(edit self, all: [Spot], length: Int) -> List<Spot> {
+  spots = all.filter(spot => spot.left.length + spot.right.length == length)
+  @tables.provide(spots.flat_map(spot => [
+    Request { id: spot.left, spans: [spot.span] },
+    Request { id: spot.right, spans: [spot.span] },
+  ]))
+
+  spots.sorted_by(spot => (spot.left.length, spot.span.low))
+}
+
+// For every way of sharing `length` symbols between the two sides, it builds the shorter side
+// whole, and of the longer side, just what's near to that. Returns a spot that covers each way.
+fn Search.provide_partners(edit self, length: Int) -> List<Spot> {
+  var spots = List<Spot>(), requests = List<Request>()
+  for left_length in max(1, length - @limit)..=min(@limit, length - 1) {
+    left = LevelId { family: :size, length: left_length }
+    right = LevelId { family: :pi, length: length - left_length }
+    spots.push(Spot { left, right, span: all_sides })
+
     (shorter, longer) = if left.length <= right.length { (left, right) } else { (right, left) }
-    tables.extend(shorter.family, shorter.length)
-    if longer.length == shorter.length { tables.extend(longer.family, longer.length) }
-    if longer.length <= tables.whole_length(longer.family) { continue }
-    spans = tables.level(shorter).values().filter_map(value => {
-      if value.high >= smallest_side { value.blurred(reach) } else { none }
-    })
-
-    requests.push(Request { id: longer, spans })
+    @tables.extend(shorter.family, shorter.length)
+    if longer.length == shorter.length { @tables.extend(longer.family, longer.length) }
+    if @tables.is_whole(longer) { continue }
+    sides = @tables.level(shorter).values().filter(value => value.high >= smallest_side)
+    requests.push(Request { id: longer, spans: sides.map(value => value.blurred(@reach)) })
   }
 
-  tables.provide(requests)
+  @tables.provide(requests)
+  spots
 }
 
-fn shards_for(tables: Tables, length: Int, limit: Limit, shard_size: ShardSize) -> List<Shard> {
+// Sweeps the tables at the spots, and returns the first of the formulas with the smallest gap.
+fn Search.closest(self, spots: [Spot]) -> Formula? {
   var shards = List<Shard>()
-  for (left, right) in splits(length, limit) {
-    count = tables.level(left).size
-    for start in 0..count by shard_size {
-      shards.push(Shard { left, right, start, end: min(start + shard_size, count) })
+  for Spot { left, right, span } in spots {
+    if @tables.level(right).size == 0 { continue }
+    (first, last) = @tables.level(left).overlapping(span)
+    for start in first..last by @tuning.shard_size {
+      shards.push(Shard { left, right, start, end: min(start + @tuning.shard_size, last) })
     }
   }
 
-  shards
+  found = parallel.map(shards, shard => formulas_in(shard, @tables, @reach, @checker)).flatten()
+  found.min_by(formula => formula.measures.gap)
 }
 
 // The sweep proposes pairs, and the exact check decides.

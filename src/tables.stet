@@ -36,6 +36,10 @@ data Numbering { first: Int, per_run: Int, per_entry: Int }
 
 data Block { runs: Runs, numbering: Numbering }
 
+// Some expressions of one length, as runs along a whole level and then a step with no other
+// operand.
+pub data Stream { length: Int, runs: Runs, last_step: Step }
+
 // How many entries of an existing level go to each job. It only affects the speed.
 pub type ShardSize = Int where it >= 1
 
@@ -76,11 +80,40 @@ pub fn Tables.extend(edit self, family: Family, length: Int) {
 
 pub fn Tables.whole_length(self, family: Family) -> Int { @whole_lengths[Int(family)] }
 
+pub fn Tables.is_whole(self, id: LevelId) -> Bool { id.length <= @whole_length(id.family) }
+
 // Guesses how many entries a level has, to within a factor of two or so.
 pub fn usual_size(length: Int) -> Int { 7.pow(length - 1) / 2 }
 
 pub inline fn Tables.level(self, id: LevelId) -> read Level {
   @levels[Int(id.family)][id.length - 1]
+}
+
+// Returns streams that have all of a level's entries, and many repeats if it isn't whole. The
+// levels that are two symbols shorter have to be whole.
+pub fn Tables.streams(self, id: LevelId) -> List<Stream> {
+  length = id.length
+  if @is_whole(id) {
+    runs = Runs { step: :keep, along: id, fixed: no_operand }
+    return [Stream { length, runs, last_step: :keep }]
+  }
+
+  var streams = List<Stream>()
+  for form in forms_of(id) {
+    runs = @runs_of(form)
+    if @is_whole(runs.along) {
+      streams.push(Stream { length, runs, last_step: :keep })
+      continue
+    }
+
+    for inner in forms_of(runs.along) {
+      // A square and a root cancel, which leaves a value that's already known.
+      if inner is :unary(operation, _) and Step.of_unary(operation) != runs.step { continue }
+      streams.push(Stream { length, runs: @runs_of(inner), last_step: runs.step })
+    }
+  }
+
+  streams
 }
 
 // Follows an entry's recipe back to the size, pi and digits that it was made from.
