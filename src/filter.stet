@@ -1,86 +1,74 @@
-// A set of places on the number line that's small enough to stay in the cache. It may say that it
-// has a value that it hasn't, but never the reverse.
-//
-// The line is cut into tiny cells. Each marked cell sets three bits in one word, by a hash.
-import ./estimate { Estimate }
-import ./level { Row, row_size }
+// A set of keys that's small enough to stay in the cache. It may say that it has a key that it
+// hasn't, but never the reverse. Each key sets three bits in one word, by a hash.
+import masks
+import cpu/simd
+import cpu/simd512
 
-// A cell has the floats whose bits differ only in this many of the last ones.
-pub type CellBits = Int where 0 <= it <= 52
+// How many keys a vector loop takes at once.
+pub const group_size = 16
 
-type Shift = Int where 0 <= it < 64
+// With this many, which include repeats, about one test in 200 is a false alarm.
+const keys_per_word = 2
 
-// With this many, about one test in 300 is a false alarm.
-const marks_per_word = 3
-
-pub type Filter { words: List<u64>, word_shift: Shift, cell_bits: CellBits, multiplier: u32 }
+pub type Filter { words: List<u32>, multiplier: u32 } where 1 <= words.size <= 1 << 30
 
 // Filters with different seeds make different mistakes.
-pub fn Filter.new(marks: Int, cell_bits: CellBits, seed: Int) -> Filter {
-  word_bits = max(u64(marks / marks_per_word).bit_width(), 6)
+pub fn Filter.new(keys: Int, seed: Int) -> Filter {
+  word_bits = max(u64(keys / keys_per_word).bit_width(), 6)
   Filter {
-    words: List.filled(1 << word_bits, u64(0)),
-    word_shift: Shift(32 - word_bits),
-    cell_bits,
+    words: List.filled(1 << word_bits, u32(0)),
     multiplier: [u32(0x9e37_79b1), 0x85eb_ca6b, 0xc2b2_ae35][seed],
   }
 }
 
-pub fn Filter.mark(edit self, span: Estimate) {
-  (first, last) = (@cell(span.low), @cell(span.high))
-  if last - first >= u64(@words.size * 64) { return @words.fill(u64.max_value()) }
-  for cell in first..=last {
-    hash = @hash(cell)
-    @words[@word(hash)] |= pattern(hash)
-  }
+pub inline fn Filter.add(edit self, key: u32) { @words[@word(key)] |= @pattern(key) }
+
+pub inline fn Filter.has(self, key: u32) -> Bool { @pattern(key) & ~@words[@word(key)] == 0 }
+
+// Adds the `count` keys from `first`, which wrap around.
+pub fn Filter.add_range(edit self, first: u32, count: Int) {
+  if count > @words.size * 32 { return @words.fill(u32.max_value()) }
+  for offset in 0..count { @add(first +% u32(offset)) }
 }
 
-pub fn Filter.may_overlap(self, span: Estimate) -> Bool {
-  (first, last) = (@cell(span.low), @cell(span.high))
-  if last - first >= u64(@words.size * 64) { return true }
-  for cell in first..=last {
-    if @has(@hash(cell)) { return true }
+pub fn Filter.has_any(self, first: u32, count: Int) -> Bool {
+  if count > @words.size * 32 { return true }
+  for offset in 0..count {
+    if @has(first +% u32(offset)) { return true }
   }
 
   false
 }
 
-// Marks each value that's inside one cell. Returns a mask of the rest, which are left to `mark`.
-pub inline fn Filter.mark_row(edit self, row: Row) -> u8 {
-  var words = [0; row_size], patterns = [u64(0); row_size], straddling = u8(0)
-  for k in 0..row_size {
-    cell = @cell(row.lows[k])
-    hash = @hash(cell)
-    (words[k], patterns[k]) = (@word(hash), pattern(hash))
-    straddling |= if cell != @cell(row.highs[k]) { u8(1) << k } else { 0 }
+pub simd fn Filter.add_all(edit self, keys: [u32]) {
+  simd512.enable()
+  var words = [u32(0); 256], patterns = [u32(0); 256]
+  for part in keys.chunks(256) {
+    for at, key in part { (words[at], patterns[at]) = (@word(key), @pattern(key)) }
+    for at in 0..part.size { @words[words[at]] |= patterns[at] }
   }
-
-  for k in 0..row_size { @words[words[k]] |= patterns[k] }
-  straddling
 }
 
-// Returns a mask that has at least the values for which `may_overlap` is true.
-pub inline fn Filter.test_row(self, row: Row) -> u8 {
-  var found = u8(0)
-  for k in 0..row_size {
-    cell = @cell(row.lows[k])
-    found |= if @has(@hash(cell)) | (cell != @cell(row.highs[k])) { u8(1) << k } else { 0 }
+// Sets a bit in `found` for each key that the filter has.
+pub simd fn Filter.test_all(self, keys: [u32], edit found: [u16]) {
+  require keys.size == found.size * group_size
+
+  simd512.enable()
+  simd.enable_gathers()
+  for group, edit mask in found {
+    part = keys.chunk(group, group_size)
+    var words = [u32(0); group_size]
+    for k in 0..group_size { words[k] = @words[Int(@word(part[k]))] }
+    mask = masks.bitmask_x16(k => @pattern(part[k]) & ~words[k] == 0)
   }
-
-  found
 }
 
-inline fn Filter.cell(self, value: F64) -> u64 { value.bits() >> @cell_bits }
-
-inline fn Filter.hash(self, cell: u64) -> u64 { u64(u32.wrap(cell)) * u64(@multiplier) }
-
-inline fn Filter.word(self, hash: u64) -> Int { Int(u64(u32.wrap(hash)) >> @word_shift) }
-
-inline fn Filter.has(self, hash: u64) -> Bool {
-  @words[@word(hash)] & pattern(hash) == pattern(hash)
+// The number of words is a power of two.
+inline fn Filter.word(self, key: u32) -> u32 {
+  (key *% @multiplier).rotate_left(17) & u32(@words.size - 1)
 }
 
-inline fn pattern(hash: u64) -> u64 {
-  bit = u64(1)
-  (bit << ((hash >> 32) & 63)) | (bit << ((hash >> 38) & 63)) | (bit << ((hash >> 8) & 63))
+inline fn Filter.pattern(self, key: u32) -> u32 {
+  (hash, bit) = (key *% @multiplier, u32(1))
+  (bit << (hash & 31)) | (bit << ((hash >> 5) & 31)) | (bit << ((hash >> 10) & 31))
 }

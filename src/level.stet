@@ -90,11 +90,16 @@ pub fn Level.values(self) -> List<Estimate> { List.filled_by(@size, at => @value
 
 // Returns a range of positions that has every entry that overlaps the span, and a few more.
 pub inline fn Level.around(self, span: Estimate) -> (Int, Int) {
-  (
-    @bucket_starts[bucket_of(span.lowest_overlapping(), @shift)],
-    @bucket_starts[bucket_of(span.high, @shift) + 1],
-  )
+  (first, last) = @buckets(span)
+  (@bucket_start(first), @bucket_start(last))
 }
+
+// The two halves of `around`, which are apart so that the first can be vectorized.
+pub inline fn Level.buckets(self, span: Estimate) -> (u32, u32) {
+  (bucket_of(span.lowest_overlapping(), @shift), bucket_of(span.high, @shift) +% 1)
+}
+
+pub inline fn Level.bucket_start(self, bucket: u32) -> u32 { @bucket_starts[bucket] }
 
 // Returns the range of positions of just the entries that overlap the span.
 pub inline fn Level.overlapping(self, span: Estimate) -> (Int, Int) {
@@ -106,9 +111,10 @@ pub inline fn Level.overlapping(self, span: Estimate) -> (Int, Int) {
   (start, end)
 }
 
-inline fn bucket_of(value: F64, shift: Shift) -> Int {
-  inside = if value < index_floor { index_floor } else { min(value, index_ceiling) }
-  Int.wrap((inside.bits() -% index_floor.bits()) >> shift)
+inline fn bucket_of(value: F64, shift: Shift) -> u32 {
+  above = if value > index_floor { value } else { index_floor }
+  inside = if above < index_ceiling { above } else { index_ceiling }
+  u32.wrap((inside.bits() -% index_floor.bits()) >> shift)
 }
 
 // Item n is the number of entries whose low ends are in buckets before the nth.
@@ -118,7 +124,9 @@ fn bucket_starts(lows: [F64], shift: Shift) -> List<u32> {
   starts.parallel_chunks(starts.size.ceil_div(jobs), (first, edit part) => {
     start = lows.partition_point(low => bucket_of(low, shift) < first)
     end = lows.partition_point(low => bucket_of(low, shift) < first + part.size - 1)
-    for at in start..end { part[bucket_of(lows[at], shift) + 1 - first] = u32(at + 1) }
+    for at in start..end {
+      part[Int(bucket_of(lows[at], shift)) + 1 - first] = u32(at + 1)
+    }
 
     var before = u32(start)
     for edit slot in part {

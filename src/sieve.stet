@@ -5,11 +5,10 @@
 // Nothing here decides what's an entry, so it may find too much, but it never finds too little.
 import masks
 import parallel
-import cpu/simd
 import cpu/simd512
 import ./estimate { Estimate, all_values }
-import ./filter { CellBits, Filter }
-import ./level { Row, row_size }
+import ./filter { Filter, group_size }
+import ./scan { Batch, View, straddling }
 import ./tables { Family, LevelId, Stream, Tables, usual_size }
 
 // A place where a left side and a right side from these levels may be within the tolerance.
@@ -25,7 +24,7 @@ data Pass { marked_family: Family, marked: List<Stream>, tested: List<Stream> }
 data Shard { pass: Int, span: Estimate, marks: Int }
 
 // A value that got through a filter.
-data Suspect { value: Estimate, length: Int, is_marked: Bool }
+data Suspect { value: Estimate, id: LevelId }
 
 // So many values meet that sifting them is no use, as when the size is pi to 16 digits.
 pub type Crowded {}
@@ -100,44 +99,117 @@ fn value_count(tables: Tables, streams: [Stream]) -> Int {
   streams.sum(stream => stream.runs.fixed.size * tables.level(stream.runs.along).size)
 }
 
-// Cells have to be wide enough for few values to straddle two, once they're blurred.
-fn cell_bits_for(tolerance: F64) -> CellBits {
-  floats = (tolerance / F64.epsilon()).to_int_clamped(128, 1 << 40)
-  CellBits(u64(floats).bit_width() + 8)
-}
-
 // Each side in turn is narrowed to what may meet the other. The marked side's values are blurred by
 // the tolerance, so to meet is to overlap.
 fn spots_in(shard: Shard, pass: Pass, tables: Tables, goal: Goal) -> List<Spot> {
-  cell_bits = cell_bits_for(goal.tolerance)
-  var marks = Filter.new(shard.marks, cell_bits, 0)
-  mark(edit marks, tables, pass.marked, shard.span, goal.tolerance)
-  tested = sift(marks, tables, pass.tested, shard.span, none)
+  sharp = View.new(shard.span, goal.tolerance)
+  blurred = sharp.blurred(goal.tolerance)
+  var batch = Batch.new()
+  marks = marked_filter(edit batch, tables, pass.marked, blurred, shard.marks)
+  tested = sift(edit batch, tables, pass.tested, sharp, marks)
   if tested.is_empty() { return [] }
 
-  marked = sift(filter_of(tested, cell_bits, 1), tables, pass.marked, shard.span, goal.tolerance)
-  last_filter = filter_of(marked, cell_bits, 2)
-  suspects = marked + tested.filter(suspect => last_filter.may_overlap(suspect.value))
-  swept(suspects, pass.marked_family, goal)
+  marked = sift(edit batch, tables, pass.marked, blurred, filter_of(tested, sharp, 1))
+  last_filter = filter_of(marked, sharp, 2)
+  partners = tested.filter(suspect => may_overlap(last_filter, sharp, suspect.value))
+  swept(marked + partners, goal)
 }
 
-fn filter_of(suspects: [Suspect], cell_bits: CellBits, seed: Int) -> Filter {
-  // It's small, so it can afford to be sparse.
-  var filter = Filter.new(suspects.size * 4, cell_bits, seed)
-  for suspect in suspects { filter.mark(suspect.value) }
+fn marked_filter(
+  edit batch: Batch,
+  tables: Tables,
+  streams: [Stream],
+  view: View,
+  size: Int,
+) -> Filter {
+  var filter = Filter.new(size, 0), found = List<u16>()
+  filter.add(straddling)
+  for stream in streams {
+    level = tables.level(stream.runs.along)
+    batch.start(stream, level, view)
+    while batch.advance(stream, level, view) {
+      filter.add_all(batch.keys())
+      find_straddling(batch.key_groups(), edit found)
+      each_position(found, at => {
+        if batch.value(at, stream, level, view) is some(value) { mark(edit filter, view, value) }
+      })
+    }
+  }
+
   filter
 }
 
+simd fn find_straddling(keys: [u32], edit found: List<u16>) {
+  simd512.enable()
+  found.clear()
+  found.grow_by(keys.size / group_size, 0)
+  for group, edit mask in found {
+    part = keys.chunk(group, group_size)
+    mask = masks.bitmask_x16(k => part[k] == straddling)
+  }
+}
+
+fn filter_of(suspects: [Suspect], view: View, seed: Int) -> Filter {
+  // It's small, so it can afford to be sparse.
+  var filter = Filter.new(suspects.size * 2, seed)
+  filter.add(straddling)
+  for suspect in suspects { mark(edit filter, view, suspect.value) }
+  filter
+}
+
+fn mark(edit filter: Filter, view: View, value: Estimate) {
+  (first, count) = view.cells(value)
+  filter.add_range(first, count)
+}
+
+fn may_overlap(filter: Filter, view: View, value: Estimate) -> Bool {
+  (first, count) = view.cells(value)
+  filter.has_any(first, count)
+}
+
+// Returns the values in view that may overlap what's in the filter.
+fn sift(
+  edit batch: Batch,
+  tables: Tables,
+  streams: [Stream],
+  view: View,
+  filter: Filter,
+) -> List<Suspect> {
+  var suspects = List<Suspect>(), found = List<u16>()
+  for stream in streams {
+    level = tables.level(stream.runs.along)
+    batch.start(stream, level, view)
+    while batch.advance(stream, level, view) {
+      keys = batch.key_groups()
+      found.clear()
+      found.grow_by(keys.size / group_size, 0)
+      filter.test_all(keys, edit found)
+      each_position(found, at => {
+        if batch.value(at, stream, level, view) is some(value)
+            and may_overlap(filter, view, value) {
+          suspects.push(Suspect { value, id: stream.id })
+        }
+      })
+    }
+  }
+
+  suspects
+}
+
+inline fn each_position(found: [u16], visit: fn(Int)) {
+  for group, mask in found { each_bit(u64(mask), k => visit(group * group_size + k)) }
+}
+
 // Finds the chains of overlapping suspects, and the formulas that each could hold.
-fn swept(take suspects: List<Suspect>, marked_family: Family, goal: Goal) -> List<Spot> {
+fn swept(take suspects: List<Suspect>, goal: Goal) -> List<Spot> {
   suspects.sort_by(suspect => suspect.value.low)
   var spots = List<Spot>(), at = 0
   while at < suspects.size {
     var span = suspects[at].value, lefts = u64(0), rights = u64(0)
     while suspects.get(at) is some(suspect) and suspect.value.low <= span.high {
       span = span.hull(suspect.value)
-      edit lengths = if suspect.is_marked == (marked_family == :size) { lefts } else { rights }
-      lengths |= u64(1) << suspect.length
+      edit lengths = if suspect.id.family == :size { lefts } else { rights }
+      lengths |= u64(1) << suspect.id.length
       at += 1
     }
 
@@ -152,80 +224,6 @@ fn swept(take suspects: List<Suspect>, marked_family: Family, goal: Goal) -> Lis
   }
 
   spots
-}
-
-simd fn mark(edit filter: Filter, tables: Tables, streams: [Stream], span: Estimate, blur: F64) {
-  simd512.enable()
-  var straddling = List<Estimate>()
-  for stream in streams {
-    scan(tables, stream, span, blur, row => filter.mark_row(row), value => straddling.push(value))
-  }
-
-  for value in straddling { filter.mark(value) }
-}
-
-// Returns the values in the span that may overlap what's in the filter.
-simd fn sift(
-  filter: Filter,
-  tables: Tables,
-  streams: [Stream],
-  span: Estimate,
-  blur: F64?,
-) -> List<Suspect> {
-  simd512.enable()
-  simd.enable_gathers()
-  var suspects = List<Suspect>()
-  for stream in streams {
-    scan(
-      tables,
-      stream,
-      span,
-      blur else 0.0,
-      row => filter.test_row(row),
-      value => {
-        if filter.may_overlap(value) {
-          suspects.push(Suspect { value, length: stream.length, is_marked: blur is not none })
-        }
-      },
-    )
-  }
-
-  suspects
-}
-
-// Passes rows of a stream's blurred values to `pick`. They include all that overlap the span, among
-// others that may be nonsense. Those that it picks, by a mask, go to `visit` if they're usable and
-// do overlap the span.
-inline fn scan(
-  tables: Tables,
-  stream: Stream,
-  span: Estimate,
-  blur: F64,
-  pick: fn(Row) -> u8,
-  visit: fn(Estimate),
-) {
-  Stream { runs, last_step, .. } = stream
-  level = tables.level(runs.along)
-  results = last_step.undo(span.blurred(blur).intersection(all_values), span)
-  runs.step.specialize(step => {
-    for fixed in runs.fixed {
-      (start, end) = level.around(step.undo(results, fixed))
-      for at in start..end by row_size {
-        var row = level.row(at).map(value => step.apply(value, fixed))
-        if last_step == :square { row = row.map(value => value.apply(:square)) }
-        if last_step == :root { row = row.map(value => value.apply(:root)) }
-        picked = pick(row.map(value => value.blurred(blur)))
-        if picked == 0 { continue }
-
-        each_bit(u64(picked), k => {
-          if at + k >= end { return }
-          value = last_step.apply(step.apply(level.value(at + k), fixed), fixed)
-          blurred = value.blurred(blur).intersection(all_values)
-          if value.is_usable() and blurred.overlaps(span) { visit(blurred) }
-        })
-      }
-    }
-  })
 }
 
 inline fn each_bit(mask: u64, visit: fn(Int)) {

@@ -42,6 +42,12 @@ pub inline fn Step.apply(self, operand: Estimate, fixed: Estimate) -> Estimate {
   }
 }
 
+// It multiplies in place of dividing by the fixed number, so its result is a little wider.
+pub inline fn Step.apply_quickly(self, operand: Estimate, fixed: Estimate) -> Estimate {
+  if self != :divide { return @apply(operand, fixed) }
+  operand.combine(:multiply, Estimate { low: 1.0, high: 1.0 }.combine(:divide, fixed))
+}
+
 // Returns a span that an operand has to overlap, if its result is to overlap `results`.
 pub inline fn Step.undo(self, results: Estimate, fixed: Estimate) -> Estimate {
   span = results.loosened()

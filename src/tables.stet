@@ -30,15 +30,18 @@ type Form = unary(Unary, LevelId) | binary(Binary, LevelId, LevelId)
 // the other operand.
 pub data Runs { step: Step, along: LevelId, fixed: List<Estimate> }
 
+// The operands from `start` up to `end` in one of some runs.
+pub data Piece { run: u32, start: u32, end: u32 }
+
 // A form's expressions are numbered from `first`, in order of their left operand's position and
 // then their right one's. That's `per_run` from one run to the next, and `per_entry` along a run.
 data Numbering { first: Int, per_run: Int, per_entry: Int }
 
 data Block { runs: Runs, numbering: Numbering }
 
-// Some expressions of one length, as runs along a whole level and then a step with no other
+// Some of a level's expressions, as runs along a whole level and then a step with no other
 // operand.
-pub data Stream { length: Int, runs: Runs, last_step: Step }
+pub data Stream { id: LevelId, runs: Runs, last_step: Step }
 
 // How many entries of an existing level go to each job. It only affects the speed.
 pub type ShardSize = Int where it >= 1
@@ -92,24 +95,23 @@ pub inline fn Tables.level(self, id: LevelId) -> read Level {
 // Returns streams that have all of a level's entries, and many repeats if it isn't whole. The
 // levels that are two symbols shorter have to be whole.
 pub fn Tables.streams(self, id: LevelId) -> List<Stream> {
-  length = id.length
   if @is_whole(id) {
     runs = Runs { step: :keep, along: id, fixed: no_operand }
-    return [Stream { length, runs, last_step: :keep }]
+    return [Stream { id, runs, last_step: :keep }]
   }
 
   var streams = List<Stream>()
   for form in forms_of(id) {
     runs = @runs_of(form)
     if @is_whole(runs.along) {
-      streams.push(Stream { length, runs, last_step: :keep })
+      streams.push(Stream { id, runs, last_step: :keep })
       continue
     }
 
     for inner in forms_of(runs.along) {
       // A square and a root cancel, which leaves a value that's already known.
       if inner is :unary(operation, _) and Step.of_unary(operation) != runs.step { continue }
-      streams.push(Stream { length, runs: @runs_of(inner), last_step: runs.step })
+      streams.push(Stream { id, runs: @runs_of(inner), last_step: runs.step })
     }
   }
 
@@ -253,28 +255,45 @@ fn cuts_of(previous: Level, shard_size: ShardSize) -> List<F64> {
   cuts
 }
 
+// Adds the pieces of the runs along `level` that have every result that overlaps the span, and a
+// few that don't.
+pub simd fn Runs.add_pieces(self, edit pieces: List<Piece>, level: Level, span: Estimate) {
+  simd512.enable()
+  var firsts = List.filled(@fixed.size, u32(0)), lasts = List.filled(@fixed.size, u32(0))
+  @step.specialize(step => {
+    for run, fixed in @fixed {
+      (firsts[run], lasts[run]) = level.buckets(step.undo(span, fixed))
+    }
+  })
+
+  var count = pieces.size
+  pieces.grow_by(@fixed.size, Piece { run: 0, start: 0, end: 0 })
+  for run in 0..@fixed.size {
+    (start, end) = (level.bucket_start(firsts[run]), level.bucket_start(lasts[run]))
+    pieces[count] = Piece { run: u32(run), start, end }
+    count += Int(start < end)
+  }
+
+  pieces.truncate(count)
+}
+
 // Works out every candidate that overlaps the span, and a few that don't.
 simd fn Tables.candidates_around(self, blocks: [Block], span: Estimate) -> Candidates {
   simd512.enable()
-  var ranges = List<(u32, u32)>(), total = 0
+  var pieces = List<Piece>(), bounds: List<Int> = [0]
   for block in blocks {
-    level = @level(block.runs.along)
-    block.runs.step.specialize(step => {
-      for fixed in block.runs.fixed {
-        (start, end) = level.around(step.undo(span, fixed))
-        ranges.push((u32(start), u32(end)))
-        total += end - start
-      }
-    })
+    block.runs.add_pieces(edit pieces, @level(block.runs.along), span)
+    bounds.push(pieces.size)
   }
 
-  // A run's last row may reach past its end, and the next run then writes over that part.
-  var candidates = Candidates.new(total + row_size), count = 0, next_range = 0
-  for Block { runs, numbering } in blocks {
+  // A piece's last row may reach past its end, and the next piece then writes over that part.
+  total = pieces.sum(piece => Int(piece.end - piece.start))
+  var candidates = Candidates.new(total + row_size), count = 0
+  for index, Block { runs, numbering } in blocks {
     level = @level(runs.along)
     runs.step.specialize(step => {
-      for run, fixed in runs.fixed {
-        (start, end) = ranges[next_range + run]
+      for Piece { run, start, end } in pieces[bounds[index]..bounds[index + 1]] {
+        fixed = runs.fixed[run]
         for at in Int(start)..Int(end) by row_size {
           row = level.row(at)
           recipe = numbering.recipe(run, at)
@@ -288,8 +307,6 @@ simd fn Tables.candidates_around(self, blocks: [Block], span: Estimate) -> Candi
         count += end - start
       }
     })
-
-    next_range += runs.fixed.size
   }
 
   candidates.truncate(total)
