@@ -4,8 +4,8 @@ fn near(value: F64, recipe: Int) -> (Estimate, Int) { (Estimate.around(value), r
 
 fn candidates(items: [(Estimate, Int)]) -> Candidates {
   Candidates {
-    lows: items.map(((value, _)) => value.low),
-    highs: items.map(((value, _)) => value.high),
+    lows: items.map(((value, _)) => value.low.bits()),
+    highs: items.map(((value, _)) => value.high.bits()),
     recipes: items.map(((_, recipe)) => u32(recipe)),
   }
 }
@@ -17,7 +17,7 @@ fn kept(items: [(Estimate, Int)], span: Estimate = everything) -> List<Int> {
 test "an entry gives back its estimate" {
   value = Estimate.around(each(0.001, 1.0, 9.5, 1e6))
   entry = candidates([(value, 1)]).new_values(everything)[0]
-  expect Estimate.of_width(entry.low, entry.width) == value
+  expect entry.value() == value
 }
 
 test "the first recipe is kept for each new value, in order of value" {
@@ -47,7 +47,7 @@ test "estimates that overlap through others are one value, in any order" (ranges
   // Each range covers up to 8 floats, from one of the first 256 above 1.
   items = List.filled_by(ranges.size, at => {
     (start, width) = ranges[at]
-    (Estimate.of_width(1.0 + F64(start) * F64.epsilon(), u32(width % 8)), at + 1)
+    (Estimate.of_bits(1.0.bits() + u64(start), u32(width % 8)), at + 1)
   })
 
   var expected = List<Int>(), reach = 0.0

@@ -146,7 +146,7 @@ fn Tables.entries_in(self, spans: [Estimate], blocks: [Block], margin: F64) -> L
   reach = searched[0].hull(searched[searched.size - 1])
   if candidates.longest_chain(reach) > margin / 2.0 { return none }
   candidates.new_values(reach).into_filtered(entry => {
-    value = Estimate.of_width(entry.low, entry.width)
+    value = entry.value()
     spans.get(spans.partition_point(span => span.high < value.low)) is some(span)
       and span.overlaps(value)
   })

@@ -30,7 +30,7 @@ type Shift = Int where 0 <= it <= fraction_bits
 // row at its end, so that a loop can read whole rows.
 pub type Level {
   pub readonly size: Size,
-  pub readonly lows: List<F64>,
+  pub readonly lows: List<u64>,
   pub readonly widths: List<u32>,
   recipes: List<u32>,
   // A value's bucket comes from the bits of its float, without the last `shift` of them.
@@ -46,7 +46,7 @@ pub fn Level.new(shards: [List<Entry>]) -> Level {
     bounds.push(size)
   }
 
-  lows = column(shards, bounds, 0.0, entry => entry.low)
+  lows = column(shards, bounds, u64(0), entry => entry.low)
   bucket_bits = min(u64(size / 8).bit_width(), most_bucket_bits)
   shift = Shift(fraction_bits - bucket_bits)
   Level {
@@ -59,13 +59,13 @@ pub fn Level.new(shards: [List<Entry>]) -> Level {
   }
 }
 
-pub inline fn Level.value(self, at: Int) -> Estimate { Estimate.of_width(@lows[at], @widths[at]) }
+pub inline fn Level.value(self, at: Int) -> Estimate { Estimate.of_bits(@lows[at], @widths[at]) }
 
 pub inline fn Level.row(self, at: Int) -> Row {
   (lows, widths) = (@lows[at..at + row_size], @widths[at..at + row_size])
   var row = Row { lows: [0.0; row_size], highs: [0.0; row_size] }
   for k in 0..row_size {
-    value = Estimate.of_width(lows[k], widths[k])
+    value = Estimate.of_bits(lows[k], widths[k])
     (row.lows[k], row.highs[k]) = (value.low, value.high)
   }
 
@@ -104,28 +104,32 @@ pub inline fn Level.bucket_start(self, bucket: u32) -> u32 { @bucket_starts[buck
 // Returns the range of positions of just the entries that overlap the span.
 pub inline fn Level.overlapping(self, span: Estimate) -> (Int, Int) {
   (first, last) = @around(span)
-  var start = first + @lows[first..last].partition_point(low => low < span.low)
+  var start = first + @lows[first..last].partition_point(low => F64.from_bits(low) < span.low)
   var end = start
   if start > first and @value(start - 1).high >= span.low { start -= 1 }
-  while end < last and @lows[end] <= span.high { end += 1 }
+  while end < last and @value(end).low <= span.high { end += 1 }
   (start, end)
 }
 
 inline fn bucket_of(value: F64, shift: Shift) -> u32 {
   above = if value > index_floor { value } else { index_floor }
   inside = if above < index_ceiling { above } else { index_ceiling }
-  u32.wrap((inside.bits() -% index_floor.bits()) >> shift)
+  bucket_of_bits(inside.bits(), shift)
+}
+
+inline fn bucket_of_bits(bits: u64, shift: Shift) -> u32 {
+  u32.wrap((bits -% index_floor.bits()) >> shift)
 }
 
 // Item n is the number of entries whose low ends are in buckets before the nth.
-fn bucket_starts(lows: [F64], shift: Shift) -> List<u32> {
+fn bucket_starts(lows: [u64], shift: Shift) -> List<u32> {
   var starts = List.filled((index_octaves << (fraction_bits - shift)) + 2, u32(0))
   jobs = lows.size / entries_per_job + 1
   starts.parallel_chunks(starts.size.ceil_div(jobs), (first, edit part) => {
-    start = lows.partition_point(low => bucket_of(low, shift) < first)
-    end = lows.partition_point(low => bucket_of(low, shift) < first + part.size - 1)
+    start = lows.partition_point(low => bucket_of_bits(low, shift) < first)
+    end = lows.partition_point(low => bucket_of_bits(low, shift) < first + part.size - 1)
     for at in start..end {
-      part[Int(bucket_of(lows[at], shift)) + 1 - first] = u32(at + 1)
+      part[Int(bucket_of_bits(lows[at], shift)) + 1 - first] = u32(at + 1)
     }
 
     var before = u32(start)

@@ -1,6 +1,7 @@
 // Spreads the numbers over the whole range of values. Each entry is as wide as one can be.
 fn level_of(numbers: [u16]) -> Level {
-  entries = numbers.map(n => Entry { low: value_of(n), width: u32.max_value(), recipe: u32(n) })
+  entries =
+    numbers.map(n => Entry { low: value_of(n).bits(), width: u32.max_value(), recipe: u32(n) })
   Level.new(entries.chunks(3).map(shard => copy shard))
 }
 
@@ -27,7 +28,7 @@ test "the index finds the entries that overlap a span" (numbers: Set<u16>, a: u1
 }
 
 test "an entry is found from the bucket after its own" {
-  level = Level.new([[Entry { low: 1.9999999, width: u32.max_value(), recipe: 1 }]])
+  level = Level.new([[Entry { low: 1.9999999.bits(), width: u32.max_value(), recipe: 1 }]])
   expect level.overlapping(Estimate { low: 2.0, high: 2.0 }) == (0, 1)
 }
 

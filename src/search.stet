@@ -24,7 +24,7 @@ pub data Formula { left: Expression, right: Expression, measures: Measures }
 
 // How the work is divided. It only affects the speed.
 pub data Tuning {
-  shard_size: ShardSize = 1024,
+  shard_size: ShardSize = 512,
   marks_per_shard: Int = 700_000,
   // The length of the first formulas to be found by the sieve, if not the usual one.
   sift_from: Int? = none,

@@ -78,11 +78,11 @@ fn shards_of(tables: Tables, at: Int, pass: Pass, goal: Goal, marks_per_shard: I
 
   family = pass.marked_family
   guide = tables.level(LevelId { family, length: tables.whole_length(family) })
-  first = guide.lows[..guide.size].partition_point(low => low < goal.sides.low)
+  first = guide.lows[..guide.size].partition_point(low => low < goal.sides.low.bits())
   var cuts: List<F64> = [goal.sides.low]
   if first < guide.size {
     for cut in 1..count {
-      cuts.push(guide.lows[first + (guide.size - first) * cut / count])
+      cuts.push(guide.value(first + (guide.size - first) * cut / count).low)
     }
   }
 

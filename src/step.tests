@@ -1,7 +1,7 @@
 type Thousandths = Int where 1 <= it <= 1_000_000_000
 
 fn blurred(number: Thousandths, width: u16) -> Estimate {
-  Estimate.of_width(F64(number) / 1000.0, u32(width))
+  Estimate.of_bits((F64(number) / 1000.0).bits(), u32(width))
 }
 
 test "a step is the operation that it's made from" {

@@ -250,7 +250,7 @@ fn Tables.build(self, id: LevelId) -> Level {
 // so no shard needs to look at its neighbors.
 fn cuts_of(previous: Level, shard_size: ShardSize) -> List<F64> {
   var cuts: List<F64> = [all_values.low]
-  for at in shard_size..previous.size by shard_size { cuts.push(previous.lows[at]) }
+  for at in shard_size..previous.size by shard_size { cuts.push(previous.value(at).low) }
   cuts.push(all_values.high)
   cuts
 }
