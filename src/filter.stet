@@ -10,11 +10,14 @@ pub const group_size = 16
 // With this many, which include repeats, about one test in 200 is a false alarm.
 const keys_per_word = 2
 
+// Up to this size a filter is as quick as can be, so it may as well be sparser.
+const free_words = 8192
+
 pub type Filter { words: List<u32>, multiplier: u32 } where 1 <= words.size <= 1 << 30
 
 // Filters with different seeds make different mistakes.
 pub fn Filter.new(keys: Int, seed: Int) -> Filter {
-  word_bits = max(u64(keys / keys_per_word).bit_width(), 6)
+  word_bits = u64(max(keys / keys_per_word, min(keys * 2, free_words - 1))).bit_width()
   Filter {
     words: List.filled(1 << word_bits, u32(0)),
     multiplier: [u32(0x9e37_79b1), 0x85eb_ca6b, 0xc2b2_ae35][seed],

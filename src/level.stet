@@ -84,6 +84,11 @@ pub inline fn Row.map(self, change: fn(Estimate) -> Estimate) -> Row {
   row
 }
 
+pub inline fn Level.prefetch(self, at: Int) {
+  @lows.prefetch(at)
+  @widths.prefetch(at)
+}
+
 pub fn Level.recipe(self, at: Int) -> Int { @recipes[at] }
 
 pub fn Level.values(self) -> List<Estimate> { List.filled_by(@size, at => @value(at)) }

@@ -1,28 +1,38 @@
 // Works out a stream's values in one shard of the number line, a batch at a time, as 32-bit keys.
 //
 // The line is cut into tiny cells, and a value's key is the number of its cell. So two values can
-// only overlap if they have the same key, or if one of them straddles cells, which is rare.
+// only meet if they have the same key, or if one of them straddles cells, which is rare. For speed,
+// a value is worked out as a single float, with a bound on how many floats away the truth may be.
 import cpu/simd512
 import ./estimate { Estimate, all_values }
 import ./filter { group_size }
 import ./level { Level, row_size }
+import ./step { Step }
 import ./tables { Piece, Stream }
 
-// The key of every value that straddles cells. Now and then it's a cell's own key too.
+// The key of every value that may straddle cells. Now and then it's a cell's own key too.
 pub const straddling: u32 = 0
 
 // It's small enough for a batch to stay in the nearest cache.
 const batch_size = 1024
 
+// Whole numbers and halves are very common, and would all be on the edge of a cell. So the edges
+// are moved by this many floats, which has no pattern.
+const edge_offset: u64 = 0x9_e377_9b97_f4a7
+
+// A relative error of one epsilon is up to two floats. The third covers what's of the second order,
+// unless the error is so large that the value straddles anyway.
+const floats_per_epsilon = 3.0
+
+// The roundings of two steps add less error than this many floats of an operand's width would.
+const rounding_width = 4
+
 // A cell has the floats whose bits differ only in this many of the last ones.
-type CellBits = Int where 0 <= it <= 52
+pub type CellBits = Int where 0 <= it <= 46
 
-// Whole numbers and halves are very common, and would all be on the edge of a cell. So every value
-// is first moved by this much, which is no simple fraction.
-const offset = 0.5772156649015329
-
-// Says which values are wanted, and how they're turned into keys. Each is first blurred by `blur`.
-pub type View { span: Estimate, blur: F64, blurred_offset: Estimate, cell_bits: CellBits }
+// Says which values are wanted, and how they're turned into keys. A value is wanted if it's in the
+// span, and it counts as being in every cell that's within `blur` of it.
+pub data View { span: Estimate, blur: F64, cell_bits: CellBits } where span.low >= 0.5
 
 // An origin counts a stream's values, run after run.
 pub type Batch {
@@ -34,41 +44,18 @@ pub type Batch {
   next_piece: Int,
 }
 
-// Its cells are wide enough for few values to straddle, even once they're blurred by `tolerance`.
-pub fn View.new(span: Estimate, tolerance: F64) -> View {
-  floats = (tolerance / span.low / F64.epsilon()).to_int_clamped(128, 1 << 40)
-  View {
-    span,
-    blur: 0.0,
-    blurred_offset: Estimate { low: offset, high: offset },
-    cell_bits: CellBits(u64(floats).bit_width() + 9),
-  }
-}
-
-pub fn View.blurred(self, tolerance: F64) -> View {
-  reach = tolerance * (1.0 + 4.0 * F64.epsilon()) + F64.epsilon()
-  View {
-    ..self,
-    blur: tolerance,
-    blurred_offset: Estimate { low: offset - reach, high: offset + reach },
-  }
-}
-
-// Returns the key of the first cell that a positive value overlaps, and how many cells it does. The
-// value has already been blurred.
-pub fn View.cells(self, value: Estimate) -> (u32, Int) {
-  (first, last) = (@cell(value.low + offset), @cell(value.high + offset))
+// Returns the key of the first cell that a positive span overlaps, and how many cells it does.
+pub fn cells(span: Estimate, cell_bits: CellBits) -> (u32, Int) {
+  first = (span.low.bits() + edge_offset) >> cell_bits
+  last = (span.high.bits() + edge_offset) >> cell_bits
   (u32.wrap(first), Int(last - first) + 1)
 }
 
-// Rounding never swaps the order of two numbers, so the sums needn't be widened.
-inline fn View.key(self, value: Estimate) -> u32 {
-  first = @cell(value.low + @blurred_offset.low)
-  last = @cell(value.high + @blurred_offset.high)
-  u32.wrap(if first == last { first } else { u64(straddling) })
+// Counts the floats that a distance can cover, anywhere from `least` up. Beyond the widest cell,
+// their number makes no difference.
+pub fn floats_in(distance: F64, least: F64) -> Int {
+  (distance / least / F64.epsilon() * floats_per_epsilon).ceil().to_int_clamped(0, 1 << 50)
 }
-
-inline fn View.cell(self, moved: F64) -> u64 { moved.bits() >> @cell_bits }
 
 pub fn Batch.new() -> Batch {
   room = batch_size + 2 * group_size
@@ -83,21 +70,24 @@ pub fn Batch.new() -> Batch {
 
 // Gets ready for a stream, which runs along `level`.
 pub fn Batch.start(edit self, stream: Stream, level: Level, view: View) {
-  results = stream.last_step.undo(view.span.blurred(view.blur).intersection(all_values), view.span)
   @pieces.clear()
-  stream.runs.add_pieces(edit @pieces, level, results)
+  stream.runs.add_pieces(edit @pieces, level, before_last_step(stream, view))
   @next_piece = 0
 }
 
-// Moves on to the stream's next values, and returns false if there are none. All that overlap the
-// view's span will come, among others that may be nonsense.
+fn before_last_step(stream: Stream, view: View) -> Estimate {
+  stream.last_step.undo(view.span, view.span)
+}
+
+// Moves on to the stream's next values, and returns false if there are none. All that are wanted
+// will come, among others whose keys may be nonsense.
 pub simd fn Batch.advance(edit self, stream: Stream, level: Level, view: View) -> Bool {
   simd512.enable()
   stream.runs.step.specialize(step => {
     match stream.last_step {
-      :square => @fill(stream, level, view, (x, n) => step.apply_quickly(x, n).apply(:square))
-      :root => @fill(stream, level, view, (x, n) => step.apply_quickly(x, n).apply(:root))
-      else => @fill(stream, level, view, (x, n) => step.apply_quickly(x, n))
+      :square => @fill(stream, level, view, step, :square)
+      :root => @fill(stream, level, view, step, :root)
+      else => @fill(stream, level, view, step, :keep)
     }
   })
 
@@ -109,23 +99,42 @@ inline fn Batch.fill(
   stream: Stream,
   level: Level,
   view: View,
-  compute: fn(Estimate, Estimate) -> Estimate,
+  step: Step,
+  last_step: Step,
 ) {
+  least = before_last_step(stream, view).low
+  blur = u64(floats_in(view.blur, view.span.low))
   edit all_keys = @keys[..batch_size + row_size]
   edit all_origins = @origins[..batch_size + row_size]
-  var size: Size = 0, next = @next_piece
+  var size = 0, next = @next_piece
   while next < @pieces.size {
     Piece { run, start, end } = @pieces[next]
     fixed = stream.runs.fixed[run]
+    if @pieces.get(next + 4) is some(later) { level.prefetch(later.start) }
+
+    // The truth is within `spread` floats for each float of the operand's width, and `slack` more.
+    magnification = step.magnification(fixed.high, least) * last_step.magnification(0.0, least)
+    spread = u32(u32((magnification * floats_per_epsilon).to_int_clamped(0, 1 << 30)) + 1)
+    slack = (fixed.width() +% rounding_width) *% u64(spread) +% blur
+
     var origins = [u32(0); row_size], at = Int(start)
     for k in 0..row_size {
       origins[k] = run *% u32.wrap(level.size) +% start +% u32.wrap(k)
     }
 
     while at < end and size < batch_size {
-      row = level.row(at)
+      (lows, widths) = (level.lows[at..at + row_size], level.widths[at..at + row_size])
+      level.prefetch(min(at + 256, end))
       var keys = [u32(0); row_size]
-      for k in 0..row_size { keys[k] = view.key(compute(row.value(k), fixed)) }
+      for k in 0..row_size {
+        inner = step.approximate(F64.from_bits(lows[k]), fixed.low)
+        bits = last_step.approximate(inner, 0.0).bits()
+        error = u64(widths[k]) * u64(spread)
+        first = (bits +% (edge_offset -% slack) -% error) >> view.cell_bits
+        last = (bits +% (edge_offset +% slack) +% error) >> view.cell_bits
+        keys[k] = u32.wrap(if first == last { first } else { u64(straddling) })
+      }
+
       all_keys[size..size + row_size].copy_from(keys)
       all_origins[size..size + row_size].copy_from(origins)
       for k in 0..row_size { origins[k] +%= row_size }
@@ -151,13 +160,13 @@ pub fn Batch.keys(self) -> [u32] { @keys[..@size] }
 // The same, and then some stale keys to fill the last group.
 pub fn Batch.key_groups(self) -> [u32] { @keys[..@size.round_up(group_size)] }
 
-// Works one of the values out again, blurred, if it's usable and overlaps the view's span.
+// Works one of the values out as the tables do, and blurs it. Returns none if it isn't wanted.
 pub fn Batch.value(self, at: Int, stream: Stream, level: Level, view: View) -> Estimate? {
   if at >= @size { return none }
   origin = @origins[at]
   fixed = stream.runs.fixed[origin / u32(level.size)]
   inner = stream.runs.step.apply(level.value(origin % u32(level.size)), fixed)
   value = stream.last_step.apply(inner, fixed)
-  blurred = value.blurred(view.blur).intersection(all_values)
-  if value.is_usable() and blurred.overlaps(view.span) { blurred } else { none }
+  if not (inner.is_usable() and value.is_usable() and value.overlaps(view.span)) { return none }
+  value.blurred(view.blur).intersection(all_values)
 }

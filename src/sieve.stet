@@ -8,7 +8,7 @@ import parallel
 import cpu/simd512
 import ./estimate { Estimate, all_values }
 import ./filter { Filter, group_size }
-import ./scan { Batch, View, straddling }
+import ./scan { Batch, CellBits, View, cells, floats_in, straddling }
 import ./tables { Family, LevelId, Stream, Tables, usual_size }
 
 // A place where a left side and a right side from these levels may be within the tolerance.
@@ -21,13 +21,16 @@ pub data Goal { shortest: Int, longest: Int, limit: Int, sides: Estimate, tolera
 // One family's levels are marked, and the other's, which are at least as long, are tested.
 data Pass { marked_family: Family, marked: List<Stream>, tested: List<Stream> }
 
-data Shard { pass: Int, span: Estimate, marks: Int }
+data Shard { pass: Int, span: Estimate, marks: Int, tests: Int }
 
 // A value that got through a filter.
 data Suspect { value: Estimate, id: LevelId }
 
 // So many values meet that sifting them is no use, as when the size is pi to 16 digits.
 pub type Crowded {}
+
+// About how many floats a value's error covers, on average.
+const usual_error = 1000.0
 
 const most_spots_in_shard = 2000
 
@@ -73,8 +76,8 @@ fn streams_of(tables: Tables, family: Family, shortest: Int, longest: Int) -> Li
 // A family's levels are all spread in much the same way, so its longest whole one gives the cuts.
 fn shards_of(tables: Tables, at: Int, pass: Pass, goal: Goal, marks_per_shard: Int) -> List<Shard> {
   marks = value_count(tables, pass.marked) * 3 / 4
-  work = marks + value_count(tables, pass.tested)
-  count = max(marks / marks_per_shard + 1, min(work / 100_000, 8))
+  tests = value_count(tables, pass.tested) * 3 / 4
+  count = max(marks / marks_per_shard + 1, min((marks + tests) / 100_000, 8))
 
   family = pass.marked_family
   guide = tables.level(LevelId { family, length: tables.whole_length(family) })
@@ -92,6 +95,7 @@ fn shards_of(tables: Tables, at: Int, pass: Pass, goal: Goal, marks_per_shard: I
     pass: at,
     span: Estimate { low: cuts[cut], high: cuts[cut + 1] },
     marks: marks / (cuts.size - 1),
+    tests: tests / (cuts.size - 1),
   })
 }
 
@@ -99,11 +103,21 @@ fn value_count(tables: Tables, streams: [Stream]) -> Int {
   streams.sum(stream => stream.runs.fixed.size * tables.level(stream.runs.along).size)
 }
 
+// Narrow cells make more values straddle, and wide ones make more share a cell by chance. This
+// balances the two.
+fn cell_bits_for(shard: Shard, tolerance: F64) -> CellBits {
+  blur = F64(floats_in(tolerance, shard.span.low)) * F64(shard.marks) / F64(shard.tests + 1)
+  spacing = F64(shard.span.width()) / F64(shard.marks + 1)
+  CellBits((((usual_error + 4.0 * blur) * spacing).log2() / 2.0).round().to_int_clamped(16, 46))
+}
+
 // Each side in turn is narrowed to what may meet the other. The marked side's values are blurred by
 // the tolerance, so to meet is to overlap.
 fn spots_in(shard: Shard, pass: Pass, tables: Tables, goal: Goal) -> List<Spot> {
-  sharp = View.new(shard.span, goal.tolerance)
-  blurred = sharp.blurred(goal.tolerance)
+  cell_bits = cell_bits_for(shard, goal.tolerance)
+  sharp = View { span: shard.span, blur: 0.0, cell_bits }
+  nearby = shard.span.blurred(goal.tolerance).intersection(goal.sides)
+  blurred = View { span: nearby, blur: goal.tolerance, cell_bits }
   var batch = Batch.new()
   marks = marked_filter(edit batch, tables, pass.marked, blurred, shard.marks)
   tested = sift(edit batch, tables, pass.tested, sharp, marks)
@@ -150,7 +164,6 @@ simd fn find_straddling(keys: [u32], edit found: List<u16>) {
 }
 
 fn filter_of(suspects: [Suspect], view: View, seed: Int) -> Filter {
-  // It's small, so it can afford to be sparse.
   var filter = Filter.new(suspects.size * 2, seed)
   filter.add(straddling)
   for suspect in suspects { mark(edit filter, view, suspect.value) }
@@ -158,12 +171,12 @@ fn filter_of(suspects: [Suspect], view: View, seed: Int) -> Filter {
 }
 
 fn mark(edit filter: Filter, view: View, value: Estimate) {
-  (first, count) = view.cells(value)
+  (first, count) = cells(value, view.cell_bits)
   filter.add_range(first, count)
 }
 
 fn may_overlap(filter: Filter, view: View, value: Estimate) -> Bool {
-  (first, count) = view.cells(value)
+  (first, count) = cells(value, view.cell_bits)
   filter.has_any(first, count)
 }
 

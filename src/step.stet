@@ -42,10 +42,30 @@ pub inline fn Step.apply(self, operand: Estimate, fixed: Estimate) -> Estimate {
   }
 }
 
-// It multiplies in place of dividing by the fixed number, so its result is a little wider.
-pub inline fn Step.apply_quickly(self, operand: Estimate, fixed: Estimate) -> Estimate {
-  if self != :divide { return @apply(operand, fixed) }
-  operand.combine(:multiply, Estimate { low: 1.0, high: 1.0 }.combine(:divide, fixed))
+// The step on plain floats. It multiplies in place of dividing by the fixed number.
+pub inline fn Step.approximate(self, operand: F64, fixed: F64) -> F64 {
+  match self {
+    :add => operand + fixed
+    :subtract => operand - fixed
+    :subtract_from => fixed - operand
+    :multiply => operand * fixed
+    :divide => operand * (1.0 / fixed)
+    :divide_into => fixed / operand
+    :square => operand * operand
+    :root => operand.sqrt()
+    :keep => operand
+  }
+}
+
+// At most how many times the step magnifies its operands' relative errors, if its result is at
+// least `least`. A difference keeps the error of its larger operand, which is at most `fixed` above
+// it.
+pub inline fn Step.magnification(self, fixed: F64, least: F64) -> F64 {
+  match self {
+    :subtract | :subtract_from => 1.0 + fixed * (1.0 / least)
+    :square => 2.0
+    :add | :multiply | :divide | :divide_into | :root | :keep => 1.0
+  }
 }
 
 // Returns a span that an operand has to overlap, if its result is to overlap `results`.

@@ -1,0 +1,54 @@
+import ./tables { Family, LevelId, Tables }
+
+// Checks every key against the estimate that the tables would work out, and returns those
+// estimates.
+fn scanned(stream: Stream, level: Level, view: View) -> List<Estimate> {
+  var batch = Batch.new(), values = List<Estimate>()
+  batch.start(stream, level, view)
+  while batch.advance(stream, level, view) {
+    for at, key in batch.keys() {
+      value = batch.value(at, stream, level, view) else continue
+      expect key == straddling or cells(value, view.cell_bits) == (key, 1)
+      values.push(value)
+    }
+  }
+
+  values
+}
+
+fn every_value(stream: Stream, level: Level, view: View) -> List<Estimate> {
+  stream.runs.fixed
+    .flat_map(n => level.values().map(x => stream.runs.step.apply(x, n)))
+    .filter(inner => inner.is_usable())
+    .map(inner => stream.last_step.apply(inner, inner))
+    .filter(value => value.is_usable() and value.overlaps(view.span))
+    .map(value => value.blurred(view.blur).intersection(all_values))
+}
+
+// The cells are so narrow that many values are near an edge.
+test "a scan has every wanted value, and one that has a key is wholly in that cell" {
+  var tables = Tables.new(each(9.5, 1.0001, 999_999.0), 1000)
+  tables.extend(:size, 4)
+  tables.extend(:numbers, 4)
+  view = each(
+    View { span: Estimate { low: 0.999, high: 2e6 }, blur: 0.0, cell_bits: 9 },
+    View { span: Estimate { low: 1.0, high: 3.0 }, blur: 0.0, cell_bits: 14 },
+    View { span: Estimate { low: 7.0, high: 90.0 }, blur: 1e-9, cell_bits: 24 },
+  )
+
+  for stream in tables.streams(LevelId { family: :size, length: 6 }) {
+    level = tables.level(stream.runs.along)
+    expect scanned(stream, level, view) == every_value(stream, level, view)
+  }
+}
+
+test "few values straddle cells of a usual width, even if they're whole numbers" {
+  var tables = Tables.new(42.0, 1000), batch = Batch.new()
+  tables.extend(:numbers, 5)
+  id = LevelId { family: :numbers, length: 5 }
+  (stream, level) = (tables.streams(id)[0], tables.level(id))
+  view = View { span: Estimate { low: 1.0, high: 2e6 }, blur: 0.0, cell_bits: 20 }
+  batch.start(stream, level, view)
+  expect batch.advance(stream, level, view) and batch.keys().size == batch_size
+  expect batch.keys().count(key => key == straddling) < 5
+}
