@@ -18,9 +18,9 @@ const first_margin = 1e-9
 
 // About how many runs can be searched in the time that it takes to build an entry, to sort a span,
 // and to start a job.
-const searches_per_entry = 4
-const searches_per_span = 5
-const searches_per_job = 8192
+const searches_per_entry = 10
+const searches_per_span = 25
+const searches_per_job = 16_384
 
 // Replaces any earlier excerpts, so that each level has at least the entries that are requested.
 pub fn Tables.provide(edit self, requests: [Request], least_margin: F64 = first_margin) {
@@ -85,7 +85,9 @@ fn spans_needed(
     for runs in excerpt.runs {
       if runs.along != id { continue }
       for span in excerpt.spans {
-        for fixed in runs.fixed { spans.push(runs.step.undo(padded(span, margin), fixed)) }
+        for run in 0..runs.fixed.size {
+          spans.push(runs.step.undo(padded(span, margin), runs.fixed.value(run)))
+        }
       }
     }
   }
@@ -129,7 +131,7 @@ fn Tables.build_excerpts(edit self, excerpts: [Excerpt], margin: F64) -> Bool {
       return false
     }
 
-    @levels[Int(id.family)].push(Level.new(shards))
+    @levels[Int(id.family)].push(Frozen.of(Level.new(shards)))
   }
 
   true
@@ -152,18 +154,31 @@ fn Tables.entries_in(self, spans: [Estimate], blocks: [Block], margin: F64) -> L
   })
 }
 
-fn Tables.add_candidates(self, edit candidates: Candidates, block: Block, spans: [Estimate]) {
+simd fn Tables.add_candidates(self, edit candidates: Candidates, block: Block, spans: [Estimate]) {
+  simd512.enable()
+  simd.enable_gathers()
   Block { runs, numbering } = block
   level = @level(runs.along)
   if level.size == 0 { return }
-  runs.step.specialize(step => {
-    for span in spans {
-      for run, fixed in runs.fixed {
-        (start, end) = level.overlapping(step.undo(span, fixed))
-        for at in start..end {
-          candidates.push(step.apply(level.value(at), fixed), numbering.recipe(run, at))
+  for span in spans {
+    for first_run in 0..runs.fixed.size by row_size {
+      row = runs.fixed.row(first_run)
+      var likely = u8(0)
+      runs.step.specialize(step => {
+        for k in 0..row_size {
+          is_likely = level.presence.may_overlap(step.undo(span, row.value(k)))
+          likely |= if is_likely { u8(1) << k } else { 0 }
         }
-      }
+      })
+
+      each_bit(u64(likely), k => {
+        run = first_run + k
+        if run >= runs.fixed.size { return }
+        (start, end) = level.overlapping(runs.step.undo(span, row.value(k)))
+        for at in start..end {
+          candidates.push(runs.step.apply(level.value(at), row.value(k)), numbering.recipe(run, at))
+        }
+      })
     }
-  })
+  }
 }

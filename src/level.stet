@@ -2,6 +2,7 @@
 import parallel
 import ./entry { Entry }
 import ./estimate { Estimate }
+import ./presence { Presence }
 
 // How many entries a vector loop reads at once.
 pub const row_size = 8
@@ -36,6 +37,7 @@ pub type Level {
   // A value's bucket comes from the bits of its float, without the last `shift` of them.
   shift: Shift,
   bucket_starts: List<u32>,
+  pub readonly presence: Presence,
 }
 
 // Joins shards that are in order. Doing so on all cores shares out the cost of touching new memory.
@@ -47,15 +49,17 @@ pub fn Level.new(shards: [List<Entry>]) -> Level {
   }
 
   lows = column(shards, bounds, u64(0), entry => entry.low)
+  widths = column(shards, bounds, u32(0), entry => entry.width)
   bucket_bits = min(u64(size / 8).bit_width(), most_bucket_bits)
   shift = Shift(fraction_bits - bucket_bits)
   Level {
     size,
-    widths: column(shards, bounds, u32(0), entry => entry.width),
     recipes: column(shards, bounds, u32(0), entry => entry.recipe),
     shift,
     bucket_starts: bucket_starts(lows[..size], shift),
+    presence: Presence.new(size, at => Estimate.of_bits(lows[at], widths[at])),
     lows,
+    widths,
   }
 }
 

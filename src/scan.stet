@@ -109,7 +109,7 @@ inline fn Batch.fill(
   var size = 0, next = @next_piece
   while next < @pieces.size {
     Piece { run, start, end } = @pieces[next]
-    fixed = stream.runs.fixed[run]
+    fixed = stream.runs.fixed.value(run)
     if @pieces.get(next + 4) is some(later) { level.prefetch(later.start) }
 
     // The truth is within `spread` floats for each float of the operand's width, and `slack` more.
@@ -164,7 +164,7 @@ pub fn Batch.key_groups(self) -> [u32] { @keys[..@size.round_up(group_size)] }
 pub fn Batch.value(self, at: Int, stream: Stream, level: Level, view: View) -> Estimate? {
   if at >= @size { return none }
   origin = @origins[at]
-  fixed = stream.runs.fixed[origin / u32(level.size)]
+  fixed = stream.runs.fixed.value(origin / u32(level.size))
   inner = stream.runs.step.apply(level.value(origin % u32(level.size)), fixed)
   value = stream.last_step.apply(inner, fixed)
   if not (inner.is_usable() and value.is_usable() and value.overlaps(view.span)) { return none }

@@ -17,7 +17,7 @@ fn scanned(stream: Stream, level: Level, view: View) -> List<Estimate> {
 }
 
 fn every_value(stream: Stream, level: Level, view: View) -> List<Estimate> {
-  stream.runs.fixed
+  stream.runs.fixed.values()
     .flat_map(n => level.values().map(x => stream.runs.step.apply(x, n)))
     .filter(inner => inner.is_usable())
     .map(inner => stream.last_step.apply(inner, inner))

@@ -6,6 +6,7 @@
 import masks
 import parallel
 import cpu/simd512
+import ./bits { each_bit }
 import ./estimate { Estimate, all_values }
 import ./filter { Filter, group_size }
 import ./scan { Batch, CellBits, View, cells, floats_in, straddling }
@@ -237,12 +238,4 @@ fn swept(take suspects: List<Suspect>, goal: Goal) -> List<Spot> {
   }
 
   spots
-}
-
-inline fn each_bit(mask: u64, visit: fn(Int)) {
-  var rest = mask
-  while rest != 0 {
-    visit(masks.first_set_bit(rest))
-    rest = masks.clear_first_set_bit(rest)
-  }
 }

@@ -9,7 +9,9 @@ import parallel
 
 part excerpts
 
+import cpu/simd
 import cpu/simd512
+import ./bits { each_bit }
 import ./entry { Candidates, Entry, already_known }
 import ./estimate { Estimate, all_values }
 import ./expression { Binary, Digit, Expression, Unary }
@@ -27,8 +29,8 @@ pub data LevelId { family: Family, length: Int }
 type Form = unary(Unary, LevelId) | binary(Binary, LevelId, LevelId)
 
 // A form's expressions, as runs along its longer operand's level: one for each `fixed` value of
-// the other operand.
-pub data Runs { step: Step, along: LevelId, fixed: List<Estimate> }
+// the other operand. A step with no other operand has one run.
+pub data Runs { step: Step, along: LevelId, fixed: Frozen<Level> }
 
 // The operands from `start` up to `end` in one of some runs.
 pub data Piece { run: u32, start: u32, end: u32 }
@@ -48,10 +50,11 @@ pub type ShardSize = Int where it >= 1
 
 // For each family, it has a level for each length from 1 up. Those beyond the family's whole length
 // are excerpts.
-pub type Tables { levels: List<List<Level>>, whole_lengths: [Int; 3], shard_size: ShardSize }
-
-// The one run of a step that has no other operand.
-const no_operand: List<Estimate> = [Estimate { low: 1.0, high: 1.0 }]
+pub type Tables {
+  levels: List<List<Frozen<Level>>>,
+  whole_lengths: [Int; 3],
+  shard_size: ShardSize,
+}
 
 pub fn Tables.new(size: F64, shard_size: ShardSize) -> Tables {
   levels = Family.all.map(family => {
@@ -62,7 +65,7 @@ pub fn Tables.new(size: F64, shard_size: ShardSize) -> Tables {
     }
 
     entries = List.filled_by(values.size, at => Entry.new(Estimate.around(values[at]), at + 1))
-    List.filled(1, Level.new([entries]))
+    List.filled(1, Frozen.of(Level.new([entries])))
   })
 
   Tables { levels, whole_lengths: [1; 3], shard_size }
@@ -76,7 +79,7 @@ pub fn Tables.extend(edit self, family: Family, length: Int) {
   if family != :numbers { @extend(:numbers, length - 2) }
   for next in @whole_length(family) + 1..=length {
     level = @build(LevelId { family, length: next })
-    @levels[Int(family)].push(level)
+    @levels[Int(family)].push(Frozen.of(level))
     @whole_lengths[Int(family)] = next
   }
 }
@@ -96,7 +99,7 @@ pub inline fn Tables.level(self, id: LevelId) -> read Level {
 // levels that are two symbols shorter have to be whole.
 pub fn Tables.streams(self, id: LevelId) -> List<Stream> {
   if @is_whole(id) {
-    runs = Runs { step: :keep, along: id, fixed: no_operand }
+    runs = Runs { step: :keep, along: id, fixed: @one_run() }
     return [Stream { id, runs, last_step: :keep }]
   }
 
@@ -187,15 +190,20 @@ fn forms_of(id: LevelId) -> List<Form> {
   forms
 }
 
+fn Tables.shared(self, id: LevelId) -> Frozen<Level> { @levels[Int(id.family)][id.length - 1] }
+
+// Any level with one entry will do, since its value is ignored.
+fn Tables.one_run(self) -> Frozen<Level> { @shared(LevelId { family: :pi, length: 1 }) }
+
 fn Tables.runs_of(self, form: Form) -> Runs {
   match form {
     :unary(operation, part) => {
-      Runs { step: Step.of_unary(operation), along: part, fixed: no_operand }
+      Runs { step: Step.of_unary(operation), along: part, fixed: @one_run() }
     }
     :binary(operation, left, right) => {
       is_fixed_left = left.length < right.length
       (along, other) = if is_fixed_left { (right, left) } else { (left, right) }
-      Runs { step: Step.of_binary(operation, is_fixed_left), along, fixed: @level(other).values() }
+      Runs { step: Step.of_binary(operation, is_fixed_left), along, fixed: @shared(other) }
     }
   }
 }
@@ -206,7 +214,7 @@ fn Tables.all_runs(self, id: LevelId) -> List<Runs> {
   known = List.filled_by(id.length - 1, at => Runs {
     step: :keep,
     along: LevelId { ..id, length: at + 1 },
-    fixed: no_operand,
+    fixed: @one_run(),
   })
 
   known + forms_of(id).map(form => @runs_of(form))
@@ -259,20 +267,23 @@ fn cuts_of(previous: Level, shard_size: ShardSize) -> List<F64> {
 // few that don't.
 pub simd fn Runs.add_pieces(self, edit pieces: List<Piece>, level: Level, span: Estimate) {
   simd512.enable()
-  var firsts = List.filled(@fixed.size, u32(0)), lasts = List.filled(@fixed.size, u32(0))
+  var count = pieces.size
+  pieces.grow_by(@fixed.size + row_size, Piece { run: 0, start: 0, end: 0 })
   @step.specialize(step => {
-    for run, fixed in @fixed {
-      (firsts[run], lasts[run]) = level.buckets(step.undo(span, fixed))
+    for first_run in 0..@fixed.size by row_size {
+      row = @fixed.row(first_run)
+      var firsts = [u32(0); row_size], lasts = [u32(0); row_size]
+      for k in 0..row_size {
+        (firsts[k], lasts[k]) = level.buckets(step.undo(span, row.value(k)))
+      }
+
+      for k in 0..min(row_size, @fixed.size - first_run) {
+        (start, end) = (level.bucket_start(firsts[k]), level.bucket_start(lasts[k]))
+        pieces[count] = Piece { run: u32.wrap(first_run + k), start, end }
+        count += Int(start < end)
+      }
     }
   })
-
-  var count = pieces.size
-  pieces.grow_by(@fixed.size, Piece { run: 0, start: 0, end: 0 })
-  for run in 0..@fixed.size {
-    (start, end) = (level.bucket_start(firsts[run]), level.bucket_start(lasts[run]))
-    pieces[count] = Piece { run: u32(run), start, end }
-    count += Int(start < end)
-  }
 
   pieces.truncate(count)
 }
@@ -293,7 +304,7 @@ simd fn Tables.candidates_around(self, blocks: [Block], span: Estimate) -> Candi
     level = @level(runs.along)
     runs.step.specialize(step => {
       for Piece { run, start, end } in pieces[bounds[index]..bounds[index + 1]] {
-        fixed = runs.fixed[run]
+        fixed = runs.fixed.value(run)
         for at in Int(start)..Int(end) by row_size {
           row = level.row(at)
           recipe = numbering.recipe(run, at)

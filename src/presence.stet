@@ -1,0 +1,43 @@
+// A bitmap of where a small level has entries. Most searches for a narrow span find nothing, and
+// this says so without a branch.
+import ./estimate { Estimate }
+
+// A level's densest octave has about an eighth of its entries, so this leaves most cells empty.
+const cells_per_entry_in_octave = 16
+
+// A larger level isn't searched often enough to pay for its bitmap.
+const most_entries = 20_000
+
+type Shift = Int where 0 <= it <= 52
+
+// A cell is the bits of a float without the last `shift`. Cells wrap around the bitmap, whose size
+// is a power of two. One is set if an entry is in it or in the next.
+pub type Presence { words: List<u64>, shift: Shift } where 1 <= words.size <= 1 << 20
+
+pub fn Presence.new(count: Int, value: fn(Int) -> Estimate) -> Presence {
+  if count > most_entries { return Presence { words: [u64.max_value()], shift: 0 } }
+  var presence = Presence {
+    words: List.filled(1 << u64(count).bit_width(), u64(0)),
+    shift: Shift(52 - u64(count * cells_per_entry_in_octave).bit_width()),
+  }
+
+  for at in 0..count {
+    entry = value(at)
+    for cell in presence.cell(entry.low) - 1..=presence.cell(entry.high) {
+      presence.words[presence.word(cell)] |= u64(1) << (cell & 63)
+    }
+  }
+
+  presence
+}
+
+// It's never false if an entry overlaps the span.
+pub inline fn Presence.may_overlap(self, span: Estimate) -> Bool {
+  cell = @cell(span.low)
+  is_wide = @cell(span.high) -% cell > 1
+  (span.high > 0.0) & (is_wide | ((@words[@word(cell)] >> (cell & 63)) & 1 != 0))
+}
+
+inline fn Presence.cell(self, value: F64) -> u64 { value.bits() >> @shift }
+
+inline fn Presence.word(self, cell: u64) -> Int { Int.wrap(cell >> 6) & (@words.size - 1) }
