@@ -10,7 +10,7 @@ part of tables
 pub data Request { id: LevelId, spans: List<Estimate> }
 
 // An excerpt that's to be built. Its spans are in order, and more than two margins apart.
-data Excerpt { id: LevelId, spans: List<Estimate>, runs: List<Runs> }
+data Excerpt { id: LevelId, spans: List<Estimate>, sources: List<Source> }
 
 // Whether an entry is kept depends on the estimates that overlap it, and on those that overlap
 // them. So an excerpt looks beyond its spans by this share of the value, or more if it has to.
@@ -41,36 +41,39 @@ fn Tables.plan(edit self, requests: [Request], margin: F64) -> List<Excerpt> {
   for family in Family.all {
     for length in reverse @whole_length(family) + 1..=longest {
       id = LevelId { family, length }
-      runs = @all_runs(id)
-      searches = span_count(id, requests, excerpts) * (run_count(runs) + searches_per_span)
+      sources = known_sources(id) + forms_of(id).map(form => form.source())
+      searches = @span_count(id, requests, excerpts) * (@run_count(sources) + searches_per_span)
       if searches > usual_size(length) * searches_per_entry {
         @extend(family, length)
         break
       }
 
-      spans = merged(spans_needed(id, requests, excerpts, margin), margin)
-      excerpts.push(Excerpt { id, spans, runs })
+      spans = merged(@spans_needed(id, requests, excerpts, margin), margin)
+      excerpts.push(Excerpt { id, spans, sources })
     }
   }
 
   excerpts
 }
 
-fn run_count(all: [Runs]) -> Int { all.sum(runs => runs.fixed.size) }
+fn Tables.run_count(self, sources: [Source]) -> Int {
+  sources.sum(source => @level(source.fixed).size)
+}
 
 // It's the size of what `spans_needed` returns.
-fn span_count(id: LevelId, requests: [Request], longer: [Excerpt]) -> Int {
+fn Tables.span_count(self, id: LevelId, requests: [Request], longer: [Excerpt]) -> Int {
   var count = requests.sum(request => if request.id == id { request.spans.size } else { 0 })
   for excerpt in longer {
-    for runs in excerpt.runs {
-      if runs.along == id { count += runs.fixed.size * excerpt.spans.size }
+    for source in excerpt.sources {
+      if source.along == id { count += @level(source.fixed).size * excerpt.spans.size }
     }
   }
 
   count
 }
 
-fn spans_needed(
+fn Tables.spans_needed(
+  self,
   id: LevelId,
   requests: [Request],
   longer: [Excerpt],
@@ -82,12 +85,10 @@ fn spans_needed(
   }
 
   for excerpt in longer {
-    for runs in excerpt.runs {
-      if runs.along != id { continue }
-      for span in excerpt.spans {
-        for run in 0..runs.fixed.size {
-          spans.push(runs.step.undo(padded(span, margin), runs.fixed.value(run)))
-        }
+    for source in excerpt.sources {
+      if source.along != id { continue }
+      for fixed in @level(source.fixed).values() {
+        for span in excerpt.spans { spans.push(source.step.undo(padded(span, margin), fixed)) }
       }
     }
   }
@@ -121,9 +122,9 @@ inline fn padded(span: Estimate, margin: F64) -> Estimate {
 
 // Returns false if the margin turns out to be too narrow.
 fn Tables.build_excerpts(edit self, excerpts: [Excerpt], margin: F64) -> Bool {
-  for Excerpt { id, spans, runs } in reverse excerpts {
-    blocks = @numbered(id, runs)
-    jobs = spans.chunks(searches_per_job / run_count(runs) + 1).list()
+  for Excerpt { id, spans, sources } in reverse excerpts {
+    blocks = @blocks_of(id)
+    jobs = spans.chunks(searches_per_job / @run_count(sources) + 1).list()
     shards = parallel.map(
       jobs,
       job => @entries_in(job, blocks, margin) else fail NarrowMargin {},
@@ -131,7 +132,7 @@ fn Tables.build_excerpts(edit self, excerpts: [Excerpt], margin: F64) -> Bool {
       return false
     }
 
-    @levels[Int(id.family)].push(Frozen.of(Level.new(shards)))
+    @levels[Int(id.family)].push(Level.new(shards))
   }
 
   true
@@ -154,31 +155,13 @@ fn Tables.entries_in(self, spans: [Estimate], blocks: [Block], margin: F64) -> L
   })
 }
 
-simd fn Tables.add_candidates(self, edit candidates: Candidates, block: Block, spans: [Estimate]) {
-  simd512.enable()
-  simd.enable_gathers()
-  Block { runs, numbering } = block
-  level = @level(runs.along)
-  if level.size == 0 { return }
-  for span in spans {
-    for first_run in 0..runs.fixed.size by row_size {
-      row = runs.fixed.row(first_run)
-      var likely = u8(0)
-      runs.step.specialize(step => {
-        for k in 0..row_size {
-          is_likely = level.presence.may_overlap(step.undo(span, row.value(k)))
-          likely |= if is_likely { u8(1) << k } else { 0 }
-        }
-      })
-
-      each_bit(u64(likely), k => {
-        run = first_run + k
-        if run >= runs.fixed.size { return }
-        (start, end) = level.overlapping(runs.step.undo(span, row.value(k)))
-        for at in start..end {
-          candidates.push(runs.step.apply(level.value(at), row.value(k)), numbering.recipe(run, at))
-        }
-      })
+fn Tables.add_candidates(self, edit candidates: Candidates, block: Block, spans: [Estimate]) {
+  runs = @runs(block.source)
+  var pieces = List<Piece>()
+  runs.add_narrow_pieces(edit pieces, spans)
+  for Piece { run, start, end } in pieces {
+    for at in start..end {
+      candidates.push(runs.value(run, at), block.numbering.recipe(run, at))
     }
   }
 }

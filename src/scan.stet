@@ -6,9 +6,10 @@
 import cpu/simd512
 import ./estimate { Estimate, all_values }
 import ./filter { group_size }
-import ./level { Level, row_size }
+import ./level { row_size }
+import ./runs { Piece }
 import ./step { Step }
-import ./tables { Piece, Stream }
+import ./tables { Stream }
 
 // The key of every value that may straddle cells. Now and then it's a cell's own key too.
 pub const straddling: u32 = 0
@@ -68,10 +69,10 @@ pub fn Batch.new() -> Batch {
   }
 }
 
-// Gets ready for a stream, which runs along `level`.
-pub fn Batch.start(edit self, stream: Stream, level: Level, view: View) {
+// Gets ready for a stream.
+pub fn Batch.start(edit self, stream: Stream, view: View) {
   @pieces.clear()
-  stream.runs.add_pieces(edit @pieces, level, before_last_step(stream, view))
+  stream.runs.add_pieces(edit @pieces, before_last_step(stream, view))
   @next_piece = 0
 }
 
@@ -81,27 +82,21 @@ fn before_last_step(stream: Stream, view: View) -> Estimate {
 
 // Moves on to the stream's next values, and returns false if there are none. All that are wanted
 // will come, among others whose keys may be nonsense.
-pub simd fn Batch.advance(edit self, stream: Stream, level: Level, view: View) -> Bool {
+pub simd fn Batch.advance(edit self, stream: Stream, view: View) -> Bool {
   simd512.enable()
   stream.runs.step.specialize(step => {
     match stream.last_step {
-      :square => @fill(stream, level, view, step, :square)
-      :root => @fill(stream, level, view, step, :root)
-      else => @fill(stream, level, view, step, :keep)
+      :square => @fill(stream, view, step, :square)
+      :root => @fill(stream, view, step, :root)
+      else => @fill(stream, view, step, :keep)
     }
   })
 
   @size > 0
 }
 
-inline fn Batch.fill(
-  edit self,
-  stream: Stream,
-  level: Level,
-  view: View,
-  step: Step,
-  last_step: Step,
-) {
+inline fn Batch.fill(edit self, stream: Stream, view: View, step: Step, last_step: Step) {
+  level = stream.runs.along
   least = before_last_step(stream, view).low
   blur = u64(floats_in(view.blur, view.span.low))
   edit all_keys = @keys[..batch_size + row_size]
@@ -161,12 +156,11 @@ pub fn Batch.keys(self) -> [u32] { @keys[..@size] }
 pub fn Batch.key_groups(self) -> [u32] { @keys[..@size.round_up(group_size)] }
 
 // Works one of the values out as the tables do, and blurs it. Returns none if it isn't wanted.
-pub fn Batch.value(self, at: Int, stream: Stream, level: Level, view: View) -> Estimate? {
+pub fn Batch.value(self, at: Int, stream: Stream, view: View) -> Estimate? {
   if at >= @size { return none }
-  origin = @origins[at]
-  fixed = stream.runs.fixed.value(origin / u32(level.size))
-  inner = stream.runs.step.apply(level.value(origin % u32(level.size)), fixed)
-  value = stream.last_step.apply(inner, fixed)
+  run_size = u32(stream.runs.along.size)
+  inner = stream.runs.value(@origins[at] / run_size, @origins[at] % run_size)
+  value = stream.last_step.apply(inner, inner)
   if not (inner.is_usable() and value.is_usable() and value.overlaps(view.span)) { return none }
   value.blurred(view.blur).intersection(all_values)
 }

@@ -2,12 +2,12 @@ import ./tables { Family, LevelId, Tables }
 
 // Checks every key against the estimate that the tables would work out, and returns those
 // estimates.
-fn scanned(stream: Stream, level: Level, view: View) -> List<Estimate> {
+fn scanned(stream: Stream, view: View) -> List<Estimate> {
   var batch = Batch.new(), values = List<Estimate>()
-  batch.start(stream, level, view)
-  while batch.advance(stream, level, view) {
+  batch.start(stream, view)
+  while batch.advance(stream, view) {
     for at, key in batch.keys() {
-      value = batch.value(at, stream, level, view) else continue
+      value = batch.value(at, stream, view) else continue
       expect key == straddling or cells(value, view.cell_bits) == (key, 1)
       values.push(value)
     }
@@ -16,9 +16,9 @@ fn scanned(stream: Stream, level: Level, view: View) -> List<Estimate> {
   values
 }
 
-fn every_value(stream: Stream, level: Level, view: View) -> List<Estimate> {
+fn every_value(stream: Stream, view: View) -> List<Estimate> {
   stream.runs.fixed.values()
-    .flat_map(n => level.values().map(x => stream.runs.step.apply(x, n)))
+    .flat_map(n => stream.runs.along.values().map(x => stream.runs.step.apply(x, n)))
     .filter(inner => inner.is_usable())
     .map(inner => stream.last_step.apply(inner, inner))
     .filter(value => value.is_usable() and value.overlaps(view.span))
@@ -37,18 +37,17 @@ test "a scan has every wanted value, and one that has a key is wholly in that ce
   )
 
   for stream in tables.streams(LevelId { family: :size, length: 6 }) {
-    level = tables.level(stream.runs.along)
-    expect scanned(stream, level, view) == every_value(stream, level, view)
+    expect scanned(stream, view) == every_value(stream, view)
   }
 }
 
 test "few values straddle cells of a usual width, even if they're whole numbers" {
   var tables = Tables.new(42.0, 1000), batch = Batch.new()
   tables.extend(:numbers, 5)
-  id = LevelId { family: :numbers, length: 5 }
-  (stream, level) = (tables.streams(id)[0], tables.level(id))
+  streams = tables.streams(LevelId { family: :numbers, length: 5 })
+  stream = streams[0]
   view = View { span: Estimate { low: 1.0, high: 2e6 }, blur: 0.0, cell_bits: 20 }
-  batch.start(stream, level, view)
-  expect batch.advance(stream, level, view) and batch.keys().size == batch_size
+  batch.start(stream, view)
+  expect batch.advance(stream, view) and batch.keys().size == batch_size
   expect batch.keys().count(key => key == straddling) < 5
 }

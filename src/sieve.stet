@@ -65,7 +65,7 @@ pub fn spots(edit tables: Tables, goal: Goal, marks_per_shard: Int) -> List<Spot
     shards.append(shards_of(tables, at, pass, goal, marks_per_shard))
   }
 
-  parallel.map(shards, shard => spots_in(shard, passes[shard.pass], tables, goal)).flatten()
+  parallel.map(shards, shard => spots_in(shard, passes[shard.pass], goal)).flatten()
 }
 
 fn streams_of(tables: Tables, family: Family, shortest: Int, longest: Int) -> List<Stream> {
@@ -76,8 +76,8 @@ fn streams_of(tables: Tables, family: Family, shortest: Int, longest: Int) -> Li
 
 // A family's levels are all spread in much the same way, so its longest whole one gives the cuts.
 fn shards_of(tables: Tables, at: Int, pass: Pass, goal: Goal, marks_per_shard: Int) -> List<Shard> {
-  marks = value_count(tables, pass.marked) * 3 / 4
-  tests = value_count(tables, pass.tested) * 3 / 4
+  marks = value_count(pass.marked) * 3 / 4
+  tests = value_count(pass.tested) * 3 / 4
   count = max(marks / marks_per_shard + 1, min((marks + tests) / 100_000, 8))
 
   family = pass.marked_family
@@ -100,9 +100,7 @@ fn shards_of(tables: Tables, at: Int, pass: Pass, goal: Goal, marks_per_shard: I
   })
 }
 
-fn value_count(tables: Tables, streams: [Stream]) -> Int {
-  streams.sum(stream => stream.runs.fixed.size * tables.level(stream.runs.along).size)
-}
+fn value_count(streams: [Stream]) -> Int { streams.sum(stream => stream.runs.count()) }
 
 // Narrow cells make more values straddle, and wide ones make more share a cell by chance. This
 // balances the two.
@@ -114,39 +112,32 @@ fn cell_bits_for(shard: Shard, tolerance: F64) -> CellBits {
 
 // Each side in turn is narrowed to what may meet the other. The marked side's values are blurred by
 // the tolerance, so to meet is to overlap.
-fn spots_in(shard: Shard, pass: Pass, tables: Tables, goal: Goal) -> List<Spot> {
+fn spots_in(shard: Shard, pass: Pass, goal: Goal) -> List<Spot> {
   cell_bits = cell_bits_for(shard, goal.tolerance)
   sharp = View { span: shard.span, blur: 0.0, cell_bits }
   nearby = shard.span.blurred(goal.tolerance).intersection(goal.sides)
   blurred = View { span: nearby, blur: goal.tolerance, cell_bits }
   var batch = Batch.new()
-  marks = marked_filter(edit batch, tables, pass.marked, blurred, shard.marks)
-  tested = sift(edit batch, tables, pass.tested, sharp, marks)
+  marks = marked_filter(edit batch, pass.marked, blurred, shard.marks)
+  tested = sift(edit batch, pass.tested, sharp, marks)
   if tested.is_empty() { return [] }
 
-  marked = sift(edit batch, tables, pass.marked, blurred, filter_of(tested, sharp, 1))
+  marked = sift(edit batch, pass.marked, blurred, filter_of(tested, sharp, 1))
   last_filter = filter_of(marked, sharp, 2)
   partners = tested.filter(suspect => may_overlap(last_filter, sharp, suspect.value))
   swept(marked + partners, goal)
 }
 
-fn marked_filter(
-  edit batch: Batch,
-  tables: Tables,
-  streams: [Stream],
-  view: View,
-  size: Int,
-) -> Filter {
+fn marked_filter(edit batch: Batch, streams: [Stream], view: View, size: Int) -> Filter {
   var filter = Filter.new(size, 0), found = List<u16>()
   filter.add(straddling)
   for stream in streams {
-    level = tables.level(stream.runs.along)
-    batch.start(stream, level, view)
-    while batch.advance(stream, level, view) {
+    batch.start(stream, view)
+    while batch.advance(stream, view) {
       filter.add_all(batch.keys())
       find_straddling(batch.key_groups(), edit found)
       each_position(found, at => {
-        if batch.value(at, stream, level, view) is some(value) { mark(edit filter, view, value) }
+        if batch.value(at, stream, view) is some(value) { mark(edit filter, view, value) }
       })
     }
   }
@@ -182,25 +173,17 @@ fn may_overlap(filter: Filter, view: View, value: Estimate) -> Bool {
 }
 
 // Returns the values in view that may overlap what's in the filter.
-fn sift(
-  edit batch: Batch,
-  tables: Tables,
-  streams: [Stream],
-  view: View,
-  filter: Filter,
-) -> List<Suspect> {
+fn sift(edit batch: Batch, streams: [Stream], view: View, filter: Filter) -> List<Suspect> {
   var suspects = List<Suspect>(), found = List<u16>()
   for stream in streams {
-    level = tables.level(stream.runs.along)
-    batch.start(stream, level, view)
-    while batch.advance(stream, level, view) {
+    batch.start(stream, view)
+    while batch.advance(stream, view) {
       keys = batch.key_groups()
       found.clear()
       found.grow_by(keys.size / group_size, 0)
       filter.test_all(keys, edit found)
       each_position(found, at => {
-        if batch.value(at, stream, level, view) is some(value)
-            and may_overlap(filter, view, value) {
+        if batch.value(at, stream, view) is some(value) and may_overlap(filter, view, value) {
           suspects.push(Suspect { value, id: stream.id })
         }
       })

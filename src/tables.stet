@@ -1,21 +1,17 @@
 // Builds the tables of values, shortest expressions first.
 //
-// A level is built in shards, each of which has a span of values to itself. With one operand fixed,
-// an operation only rises or only falls along a sorted level, so undoing it finds just the operands
-// whose results land in a span. A thread therefore makes, sorts and thins its shard while it's in
-// the cache, and there's nothing to merge afterward.
-import math
-import parallel
-
+// A level is built in shards, each of which has a span of values to itself. A thread makes, sorts
+// and thins its shard while it's in the cache, and there's nothing to merge afterward.
 part excerpts
 
-import cpu/simd
+import math
+import parallel
 import cpu/simd512
-import ./bits { each_bit }
 import ./entry { Candidates, Entry, already_known }
 import ./estimate { Estimate, all_values }
 import ./expression { Binary, Digit, Expression, Unary }
 import ./level { Level, row_size }
+import ./runs { Piece, Runs }
 import ./step { Step }
 
 // An expression uses the size exactly once, or pi exactly once, or else only digits.
@@ -28,18 +24,14 @@ pub data LevelId { family: Family, length: Int }
 // One operation, applied to every entry of a level or to every pair from two levels.
 type Form = unary(Unary, LevelId) | binary(Binary, LevelId, LevelId)
 
-// A form's expressions, as runs along its longer operand's level: one for each `fixed` value of
-// the other operand. A step with no other operand has one run.
-pub data Runs { step: Step, along: LevelId, fixed: Frozen<Level> }
-
-// The operands from `start` up to `end` in one of some runs.
-pub data Piece { run: u32, start: u32, end: u32 }
+// Names some runs, whose levels needn't have been built yet.
+data Source { step: Step, along: LevelId, fixed: LevelId }
 
 // A form's expressions are numbered from `first`, in order of their left operand's position and
 // then their right one's. That's `per_run` from one run to the next, and `per_entry` along a run.
 data Numbering { first: Int, per_run: Int, per_entry: Int }
 
-data Block { runs: Runs, numbering: Numbering }
+data Block { source: Source, numbering: Numbering }
 
 // Some of a level's expressions, as runs along a whole level and then a step with no other
 // operand.
@@ -50,11 +42,7 @@ pub type ShardSize = Int where it >= 1
 
 // For each family, it has a level for each length from 1 up. Those beyond the family's whole length
 // are excerpts.
-pub type Tables {
-  levels: List<List<Frozen<Level>>>,
-  whole_lengths: [Int; 3],
-  shard_size: ShardSize,
-}
+pub type Tables { levels: List<List<Level>>, whole_lengths: [Int; 3], shard_size: ShardSize }
 
 pub fn Tables.new(size: F64, shard_size: ShardSize) -> Tables {
   levels = Family.all.map(family => {
@@ -65,7 +53,7 @@ pub fn Tables.new(size: F64, shard_size: ShardSize) -> Tables {
     }
 
     entries = List.filled_by(values.size, at => Entry.new(Estimate.around(values[at]), at + 1))
-    List.filled(1, Frozen.of(Level.new([entries])))
+    List.filled(1, Level.new([entries]))
   })
 
   Tables { levels, whole_lengths: [1; 3], shard_size }
@@ -79,7 +67,7 @@ pub fn Tables.extend(edit self, family: Family, length: Int) {
   if family != :numbers { @extend(:numbers, length - 2) }
   for next in @whole_length(family) + 1..=length {
     level = @build(LevelId { family, length: next })
-    @levels[Int(family)].push(Frozen.of(level))
+    @levels[Int(family)].push(level)
     @whole_lengths[Int(family)] = next
   }
 }
@@ -99,22 +87,21 @@ pub inline fn Tables.level(self, id: LevelId) -> read Level {
 // levels that are two symbols shorter have to be whole.
 pub fn Tables.streams(self, id: LevelId) -> List<Stream> {
   if @is_whole(id) {
-    runs = Runs { step: :keep, along: id, fixed: @one_run() }
-    return [Stream { id, runs, last_step: :keep }]
+    return [Stream { id, runs: @runs(Source.lone(id, :keep)), last_step: :keep }]
   }
 
   var streams = List<Stream>()
   for form in forms_of(id) {
-    runs = @runs_of(form)
-    if @is_whole(runs.along) {
-      streams.push(Stream { id, runs, last_step: :keep })
+    source = form.source()
+    if @is_whole(source.along) {
+      streams.push(Stream { id, runs: @runs(source), last_step: :keep })
       continue
     }
 
-    for inner in forms_of(runs.along) {
+    for inner in forms_of(source.along) {
       // A square and a root cancel, which leaves a value that's already known.
-      if inner is :unary(operation, _) and Step.of_unary(operation) != runs.step { continue }
-      streams.push(Stream { id, runs: @runs_of(inner), last_step: runs.step })
+      if inner is :unary(operation, _) and Step.of_unary(operation) != source.step { continue }
+      streams.push(Stream { id, runs: @runs(inner.source()), last_step: source.step })
     }
   }
 
@@ -155,12 +142,7 @@ fn Tables.expression_of(self, form: Form, offset: Int) -> Expression {
   }
 }
 
-fn Tables.count(self, form: Form) -> Int {
-  match form {
-    :unary(_, part) => @level(part).size
-    :binary(_, left, right) => @level(left).size * @level(right).size
-  }
-}
+fn Tables.count(self, form: Form) -> Int { @runs(form.source()).count() }
 
 fn Tables.drop_excerpts(edit self) {
   for family, edit levels in @levels { levels.truncate(@whole_lengths[family]) }
@@ -190,49 +172,45 @@ fn forms_of(id: LevelId) -> List<Form> {
   forms
 }
 
-fn Tables.shared(self, id: LevelId) -> Frozen<Level> { @levels[Int(id.family)][id.length - 1] }
-
-// Any level with one entry will do, since its value is ignored.
-fn Tables.one_run(self) -> Frozen<Level> { @shared(LevelId { family: :pi, length: 1 }) }
-
-fn Tables.runs_of(self, form: Form) -> Runs {
-  match form {
-    :unary(operation, part) => {
-      Runs { step: Step.of_unary(operation), along: part, fixed: @one_run() }
-    }
+// The runs go along the longer operand.
+fn Form.source(self) -> Source {
+  match self {
+    :unary(operation, part) => Source.lone(part, Step.of_unary(operation))
     :binary(operation, left, right) => {
       is_fixed_left = left.length < right.length
-      (along, other) = if is_fixed_left { (right, left) } else { (left, right) }
-      Runs { step: Step.of_binary(operation, is_fixed_left), along, fixed: @shared(other) }
+      (along, fixed) = if is_fixed_left { (right, left) } else { (left, right) }
+      Source { step: Step.of_binary(operation, is_fixed_left), along, fixed }
     }
   }
 }
 
-// Lists all of a level's candidates: first the shorter levels' values, which rule some out, and
-// then each form's expressions.
-fn Tables.all_runs(self, id: LevelId) -> List<Runs> {
-  known = List.filled_by(id.length - 1, at => Runs {
-    step: :keep,
-    along: LevelId { ..id, length: at + 1 },
-    fixed: @one_run(),
-  })
-
-  known + forms_of(id).map(form => @runs_of(form))
+// For a step that ignores its other operand, any level with one entry will do.
+fn Source.lone(along: LevelId, step: Step) -> Source {
+  Source { step, along, fixed: LevelId { family: :pi, length: 1 } }
 }
 
-// Gives recipes to the result of `all_runs`.
-fn Tables.numbered(self, id: LevelId, all: [Runs]) -> List<Block> {
+fn Tables.runs(self, source: Source) -> Runs {
+  Runs { step: source.step, along: @level(source.along), fixed: @level(source.fixed) }
+}
+
+// A level's candidates include the shorter levels' values, which rule some out.
+fn known_sources(id: LevelId) -> List<Source> {
+  List.filled_by(id.length - 1, at => Source.lone(LevelId { ..id, length: at + 1 }, :keep))
+}
+
+// Lists all of a level's candidates, with their recipes.
+fn Tables.blocks_of(self, id: LevelId) -> List<Block> {
   known = Numbering { first: already_known, per_run: 0, per_entry: 0 }
-  var blocks = all[..id.length - 1].map(runs => Block { runs, numbering: known }), first = 1
+  var blocks = known_sources(id).map(source => Block { source, numbering: known }), first = 1
   for form in forms_of(id) {
-    runs = all[blocks.size]
-    numbering = if form is :binary(_, left, right) and left != runs.along {
+    source = form.source()
+    numbering = if form is :binary(_, left, right) and left != source.along {
       Numbering { first, per_run: @level(right).size, per_entry: 1 }
     } else {
-      Numbering { first, per_run: 1, per_entry: runs.fixed.size }
+      Numbering { first, per_run: 1, per_entry: @level(source.fixed).size }
     }
 
-    blocks.push(Block { runs, numbering })
+    blocks.push(Block { source, numbering })
     first += @count(form)
   }
 
@@ -245,7 +223,7 @@ inline fn Numbering.recipe(self, run: Int, position: Int) -> u32 {
 }
 
 fn Tables.build(self, id: LevelId) -> Level {
-  blocks = @numbered(id, @all_runs(id))
+  blocks = @blocks_of(id)
   cuts = cuts_of(@level(LevelId { ..id, length: id.length - 1 }), @shard_size)
   Level.new(parallel.filled_by(cuts.size - 1, at => {
     span = Estimate { low: cuts[at], high: cuts[at + 1] }
@@ -263,50 +241,25 @@ fn cuts_of(previous: Level, shard_size: ShardSize) -> List<F64> {
   cuts
 }
 
-// Adds the pieces of the runs along `level` that have every result that overlaps the span, and a
-// few that don't.
-pub simd fn Runs.add_pieces(self, edit pieces: List<Piece>, level: Level, span: Estimate) {
-  simd512.enable()
-  var count = pieces.size
-  pieces.grow_by(@fixed.size + row_size, Piece { run: 0, start: 0, end: 0 })
-  @step.specialize(step => {
-    for first_run in 0..@fixed.size by row_size {
-      row = @fixed.row(first_run)
-      var firsts = [u32(0); row_size], lasts = [u32(0); row_size]
-      for k in 0..row_size {
-        (firsts[k], lasts[k]) = level.buckets(step.undo(span, row.value(k)))
-      }
-
-      for k in 0..min(row_size, @fixed.size - first_run) {
-        (start, end) = (level.bucket_start(firsts[k]), level.bucket_start(lasts[k]))
-        pieces[count] = Piece { run: u32.wrap(first_run + k), start, end }
-        count += Int(start < end)
-      }
-    }
-  })
-
-  pieces.truncate(count)
-}
-
 // Works out every candidate that overlaps the span, and a few that don't.
 simd fn Tables.candidates_around(self, blocks: [Block], span: Estimate) -> Candidates {
   simd512.enable()
   var pieces = List<Piece>(), bounds: List<Int> = [0]
   for block in blocks {
-    block.runs.add_pieces(edit pieces, @level(block.runs.along), span)
+    @runs(block.source).add_pieces(edit pieces, span)
     bounds.push(pieces.size)
   }
 
   // A piece's last row may reach past its end, and the next piece then writes over that part.
   total = pieces.sum(piece => Int(piece.end - piece.start))
   var candidates = Candidates.new(total + row_size), count = 0
-  for index, Block { runs, numbering } in blocks {
-    level = @level(runs.along)
+  for index, Block { source, numbering } in blocks {
+    runs = @runs(source)
     runs.step.specialize(step => {
       for Piece { run, start, end } in pieces[bounds[index]..bounds[index + 1]] {
         fixed = runs.fixed.value(run)
         for at in Int(start)..Int(end) by row_size {
-          row = level.row(at)
+          row = runs.along.row(at)
           recipe = numbering.recipe(run, at)
           candidates.put_row(
             count + at - start,
