@@ -7,9 +7,10 @@ import ./estimate { Estimate, all_values }
 import ./exact { Checker, Measures }
 import ./expression { Expression }
 import ./fraction { Fraction }
+import ./prebuilt { prebuilt }
 import ./sieve { Crowded, Goal, Spot }
 import ./sweep
-import ./tables { LevelId, Request, ShardSize, Tables }
+import ./tables { LevelId, Request, ShardSize, Tables, nothing_given }
 
 // Any two numbers are close if they're small enough, so a side has to be at least this.
 const smallest_side = 1.0
@@ -26,6 +27,7 @@ pub data Formula { left: Expression, right: Expression, measures: Measures }
 pub data Tuning {
   shard_size: ShardSize = 512,
   marks_per_shard: Int = 700_000,
+  uses_prebuilt: Bool = true,
   // The length of the first formulas to be found by the sieve, if not the usual one.
   sift_from: Int? = none,
 }
@@ -43,8 +45,9 @@ pub fn shortest_formula(
   limit: Limit,
   tuning: Tuning = Tuning {},
 ) -> Formula? {
+  given = if tuning.uses_prebuilt { prebuilt[..] } else { nothing_given[..] }
   var search = Search {
-    tables: Tables.new(size.to_float(), tuning.shard_size),
+    tables: Tables.new(size.to_float(), tuning.shard_size, given),
     checker: Checker.new(size, tolerance),
     reach: tolerance.to_float(),
     limit,

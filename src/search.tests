@@ -39,13 +39,13 @@ test "it agrees on larger tables, and at the ends of the range" {
   expect_same_as_model(size, tolerance, 5)
 }
 
-// It tries the usual way, sifting from the start, and never sifting.
+// It tries the usual way, and then without prebuilt levels, both sifting from the start and never.
 fn expect_same_as_plain(size: Str, tolerance: Str, limit: Limit) {
   expected = plain.shortest_formula(fraction(size), fraction(tolerance), limit)
   for tuning in [
     Tuning {},
-    Tuning { sift_from: 2, marks_per_shard: 900 },
-    Tuning { sift_from: 99 },
+    Tuning { uses_prebuilt: false, sift_from: 2, marks_per_shard: 900 },
+    Tuning { uses_prebuilt: false, sift_from: 99 },
   ] {
     found = shortest_formula(fraction(size), fraction(tolerance), limit, tuning)
     expect found.map(formula => (formula.left, formula.right, formula.measures)) == expected
@@ -67,9 +67,13 @@ test "it gives the plain version's formula for real and odd sizes" {
 
 test "the answer doesn't depend on how the tables are split" {
   (size, tolerance) = (fraction(each("7", "38.5")), fraction(each("1e-2", "1e-4", "1e-5")))
-  whole = shortest_formula(size, tolerance, 5, Tuning { shard_size: 1_000_000 })
+  whole =
+    shortest_formula(size, tolerance, 5, Tuning { uses_prebuilt: false, shard_size: 1_000_000 })
   expect whole is not none or tolerance == fraction("1e-5")
-  expect shortest_formula(size, tolerance, 5, Tuning { shard_size: each(1, 2, 7, 100) }) == whole
+  expect shortest_formula(size, tolerance, 5, Tuning {
+    uses_prebuilt: false,
+    shard_size: each(1, 2, 7, 100),
+  }) == whole
 }
 
 test "a tie in length and gap goes to the shorter left side" {

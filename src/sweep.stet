@@ -12,9 +12,10 @@ pub inline fn each_near_pair(
   tolerance: F64,
   visit: fn(Int, Int),
 ) {
-  var first = right.around(left.value(start).blurred(tolerance)).0
+  var first = 0
   for left_at in start..end {
     entry = left.value(left_at)
+    first = max(first, right.around(entry.blurred(tolerance)).0)
     while first < right.size and is_far_below(right.value(first), entry, tolerance) { first += 1 }
     for right_at in first..right.size {
       if is_far_below(entry, right.value(right_at), tolerance) { break }

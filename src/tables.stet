@@ -40,23 +40,48 @@ pub data Stream { id: LevelId, runs: Runs, last_step: Step }
 // How many entries of an existing level go to each job. It only affects the speed.
 pub type ShardSize = Int where it >= 1
 
-// For each family, it has a level for each length from 1 up. Those beyond the family's whole length
-// are excerpts.
-pub type Tables { levels: List<List<Level>>, whole_lengths: [Int; 3], shard_size: ShardSize }
+// For each family, it has a level for each length from 1 up: first those that it was given, and
+// then its own. Those beyond the family's whole length are excerpts.
+pub type Tables {
+  given: [List<Level>],
+  levels: List<List<Level>>,
+  whole_lengths: [Int; 3],
+  shard_size: ShardSize,
+}
 
-pub fn Tables.new(size: F64, shard_size: ShardSize) -> Tables {
-  levels = Family.all.map(family => {
-    values: List<F64> = match family {
-      :size => [size]
-      :pi => [math.pi]
-      :numbers => List.filled_by(9, at => F64(at + 1))
-    }
+pub const nothing_given: List<List<Level>> = [[], [], []]
 
-    entries = List.filled_by(values.size, at => Entry.new(Estimate.around(values[at]), at + 1))
-    List.filled(1, Level.new([entries]))
+// `given` is what `without_size` returned for some other tables.
+pub fn Tables.new(
+  size: F64,
+  shard_size: ShardSize,
+  given: [List<Level>] = nothing_given,
+) -> Tables {
+  var tables = Tables { given, levels: [[], [], []], whole_lengths: [1; 3], shard_size }
+  for at, family in Family.all {
+    if given[at].is_empty() { tables.levels[at].push(first_level(family, size)) }
+    tables.whole_lengths[at] = max(given[at].size, 1)
+  }
+
+  tables
+}
+
+fn first_level(family: Family, size: F64) -> Level {
+  values: List<F64> = match family {
+    :size => [size]
+    :pi => [math.pi]
+    :numbers => List.filled_by(9, at => F64(at + 1))
+  }
+
+  Level.new([List.filled_by(values.size, at => Entry.new(Estimate.around(values[at]), at + 1))])
+}
+
+// Returns each family's whole levels, if they don't depend on the size.
+pub fn Tables.without_size(self) -> List<List<Level>> {
+  Family.all.map(family => {
+    count = if family == :size { 0 } else { @whole_length(family) }
+    List.filled_by(count, at => copy @level(LevelId { family, length: at + 1 }))
   })
-
-  Tables { levels, whole_lengths: [1; 3], shard_size }
 }
 
 // Builds whatever is missing for a family to have whole levels of up to `length` symbols.
@@ -80,7 +105,9 @@ pub fn Tables.is_whole(self, id: LevelId) -> Bool { id.length <= @whole_length(i
 pub fn usual_size(length: Int) -> Int { 7.pow(length - 1) / 2 }
 
 pub inline fn Tables.level(self, id: LevelId) -> read Level {
-  @levels[Int(id.family)][id.length - 1]
+  (family, at) = (Int(id.family), id.length - 1)
+  if at < @given[family].size { return @given[family][at] }
+  @levels[family][at - @given[family].size]
 }
 
 // Returns streams that have all of a level's entries, and many repeats if it isn't whole. The
@@ -145,7 +172,9 @@ fn Tables.expression_of(self, form: Form, offset: Int) -> Expression {
 fn Tables.count(self, form: Form) -> Int { @runs(form.source()).count() }
 
 fn Tables.drop_excerpts(edit self) {
-  for family, edit levels in @levels { levels.truncate(@whole_lengths[family]) }
+  for family, edit levels in @levels {
+    levels.truncate(@whole_lengths[family] - @given[family].size)
+  }
 }
 
 // Lists the ways to make a level's expressions. Where several give the same value, the first is how
