@@ -7,8 +7,8 @@ import cpu/simd512
 // How many keys a vector loop takes at once.
 pub const group_size = 16
 
-// With this many, which include repeats, about one test in 200 is a false alarm.
-const keys_per_word = 2
+// With this many, which include repeats, about one test in 100 is a false alarm.
+const keys_per_word = 3
 
 // Up to this size a filter is as quick as can be, so it may as well be sparser.
 const free_words = 8192
@@ -52,18 +52,21 @@ pub simd fn Filter.add_all(edit self, keys: [u32]) {
   }
 }
 
-// Sets a bit in `found` for each key that the filter has.
-pub simd fn Filter.test_all(self, keys: [u32], edit found: [u16]) {
-  require keys.size == found.size * group_size
+// Returns a mask for each group of keys, with a bit for each that the filter has.
+pub simd fn Filter.test_all(self, keys: [u32]) -> List<u16> {
+  require keys.size % group_size == 0
 
   simd512.enable()
   simd.enable_gathers()
+  var found = List.filled(keys.size / group_size, u16(0))
   for group, edit mask in found {
     part = keys.chunk(group, group_size)
     var words = [u32(0); group_size]
     for k in 0..group_size { words[k] = @words[Int(@word(part[k]))] }
     mask = masks.bitmask_x16(k => @pattern(part[k]) & ~words[k] == 0)
   }
+
+  found
 }
 
 // The number of words is a power of two.

@@ -9,9 +9,9 @@ test "a filter has every key that's added" (keys: List<u32>, ranges: List<(u32, 
 }
 
 test "a group of keys gets the same answers as each by itself" (keys: [u32; 48]) {
-  var filter = Filter.new(10, 0), found = [u16(0); 3]
+  var filter = Filter.new(10, 0)
   filter.add_all(keys[5..30])
-  filter.test_all(keys, edit found)
+  found = filter.test_all(keys)
   for at, key in keys {
     expect ((found[at / 16] >> (at % 16)) & 1 == 1) == filter.has(key)
   }

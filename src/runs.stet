@@ -14,6 +14,8 @@ pub data Runs { step: Step, along: read Level, fixed: read Level }
 // The operands from `start` up to `end` in one run.
 pub data Piece { run: u32, start: u32, end: u32 }
 
+pub inline fn Piece.size(self) -> Int { Int(@end) - Int(@start) }
+
 pub fn Runs.count(self) -> Int { @along.size * @fixed.size }
 
 pub inline fn Runs.value(self, run: Int, at: Int) -> Estimate {

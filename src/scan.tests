@@ -3,14 +3,16 @@ import ./tables { Family, LevelId, Tables }
 // Checks every key against the estimate that the tables would work out, and returns those
 // estimates.
 fn scanned(stream: Stream, view: View) -> List<Estimate> {
-  var batch = Batch.new(), values = List<Estimate>()
-  batch.start(stream, view)
-  while batch.advance(stream, view) {
-    for at, key in batch.keys() {
-      value = batch.value(at, stream, view) else continue
+  scan = Scan.new(stream, view)
+  var values = List<Estimate>(), picked = List.filled(scan.key_groups().size / 16, u16(0))
+  for at, key in scan.keys() {
+    picked[at / 16] = u16(1) << (at % 16)
+    scan.each_value(picked, value => {
       expect key == straddling or cells(value, view.cell_bits) == (key, 1)
       values.push(value)
-    }
+    })
+
+    picked[at / 16] = 0
   }
 
   values
@@ -42,12 +44,10 @@ test "a scan has every wanted value, and one that has a key is wholly in that ce
 }
 
 test "few values straddle cells of a usual width, even if they're whole numbers" {
-  var tables = Tables.new(42.0, 1000), batch = Batch.new()
+  var tables = Tables.new(42.0, 1000)
   tables.extend(:numbers, 5)
   streams = tables.streams(LevelId { family: :numbers, length: 5 })
-  stream = streams[0]
   view = View { span: Estimate { low: 1.0, high: 2e6 }, blur: 0.0, cell_bits: 20 }
-  batch.start(stream, view)
-  expect batch.advance(stream, view) and batch.keys().size == batch_size
-  expect batch.keys().count(key => key == straddling) < 5
+  scan = Scan.new(streams[0], view)
+  expect scan.keys().size > 1000 and scan.keys().count(key => key == straddling) < 5
 }

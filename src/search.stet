@@ -26,7 +26,7 @@ pub data Formula { left: Expression, right: Expression, measures: Measures }
 // How the work is divided. It only affects the speed.
 pub data Tuning {
   shard_size: ShardSize = 512,
-  marks_per_shard: Int = 700_000,
+  marks_per_run: Int = 16,
   uses_prebuilt: Bool = true,
   // The length of the first formulas to be found by the sieve, if not the usual one.
   sift_from: Int? = none,
@@ -60,7 +60,7 @@ pub fn shortest_formula(
     if length >= sift_from and length > sifted_to and not is_crowded {
       goal = search.goal_from(length)
       {
-        spots = sieve.spots(edit search.tables, goal, tuning.marks_per_shard)
+        spots = sieve.spots(edit search.tables, goal, tuning.marks_per_run)
         sifted_to = goal.longest
       } catch Crowded(_) {
         is_crowded = true

@@ -44,7 +44,7 @@ fn expect_same_as_plain(size: Str, tolerance: Str, limit: Limit) {
   expected = plain.shortest_formula(fraction(size), fraction(tolerance), limit)
   for tuning in [
     Tuning {},
-    Tuning { uses_prebuilt: false, sift_from: 2, marks_per_shard: 900 },
+    Tuning { uses_prebuilt: false, sift_from: 2, marks_per_run: 1 },
     Tuning { uses_prebuilt: false, sift_from: 99 },
   ] {
     found = shortest_formula(fraction(size), fraction(tolerance), limit, tuning)

@@ -9,7 +9,7 @@ import cpu/simd512
 import ./bits { each_bit }
 import ./estimate { Estimate, all_values }
 import ./filter { Filter, group_size }
-import ./scan { Batch, CellBits, View, cells, floats_in, straddling }
+import ./scan { CellBits, Scan, View, cells, floats_in, straddling }
 import ./tables { Family, LevelId, Stream, Tables, usual_size }
 
 // A place where a left side and a right side from these levels may be within the tolerance.
@@ -37,7 +37,7 @@ const most_spots_in_shard = 2000
 
 // Returns spots that cover both sides of every formula that meets the goal. It may fail with
 // Crowded.
-pub fn spots(edit tables: Tables, goal: Goal, marks_per_shard: Int) -> List<Spot> {
+pub fn spots(edit tables: Tables, goal: Goal, marks_per_run: Int) -> List<Spot> {
   // Every formula has a side that's no longer than half of it.
   shorter = min(goal.longest / 2, goal.limit)
   longer = min(goal.longest - 1, goal.limit)
@@ -62,7 +62,7 @@ pub fn spots(edit tables: Tables, goal: Goal, marks_per_shard: Int) -> List<Spot
 
   var shards = List<Shard>()
   for at, pass in passes {
-    shards.append(shards_of(tables, at, pass, goal, marks_per_shard))
+    shards.append(shards_of(tables, at, pass, goal, marks_per_run))
   }
 
   parallel.map(shards, shard => spots_in(shard, passes[shard.pass], goal)).flatten()
@@ -75,10 +75,11 @@ fn streams_of(tables: Tables, family: Family, shortest: Int, longest: Int) -> Li
 }
 
 // A family's levels are all spread in much the same way, so its longest whole one gives the cuts.
-fn shards_of(tables: Tables, at: Int, pass: Pass, goal: Goal, marks_per_shard: Int) -> List<Shard> {
+fn shards_of(tables: Tables, at: Int, pass: Pass, goal: Goal, marks_per_run: Int) -> List<Shard> {
   marks = value_count(pass.marked) * 3 / 4
   tests = value_count(pass.tested) * 3 / 4
-  count = max(marks / marks_per_shard + 1, min((marks + tests) / 100_000, 8))
+  runs = (pass.marked + pass.tested).sum(stream => stream.runs.fixed.size)
+  count = max((marks + tests / 8) / (runs * marks_per_run) + 1, min((marks + tests) / 100_000, 8))
 
   family = pass.marked_family
   guide = tables.level(LevelId { family, length: tables.whole_length(family) })
@@ -117,84 +118,68 @@ fn spots_in(shard: Shard, pass: Pass, goal: Goal) -> List<Spot> {
   sharp = View { span: shard.span, blur: 0.0, cell_bits }
   nearby = shard.span.blurred(goal.tolerance).intersection(goal.sides)
   blurred = View { span: nearby, blur: goal.tolerance, cell_bits }
-  var batch = Batch.new()
-  marks = marked_filter(edit batch, pass.marked, blurred, shard.marks)
-  tested = sift(edit batch, pass.tested, sharp, marks)
-  if tested.is_empty() { return [] }
+  scans = pass.marked.map(stream => Scan.new(stream, blurred))
+  marks = filter_of_scans(scans, cell_bits)
+  var tested = List<Suspect>(), marked = List<Suspect>()
+  for stream in pass.tested { sift(edit tested, Scan.new(stream, sharp), marks, cell_bits) }
 
-  marked = sift(edit batch, pass.marked, blurred, filter_of(tested, sharp, 1))
-  last_filter = filter_of(marked, sharp, 2)
-  partners = tested.filter(suspect => may_overlap(last_filter, sharp, suspect.value))
-  swept(marked + partners, goal)
+  second_filter = filter_of(tested, cell_bits, 1)
+  for scan in scans { sift(edit marked, scan, second_filter, cell_bits) }
+
+  last_filter = filter_of(marked, cell_bits, 2)
+  tested.retain(suspect => may_overlap(last_filter, cell_bits, suspect.value))
+  swept(marked + tested, goal)
 }
 
-fn marked_filter(edit batch: Batch, streams: [Stream], view: View, size: Int) -> Filter {
-  var filter = Filter.new(size, 0), found = List<u16>()
+fn filter_of_scans(scans: [Scan], cell_bits: CellBits) -> Filter {
+  var filter = Filter.new(scans.sum(scan => scan.keys().size), 0)
   filter.add(straddling)
-  for stream in streams {
-    batch.start(stream, view)
-    while batch.advance(stream, view) {
-      filter.add_all(batch.keys())
-      find_straddling(batch.key_groups(), edit found)
-      each_position(found, at => {
-        if batch.value(at, stream, view) is some(value) { mark(edit filter, view, value) }
-      })
-    }
+  for scan in scans {
+    filter.add_all(scan.keys())
+    scan.each_value(
+      find_straddling(scan.key_groups()),
+      value => mark(edit filter, cell_bits, value),
+    )
   }
 
   filter
 }
 
-simd fn find_straddling(keys: [u32], edit found: List<u16>) {
+simd fn find_straddling(keys: [u32]) -> List<u16> {
   simd512.enable()
-  found.clear()
-  found.grow_by(keys.size / group_size, 0)
+  var found = List.filled(keys.size / group_size, u16(0))
   for group, edit mask in found {
     part = keys.chunk(group, group_size)
     mask = masks.bitmask_x16(k => part[k] == straddling)
   }
+
+  found
 }
 
-fn filter_of(suspects: [Suspect], view: View, seed: Int) -> Filter {
+fn filter_of(suspects: [Suspect], cell_bits: CellBits, seed: Int) -> Filter {
   var filter = Filter.new(suspects.size * 2, seed)
   filter.add(straddling)
-  for suspect in suspects { mark(edit filter, view, suspect.value) }
+  for suspect in suspects { mark(edit filter, cell_bits, suspect.value) }
   filter
 }
 
-fn mark(edit filter: Filter, view: View, value: Estimate) {
-  (first, count) = cells(value, view.cell_bits)
+fn mark(edit filter: Filter, cell_bits: CellBits, value: Estimate) {
+  (first, count) = cells(value, cell_bits)
   filter.add_range(first, count)
 }
 
-fn may_overlap(filter: Filter, view: View, value: Estimate) -> Bool {
-  (first, count) = cells(value, view.cell_bits)
+fn may_overlap(filter: Filter, cell_bits: CellBits, value: Estimate) -> Bool {
+  (first, count) = cells(value, cell_bits)
   filter.has_any(first, count)
 }
 
-// Returns the values in view that may overlap what's in the filter.
-fn sift(edit batch: Batch, streams: [Stream], view: View, filter: Filter) -> List<Suspect> {
-  var suspects = List<Suspect>(), found = List<u16>()
-  for stream in streams {
-    batch.start(stream, view)
-    while batch.advance(stream, view) {
-      keys = batch.key_groups()
-      found.clear()
-      found.grow_by(keys.size / group_size, 0)
-      filter.test_all(keys, edit found)
-      each_position(found, at => {
-        if batch.value(at, stream, view) is some(value) and may_overlap(filter, view, value) {
-          suspects.push(Suspect { value, id: stream.id })
-        }
-      })
+// Adds the scan's values that may overlap what's in the filter.
+fn sift(edit suspects: List<Suspect>, scan: Scan, filter: Filter, cell_bits: CellBits) {
+  scan.each_value(filter.test_all(scan.key_groups()), value => {
+    if may_overlap(filter, cell_bits, value) {
+      suspects.push(Suspect { value, id: scan.stream.id })
     }
-  }
-
-  suspects
-}
-
-inline fn each_position(found: [u16], visit: fn(Int)) {
-  for group, mask in found { each_bit(u64(mask), k => visit(group * group_size + k)) }
+  })
 }
 
 // Finds the chains of overlapping suspects, and the formulas that each could hold.

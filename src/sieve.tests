@@ -6,9 +6,9 @@ type SmallLimit = Int where 2 <= it <= 5
 const sides = Estimate { low: 1.0, high: 2e6 }
 
 // Sweeps the whole tables, and returns how many near pairs they have.
-fn expect_a_spot_for_each_pair(size: F64, goal: Goal, marks_per_shard: Int) -> Int {
+fn expect_a_spot_for_each_pair(size: F64, goal: Goal, marks_per_run: Int) -> Int {
   var tables = Tables.new(size, 1000), whole = Tables.new(size, 1000), pairs = 0
-  found = spots(edit tables, goal, marks_per_shard) catch _ { panic("it's crowded") }
+  found = spots(edit tables, goal, marks_per_run) catch _ { panic("it's crowded") }
   expect tables.whole_length(:size) == max(1, min(goal.longest - 1, goal.limit) - 2)
   for family in [Family.size, Family.pi] { whole.extend(family, goal.limit) }
 
@@ -35,23 +35,23 @@ test "every near pair has a spot" (halves: Halves, limit: SmallLimit, lengths: (
   longest = 2 + Int(lengths.0) % (2 * limit - 1)
   shortest = 2 + Int(lengths.1) % (longest - 1)
   goal = Goal { shortest, longest, limit, sides, tolerance: 10.0.powi(1 - limit) }
-  _ = expect_a_spot_for_each_pair(F64(halves) / 2.0, goal, 100)
+  _ = expect_a_spot_for_each_pair(F64(halves) / 2.0, goal, 1)
 }
 
 test "so it does in larger tables, in one shard or many" {
   (size, tolerance) = each((7.0, 3e-6), (42.0, 3e-6), (1.0, 1e-5), (0.001, 1e-5), (1e6, 1e-4))
   goal = Goal { shortest: 2, longest: each(11, 12), limit: 6, sides, tolerance }
-  expect expect_a_spot_for_each_pair(size, goal, each(500, 1_000_000)) > 0
+  expect expect_a_spot_for_each_pair(size, goal, each(1, 1000)) > 0
 }
 
 test "where nothing is near, there are no spots" {
   var tables = Tables.new(42.0, 1000)
   goal = Goal { shortest: 2, longest: 12, limit: 6, sides, tolerance: 1e-12 }
-  expect spots(edit tables, goal, 5000).is_empty()
+  expect spots(edit tables, goal, 16).is_empty()
 }
 
 test "it gives up if nearly everything meets" {
   var tables = Tables.new(3.141592653589793, 1000)
   goal = Goal { shortest: 2, longest: 12, limit: 6, sides, tolerance: 1e-17 }
-  expect spots(edit tables, goal, 1_000_000) fails Crowded {}
+  expect spots(edit tables, goal, 1000) fails Crowded {}
 }

@@ -280,7 +280,7 @@ simd fn Tables.candidates_around(self, blocks: [Block], span: Estimate) -> Candi
   }
 
   // A piece's last row may reach past its end, and the next piece then writes over that part.
-  total = pieces.sum(piece => Int(piece.end - piece.start))
+  total = pieces.sum(piece => piece.size())
   var candidates = Candidates.new(total + row_size), count = 0
   for index, Block { source, numbering } in blocks {
     runs = @runs(source)
