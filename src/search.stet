@@ -10,7 +10,7 @@ import ./fraction { Fraction }
 import ./prebuilt { prebuilt }
 import ./sieve { Crowded, Goal, Spot }
 import ./sweep
-import ./tables { LevelId, Request, ShardSize, Tables, nothing_given }
+import ./tables { LevelId, Request, ShardSize, Tables, longest_level, nothing_given }
 
 // Any two numbers are close if they're small enough, so a side has to be at least this.
 const smallest_side = 1.0
@@ -18,8 +18,8 @@ const smallest_side = 1.0
 // Every side is inside this span, even one that's only within rounding of the smallest.
 const all_sides = Estimate { low: smallest_side * 0.999, high: all_values.high }
 
-// The most symbols on a side. At 12, recipes would come close to outgrowing their 32 bits.
-pub type Limit = Int where 1 <= it <= 11
+// The most symbols on a side.
+pub type Limit = Int where 1 <= it <= longest_level
 
 pub data Formula { left: Expression, right: Expression, measures: Measures }
 
@@ -81,7 +81,7 @@ pub fn shortest_formula(
 
 // Guesses the length of the shortest formula. Each symbol makes one about 7.5 times as close.
 fn likely_length(tolerance: F64) -> Int {
-  (4.6 - tolerance.log2() / 7.5.log2()).round().to_int_clamped(2, 100)
+  (4.75 - tolerance.log2() / 7.5.log2()).round().to_int_clamped(2, 100)
 }
 
 // While the shorter side is very short, it's quicker to look up its partners than to sift the whole

@@ -177,9 +177,18 @@ fn Tables.drop_excerpts(edit self) {
   }
 }
 
+// At 12, recipes would come close to outgrowing their 32 bits.
+pub const longest_level = 11
+
+const all_forms: List<List<List<Form>>> = Family.all.map(family => {
+  List.filled_by(longest_level, at => list_forms(LevelId { family, length: at + 1 }))
+})
+
+fn forms_of(id: LevelId) -> [Form] { all_forms[Int(id.family)][id.length - 1] }
+
 // Lists the ways to make a level's expressions. Where several give the same value, the first is how
 // it's written, so changing this order changes what's printed.
-fn forms_of(id: LevelId) -> List<Form> {
+fn list_forms(id: LevelId) -> List<Form> {
   var forms = List<Form>()
   for operation in Binary.all {
     for number_length in 1..id.length - 1 {
