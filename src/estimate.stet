@@ -55,7 +55,8 @@ pub inline fn Estimate.is_usable(self) -> Bool {
 }
 
 // Counts the floats from one end to the other. A value whose width doesn't fit in a u32 has lost
-// all but six or so of its digits to rounding.
+// all but six or so of its digits to rounding. It wraps if the ends are out of order, as they may
+// be in a result that's only good for discarding.
 pub inline fn Estimate.width(self) -> u64 { @high.bits() -% @low.bits() }
 
 pub inline fn Estimate.overlaps(self, other: Estimate) -> Bool {

@@ -37,7 +37,7 @@ pub simd fn Runs.add_pieces(self, edit pieces: List<Piece>, span: Estimate) {
 
       for k in 0..min(row_size, @fixed.size - first_run) {
         (start, end) = (@along.bucket_start(firsts[k]), @along.bucket_start(lasts[k]))
-        pieces[count] = Piece { run: u32.wrap(first_run + k), start, end }
+        pieces[count] = Piece { run: u32(first_run + k), start, end }
         count += Int(start < end)
       }
     }

@@ -101,8 +101,9 @@ inline fn fill(
 
     // The truth is within `spread` floats for each float of the operand's width, and `slack` more.
     magnification = step.magnification(fixed.high, least) * last_step.magnification(0.0, least)
-    spread = u32((magnification * floats_per_epsilon).to_int_clamped(0, 1 << 30) + 1)
-    slack = (fixed.width() +% rounding_width) *% u64(spread) +% blur
+    most = (magnification * floats_per_epsilon).to_int(0, 1 << 30) else panic("least is tiny")
+    spread = u32(most + 1)
+    slack = (fixed.width() + rounding_width) * u64(spread) + blur
 
     size = (Int(end) - Int(start)).round_up(row_size)
     (lows, widths) = (level.lows[start..start + size], level.widths[start..start + size])
