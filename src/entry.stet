@@ -1,5 +1,4 @@
 // A table's entries, and how a batch of candidates for them is put in order without repeats.
-import hint
 import cpu/simd512
 import sorted/numbers
 import ./estimate { Estimate }
@@ -128,7 +127,6 @@ fn Candidates.clusters(self, order: [u32]) -> List<Cluster> {
     first = (u64(recipes[position]) << 32) | u64(position)
     next = Cluster { low: @lows[position], high: highs[position], first }
     if (next.high < last.low) | (next.low <= before) {
-      hint.cold_path()
       count = insert(edit clusters, count, next)
       (last, before) = (clusters[count], clusters[count - 1].high)
       continue
