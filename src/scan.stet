@@ -15,6 +15,12 @@ import ./tables { Stream }
 // The key of every value that may straddle cells. Now and then it's a cell's own key too.
 pub const straddling: u32 = 0
 
+// This many keys stay in the nearest cache until they're used, and don't push a filter out of the
+// next.
+const usual_scan_size = 4080
+
+type ScanSize = Int where it >= 1
+
 // How far ahead to prefetch.
 const pieces_ahead = 4
 const entries_ahead = 128
@@ -37,13 +43,12 @@ pub type CellBits = Int where 0 <= it <= 46
 // span, and it counts as being in every cell that's within `blur` of it.
 pub data View { span: Estimate, blur: F64, cell_bits: CellBits } where span.low >= 0.5
 
-// The keys are those of the pieces' values, in order.
+// Some of a stream's values: those of the pieces, in order.
 pub type Scan {
   pub readonly stream: Stream,
+  pub readonly size: Int,
   view: View,
   pieces: List<Piece>,
-  all_keys: List<u32>,
-  size: Int,
 }
 
 // Returns the key of the first cell that a positive span overlaps, and how many cells it does.
@@ -59,23 +64,45 @@ pub fn floats_in(distance: F64, least: F64) -> Int {
   (distance / least / F64.epsilon() * floats_per_epsilon).ceil().to_int_clamped(0, 1 << 50)
 }
 
-// It has every value that's wanted, among others whose keys may be nonsense.
-pub simd fn Scan.new(stream: Stream, view: View) -> Scan {
-  simd512.enable()
+// Between them, the scans have every value that's wanted, among others whose keys may be nonsense.
+pub fn scans_of(stream: Stream, view: View, most: ScanSize = usual_scan_size) -> List<Scan> {
   var pieces = List<Piece>()
   stream.runs.add_pieces(edit pieces, before_last_step(stream, view))
-  size = pieces.sum(piece => piece.size())
 
-  var keys = List.filled(size.round_up(group_size) + row_size, u32(0))
-  stream.runs.step.specialize(step => {
-    match stream.last_step {
-      :square => fill(edit keys, pieces, stream, view, step, :square)
-      :root => fill(edit keys, pieces, stream, view, step, :root)
-      else => fill(edit keys, pieces, stream, view, step, :keep)
+  var scans = List<Scan>(), first = 0, size = 0
+  for at in 0..pieces.size {
+    size += pieces[at].size()
+    while size > most {
+      size -= most
+      cut = pieces[at].end - u32(size)
+      var taken = copy pieces[first..at + 1]
+      (taken[at - first].end, pieces[at].start) = (cut, cut)
+      scans.push(Scan { stream, size: most, view, pieces: taken })
+      first = at
+    }
+  }
+
+  if size > 0 {
+    scans.push(Scan { stream, size, view, pieces: copy pieces[first..] })
+  }
+
+  scans
+}
+
+// Returns a key for each value, and then some nonsense to fill the last group.
+pub simd fn Scan.keys(self) -> List<u32> {
+  simd512.enable()
+  var keys = List.filled(@size.round_up(group_size) + row_size, u32(0))
+  @stream.runs.step.specialize(step => {
+    match @stream.last_step {
+      :square => fill(edit keys, @pieces, @stream, @view, step, :square)
+      :root => fill(edit keys, @pieces, @stream, @view, step, :root)
+      else => fill(edit keys, @pieces, @stream, @view, step, :keep)
     }
   })
 
-  Scan { stream, view, pieces, all_keys: keys, size }
+  keys.truncate(keys.size - row_size)
+  keys
 }
 
 fn before_last_step(stream: Stream, view: View) -> Estimate {
@@ -126,11 +153,6 @@ inline fn fill(
     count += end - start
   }
 }
-
-pub fn Scan.keys(self) -> [u32] { @all_keys[..@size] }
-
-// The same, and then some nonsense to fill the last group.
-pub fn Scan.key_groups(self) -> [u32] { @all_keys[..@size.round_up(group_size)] }
 
 // Takes a mask for each group of keys. It works out the values that they pick as the tables do, and
 // visits those that are wanted, blurred.

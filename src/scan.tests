@@ -2,13 +2,13 @@ import ./tables { Family, LevelId, Tables }
 
 // Checks every key against the estimate that the tables would work out, and returns those
 // estimates.
-fn scanned(stream: Stream, view: View) -> List<Estimate> {
-  scan = Scan.new(stream, view)
-  var values = List<Estimate>(), picked = List.filled(scan.key_groups().size / 16, u16(0))
-  for at, key in scan.keys() {
+fn scanned(scan: Scan) -> List<Estimate> {
+  keys = scan.keys()
+  var values = List<Estimate>(), picked = List.filled(keys.size / 16, u16(0))
+  for at, key in keys {
     picked[at / 16] = u16(1) << (at % 16)
     scan.each_value(picked, value => {
-      expect key == straddling or cells(value, view.cell_bits) == (key, 1)
+      expect key == straddling or cells(value, scan.view.cell_bits) == (key, 1)
       values.push(value)
     })
 
@@ -38,8 +38,11 @@ test "a scan has every wanted value, and one that has a key is wholly in that ce
     View { span: Estimate { low: 7.0, high: 90.0 }, blur: 1e-9, cell_bits: 24 },
   )
 
+  most = each(13, usual_scan_size)
   for stream in tables.streams(LevelId { family: :size, length: 6 }) {
-    expect scanned(stream, view) == every_value(stream, view)
+    scans = scans_of(stream, view, most)
+    expect scans.all(scan => 1 <= scan.size <= most)
+    expect scans.flat_map(scan => scanned(scan)) == every_value(stream, view)
   }
 }
 
@@ -48,6 +51,6 @@ test "few values straddle cells of a usual width, even if they're whole numbers"
   tables.extend(:numbers, 5)
   streams = tables.streams(LevelId { family: :numbers, length: 5 })
   view = View { span: Estimate { low: 1.0, high: 2e6 }, blur: 0.0, cell_bits: 20 }
-  scan = Scan.new(streams[0], view)
-  expect scan.keys().size > 1000 and scan.keys().count(key => key == straddling) < 5
+  keys = scans_of(streams[0], view).flat_map(scan => copy scan.keys()[..scan.size])
+  expect keys.size > 1000 and keys.count(key => key == straddling) < 5
 }

@@ -9,7 +9,7 @@ import cpu/simd512
 import ./bits { each_bit }
 import ./estimate { Estimate, all_values }
 import ./filter { Filter, group_size }
-import ./scan { CellBits, Scan, View, cells, floats_in, straddling }
+import ./scan { CellBits, Scan, View, cells, floats_in, scans_of, straddling }
 import ./tables { Family, LevelId, Stream, Tables, usual_size }
 
 // A place where a left side and a right side from these levels may be within the tolerance.
@@ -118,31 +118,32 @@ fn spots_in(shard: Shard, pass: Pass, goal: Goal) -> List<Spot> {
   sharp = View { span: shard.span, blur: 0.0, cell_bits }
   nearby = shard.span.blurred(goal.tolerance).intersection(goal.sides)
   blurred = View { span: nearby, blur: goal.tolerance, cell_bits }
-  scans = pass.marked.map(stream => Scan.new(stream, blurred))
-  marks = filter_of_scans(scans, cell_bits)
+  scans = pass.marked.flat_map(stream => scans_of(stream, blurred))
+  var marks = Filter.new(scans.sum(scan => scan.size), 0)
+  marks.add(straddling)
+  marked_keys = scans.map(scan => mark_all(edit marks, cell_bits, scan))
+
   var tested = List<Suspect>(), marked = List<Suspect>()
-  for stream in pass.tested { sift(edit tested, Scan.new(stream, sharp), marks, cell_bits) }
+  for stream in pass.tested {
+    for scan in scans_of(stream, sharp) { sift(edit tested, scan, scan.keys(), marks, cell_bits) }
+  }
 
   second_filter = filter_of(tested, cell_bits, 1)
-  for scan in scans { sift(edit marked, scan, second_filter, cell_bits) }
+  for at, scan in scans {
+    sift(edit marked, scan, marked_keys[at], second_filter, cell_bits)
+  }
 
   last_filter = filter_of(marked, cell_bits, 2)
   tested.retain(suspect => may_overlap(last_filter, cell_bits, suspect.value))
   swept(marked + tested, goal)
 }
 
-fn filter_of_scans(scans: [Scan], cell_bits: CellBits) -> Filter {
-  var filter = Filter.new(scans.sum(scan => scan.keys().size), 0)
-  filter.add(straddling)
-  for scan in scans {
-    filter.add_all(scan.keys())
-    scan.each_value(
-      find_straddling(scan.key_groups()),
-      value => mark(edit filter, cell_bits, value),
-    )
-  }
-
-  filter
+// Marks the scan's values, and returns their keys.
+fn mark_all(edit filter: Filter, cell_bits: CellBits, scan: Scan) -> List<u32> {
+  keys = scan.keys()
+  filter.add_all(keys[..scan.size])
+  scan.each_value(find_straddling(keys), value => mark(edit filter, cell_bits, value))
+  keys
 }
 
 simd fn find_straddling(keys: [u32]) -> List<u16> {
@@ -174,8 +175,14 @@ fn may_overlap(filter: Filter, cell_bits: CellBits, value: Estimate) -> Bool {
 }
 
 // Adds the scan's values that may overlap what's in the filter.
-fn sift(edit suspects: List<Suspect>, scan: Scan, filter: Filter, cell_bits: CellBits) {
-  scan.each_value(filter.test_all(scan.key_groups()), value => {
+fn sift(
+  edit suspects: List<Suspect>,
+  scan: Scan,
+  keys: [u32],
+  filter: Filter,
+  cell_bits: CellBits,
+) {
+  scan.each_value(filter.test_all(keys), value => {
     if may_overlap(filter, cell_bits, value) {
       suspects.push(Suspect { value, id: scan.stream.id })
     }
