@@ -25,6 +25,9 @@ const most_bucket_bits = 10
 // Smaller jobs aren't worth a thread.
 const entries_per_job = 16_384
 
+// Enough to keep the cores busy, in a few megabytes.
+const shards_per_wave = 256
+
 type Shift = Int where 0 <= it <= fraction_bits
 
 // Its entries are in order, and no two overlap. They're kept in columns, each of which has a spare
@@ -40,21 +43,58 @@ pub type Level {
   pub readonly presence: Presence,
 }
 
-// Joins shards that are in order. Doing so on all cores shares out the cost of touching new memory.
+// A level that's being filled, of which the first `size` entries are done.
+type Columns { size: Size, lows: List<u64>, widths: List<u32>, recipes: List<u32> }
+
+// Joins shards that are in order.
 pub fn Level.new(shards: [List<Entry>]) -> Level {
-  var bounds: List<Int> = [0], size = 0
-  for shard in shards {
-    size += shard.size
-    bounds.push(size)
+  var columns = Columns.new(shards.sum(shard => shard.size))
+  columns.add(shards)
+  columns.into_level()
+}
+
+// The same, but it makes the shards on all cores, and holds only a wave of them at a time. Together
+// they have at most `most_entries`.
+pub fn Level.in_waves(count: Int, most_entries: Int, shard: pure fn(Int) -> List<Entry>) -> Level {
+  if count <= shards_per_wave { return Level.new(parallel.filled_by(count, shard)) }
+
+  // The room that's never used is never touched, so it takes no memory.
+  var columns = Columns.new(most_entries)
+  for first in 0..count by shards_per_wave {
+    columns.add(parallel.filled_by(min(shards_per_wave, count - first), at => shard(first + at)))
   }
 
-  lows = column(shards, bounds, u64(0), entry => entry.low)
-  widths = column(shards, bounds, u32(0), entry => entry.width)
+  columns.into_level()
+}
+
+fn Columns.new(room: Int) -> Columns {
+  Columns {
+    size: 0,
+    lows: List.filled(room + row_size, u64(0)),
+    widths: List.filled(room + row_size, u32(0)),
+    recipes: List.filled(room + row_size, u32(0)),
+  }
+}
+
+// Copying on all cores shares out the cost of touching new memory.
+fn Columns.add(edit self, shards: [List<Entry>]) {
+  copy_field(edit @lows[@size..], shards, entry => entry.low)
+  copy_field(edit @widths[@size..], shards, entry => entry.width)
+  copy_field(edit @recipes[@size..], shards, entry => entry.recipe)
+  @size += shards.sum(shard => shard.size)
+}
+
+fn Columns.into_level(take self) -> Level {
+  @lows.truncate(@size + row_size)
+  @widths.truncate(@size + row_size)
+  @recipes.truncate(@size + row_size)
+
+  Columns { size, lows, widths, recipes } = take self
   bucket_bits = min(u64(size / 8).bit_width(), most_bucket_bits)
   shift = Shift(fraction_bits - bucket_bits)
   Level {
     size,
-    recipes: column(shards, bounds, u32(0), entry => entry.recipe),
+    recipes,
     shift,
     bucket_starts: bucket_starts(lows[..size], shift),
     presence: Presence.new(size, at => Estimate.of_bits(lows[at], widths[at])),
@@ -151,16 +191,14 @@ fn bucket_starts(lows: [u64], shift: Shift) -> List<u32> {
   starts
 }
 
-inline fn column<T: Plain>(
+inline fn copy_field<T: Plain>(
+  edit column: [T],
   shards: [List<Entry>],
-  bounds: [Int],
-  blank: T,
   field: pure fn(Entry) -> T,
-) -> List<T> {
-  var items = List.filled(bounds[shards.size] + row_size, blank)
-  parallel.parts(edit items, bounds, (shard, edit part) => {
+) {
+  var bounds: List<Int> = [0]
+  for at, shard in shards { bounds.push(bounds[at] + shard.size) }
+  parallel.parts(edit column, bounds, (shard, edit part) => {
     for at, entry in shards[shard] { part[at] = field(entry) }
   })
-
-  items
 }

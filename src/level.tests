@@ -36,3 +36,13 @@ test "an index that's built in several jobs finds every entry" {
   level = level_of(List.filled_by(40_000, n => u16(n)))
   for at in 0..level.size { expect level.overlapping(level.value(at)) == (at, at + 1) }
 }
+
+test "a level that's made in waves is the same as one that's joined at once" {
+  count = each(0, shards_per_wave, shards_per_wave + 1, 3 * shards_per_wave)
+  shards = List.filled_by(count, shard => {
+    List.filled_by(shard % 3, at => Entry.new(Estimate.around(F64(3 * shard + at)), shard + at))
+  })
+
+  room = shards.sum(shard => shard.size) + each(0, 100)
+  expect Level.in_waves(count, room, at => copy shards[at]) == Level.new(shards)
+}

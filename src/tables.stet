@@ -263,10 +263,10 @@ inline fn Numbering.recipe(self, run: Int, position: Int) -> u32 {
 fn Tables.build(self, id: LevelId) -> Level {
   blocks = @blocks_of(id)
   cuts = cuts_of(@level(LevelId { ..id, length: id.length - 1 }), @shard_size)
-  Level.new(parallel.filled_by(cuts.size - 1, at => {
+  Level.in_waves(cuts.size - 1, forms_of(id).sum(form => @count(form)), at => {
     span = Estimate { low: cuts[at], high: cuts[at + 1] }
     @candidates_around(blocks, span).new_values(span)
-  }))
+  })
 }
 
 // Divides the range of values at some of the previous level's entries. That makes shards of similar
