@@ -27,3 +27,25 @@ test "it visits the same pairs as a comparison of every pair" (a: Set<u8>, b: Se
 
   expect visited == expected
 }
+
+// Each number n stands for n + 1, so the entries are spread over many of the index's buckets.
+fn spread_level(numbers: [u8]) -> Level {
+  Level.new([numbers.map(n => Entry.new(Estimate.around(F64(n) + 1.0), 1))])
+}
+
+test "so it does if it skips through either side by the index" (numbers: Set<u8>, reach: u8) {
+  (few, many) = (numbers.keys().sorted(), List.filled_by(256, n => u8(n)))
+  (left, right) = each((many, few), (few, many))
+  var expected = List<(Int, Int)>(), visited = List<(Int, Int)>()
+  for i, x in left {
+    for j, y in right {
+      if (Int(x) - Int(y)).abs() <= Int(reach) { expected.push((i, j)) }
+    }
+  }
+
+  each_near_pair(spread_level(left), 0, left.size, spread_level(right), F64(reach), (i, j) => {
+    visited.push((i, j))
+  })
+
+  expect visited == expected
+}

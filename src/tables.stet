@@ -148,8 +148,9 @@ pub fn Tables.expression(self, id: LevelId, position: Int) -> Expression {
 
   var offset = recipe - 1
   for form in forms_of(id) {
-    if offset < @count(form) { return @expression_of(form, offset) }
-    offset -= @count(form)
+    count = @count(form)
+    if offset < count { return @expression_of(form, offset) }
+    offset -= count
   }
 
   panic("a recipe is beyond its level's last form")
@@ -169,7 +170,12 @@ fn Tables.expression_of(self, form: Form, offset: Int) -> Expression {
   }
 }
 
-fn Tables.count(self, form: Form) -> Int { @runs(form.source()).count() }
+inline fn Tables.count(self, form: Form) -> Int {
+  match form {
+    :unary(_, part) => @level(part).size
+    :binary(_, left, right) => @level(left).size * @level(right).size
+  }
+}
 
 fn Tables.drop_excerpts(edit self) {
   for family, edit levels in @levels {
