@@ -98,6 +98,7 @@ simd fn Candidates.rough_order(self, span: Estimate) -> List<u32> {
   position_bits = Shift(u64(@lows.size).bit_width())
 
   // A rank is a value's share of the way through the span, by its bits. The last one is left over.
+  // The rank of a value that's beyond the span may wrap, but isn't used.
   floor = span.low.bits()
   shift = max(0, span.width().bit_width() - 31)
   ranks = u64(u32.max_value() >> position_bits)
@@ -106,8 +107,8 @@ simd fn Candidates.rough_order(self, span: Estimate) -> List<u32> {
   highs = @highs[..@lows.size]
   for at, low in @lows {
     value = Estimate { low: F64.from_bits(low), high: F64.from_bits(highs[at]) }
-    rank = (u64(u32.wrap((max(low, floor) -% floor) >> shift)) * u64(scale)) >> 31
-    key = u32.wrap(rank <<% position_bits) | u32.wrap(at)
+    rank = (u64(u32.wrap((max(low, floor) - floor) >> shift)) * u64(scale)) >> 31
+    key = u32.wrap(rank <<% position_bits) | u32(at)
     keys[at] = if value.is_usable() & value.overlaps(span) { key } else { u32.max_value() }
   }
 

@@ -24,7 +24,7 @@ pub const all_values = Estimate { low: smallest_value / 2.0, high: largest_value
 
 // Tables keep the bits of their floats, which are in the same order and quicker to work with.
 pub inline fn Estimate.of_bits(low: u64, width: u32) -> Estimate {
-  Estimate { low: F64.from_bits(low), high: F64.from_bits(low +% u64(width)) }
+  Estimate { low: F64.from_bits(low), high: F64.from_bits(low + u64(width)) }
 }
 
 // Encloses any number whose nearest float is `value`.

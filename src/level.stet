@@ -16,6 +16,8 @@ pub data Row { lows: [F64; row_size], highs: [F64; row_size] }
 const index_floor = 1.0 / 2048.0
 const index_ceiling = 2_097_152.0
 const index_octaves = 32
+const floor_bits = index_floor.bits()
+const ceiling_bits = index_ceiling.bits()
 
 const fraction_bits = 52
 
@@ -28,7 +30,7 @@ const entries_per_job = 16_384
 // Enough to keep the cores busy, in a few megabytes.
 const shards_per_wave = 256
 
-type Shift = Int where 0 <= it <= fraction_bits
+type Shift = Int where fraction_bits - most_bucket_bits <= it <= fraction_bits
 
 // Its entries are in order, and no two overlap. They're kept in columns, each of which has a spare
 // row at its end, so that a loop can read whole rows.
@@ -145,7 +147,7 @@ pub inline fn Level.around(self, span: Estimate) -> (Int, Int) {
 
 // The two halves of `around`, which are apart so that the first can be vectorized.
 pub inline fn Level.buckets(self, span: Estimate) -> (u32, u32) {
-  (bucket_of(span.lowest_overlapping(), @shift), bucket_of(span.high, @shift) +% 1)
+  (bucket_of(span.lowest_overlapping(), @shift), bucket_of(span.high, @shift) + 1)
 }
 
 pub inline fn Level.bucket_start(self, bucket: u32) -> u32 { @bucket_starts[bucket] }
@@ -160,14 +162,14 @@ pub inline fn Level.overlapping(self, span: Estimate) -> (Int, Int) {
   (start, end)
 }
 
+// A value beyond either end of the index, even a negative one, is in the bucket at that end.
 inline fn bucket_of(value: F64, shift: Shift) -> u32 {
   above = if value > index_floor { value } else { index_floor }
-  inside = if above < index_ceiling { above } else { index_ceiling }
-  bucket_of_bits(inside.bits(), shift)
+  bucket_of_bits(above.bits(), shift)
 }
 
 inline fn bucket_of_bits(bits: u64, shift: Shift) -> u32 {
-  u32.wrap((bits -% index_floor.bits()) >> shift)
+  u32((bits.clamp(floor_bits, ceiling_bits) - floor_bits) >> shift)
 }
 
 // Item n is the number of entries whose low ends are in buckets before the nth.

@@ -109,7 +109,8 @@ fn before_last_step(stream: Stream, view: View) -> Estimate {
   stream.last_step.undo(view.span, view.span)
 }
 
-// A piece's last row may reach past its end, and the next piece then writes over that part.
+// A piece's last row may reach past its end, and the next piece then writes over that part. Keys
+// are meant to wrap, and so may the bits of an unwanted value, such as a negative one.
 inline fn fill(
   edit all_keys: [u32],
   pieces: [Piece],

@@ -294,7 +294,8 @@ simd fn Tables.candidates_around(self, blocks: [Block], span: Estimate) -> Candi
     bounds.push(pieces.size)
   }
 
-  // A piece's last row may reach past its end, and the next piece then writes over that part.
+  // A piece's last row may reach past its end, and the next piece then writes over that part,
+  // whose recipes may have wrapped.
   total = pieces.sum(piece => piece.size())
   var candidates = Candidates.new(total + row_size), count = 0
   for index, Block { source, numbering } in blocks {
