@@ -1,5 +1,5 @@
 #!/bin/sh
-# Runs the built program, $PROGRAM, at the largest limit, which takes up to 10 GB of memory.
+# Runs the built program, $PROGRAM, at the largest limit, which takes some 200 MB of memory.
 set -eu
 
 "$PROGRAM" 42 1e-15 --limit 11 > out
