@@ -62,11 +62,10 @@ pub fn Enclosure.divide(self, other: Enclosure, one: Nat) -> Enclosure {
 }
 
 pub fn Enclosure.root(self, one: Nat) -> Enclosure {
-  // These can't be proved, since the library's square root isn't.
-  tested claim result.low.mul(result.low).compare(@low.mul(one)) <= 0
-  tested claim result.high.mul(result.high).compare(@high.mul(one)) >= 0
+  claim result.low.value() * result.low.value() <= @low.value() * one.value()
+  claim result.high.value() * result.high.value() >= @high.value() * one.value()
 
-  Enclosure { low: @low.mul(one).sqrt(), high: @high.mul(one).sqrt().add(Nat.from_u64(1)) }
+  Enclosure { low: root_down(@low.mul(one)), high: root_up(@high.mul(one)) }
 }
 
 // Encloses the size of the difference, whichever of the two is larger.
@@ -131,6 +130,23 @@ fn divide_up(dividend: Nat, divisor: Nat) -> Nat {
   division = dividend.div_rem(divisor) else panic("a divisor isn't positive")
   if division.remainder.is_zero() { return division.quotient }
   division.quotient.add(Nat.from_u64(1))
+}
+
+// The library's square root isn't proved, so these two take it as a first guess.
+fn root_down(number: Nat) -> Nat {
+  claim result.value() * result.value() <= number.value()
+
+  var root = number.sqrt()
+  while root.mul(root).compare(number) > 0 { root = excess(root, Nat.from_u64(1)) }
+  root
+}
+
+fn root_up(number: Nat) -> Nat {
+  claim result.value() * result.value() >= number.value()
+
+  var root = number.sqrt().add(Nat.from_u64(1))
+  while root.mul(root).compare(number) < 0 { root = root.add(Nat.from_u64(1)) }
+  root
 }
 
 // Returns how far `a` is above `b`, which is zero if it isn't above.
