@@ -3,10 +3,22 @@
 //
 // Each claim says that the result reaches from the least value that the operands allow to the
 // greatest, so that the true value can't escape.
+part proofs/enclosure
+
 import big { Nat }
+import ./expression { Binary, Unary }
 import ./fraction { Fraction }
+import ./meaning { Bounds, Ratio, Terms, series }
 
 pub data Enclosure { low: Nat, high: Nat }
+
+pub spec fn Enclosure.bounds(self, one: Nat) -> Bounds {
+  in_units(@low.value(), @high.value(), one.value())
+}
+
+pub spec fn in_units(low: Int, high: Int, one: Int) -> Bounds {
+  Bounds { low: Ratio { top: low, bottom: one }, high: Ratio { top: high, bottom: one } }
+}
 
 pub fn Enclosure.of(number: Fraction, one: Nat) -> Enclosure {
   claim result.low.value() * number.denominator.value() <= number.numerator.value() * one.value()
@@ -21,7 +33,49 @@ pub fn Enclosure.of(number: Fraction, one: Nat) -> Enclosure {
 
 // Uses Machin's formula, pi = 16 arctan(1/5) - 4 arctan(1/239).
 pub fn Enclosure.pi(one: Nat) -> Enclosure {
-  arctangent(5, one.mul(Nat.from_u64(16))).subtract(arctangent(239, one.mul(Nat.from_u64(4))))
+  proved require one.value() > 0
+  claim result.bounds(one).hold_pi()
+
+  (first, second) = (arctangent(16, 5, one), arctangent(4, 239, one))
+  pi = first.subtract(second)
+  prove pi.bounds(one).hold_binary(:subtract, first.bounds(one), second.bounds(one))
+  pi
+}
+
+pub fn Enclosure.apply(self, operation: Unary, one: Nat) -> Enclosure {
+  proved require one.value() > 0
+  claim result.bounds(one).hold_unary(operation, @bounds(one))
+
+  value = match operation {
+    :square => @multiply(self, one)
+    :root => @root(one)
+  }
+
+  proof compare_with_product(value.low.value(), @low.value(), @low.value(), one.value())
+  proof compare_with_product(value.high.value(), @high.value(), @high.value(), one.value())
+  proof compare_with_product(@low.value(), value.low.value(), value.low.value(), one.value())
+  proof compare_with_product(@high.value(), value.high.value(), value.high.value(), one.value())
+  value
+}
+
+pub fn Enclosure.combine(self, operation: Binary, other: Enclosure, one: Nat) -> Enclosure {
+  proved require one.value() > 0
+  claim result.bounds(one).hold_binary(operation, @bounds(one), other.bounds(one)) by {
+    cases operation
+  }
+
+  value = match operation {
+    :add => @add(other)
+    :subtract => @subtract(other)
+    :multiply => @multiply(other, one)
+    :divide => @divide(other, one)
+  }
+
+  proof compare_with_product(value.low.value(), @low.value(), other.low.value(), one.value())
+  proof compare_with_product(value.high.value(), @high.value(), other.high.value(), one.value())
+  proof compare_with_quotient(value.low.value(), @low.value(), other.high.value(), one.value())
+  proof compare_with_quotient(value.high.value(), @high.value(), other.low.value(), one.value())
+  value
 }
 
 pub fn Enclosure.add(self, other: Enclosure) -> Enclosure {
@@ -52,6 +106,7 @@ pub fn Enclosure.multiply(self, other: Enclosure, one: Nat) -> Enclosure {
 }
 
 pub fn Enclosure.divide(self, other: Enclosure, one: Nat) -> Enclosure {
+  claim other.low.value() > 0
   claim result.low.value() * other.high.value() <= @low.value() * one.value()
   claim result.high.value() * other.low.value() >= @high.value() * one.value()
 
@@ -100,25 +155,63 @@ pub fn Enclosure.to_float(self, one: Nat) -> F64? {
   if low == high { low } else { none }
 }
 
-// Encloses arctan(1/k) by its series, 1/k - 1/3k^3 + 1/5k^5 and so on.
-fn arctangent(k: u64, one: Nat) -> Enclosure {
-  var power = divide_down(one, Nat.from_u64(k)), terms = u64(0)
+// Encloses scale * arctan(1/k) by the series 1/k - 1/3k^3 + 1/5k^5 and so on.
+fn arctangent(scale: u64, k: u64, one: Nat) -> Enclosure {
+  proved require k > 1 and one.value() > 0
+  claim result.bounds(one).hold_arctangent(scale, k)
+
+  var power = divide_down(one.mul(Nat.from_u64(scale)), Nat.from_u64(k)), terms = u64(0)
   var added = Nat.zero(), subtracted = Nat.zero()
   while not power.is_zero() {
+    invariant is_quotient(power.value(), one.value() * scale, Int(k).power(2 * terms + 1))
+    invariant is_within(
+      added.value() - subtracted.value(),
+      terms,
+      one.value(),
+      series(scale, k, terms),
+    )
+
+    spec before = power.value()
     term = divide_down(power, Nat.from_u64(2 * terms + 1))
+    proof divided_twice(
+      one.value() * scale,
+      Int(k).power(2 * terms + 1),
+      before,
+      2 * terms + 1,
+      term.value(),
+    )
+    proof next_term(scale, k, terms, one.value(), added.value() - subtracted.value(), term.value())
     if terms % 2 == 0 { added = added.add(term) } else { subtracted = subtracted.add(term) }
     power = divide_down(power, Nat.from_u64(k * k))
+    proof divided_twice(
+      one.value() * scale,
+      Int(k).power(2 * terms + 1),
+      before,
+      k * k,
+      power.value(),
+    )
+    proof two_more_factors(k, 2 * terms + 1)
     terms += 1
   }
 
   // Each term is off by less than a unit, and all those that were left out come to less than one.
   sum = excess(added, subtracted)
   error = Nat.from_u64(terms + 1)
-  Enclosure { low: excess(sum, error), high: sum.add(error) }
+  enclosure = Enclosure { low: excess(sum, error), high: sum.add(error) }
+  proof last_term(
+    scale,
+    k,
+    Terms { count: terms },
+    one.value(),
+    added.value() - subtracted.value(),
+    enclosure.low.value(),
+    enclosure.high.value(),
+  )
+  enclosure
 }
 
 fn divide_down(dividend: Nat, divisor: Nat) -> Nat {
-  claim result.value() * divisor.value() <= dividend.value()
+  claim is_quotient(result.value(), dividend.value(), divisor.value())
 
   division = dividend.div_rem(divisor) else panic("a divisor isn't positive")
   division.quotient

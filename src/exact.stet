@@ -1,9 +1,12 @@
 // Has the last word on whether a formula holds. It works both sides out afresh from their
 // expressions, to as many digits as it takes to be sure, and uses none of the tables' arithmetic.
+part proofs/exact
+
 import big { Nat }
 import ./enclosure { Enclosure }
-import ./expression { Expression }
+import ./expression { Binary, Expression, Unary }
 import ./fraction { Fraction }
+import ./meaning { Bounds, Ratio, Working, are_far, are_near, is_false, is_true }
 
 // Enough to settle nearly every formula at the first try.
 const spare_bits = 160
@@ -15,11 +18,22 @@ pub data Measures { left: F64, right: F64, gap: F64 }
 type Verdict = holds(Measures) | misses | unsure
 
 // The values of the two names, to some number of bits after the point.
-type Precision { bits: Size, one: Nat, size: Enclosure, pi: Enclosure }
+type Precision {
+  bits: Size,
+  one: Nat,
+  size: Enclosure,
+  pi: Enclosure,
+  exact_size: ProofOnly<Ratio>,
+}
+  claim @one.value() > 0
+  claim @size.bounds(@one).cover(@exact_size, @exact_size) and @pi.bounds(@one).hold_pi()
 
-pub type Checker { size: Fraction, tolerance: Fraction, first: Precision }
+pub type Checker { pub readonly size: Fraction, pub readonly tolerance: Fraction, first: Precision }
+  claim @first.exact_size == @size.ratio()
 
 pub fn Checker.new(size: Fraction, tolerance: Fraction) -> Checker {
+  claim result.size == size and result.tolerance == tolerance
+
   // A size that has many digits may agree with pi in all of them.
   Checker {
     size,
@@ -32,8 +46,19 @@ pub fn Checker.new(size: Fraction, tolerance: Fraction) -> Checker {
 // positive, and only the right one may use pi, exactly once. The gap is then transcendental, so it
 // isn't exactly the tolerance, and some precision tells them apart.
 pub fn Checker.check(self, left: Expression, right: Expression) -> Measures? {
+  spec size = @size.ratio()
+  spec tolerance = @tolerance.ratio()
+  claim if result is none {
+    is_false(left, right, size, tolerance)
+  } else {
+    is_true(left, right, size, tolerance)
+  }
+
   var verdict = @first.judge(left, right, @tolerance), bits = @first.bits
   loop {
+    invariant if verdict is :holds(_) { is_true(left, right, size, tolerance) }
+    invariant if verdict is :misses { is_false(left, right, size, tolerance) }
+
     match verdict {
       :holds(measures) => return measures
       :misses => return none
@@ -46,11 +71,22 @@ pub fn Checker.check(self, left: Expression, right: Expression) -> Measures? {
 }
 
 fn Precision.new(bits: Size, size: Fraction) -> Precision {
+  claim result.exact_size == size.ratio()
+
   one = Nat.from_u64(1).shl(bits)
-  Precision { bits, one, size: Enclosure.of(size, one), pi: Enclosure.pi(one) }
+  Precision {
+    bits,
+    one,
+    size: Enclosure.of(size, one),
+    pi: Enclosure.pi(one),
+    exact_size: proof_only(size.ratio()),
+  }
 }
 
 fn Precision.judge(self, left: Expression, right: Expression, tolerance: Fraction) -> Verdict {
+  claim if result is :holds(_) { is_true(left, right, @exact_size, tolerance.ratio()) }
+  claim if result is :misses { is_false(left, right, @exact_size, tolerance.ratio()) }
+
   compare_sides(@enclose(left), @enclose(right), tolerance, @one)
 }
 
@@ -68,6 +104,17 @@ fn compare_sides(left: Enclosure, right: Enclosure, tolerance: Fraction, one: Na
       or (right.low.value() - left.high.value()) * tolerance.denominator.value() > allowed
   }
 
+  // The same two, in terms of fractions.
+  claim if one.value() > 0 and result is :holds(_) {
+    are_near(left.bounds(one), right.bounds(one), tolerance.ratio())
+  }
+
+  claim if one.value() > 0 and result is :misses {
+    are_far(left.bounds(one), right.bounds(one), tolerance.ratio())
+  }
+
+  proof scaled_gap(left.low.value() - right.high.value(), one.value(), tolerance.ratio())
+  proof scaled_gap(right.low.value() - left.high.value(), one.value(), tolerance.ratio())
   gap = left.distance(right)
   is_near = gap.is_at_most(tolerance, one) else return :unsure
   if not is_near { return :misses }
@@ -79,29 +126,36 @@ fn compare_sides(left: Enclosure, right: Enclosure, tolerance: Fraction, one: Na
 }
 
 fn Precision.enclose(self, expression: Expression) -> Enclosure {
+  claim result.bounds(@one).hold(expression, @exact_size)
+
   match expression {
-    :size => copy @size
-    :pi => copy @pi
+    :size => {
+      proof leaf_holds(@size.bounds(@one), expression, @exact_size)
+      copy @size
+    }
+    :pi => {
+      proof leaf_holds(@pi.bounds(@one), expression, @exact_size)
+      copy @pi
+    }
     :digit(digit) => {
       units = @one.mul(Nat.from_u64(u64(digit)))
-      Enclosure { low: units, high: units }
+      value = Enclosure { low: units, high: units }
+      proof leaf_holds(value.bounds(@one), expression, @exact_size)
+      value
     }
     :unary(operation, operand) => {
       inner = @enclose(operand)
-      match operation {
-        :square => inner.multiply(inner, @one)
-        :root => inner.root(@one)
-      }
+      value = inner.apply(operation, @one)
+      proof unary_holds(value.bounds(@one), operation, operand, inner.bounds(@one), @exact_size)
+      value
     }
     :binary(operation, left, right) => {
-      first = @enclose(left)
-      second = @enclose(right)
-      match operation {
-        :add => first.add(second)
-        :subtract => first.subtract(second)
-        :multiply => first.multiply(second, @one)
-        :divide => first.divide(second, @one)
-      }
+      (first, second) = (@enclose(left), @enclose(right))
+      value = first.combine(operation, second, @one)
+      spec a = first.bounds(@one)
+      spec b = second.bounds(@one)
+      proof binary_holds(value.bounds(@one), operation, left, a, right, b, @exact_size)
+      value
     }
   }
 }

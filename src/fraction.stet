@@ -1,11 +1,16 @@
 // The numbers that the user types, kept exactly.
 import big { Nat }
+import ./meaning { Ratio }
 
 // A larger exponent would take a long time to expand, and no shoe or tolerance needs one.
 const max_exponent = 9999
 
 // A number that's zero or more.
 pub data Fraction { numerator: Nat, denominator: Nat } where not denominator.is_zero()
+
+pub spec fn Fraction.ratio(self) -> Ratio {
+  Ratio { top: @numerator.value(), bottom: @denominator.value() }
+}
 
 // Reads a decimal such as 42, 9.5, .001 or 1e-9.
 pub fn Fraction.parse(text: Str) -> Fraction? {

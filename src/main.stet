@@ -20,6 +20,16 @@ Options is cli.Cli {
 }
 
 fn main() -> u8 {
+  // A formula is only shown if it's true, for the size and the tolerance on the command line.
+  claim before describe(formula, shown_size) {
+    any cli.read<Options>(_, _, _, _, _) returned options {
+      shown_size == options.size
+        and Fraction.parse(options.size) is some(size)
+        and Fraction.parse(options.tolerance) is some(tolerance)
+        and formula.is_true(size, tolerance)
+    }
+  }
+
   options = cli.read<Options>("shoe-to-pi") catch e { return cli.report(e) }
   size = parse_size(options.size)
     else return refuse("SIZE must be a number from 0.001 to 1000000, such as 42 or 9.5")

@@ -7,6 +7,7 @@ import ./estimate { Estimate, all_values }
 import ./exact { Checker, Measures }
 import ./expression { Expression }
 import ./fraction { Fraction }
+import ./meaning { Ratio, is_true }
 import ./prebuilt { prebuilt }
 import ./sieve { Crowded, Goal, Spot }
 import ./sweep
@@ -22,6 +23,10 @@ const all_sides = Estimate { low: smallest_side * 0.999, high: all_values.high }
 pub type Limit = Int where 1 <= it <= longest_level
 
 pub data Formula { left: Expression, right: Expression, measures: Measures }
+
+pub spec fn Formula.is_true(self, size: Fraction, tolerance: Fraction) -> Bool {
+  is_true(@left, @right, size.ratio(), tolerance.ratio())
+}
 
 // How the work is divided. It only affects the speed.
 pub data Tuning {
@@ -45,6 +50,8 @@ pub fn shortest_formula(
   limit: Limit,
   tuning: Tuning = Tuning {},
 ) -> Formula? {
+  claim if result is some(formula) { formula.is_true(size, tolerance) }
+
   given = if tuning.uses_prebuilt { prebuilt[..] } else { nothing_given[..] }
   var search = Search {
     tables: Tables.new(size.to_float(), tuning.shard_size, given),
@@ -132,6 +139,8 @@ fn Search.provide_partners(edit self, length: Int) -> List<Spot> {
 
 // Sweeps the tables at the spots, and returns the first of the formulas with the smallest gap.
 fn Search.closest(self, spots: [Spot]) -> Formula? {
+  claim if result is some(formula) { formula.is_true(@checker.size, @checker.tolerance) }
+
   var shards = List<Shard>()
   for Spot { left, right, span } in spots {
     if @tables.level(right).size == 0 { continue }
@@ -147,6 +156,8 @@ fn Search.closest(self, spots: [Spot]) -> Formula? {
 
 // The sweep proposes pairs, and the exact check decides.
 fn formulas_in(shard: Shard, tables: Tables, reach: F64, checker: Checker) -> List<Formula> {
+  claim every formula in result { formula.is_true(checker.size, checker.tolerance) }
+
   (lefts, rights) = (tables.level(shard.left), tables.level(shard.right))
   var found = List<Formula>()
   sweep.each_near_pair(lefts, shard.start, shard.end, rights, reach, (left_at, right_at) => {
