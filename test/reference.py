@@ -3,13 +3,9 @@
 import bisect
 import functools
 import math
-import os
-import re
-import subprocess
-from decimal import Decimal, getcontext
 
-getcontext().prec = 60
-PI = Decimal("3.14159265358979323846264338327950288419716939937510582097494459")
+from readings import HAIR, run
+
 SLACK = 1e-11
 
 
@@ -42,25 +38,6 @@ def smallest_gap(size, length, limit):
     return gap
 
 
-def evaluate(side, size):
-    code = re.sub(r"\d", r"Decimal(\g<0>)", side.replace("^2", "@")).replace("@", "**2")
-    return eval(code, {"Decimal": Decimal, "sqrt": Decimal.sqrt, "size": Decimal(size), "pi": PI})
-
-
-def run(size, tolerance, limit):
-    """Returns the formula's length and gap, once it's been worked out afresh, or else None."""
-    command = [os.environ["PROGRAM"], size, tolerance, "--limit", str(limit)]
-    result = subprocess.run(command, capture_output=True, text=True)
-    if result.returncode == 1 and result.stdout.startswith("No formula"):
-        return None
-    assert result.returncode == 0, (command, result)
-    formula = result.stdout.splitlines()[0]
-    left, right = formula.split(" = ")
-    gap = abs(evaluate(left, size) - evaluate(right, size))
-    assert gap <= Decimal(tolerance), (command, formula, gap)
-    return len(re.findall(r"sqrt|size|pi|\^2|[-+*/\d]", formula)), float(gap)
-
-
 def check_every_record(size, limit):
     """Tries a tolerance just above and just below each gap that beats all shorter formulas'."""
     records = []
@@ -77,10 +54,31 @@ def check_every_record(size, limit):
         assert (longer and longer[0]) == expected, (size, expected, longer)
 
 
-for shoe_size in ("42", "9.5", "7", "10.3"):
-    check_every_record(shoe_size, limit=7)
+def check_every_edge(size, limit):
+    """Tries a tolerance a hair above and a hair below the gap of every answer that the size has."""
+    gaps = {n: smallest_gap(float(size), n, limit) for n in range(2, 2 * limit + 1)}
+    tolerance = 10**7
+    while found := run(size, tolerance, limit):
+        assert abs(gaps[found.length] - float(found.gap)) <= noise(found.gap), (size, found)
+        shorter = [gaps[n] for n in range(2, found.length)]
+        assert all(gap > float(tolerance) - noise(gap) for gap in shorter), (size, found)
+        assert run(size, found.gap * (1 + HAIR), limit) == found, (size, found)
+        tolerance = found.gap * (1 - HAIR)
+    assert all(gap > float(tolerance) - noise(gap) for gap in gaps.values()), (size, tolerance)
 
-# These tables are too large for the reference, but the formulas can still be worked out.
-assert run("38.5", "1e-11", 9)
-assert run("44", "1e-13", 10)
-assert run("3.141592653589793", "1e-18", 9)
+
+def noise(gap):
+    """How far one of the reference's gaps may be from the truth."""
+    return 1e-14 + float(gap) * 1e-4
+
+
+if __name__ == "__main__":
+    for shoe_size in ("42", "9.5", "7", "10.3"):
+        check_every_record(shoe_size, limit=7)
+
+    check_every_edge("42", limit=8)
+
+    # These tables are too large for the reference, but the formulas can still be worked out.
+    assert run("38.5", "1e-11", 9)
+    assert run("44", "1e-13", 10)
+    assert run("3.141592653589793", "1e-18", 9)
