@@ -48,7 +48,7 @@ pub type Scan {
   pub readonly stream: Stream,
   pub readonly size: Int,
   view: View,
-  pieces: List<Piece>,
+  pub readonly pieces: List<Piece>,
 }
 
 // Returns the key of the first cell that a positive span overlaps, and how many cells it does.
