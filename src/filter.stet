@@ -24,19 +24,51 @@ pub fn Filter.new(keys: Int, seed: Int) -> Filter {
   }
 }
 
-pub inline fn Filter.add(edit self, key: u32) { @words[@word(key)] |= @pattern(key) }
+// It has forgotten none of the keys that it had.
+pub spec fn Filter.has_all_of(self, earlier: Filter) -> Bool {
+  every key: u32 {
+    if earlier.has(key) { @has(key) }
+  }
+}
+
+pub inline fn Filter.add(edit self, key: u32) {
+  claim @has(key) and @has_all_of(old self)
+
+  @set(@word(key), @pattern(key))
+}
 
 pub inline fn Filter.has(self, key: u32) -> Bool { @pattern(key) & ~@words[@word(key)] == 0 }
 
 // Adds the `count` keys from `first`, which wrap around.
 pub fn Filter.add_range(edit self, first: u32, count: Int) {
+  claim every key: u32 {
+    if key -% first < count { @has(key) }
+  }
+
+  claim @has_all_of(old self)
+
   if count > @words.size * 32 { return @words.fill(u32.max_value()) }
-  for offset in 0..count { @add(first +% u32(offset)) }
+  for offset in 0..count {
+    invariant @has_all_of(old self)
+    invariant every key: u32 {
+      if key -% first < offset { @has(key) }
+    }
+
+    @add(first +% u32(offset))
+  }
 }
 
 pub fn Filter.has_any(self, first: u32, count: Int) -> Bool {
+  claim every key: u32 {
+    if key -% first < count and @has(key) { result }
+  }
+
   if count > @words.size * 32 { return true }
   for offset in 0..count {
+    invariant every key: u32 {
+      if key -% first < offset { not @has(key) }
+    }
+
     if @has(first +% u32(offset)) { return true }
   }
 
@@ -44,17 +76,45 @@ pub fn Filter.has_any(self, first: u32, count: Int) -> Bool {
 }
 
 pub simd fn Filter.add_all(edit self, keys: [u32]) {
+  claim every key in keys { @has(key) }
+  claim @has_all_of(old self)
+
   simd512.enable()
   var words = [u32(0); 256], patterns = [u32(0); 256]
-  for part in keys.chunks(256) {
-    for at, key in part { (words[at], patterns[at]) = (@word(key), @pattern(key)) }
-    for at in 0..part.size { @words[words[at]] |= patterns[at] }
+  var done = 0
+  while done < keys.size {
+    invariant @has_all_of(old self)
+    invariant 0 <= done <= keys.size and every i in 0..done { @has(keys[i]) }
+
+    spec before = self
+    part = keys[done..min(done + 256, keys.size)]
+    for at, key in part {
+      invariant every i in 0..at {
+        words[i] == @word(part[i]) and patterns[i] == @pattern(part[i])
+      }
+
+      (words[at], patterns[at]) = (@word(key), @pattern(key))
+    }
+
+    for at in 0..part.size {
+      invariant @has_all_of(old self) and @hashes_like(before)
+      invariant every i in 0..done + at { @has(keys[i]) }
+
+      @set(words[at], patterns[at])
+      prove @has(part[at])
+    }
+
+    done += part.size
   }
 }
 
 // Returns a mask for each group of keys, with a bit for each that the filter has.
 pub simd fn Filter.test_all(self, keys: [u32]) -> List<u16> {
   require keys.size % group_size == 0
+  claim result.size == keys.size / group_size
+  claim every group, mask in result {
+    every k in 0..group_size { has_bit(u64(mask), k) == @has(keys[group * group_size + k]) }
+  }
 
   simd512.enable()
   simd.enable_gathers()
@@ -67,6 +127,24 @@ pub simd fn Filter.test_all(self, keys: [u32]) -> List<u16> {
   }
 
   found
+}
+
+inline fn Filter.set(edit self, word: u32, pattern: u32) {
+  claim @has_all_of(old self) and @hashes_like(old self)
+  claim every key: u32 {
+    if @word(key) == word and @pattern(key) == pattern { @has(key) }
+  }
+
+  spec before = @words.get(word) else 0
+  prove every bits: u32 {
+    if bits & ~before == 0 { bits & ~(before | pattern) == 0 }
+  }
+
+  @words[word] |= pattern
+}
+
+spec fn Filter.hashes_like(self, other: Filter) -> Bool {
+  @multiplier == other.multiplier and @words.size == other.words.size
 }
 
 // The number of words is a power of two.

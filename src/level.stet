@@ -47,6 +47,7 @@ pub type Level {
 
 // A level that's being filled, of which the first `size` entries are done.
 type Columns { size: Size, lows: List<u64>, widths: List<u32>, recipes: List<u32> }
+  where size <= lows.size and size <= widths.size
 
 // Joins shards that are in order.
 pub fn Level.new(shards: [List<Entry>]) -> Level {

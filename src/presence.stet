@@ -14,7 +14,21 @@ type Shift = Int where 0 <= it <= 52
 // is a power of two. One is set if an entry is in it or in the next.
 pub type Presence { words: List<u64>, shift: Shift } where 1 <= words.size <= 1 << 20
 
+pub spec fn Presence.has(self, entry: Estimate) -> Bool {
+  every cell: u64 {
+    if @cell(entry.low) - 1 <= cell <= @cell(entry.high) { @is_set(cell) }
+  }
+}
+
+spec fn Presence.has_all_of(self, earlier: Presence) -> Bool {
+  @shift == earlier.shift and every cell: u64 {
+    if earlier.is_set(cell) { @is_set(cell) }
+  }
+}
+
 pub fn Presence.new(count: Int, value: fn(Int) -> Estimate) -> Presence {
+  claim every at in 0..count { result.has(value(at)) }
+
   if count > most_entries { return Presence { words: [u64.max_value()], shift: 0 } }
   var presence = Presence {
     words: List.filled(1 << u64(count).bit_width(), u64(0)),
@@ -22,21 +36,46 @@ pub fn Presence.new(count: Int, value: fn(Int) -> Estimate) -> Presence {
   }
 
   for at in 0..count {
-    entry = value(at)
-    for cell in presence.cell(entry.low) - 1..=presence.cell(entry.high) {
-      presence.words[presence.word(cell)] |= u64(1) << (cell & 63)
-    }
+    invariant every i in 0..at { presence.has(value(i)) }
+
+    presence.add(value(at))
   }
 
   presence
 }
 
-// It's never false if an entry overlaps the span.
+fn Presence.add(edit self, entry: Estimate) {
+  claim @has(entry) and @has_all_of(old self)
+
+  first = @cell(entry.low) - 1
+  for cell in first..@cell(entry.high) + 1 {
+    invariant @has_all_of(old self)
+    invariant every done: u64 {
+      if first <= done < cell { @is_set(done) }
+    }
+
+    @set(cell)
+  }
+}
+
 pub inline fn Presence.may_overlap(self, span: Estimate) -> Bool {
+  // It's never false if an entry overlaps the span.
+  claim every entry: Estimate {
+    if @has(entry) and 0.0 < entry.low <= entry.high and entry.overlaps(span) { result }
+  }
+
   cell = @cell(span.low)
   is_wide = @cell(span.high) -% cell > 1
-  (span.high > 0.0) & (is_wide | ((@words[@word(cell)] >> (cell & 63)) & 1 != 0))
+  (span.high > 0.0) & (is_wide | @is_set(cell))
 }
+
+inline fn Presence.set(edit self, cell: u64) {
+  claim @is_set(cell) and @has_all_of(old self)
+
+  @words[@word(cell)] |= u64(1) << (cell & 63)
+}
+
+inline fn Presence.is_set(self, cell: u64) -> Bool { (@words[@word(cell)] >> (cell & 63)) & 1 != 0 }
 
 inline fn Presence.cell(self, value: F64) -> u64 { value.bits() >> @shift }
 
