@@ -13,9 +13,6 @@ pub const largest_value = 1_000_000.0
 const round_down = 1.0 - F64.epsilon()
 const round_up = 1.0 + F64.epsilon()
 
-// No usable estimate's high end is above its low end by this share of it.
-const widest_share = 1e-6
-
 // It also serves for a span of values.
 pub data Estimate { low: F64, high: F64 }
 
@@ -76,9 +73,6 @@ pub inline fn Estimate.blurred(self, tolerance: F64) -> Estimate {
   reach = tolerance * round_up
   widened(@low - reach, @high + reach)
 }
-
-// No usable estimate that overlaps this one starts below the result.
-pub inline fn Estimate.lowest_overlapping(self) -> F64 { @low * (1.0 - widest_share) }
 
 // Widens it by more than one operation's rounding can add to a result.
 pub inline fn Estimate.loosened(self) -> Estimate {

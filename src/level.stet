@@ -45,6 +45,31 @@ pub type Level {
   pub readonly presence: Presence,
 }
 
+// Its entries are in order, and its index and its bitmap agree with them. `into_level` makes every
+// level, and claims this. As a claim on the type, it would have to be proved of the prebuilt levels
+// by their values, which are too many.
+pub spec fn Level.is_sound(self) -> Bool {
+  are_in_order(@size, @lows, @widths)
+    and (every bucket, start in @bucket_starts { is_start(@lows[..@size], @shift, bucket, start) })
+    and (every at in 0..@size { @presence.has(@value(at)) })
+}
+
+// The entries are within the index's range, and each is wholly below all the later ones.
+spec fn are_in_order(size: Int, lows: [u64], widths: [u32]) -> Bool {
+  size <= lows.size
+    and size <= widths.size
+    and (every i in 0..size { floor_bits <= lows[i] <= ceiling_bits })
+    and (every j in 0..size {
+      every i in 0..j { lows[i] + widths[i] < lows[j] }
+    })
+}
+
+// The entries before `start` are just those whose low ends are in earlier buckets.
+spec fn is_start(lows: [u64], shift: Shift, bucket: Int, start: Int) -> Bool {
+  start <= lows.size
+    and every at, low in lows { (at < start) == (bucket_of_bits(low, shift) < bucket) }
+}
+
 // A level that's being filled, of which the first `size` entries are done.
 type Columns { size: Size, lows: List<u64>, widths: List<u32>, recipes: List<u32> }
   where size <= lows.size and size <= widths.size
@@ -88,11 +113,14 @@ fn Columns.add(edit self, shards: [List<Entry>]) {
 }
 
 fn Columns.into_level(take self) -> Level {
+  claim result.is_sound()
+
   @lows.truncate(@size + row_size)
   @widths.truncate(@size + row_size)
   @recipes.truncate(@size + row_size)
 
   Columns { size, lows, widths, recipes } = take self
+  check_order(size, lows, widths)
   bucket_bits = min(u64(size / 8).bit_width(), most_bucket_bits)
   shift = Shift(fraction_bits - bucket_bits)
   Level {
@@ -103,6 +131,21 @@ fn Columns.into_level(take self) -> Level {
     presence: Presence.new(size, at => Estimate.of_bits(lows[at], widths[at])),
     lows,
     widths,
+  }
+}
+
+// That shards don't overlap each other isn't proved, and every search relies on it.
+fn check_order(size: Size, lows: [u64], widths: [u32]) {
+  require size <= lows.size, size <= widths.size
+  claim are_in_order(size, lows, widths)
+
+  var least = floor_bits
+  for at in 0..size {
+    invariant are_in_order(at, lows, widths)
+    invariant least >= floor_bits and every i in 0..at { lows[i] + widths[i] < least }
+
+    if not least <= lows[at] <= ceiling_bits { panic("a level's entries are out of order") }
+    least = lows[at] + u64(widths[at]) + 1
   }
 }
 
@@ -142,19 +185,56 @@ pub fn Level.values(self) -> List<Estimate> { List.filled_by(@size, at => @value
 
 // Returns a range of positions that has every entry that overlaps the span, and a few more.
 pub inline fn Level.around(self, span: Estimate) -> (Int, Int) {
+  claim if @is_sound() { 0 <= result.0 <= @size and 0 <= result.1 <= @size }
+  claim if @is_sound() {
+    every at in 0..result.0 { @value(at).high < span.low }
+  }
+
+  claim if @is_sound() {
+    every at in result.1..@size { not @value(at).low <= span.high }
+  }
+
   (first, last) = @buckets(span)
   (@bucket_start(first), @bucket_start(last))
 }
 
 // The two halves of `around`, which are apart so that the first can be vectorized.
 pub inline fn Level.buckets(self, span: Estimate) -> (u32, u32) {
-  (bucket_of(span.lowest_overlapping(), @shift), bucket_of(span.high, @shift) + 1)
+  claim every at in 0..@size {
+    if @is_sound() and bucket_of_bits(@lows[at], @shift) < result.0 { @value(at).high < span.low }
+  }
+
+  claim every at in 0..@size {
+    if @is_sound() and bucket_of_bits(@lows[at], @shift) >= result.1 {
+      not @value(at).low <= span.high
+    }
+  }
+
+  // An entry that overlaps the span may start below it, by as much as a width can be.
+  (first, last) = (index_bits(span.low) - u64(u32.max_value()), index_bits(span.high))
+  prove every low in @lows {
+    if first <= low { bucket_of_bits(first, @shift) <= bucket_of_bits(low, @shift) }
+  } by {
+    buckets_are_in_order(first, low, @shift)
+  }
+
+  prove every low in @lows {
+    if low <= last { bucket_of_bits(low, @shift) <= bucket_of_bits(last, @shift) }
+  } by {
+    buckets_are_in_order(low, last, @shift)
+  }
+
+  (bucket_of_bits(first, @shift), bucket_of_bits(last, @shift) + 1)
 }
 
 pub inline fn Level.bucket_start(self, bucket: u32) -> u32 { @bucket_starts[bucket] }
 
 // Returns the range of positions of just the entries that overlap the span.
 pub inline fn Level.overlapping(self, span: Estimate) -> (Int, Int) {
+  claim if @is_sound() and span.low <= span.high {
+    every at in 0..@size { (result.0 <= at < result.1) == @value(at).overlaps(span) }
+  }
+
   (first, last) = @around(span)
   var start = first + @lows[first..last].partition_point(low => F64.from_bits(low) < span.low)
   var end = start
@@ -164,34 +244,98 @@ pub inline fn Level.overlapping(self, span: Estimate) -> (Int, Int) {
 }
 
 // A value beyond either end of the index, even a negative one, is in the bucket at that end.
-inline fn bucket_of(value: F64, shift: Shift) -> u32 {
+inline fn index_bits(value: F64) -> u64 {
   above = if value > index_floor { value } else { index_floor }
-  bucket_of_bits(above.bits(), shift)
+  max(above.bits(), floor_bits)
 }
 
 inline fn bucket_of_bits(bits: u64, shift: Shift) -> u32 {
   u32((bits.clamp(floor_bits, ceiling_bits) - floor_bits) >> shift)
 }
 
+proof fn buckets_are_in_order(a: u64, b: u64, shift: Shift) {
+  claim if a <= b { bucket_of_bits(a, shift) <= bucket_of_bits(b, shift) } by { cases shift }
+}
+
 // Item n is the number of entries whose low ends are in buckets before the nth.
 fn bucket_starts(lows: [u64], shift: Shift) -> List<u32> {
+  proved require every j in 0..lows.size {
+    every i in 0..j { lows[i] <= lows[j] }
+  }
+
+  claim every bucket, start in result { is_start(lows, shift, bucket, start) }
+
+  prove every j in 0..lows.size {
+    every i in 0..j {
+      bucket_of_bits(lows[i], shift) <= bucket_of_bits(lows[j], shift)
+    }
+  } by {
+    buckets_are_in_order(lows[i], lows[j], shift)
+  }
+
   var starts = List.filled((index_octaves << (fraction_bits - shift)) + 2, u32(0))
   jobs = lows.size / entries_per_job + 1
   starts.parallel_chunks(starts.size.ceil_div(jobs), (first, edit part) => {
-    start = lows.partition_point(low => bucket_of_bits(low, shift) < first)
-    end = lows.partition_point(low => bucket_of_bits(low, shift) < first + part.size - 1)
-    for at in start..end {
-      part[Int(bucket_of_bits(lows[at], shift)) + 1 - first] = u32(at + 1)
-    }
+    invariant every bucket in 0..first { is_start(lows, shift, bucket, starts[bucket]) }
 
-    var before = u32(start)
-    for edit slot in part {
-      before = max(before, slot)
-      slot = before
-    }
+    fill_starts(edit part, first, lows, shift)
   })
 
   starts
+}
+
+// Fills the part of the index that starts with the `first` bucket.
+fn fill_starts(edit part: [u32], first: Int, lows: [u64], shift: Shift) {
+  proved require are_by_bucket(lows, shift)
+  claim every slot, start in part { is_start(lows, shift, first + slot, start) }
+
+  start = count_before(first, lows, shift)
+  end = count_before(first + part.size - 1, lows, shift)
+  part.fill(0)
+
+  // A bucket starts after the last entry of the one before it, if that has any.
+  for at in start..end {
+    invariant every slot, mark in part { is_early(lows, shift, first + slot, mark) }
+    invariant every slot, mark in part {
+      every i in start..at {
+        if bucket_of_bits(lows[i], shift) + 1 == first + slot { i < mark }
+      }
+    }
+
+    part[Int(bucket_of_bits(lows[at], shift)) + 1 - first] = u32(at + 1)
+  }
+
+  spec marks = part
+  var before = u32(start)
+  for slot in 0..part.size {
+    invariant is_start(lows, shift, first + max(slot - 1, 0), before)
+    invariant every done in 0..slot { is_start(lows, shift, first + done, part[done]) }
+    invariant every rest in slot..part.size { part[rest] == marks[rest] }
+
+    before = max(before, part[slot])
+    prove is_start(lows, shift, first + slot, before)
+    part[slot] = before
+  }
+}
+
+// The entries before `mark` are all in earlier buckets.
+spec fn is_early(lows: [u64], shift: Shift, bucket: Int, mark: Int) -> Bool {
+  mark <= lows.size and every at in 0..mark { bucket_of_bits(lows[at], shift) < bucket }
+}
+
+fn count_before(bucket: Int, lows: [u64], shift: Shift) -> Size {
+  proved require are_by_bucket(lows, shift)
+  claim is_start(lows, shift, bucket, result)
+
+  lows.partition_point(low => bucket_of_bits(low, shift) < bucket)
+}
+
+spec fn are_by_bucket(lows: [u64], shift: Shift) -> Bool {
+  every j in 0..lows.size {
+    every i in 0..j {
+      bucket_of_bits(lows[i], shift) <= bucket_of_bits(lows[j], shift)
+    }
+  }
 }
 
 inline fn copy_field<T: Plain>(

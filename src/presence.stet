@@ -27,7 +27,9 @@ spec fn Presence.has_all_of(self, earlier: Presence) -> Bool {
 }
 
 pub fn Presence.new(count: Int, value: fn(Int) -> Estimate) -> Presence {
-  claim every at in 0..count { result.has(value(at)) }
+  claim every at in 0..count {
+    if value(at) returns entry { result.has(entry) }
+  }
 
   if count > most_entries { return Presence { words: [u64.max_value()], shift: 0 } }
   var presence = Presence {
@@ -36,7 +38,9 @@ pub fn Presence.new(count: Int, value: fn(Int) -> Estimate) -> Presence {
   }
 
   for at in 0..count {
-    invariant every i in 0..at { presence.has(value(i)) }
+    invariant every i in 0..at {
+      if value(i) returns entry { presence.has(entry) }
+    }
 
     presence.add(value(at))
   }
