@@ -160,14 +160,14 @@ fn formulas_in(shard: Shard, tables: Tables, reach: F64, checker: Checker) -> Li
 
   (lefts, rights) = (tables.level(shard.left), tables.level(shard.right))
   var found = List<Formula>()
-  sweep.each_near_pair(lefts, shard.start, shard.end, rights, reach, (left_at, right_at) => {
-    if min(lefts.value(left_at).high, rights.value(right_at).high) < smallest_side { return }
+  for (left_at, right_at) in sweep.near_pairs(lefts, shard.start, shard.end, rights, reach) {
+    if min(lefts.value(left_at).high, rights.value(right_at).high) < smallest_side { continue }
     left = tables.expression(shard.left, left_at)
     right = tables.expression(shard.right, right_at)
     if checker.check(left, right) is some(measures) {
       found.push(Formula { left, right, measures })
     }
-  })
+  }
 
   found
 }

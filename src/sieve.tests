@@ -19,12 +19,12 @@ fn expect_a_spot_for_each_pair(size: F64, goal: Goal, marks_per_run: Int) -> Int
       right = LevelId { family: :pi, length: right_length }
       (lefts, rights) = (whole.level(left), whole.level(right))
       spans = found.filter(spot => spot.left == left and spot.right == right).map(spot => spot.span)
-      sweep.each_near_pair(lefts, 0, lefts.size, rights, goal.tolerance, (i, j) => {
+      for (i, j) in sweep.near_pairs(lefts, 0, lefts.size, rights, goal.tolerance) {
         (a, b) = (lefts.value(i), rights.value(j))
-        if min(a.low, b.low) < 1.0 { return }
+        if min(a.low, b.low) < 1.0 { continue }
         expect spans.any(span => span.overlaps(a) and span.overlaps(b))
         pairs += 1
-      })
+      }
     }
   }
 

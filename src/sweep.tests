@@ -13,7 +13,7 @@ fn level_of(numbers: [u8]) -> Level {
 
 test "it visits the same pairs as a comparison of every pair" (a: Set<u8>, b: Set<u8>, reach: u8) {
   (left, right) = (a.keys().sorted(), b.keys().sorted())
-  var expected = List<(Int, Int)>(), visited = List<(Int, Int)>()
+  var expected = List<(Int, Int)>()
   for i, x in left {
     for j, y in right {
       if 2 * (Int(x) - Int(y)).abs() - 1 <= Int(reach) { expected.push((i, j)) }
@@ -21,10 +21,7 @@ test "it visits the same pairs as a comparison of every pair" (a: Set<u8>, b: Se
   }
 
   tolerance = F64(reach) * F64.epsilon()
-  each_near_pair(level_of(left), 0, left.size, level_of(right), tolerance, (i, j) => {
-    visited.push((i, j))
-  })
-
+  visited = near_pairs(level_of(left), 0, left.size, level_of(right), tolerance)
   expect visited == expected
 }
 
@@ -36,16 +33,13 @@ fn spread_level(numbers: [u8]) -> Level {
 test "so it does if it skips through either side by the index" (numbers: Set<u8>, reach: u8) {
   (few, many) = (numbers.keys().sorted(), List.filled_by(256, n => u8(n)))
   (left, right) = each((many, few), (few, many))
-  var expected = List<(Int, Int)>(), visited = List<(Int, Int)>()
+  var expected = List<(Int, Int)>()
   for i, x in left {
     for j, y in right {
       if (Int(x) - Int(y)).abs() <= Int(reach) { expected.push((i, j)) }
     }
   }
 
-  each_near_pair(spread_level(left), 0, left.size, spread_level(right), F64(reach), (i, j) => {
-    visited.push((i, j))
-  })
-
+  visited = near_pairs(spread_level(left), 0, left.size, spread_level(right), F64(reach))
   expect visited == expected
 }

@@ -56,7 +56,7 @@ fn near_pairs(whole: Tables, limit: Int, tolerance: F64) -> List<Pair> {
       left = LevelId { family: :size, length: left_length }
       right = LevelId { family: :pi, length: right_length }
       (lefts, rights) = (whole.level(left), whole.level(right))
-      var merged = List<(Int, Int)>(), swept = List<(Int, Int)>(), first = 0
+      var merged = List<(Int, Int)>(), first = 0
       for i in 0..lefts.size {
         a = lefts.value(i)
         while first < rights.size and a.low - rights.value(first).high > tolerance { first += 1 }
@@ -72,7 +72,7 @@ fn near_pairs(whole: Tables, limit: Int, tolerance: F64) -> List<Pair> {
         }
       }
 
-      sweep.each_near_pair(lefts, 0, lefts.size, rights, tolerance, (i, j) => swept.push((i, j)))
+      swept = sweep.near_pairs(lefts, 0, lefts.size, rights, tolerance)
       if swept != merged { panic("the sweep and the merge disagree") }
     }
   }
