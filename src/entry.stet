@@ -1,4 +1,6 @@
 // A table's entries, and how a batch of candidates for them is put in order without repeats.
+part proofs/entry
+
 import cpu/simd512
 import sorted/numbers
 import ./estimate { Estimate }
@@ -65,26 +67,105 @@ pub fn Candidates.truncate(edit self, size: Int) {
   @recipes.truncate(size)
 }
 
+spec fn Candidates.is_wanted(self, at: Int, span: Estimate) -> Bool {
+  if not 0 <= at < min(@lows.size, @highs.size) { return false }
+  value = Estimate { low: F64.from_bits(@lows[at]), high: F64.from_bits(@highs[at]) }
+  value.is_usable() and value.overlaps(span)
+}
+
+spec fn Candidates.is_entry(self, at: Int, entry: Entry) -> Bool {
+  @lows.get(at) == entry.low
+    and @recipes.get(at) == entry.recipe
+    and @highs.get(at) is some(high)
+    and high == entry.low + entry.width
+}
+
+spec fn Candidates.is_in(self, at: Int, entries: [Entry]) -> Bool {
+  @recipes.get(at) == already_known or any entry in entries { @is_entry(at, entry) }
+}
+
+// The wanted estimates leave no gap from one float's bits to the other's.
+spec fn Candidates.bridge(self, from: u64, to: u64, span: Estimate) -> Bool {
+  every bits: u64 {
+    if from <= bits <= to or to <= bits <= from { @cover(bits, span) }
+  }
+}
+
+spec fn Candidates.cover(self, bits: u64, span: Estimate) -> Bool {
+  opaque
+
+  any at in 0..@lows.size { @is_wanted(at, span) and @lows[at] <= bits <= @highs[at] }
+}
+
+// The candidate at `kept` has the same value as the one at `at`, and a recipe that's no later.
+spec fn Candidates.stands_for(self, kept: Int, at: Int, span: Estimate) -> Bool {
+  size = min(@lows.size, @recipes.size)
+  0 <= kept < size
+    and 0 <= at < size
+    and @recipes[kept] <= @recipes[at]
+    and @bridge(@lows[kept], @lows[at], span)
+}
+
 // Sorts the usable candidates that overlap the span, and keeps one for each value that isn't
 // already known: the one with the first recipe. Candidates have the same value if their estimates
 // overlap, as those of 2 * (pi + 1) and pi * 2 + 2 must, however they were rounded.
 pub fn Candidates.new_values(self, span: Estimate) -> List<Entry> {
-  clusters = @clusters(@rough_order(span))
+  // The entries are in order, and no two overlap.
+  claim every j in 0..result.size {
+    every i in 0..j { result[i].low + result[i].width < result[j].low }
+  }
+
+  // Each is a wanted candidate, with that candidate's own recipe.
+  claim every entry in result {
+    entry.recipe != already_known
+      and any at in 0..@lows.size { @is_wanted(at, span) and @is_entry(at, entry) }
+  }
+
+  // No value is lost. Something stands for it that's either kept or already known.
+  claim every at in 0..@lows.size {
+    if @is_wanted(at, span) {
+      any kept in 0..@lows.size { @stands_for(kept, at, span) and @is_in(kept, result) }
+    }
+  }
+
+  order = @rough_order(span)
+  clusters = @clusters(order, proof_only(span))
   var kept = List.filled(clusters.size, Entry { low: 0, width: 0, recipe: 0 }), count = 0
-  for cluster in clusters[1..] {
+  for next in 1..clusters.size {
+    invariant 0 <= count < next
+    invariant every j in 0..count {
+      every i in 0..j { kept[i].low + kept[i].width < kept[j].low }
+    }
+
+    invariant every i in 0..count { kept[i].low + kept[i].width <= clusters[next - 1].high }
+    invariant every i in 0..count {
+      kept[i].recipe != already_known
+        and any at in 0..@lows.size { @is_wanted(at, span) and @is_entry(at, kept[i]) }
+    }
+
+    invariant every i in 1..next { @is_in(u32.wrap(clusters[i].first), kept[..count]) }
+
+    cluster = clusters[next]
     (recipe, at) = (u32(cluster.first >> 32), u32.wrap(cluster.first))
     kept[count] = Entry { low: @lows[at], width: u32(@highs[at] - @lows[at]), recipe }
+    prove @is_wanted(at, span) and @is_entry(at, kept[count])
     count += Int(recipe != already_known)
   }
 
   kept.truncate(count)
+  prove every position in order {
+    any i in 1..clusters.size { @stands_for(u32.wrap(clusters[i].first), position, span) }
+  } by {
+    first_stands_for_all(self, clusters, position, span)
+  }
+
   kept
 }
 
 // Returns how far the longest chain of overlapping estimates reaches, as a share of its value.
 pub fn Candidates.longest_chain(self, span: Estimate) -> F64 {
   var longest = 0.0
-  for cluster in @clusters(@rough_order(span))[1..] {
+  for cluster in @clusters(@rough_order(span), proof_only(span))[1..] {
     longest = max(longest, F64.from_bits(cluster.high) / F64.from_bits(cluster.low) - 1.0)
   }
 
@@ -94,6 +175,13 @@ pub fn Candidates.longest_chain(self, span: Estimate) -> F64 {
 // Returns the positions of the usable candidates that overlap the span, nearly in order of value.
 // It sorts 32-bit keys, each of which is a position below as much of the value as fits.
 simd fn Candidates.rough_order(self, span: Estimate) -> List<u32> {
+  claim every at in result { @is_wanted(at, span) }
+  claim every at in 0..@lows.size {
+    if @is_wanted(at, span) {
+      any position in result { position == at }
+    }
+  }
+
   simd512.enable()
   position_bits = Shift(u64(@lows.size).bit_width())
 
@@ -105,33 +193,62 @@ simd fn Candidates.rough_order(self, span: Estimate) -> List<u32> {
   scale = u32(min((ranks << 31) / ((span.width() >> shift) + 1), 1 << 31))
   var keys = List.filled(@lows.size, u32(0))
   highs = @highs[..@lows.size]
+  position_mask = ~(u32.max_value() <<% position_bits)
   for at, low in @lows {
+    invariant every i in 0..at {
+      if @is_wanted(i, span) {
+        keys[i] != u32.max_value() and keys[i] & position_mask == i
+      } else {
+        keys[i] == u32.max_value()
+      }
+    }
+
     value = Estimate { low: F64.from_bits(low), high: F64.from_bits(highs[at]) }
     rank = (u64(u32.wrap((max(low, floor) - floor) >> shift)) * u64(scale)) >> 31
     key = u32.wrap(rank <<% position_bits) | u32(at)
+    proof key_keeps_position(rank, u32(at), position_bits)
     keys[at] = if value.is_usable() & value.overlaps(span) { key } else { u32.max_value() }
   }
 
-  numbers.sort_u32s(edit keys)
-  keys.truncate(keys.partition_point(key => key != u32.max_value()))
-  position_mask = ~(u32.max_value() <<% position_bits)
+  sort_without_unwanted(edit keys)
   keys.map(key => key & position_mask)
 }
 
+inline fn sort_without_unwanted(edit keys: List<u32>) {
+  claim every key in keys { key != u32.max_value() and (old keys).has(key) }
+  claim every key in old keys { key == u32.max_value() or keys.has(key) }
+
+  numbers.sort_u32s(edit keys)
+  keys.truncate(keys.partition_point(key => key != u32.max_value()))
+}
+
 // Any order gives the same clusters, but it's quick if nearly all of it is by value.
-fn Candidates.clusters(self, order: [u32]) -> List<Cluster> {
+fn Candidates.clusters(self, order: [u32], span: ProofOnly<Estimate>) -> List<Cluster> {
+  proved require every at in order { @is_wanted(at, span) }
+  claim result.size >= 1 and @are_clusters(result, result.size - 1, span)
+  claim every at in order { is_among(@alone(at), result, result.size - 1) }
+  claim @recipes.size >= @lows.size
+
   (highs, recipes) = (@highs[..@lows.size], @recipes[..@lows.size])
 
   // The list starts with a cluster of nothing, so that there's always one before the last.
   var clusters = List.filled(order.size + 1, nothing), count = 0, last = nothing, before = u64(0)
-  for position in order {
+  for done, position in order {
+    invariant 0 <= count <= done and @are_clusters(clusters, count, span)
+    invariant last == clusters[count] and before == clusters[max(count - 1, 0)].high
+    invariant every i in 0..done { is_among(@alone(order[i]), clusters, count) }
+
     first = (u64(recipes[position]) << 32) | u64(position)
     next = Cluster { low: @lows[position], high: highs[position], first }
+    proof alone_is_a_cluster(self, position, span)
+    prove next == @alone(position)
     if (next.high < last.low) | (next.low <= before) {
-      count = insert(edit clusters, count, next)
+      count = insert(edit clusters, count, next, proof_only(self), span)
       (last, before) = (clusters[count], clusters[count - 1].high)
       continue
     }
+
+    proof joined_is_a_cluster(self, last, next, span)
 
     // Whether it starts a new cluster is too hard to predict for a branch.
     is_new = u64(next.low > last.high)
@@ -139,8 +256,22 @@ fn Candidates.clusters(self, order: [u32]) -> List<Cluster> {
     before = max(before, last.high & forget)
     last =
       Cluster { low: last.low | forget, high: last.high, first: last.first | forget }.joined(next)
+    spec earlier = clusters
+    spec earlier_count = count
+    prove last == if is_new == 1 { next } else { clusters[count].joined(next) }
     count += Int(is_new)
     clusters[count] = last
+    proof replaced(
+      self,
+      span,
+      earlier,
+      earlier_count,
+      count,
+      earlier_count + 1,
+      next,
+      last,
+      clusters,
+    )
   }
 
   clusters.truncate(count + 1)
@@ -148,17 +279,43 @@ fn Candidates.clusters(self, order: [u32]) -> List<Cluster> {
 }
 
 // Puts a cluster among those from 1 to `count`, and returns how many there are then.
-fn insert(edit clusters: [Cluster], count: Int, cluster: Cluster) -> Int {
+fn insert(
+  edit clusters: [Cluster],
+  count: Int,
+  cluster: Cluster,
+  candidates: ProofOnly<Candidates>,
+  span: ProofOnly<Estimate>,
+) -> Int {
+  proved require candidates.are_clusters(clusters, count, span)
+    and candidates.is_cluster(cluster, span)
+  claim result >= 1 and result <= count + 1 and candidates.are_clusters(clusters, result, span)
+  claim is_among(cluster, clusters, result)
+  claim every other: Cluster {
+    if is_among(other, old clusters, count) { is_among(other, clusters, result) }
+  }
+
   var end = count + 1
-  while clusters[end - 1].low > cluster.high { end -= 1 }
+  while clusters[end - 1].low > cluster.high {
+    invariant 1 <= end <= count + 1 and every i in end..count + 1 { clusters[i].low > cluster.high }
+
+    end -= 1
+  }
+
   var start = end, joined = cluster
   while clusters[start - 1].high >= cluster.low {
+    invariant 1 <= start <= end and candidates.is_cluster(joined, span)
+    invariant joined.includes(cluster) and every i in start..end { joined.includes(clusters[i]) }
+    invariant joined.low == cluster.low or clusters[start - 1].high < joined.low
+    invariant end > count or joined.high < clusters[end].low
+
     start -= 1
+    proof joined_is_a_cluster(candidates, joined, clusters[start], span)
     joined = joined.joined(clusters[start])
   }
 
   clusters.copy_items(end, start + 1, count + 1 - end)
   clusters[start] = joined
+  proof replaced(candidates, span, old clusters, count, start, end, cluster, joined, clusters)
   count + 1 - (end - start)
 }
 
