@@ -51,6 +51,9 @@ pub inline fn Estimate.is_usable(self) -> Bool {
   is_in_range & (@width() <= u64(u32.max_value()))
 }
 
+// It's so far inside the range of floats that no operation on it overflows or underflows.
+pub spec fn Estimate.is_moderate(self) -> Bool { 1e-9 <= @low <= 1e13 and 1e-9 <= @high <= 1e13 }
+
 // Counts the floats from one end to the other. A value whose width doesn't fit in a u32 has lost
 // all but six or so of its digits to rounding. It wraps if the ends are out of order, as they may
 // be in a result that's only good for discarding.

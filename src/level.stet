@@ -152,9 +152,13 @@ fn check_order(size: Size, lows: [u64], widths: [u32]) {
 pub inline fn Level.value(self, at: Int) -> Estimate { Estimate.of_bits(@lows[at], @widths[at]) }
 
 pub inline fn Level.row(self, at: Int) -> Row {
+  claim every k in 0..row_size { identical(result.value(k), @value(at + k)) }
+
   (lows, widths) = (@lows[at..at + row_size], @widths[at..at + row_size])
   var row = Row { lows: [0.0; row_size], highs: [0.0; row_size] }
   for k in 0..row_size {
+    invariant every i in 0..k { identical(row.value(i), @value(at + i)) }
+
     value = Estimate.of_bits(lows[k], widths[k])
     (row.lows[k], row.highs[k]) = (value.low, value.high)
   }
@@ -195,7 +199,8 @@ pub inline fn Level.around(self, span: Estimate) -> (Int, Int) {
   }
 
   (first, last) = @buckets(span)
-  (@bucket_start(first), @bucket_start(last))
+  (start, end) = @positions(first, last)
+  (start, end)
 }
 
 // The two halves of `around`, which are apart so that the first can be vectorized.
@@ -209,6 +214,8 @@ pub inline fn Level.buckets(self, span: Estimate) -> (u32, u32) {
       not @value(at).low <= span.high
     }
   }
+
+  claim if @is_sound() { @has_in_buckets(span, result.0, result.1) }
 
   // An entry that overlaps the span may start below it, by as much as a width can be.
   (first, last) = (index_bits(span.low) - u64(u32.max_value()), index_bits(span.high))
@@ -227,7 +234,31 @@ pub inline fn Level.buckets(self, span: Estimate) -> (u32, u32) {
   (bucket_of_bits(first, @shift), bucket_of_bits(last, @shift) + 1)
 }
 
-pub inline fn Level.bucket_start(self, bucket: u32) -> u32 { @bucket_starts[bucket] }
+pub inline fn Level.positions(self, first: u32, last: u32) -> (u32, u32) {
+  claim every span: Estimate {
+    if @has_in_buckets(span, first, last) { @has_between(span, result.0, result.1) }
+  }
+
+  (@bucket_starts[first], @bucket_starts[last])
+}
+
+// Every entry that overlaps the span starts in a bucket from `first` up to `last`.
+pub spec fn Level.has_in_buckets(self, span: Estimate, first: Int, last: Int) -> Bool {
+  opaque
+
+  @is_sound() and every at in 0..@size {
+    if @value(at).overlaps(span) { first <= bucket_of_bits(@lows[at], @shift) < last }
+  }
+}
+
+// Every entry that overlaps the span has a position from `start` up to `end`.
+pub spec fn Level.has_between(self, span: Estimate, start: Int, end: Int) -> Bool {
+  opaque
+
+  @is_sound() and every at in 0..@size {
+    if @value(at).overlaps(span) { start <= at < end }
+  }
+}
 
 // Returns the range of positions of just the entries that overlap the span.
 pub inline fn Level.overlapping(self, span: Estimate) -> (Int, Int) {

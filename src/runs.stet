@@ -6,7 +6,7 @@ import cpu/simd512
 import ./bits { each_bit }
 import ./estimate { Estimate }
 import ./level { Level, row_size }
-import ./step { Step }
+import ./step { Step, undo_misses_nothing }
 
 // It has a run for each entry of `fixed`. If the step ignores that operand, it has just one.
 pub data Runs { step: Step, along: read Level, fixed: read Level }
@@ -22,26 +22,93 @@ pub inline fn Runs.value(self, run: Int, at: Int) -> Estimate {
   @step.apply(@along.value(at), @fixed.value(run))
 }
 
+pub spec fn Runs.are_sound(self) -> Bool { @along.is_sound() and @fixed.is_sound() }
+
+pub spec fn has_operand(pieces: [Piece], run: Int, at: Int) -> Bool {
+  any piece in pieces { piece.run == run and piece.start <= at < piece.end }
+}
+
+// The pieces have all of one run's results that overlap the span.
+pub spec fn Runs.are_covered(self, run: Int, span: Estimate, pieces: [Piece]) -> Bool {
+  every at in 0..@along.size {
+    if @lands_in(run, at, span) { has_operand(pieces, run, at) }
+  }
+}
+
+// Those results are all from `start` up to `end`.
+spec fn Runs.are_between(self, run: Int, span: Estimate, start: Int, end: Int) -> Bool {
+  every at in 0..@along.size {
+    if @lands_in(run, at, span) { start <= at < end }
+  }
+}
+
+pub spec fn Runs.lands_in(self, run: Int, at: Int, span: Estimate) -> Bool {
+  opaque
+
+  @are_sound()
+    and 0 <= run < @fixed.size
+    and 0 <= at < @along.size
+    and @value(run, at).overlaps(span)
+}
+
 // Adds pieces that have every result that overlaps the span, and a few that don't.
 pub simd fn Runs.add_pieces(self, edit pieces: List<Piece>, span: Estimate) {
+  claim (old pieces).is_prefix_of(pieces)
+  claim if @are_sound() and span.is_moderate() {
+    every run in 0..@fixed.size { @are_covered(run, span, pieces[old pieces.size..]) }
+  }
+
   simd512.enable()
+  @step.specialize(step => Runs { ..self, step }.add_pieces_by_rows(edit pieces, span))
+}
+
+inline fn Runs.add_pieces_by_rows(self, edit pieces: List<Piece>, span: Estimate) {
+  spec first = (old pieces).size
+  spec is_sound = @are_sound() and span.is_moderate()
+  claim (old pieces).is_prefix_of(pieces)
+  claim if is_sound {
+    every run in 0..@fixed.size { @are_covered(run, span, pieces[old pieces.size..]) }
+  }
+
   var count = pieces.size
   pieces.grow_by(@fixed.size, Piece { run: 0, start: 0, end: 0 })
-  @step.specialize(step => {
-    for first_run in 0..@fixed.size by row_size {
-      row = @fixed.row(first_run)
-      var firsts = [u32(0); row_size], lasts = [u32(0); row_size]
-      for k in 0..row_size {
-        (firsts[k], lasts[k]) = @along.buckets(step.undo(span, row.value(k)))
+  var first_run = 0
+  while first_run < @fixed.size {
+    invariant first_run >= 0 and first <= count <= pieces.size and (old pieces).is_prefix_of(pieces)
+    invariant if is_sound {
+      every run in 0..min(first_run, @fixed.size) { @are_covered(run, span, pieces[first..count]) }
+    }
+
+    row = @fixed.row(first_run)
+    var firsts = [u32(0); row_size], lasts = [u32(0); row_size]
+    for k in 0..row_size {
+      invariant every i in 0..k {
+        if is_sound {
+          @along.has_in_buckets(@step.undo(span, row.value(i)), firsts[i], lasts[i])
+        }
       }
 
-      for k in 0..min(row_size, @fixed.size - first_run) {
-        (start, end) = (@along.bucket_start(firsts[k]), @along.bucket_start(lasts[k]))
-        pieces[count] = Piece { run: u32(first_run + k), start, end }
-        count += Int(start < end)
-      }
+      (firsts[k], lasts[k]) = @along.buckets(@step.undo(span, row.value(k)))
     }
-  })
+
+    for k in 0..min(row_size, @fixed.size - first_run) {
+      invariant first <= count <= pieces.size and (old pieces).is_prefix_of(pieces)
+      invariant if is_sound {
+        every run in 0..first_run + k { @are_covered(run, span, pieces[first..count]) }
+      }
+
+      (start, end) = @along.positions(firsts[k], lasts[k])
+      prove if is_sound { @are_between(first_run + k, span, start, end) } by {
+        prove identical(row.value(k), @fixed.value(first_run + k))
+        found_by_undoing(self, first_run + k, span, start, end)
+      }
+
+      pieces[count] = Piece { run: u32(first_run + k), start, end }
+      count += Int(start < end)
+    }
+
+    first_run += row_size
+  }
 
   pieces.truncate(count)
 }
@@ -73,5 +140,17 @@ fn Runs.add_exact_piece(self, edit pieces: List<Piece>, run: Int, span: Estimate
   (start, end) = @along.overlapping(@step.undo(span, @fixed.value(run)))
   if start < end {
     pieces.push(Piece { run: u32(run), start: u32(start), end: u32(end) })
+  }
+}
+
+proof fn found_by_undoing(runs: Runs, run: Int, span: Estimate, start: Int, end: Int) {
+  require runs.are_sound(), span.is_moderate(), 0 <= run < runs.fixed.size
+  require runs.along.has_between(runs.step.undo(span, runs.fixed.value(run)), start, end)
+  claim runs.are_between(run, span, start, end)
+
+  prove every at in 0..runs.along.size {
+    if runs.lands_in(run, at, span) { start <= at < end }
+  } by {
+    undo_misses_nothing(runs.step, runs.along.value(at), runs.fixed.value(run), span)
   }
 }

@@ -84,6 +84,53 @@ pub inline fn Step.undo(self, results: Estimate, fixed: Estimate) -> Estimate {
   }
 }
 
+// However the two directions are rounded, undoing a step misses no operand.
+pub proof fn undo_misses_nothing(
+  step: Step,
+  operand: Estimate,
+  fixed: Estimate,
+  results: Estimate,
+) {
+  require operand.is_moderate(), fixed.is_moderate(), results.is_moderate()
+  require step.apply(operand, fixed).overlaps(results)
+  claim step.undo(results, fixed).low <= operand.high by { cases step }
+  claim operand.low <= step.undo(results, fixed).high by { cases step }
+
+  low_difference(operand.low, fixed.high, results)
+  low_difference(fixed.low, operand.high, results)
+  high_difference(operand.high, fixed.low, results)
+  high_difference(fixed.high, operand.low, results)
+}
+
+// A difference may be far smaller than its operands, so these go by its sign.
+proof fn low_difference(a: F64, b: F64, results: Estimate) {
+  spec x = Estimate { low: a, high: a }
+  spec y = Estimate { low: b, high: b }
+
+  require x.is_moderate(), y.is_moderate(), results.is_moderate()
+
+  spec reaches = x.combine(:subtract, y).low <= results.high
+  claim if reaches { a <= results.loosened().combine(:add, y).high } by { cases a - b >= 0.0 }
+  claim if reaches { x.combine(:subtract, results.loosened()).low <= b } by {
+    cases a - b >= 0.0
+    cases a - results.loosened().high >= 0.0
+  }
+}
+
+proof fn high_difference(a: F64, b: F64, results: Estimate) {
+  spec x = Estimate { low: a, high: a }
+  spec y = Estimate { low: b, high: b }
+
+  require x.is_moderate(), y.is_moderate(), results.is_moderate()
+
+  spec reaches = results.low <= x.combine(:subtract, y).high
+  claim if reaches { results.loosened().combine(:add, y).low <= a } by { cases a - b >= 0.0 }
+  claim if reaches { b <= x.combine(:subtract, results.loosened()).high } by {
+    cases a - b >= 0.0
+    cases a - results.loosened().low >= 0.0
+  }
+}
+
 // Calls `body` with the step as a constant, so that a loop in it is compiled once for each step.
 pub inline fn Step.specialize(self, body: fn(Step)) {
   match self {
