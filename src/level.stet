@@ -266,6 +266,8 @@ pub inline fn Level.overlapping(self, span: Estimate) -> (Int, Int) {
     every at in 0..@size { (result.0 <= at < result.1) == @value(at).overlaps(span) }
   }
 
+  claim if @is_sound() { @has_between(span, result.0, result.1) }
+
   (first, last) = @around(span)
   var start = first + @lows[first..last].partition_point(low => F64.from_bits(low) < span.low)
   var end = start

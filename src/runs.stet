@@ -1,9 +1,9 @@
 // One operation on every pair from two levels, seen as runs along one of them. With the other
 // operand fixed, the result only rises or only falls along a run, so undoing the operation finds
 // just the operands whose results land in a span.
+import masks
 import cpu/simd
 import cpu/simd512
-import ./bits { each_bit }
 import ./estimate { Estimate }
 import ./level { Level, row_size }
 import ./step { Step, undo_misses_nothing }
@@ -35,6 +35,13 @@ pub spec fn Runs.are_covered(self, run: Int, span: Estimate, pieces: [Piece]) ->
   }
 }
 
+// The same, for each of the first `count` runs.
+pub spec fn Runs.are_all_covered(self, count: Int, span: Estimate, pieces: [Piece]) -> Bool {
+  every run in 0..count { @are_covered(run, span, pieces) }
+}
+
+spec fn Runs.misses(self, run: Int, span: Estimate) -> Bool { @are_between(run, span, 0, 0) }
+
 // Those results are all from `start` up to `end`.
 spec fn Runs.are_between(self, run: Int, span: Estimate, start: Int, end: Int) -> Bool {
   every at in 0..@along.size {
@@ -42,10 +49,12 @@ spec fn Runs.are_between(self, run: Int, span: Estimate, start: Int, end: Int) -
   }
 }
 
+// One result overlaps the span. The claims leave out a span or a level that no search has.
 pub spec fn Runs.lands_in(self, run: Int, at: Int, span: Estimate) -> Bool {
   opaque
 
   @are_sound()
+    and span.is_moderate()
     and 0 <= run < @fixed.size
     and 0 <= at < @along.size
     and @value(run, at).overlaps(span)
@@ -116,28 +125,77 @@ inline fn Runs.add_pieces_by_rows(self, edit pieces: List<Piece>, span: Estimate
 // The same, but with hardly any results outside the spans. It's quicker if they're so narrow that
 // most runs miss them.
 pub simd fn Runs.add_narrow_pieces(self, edit pieces: List<Piece>, spans: [Estimate]) {
+  claim every span in spans { @are_all_covered(@fixed.size, span, pieces) }
+
   simd512.enable()
   simd.enable_gathers()
   if @along.size == 0 { return }
-  @step.specialize(step => {
-    for span in spans {
-      for first_run in 0..@fixed.size by row_size {
-        row = @fixed.row(first_run)
-        var likely = u8(0)
-        for k in 0..row_size {
-          is_likely = @along.presence.may_overlap(step.undo(span, row.value(k)))
-          likely |= if is_likely { u8(1) << k } else { 0 }
+  @step.specialize(step => Runs { ..self, step }.add_likely_pieces(edit pieces, spans))
+}
+
+inline fn Runs.add_likely_pieces(self, edit pieces: List<Piece>, spans: [Estimate]) {
+  claim every span in spans { @are_all_covered(@fixed.size, span, pieces) }
+
+  for done, span in spans {
+    invariant every i in 0..done { @are_all_covered(@fixed.size, spans[i], pieces) }
+
+    spec earlier = pieces
+    var first_run = 0
+    while first_run < @fixed.size {
+      invariant first_run >= 0 and earlier.is_prefix_of(pieces)
+      invariant @are_all_covered(first_run, span, pieces)
+
+      var likely = u64(@likely_runs(first_run, span))
+      while likely != 0 {
+        invariant earlier.is_prefix_of(pieces) and @are_all_covered(first_run, span, pieces)
+        invariant every run in first_run..first_run + row_size {
+          has_bit(likely, run - first_run) or @are_covered(run, span, pieces)
         }
 
-        each_bit(u64(likely), k => @add_exact_piece(edit pieces, first_run + k, span))
+        @add_exact_piece(edit pieces, first_run + masks.first_set_bit(likely), span)
+        likely = masks.clear_first_set_bit(likely)
       }
+
+      first_run += row_size
     }
-  })
+  }
+}
+
+// Returns a bit for each of a row's runs, which is set if it may have a result in the span.
+inline fn Runs.likely_runs(self, first_run: Int, span: Estimate) -> u8 {
+  claim every k in 0..row_size { has_bit(result, k) or @misses(first_run + k, span) }
+
+  row = @fixed.row(first_run)
+  var likely = u8(0)
+  for k in 0..row_size {
+    invariant every i in 0..k { has_bit(likely, i) or @misses(first_run + i, span) }
+
+    is_likely = @along.presence.may_overlap(@step.undo(span, row.value(k)))
+    prove if not is_likely
+        and @are_sound()
+        and span.is_moderate()
+        and 0 <= first_run + k < @fixed.size {
+      @misses(first_run + k, span)
+    } by {
+      prove identical(row.value(k), @fixed.value(first_run + k))
+      found_by_undoing(self, first_run + k, span, 0, 0)
+    }
+
+    likely |= if is_likely { u8(1) << k } else { 0 }
+  }
+
+  likely
 }
 
 fn Runs.add_exact_piece(self, edit pieces: List<Piece>, run: Int, span: Estimate) {
+  claim (old pieces).is_prefix_of(pieces) and @are_covered(run, span, pieces)
+
   if run >= @fixed.size { return }
   (start, end) = @along.overlapping(@step.undo(span, @fixed.value(run)))
+  prove if @are_sound() and span.is_moderate() { @are_between(run, span, start, end) } by {
+    found_by_undoing(self, run, span, start, end)
+  }
+
   if start < end {
     pieces.push(Piece { run: u32(run), start: u32(start), end: u32(end) })
   }

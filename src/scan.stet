@@ -8,7 +8,7 @@ import ./bits { each_position }
 import ./estimate { Estimate, all_values }
 import ./filter { group_size }
 import ./level { row_size }
-import ./runs { Piece }
+import ./runs { Piece, has_operand }
 import ./step { Step }
 import ./tables { Stream }
 
@@ -66,27 +66,70 @@ pub fn floats_in(distance: F64, least: F64) -> Int {
 
 // Between them, the scans have every value that's wanted, among others whose keys may be nonsense.
 pub fn scans_of(stream: Stream, view: View, most: ScanSize = usual_scan_size) -> List<Scan> {
+  claim every run in 0..stream.runs.fixed.size {
+    every at in 0..stream.runs.along.size {
+      if stream.runs.lands_in(run, at, before_last_step(stream, view)) {
+        is_scanned(result, run, at)
+      }
+    }
+  }
+
   var pieces = List<Piece>()
   stream.runs.add_pieces(edit pieces, before_last_step(stream, view))
+  cut_into_scans(pieces, stream, view, most)
+}
+
+pub spec fn is_scanned(scans: [Scan], run: Int, at: Int) -> Bool {
+  any scan in scans { has_operand(scan.pieces, run, at) }
+}
+
+fn cut_into_scans(
+  take pieces: List<Piece>,
+  stream: Stream,
+  view: View,
+  most: ScanSize,
+) -> List<Scan> {
+  claim every piece in old pieces {
+    every at in piece.start..piece.end { is_scanned(result, piece.run, at) }
+  }
 
   var scans = List<Scan>(), first = 0, size = 0
   for at in 0..pieces.size {
+    invariant 0 <= first <= at and none_is_dropped(old pieces, scans, pieces[first..])
+
     size += pieces[at].size()
     while size > most {
+      invariant 0 <= first <= at and none_is_dropped(old pieces, scans, pieces[first..])
+
+      spec uncut = pieces[first..]
       size -= most
       cut = pieces[at].end - u32(size)
       var taken = copy pieces[first..at + 1]
       (taken[at - first].end, pieces[at].start) = (cut, cut)
+      prove every piece in uncut {
+        every i in piece.start..piece.end {
+          has_operand(taken, piece.run, i) or has_operand(pieces[at..], piece.run, i)
+        }
+      }
+
       scans.push(Scan { stream, size: most, view, pieces: taken })
       first = at
     }
   }
 
-  if size > 0 {
+  if first < pieces.size {
     scans.push(Scan { stream, size, view, pieces: copy pieces[first..] })
   }
 
   scans
+}
+
+spec fn none_is_dropped(all: [Piece], scans: [Scan], rest: [Piece]) -> Bool {
+  every piece in all {
+    every at in piece.start..piece.end {
+      is_scanned(scans, piece.run, at) or has_operand(rest, piece.run, at)
+    }
+  }
 }
 
 // Returns a key for each value, and then some nonsense to fill the last group.
