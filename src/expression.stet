@@ -22,10 +22,28 @@ const atom_precedence = 4
 
 // Counts the symbols. Each number, name and operation is one, and parentheses are free.
 pub fn Expression.length(self) -> Int {
+  claim result == @symbols()
+
   match self {
     :size | :pi | :digit(_) => 1
     :unary(_, operand) => 1 + operand.length()
     :binary(_, left, right) => 1 + left.length() + right.length()
+  }
+}
+
+pub spec fn Expression.symbols(self) -> Int {
+  match self {
+    :unary(_, operand) => 1 + operand.symbols()
+    :binary(_, left, right) => 1 + left.symbols() + right.symbols()
+    else => 1
+  }
+}
+
+pub spec fn Expression.mentions(self, name: Expression) -> Int {
+  match self {
+    :unary(_, operand) => operand.mentions(name)
+    :binary(_, left, right) => left.mentions(name) + right.mentions(name)
+    else => Int(self == name)
   }
 }
 

@@ -2,7 +2,7 @@
 //
 // A level is built in shards, each of which has a span of values to itself. A thread makes, sorts
 // and thins its shard while it's in the cache, and there's nothing to merge afterward.
-part excerpts
+part excerpts, proofs/tables
 
 import math
 import parallel
@@ -21,8 +21,19 @@ pub type Family = size | pi | numbers
 // shorter expression of its family has.
 pub data LevelId { family: Family, length: Int }
 
+// The expression has the level's length, and uses its family's name once and no other.
+pub spec fn LevelId.describes(self, expression: Expression) -> Bool {
+  expression.symbols() == @length
+    and expression.mentions(:size) == Int(@family == :size)
+    and expression.mentions(:pi) == Int(@family == :pi)
+}
+
 // One operation, applied to every entry of a level or to every pair from two levels.
 type Form = unary(Unary, LevelId) | binary(Binary, LevelId, LevelId)
+
+// An entry's operation, and its operands' positions in their levels. A lone operand is the left
+// one.
+data Origin { form: Form, left_at: Int, right_at: Int }
 
 // Names some runs, whose levels needn't have been built yet.
 data Source { step: Step, along: LevelId, fixed: LevelId }
@@ -137,6 +148,8 @@ pub fn Tables.streams(self, id: LevelId) -> List<Stream> {
 
 // Follows an entry's recipe back to the size, pi and digits that it was made from.
 pub fn Tables.expression(self, id: LevelId, position: Int) -> Expression {
+  claim id.describes(result)
+
   recipe = @level(id).recipe(position)
   if id.length == 1 {
     return match id.family {
@@ -146,31 +159,61 @@ pub fn Tables.expression(self, id: LevelId, position: Int) -> Expression {
     }
   }
 
+  Origin { form, left_at, right_at } = @origin(forms_of(id), recipe)
+  match form {
+    :unary(operation, part) => :unary(operation, @expression(part, left_at))
+    :binary(operation, left, right) => {
+      :binary(operation, @expression(left, left_at), @expression(right, right_at))
+    }
+  }
+}
+
+fn Tables.origin(self, forms: [Form], recipe: Int) -> Origin {
+  claim forms.has(result.form)
+
+  // It finds the very form and operands that the recipe was made from.
+  claim every k, form in forms {
+    every left_at in 0..@left_count(form) {
+      every right_at in 0..@right_count(form) {
+        if recipe == @recipe_of(forms[..k], form, left_at, right_at) {
+          result.form == form and result.left_at == left_at and result.right_at == right_at
+        }
+      }
+    }
+  }
+
   var offset = recipe - 1
-  for form in forms_of(id) {
+  for at, form in forms {
+    invariant offset == recipe - @first_recipe(forms[..at]) and (at == 0 or offset >= 0)
+
     count = @count(form)
-    if offset < count { return @expression_of(form, offset) }
+    if offset < count {
+      right_count = if form is :binary(_, _, right) { @level(right).size } else { 1 }
+      origin = Origin { form, left_at: offset / right_count, right_at: offset % right_count }
+      prove every k, other in forms {
+        every i in 0..@left_count(other) {
+          every j in 0..@right_count(other) {
+            if recipe == @recipe_of(forms[..k], other, i, j) {
+              k == at and i == origin.left_at and j == origin.right_at
+            }
+          }
+        }
+      } by {
+        recipes_are_distinct(self, forms, at, offset, k, i, j)
+      }
+
+      return origin
+    }
+
     offset -= count
   }
 
   panic("a recipe is beyond its level's last form")
 }
 
-fn Tables.expression_of(self, form: Form, offset: Int) -> Expression {
-  match form {
-    :unary(operation, part) => :unary(operation, @expression(part, offset))
-    :binary(operation, left, right) => {
-      right_count = @level(right).size
-      :binary(
-        operation,
-        @expression(left, offset / right_count),
-        @expression(right, offset % right_count),
-      )
-    }
-  }
-}
-
 inline fn Tables.count(self, form: Form) -> Int {
+  claim result == @pair_count(form)
+
   match form {
     :unary(_, part) => @level(part).size
     :binary(_, left, right) => @level(left).size * @level(right).size
@@ -186,15 +229,24 @@ fn Tables.drop_excerpts(edit self) {
 // At 12, recipes would come close to outgrowing their 32 bits.
 pub const longest_level = 11
 
-const all_forms: List<List<List<Form>>> = Family.all.map(family => {
+type Forms { id: LevelId, list: List<Form> }
+  claim every form in @list { form.makes(@id) }
+
+const all_forms: List<List<Forms>> = Family.all.map(family => {
   List.filled_by(longest_level, at => list_forms(LevelId { family, length: at + 1 }))
 })
 
-fn forms_of(id: LevelId) -> [Form] { all_forms[Int(id.family)][id.length - 1] }
+fn forms_of(id: LevelId) -> [Form] {
+  claim every form in result { form.makes(id) }
+
+  forms = all_forms[Int(id.family)][id.length - 1]
+  if forms.id != id { panic("the forms are listed out of order") }
+  forms.list
+}
 
 // Lists the ways to make a level's expressions. Where several give the same value, the first is how
 // it's written, so changing this order changes what's printed.
-fn list_forms(id: LevelId) -> List<Form> {
+fn list_forms(id: LevelId) -> Forms {
   var forms = List<Form>()
   for operation in Binary.all {
     for number_length in 1..id.length - 1 {
@@ -213,7 +265,7 @@ fn list_forms(id: LevelId) -> List<Form> {
     forms.push(:unary(operation, LevelId { family: id.family, length: id.length - 1 }))
   }
 
-  forms
+  Forms { id, list: forms }
 }
 
 // The runs go along the longer operand.
@@ -244,17 +296,22 @@ fn known_sources(id: LevelId) -> List<Source> {
 
 // Lists all of a level's candidates, with their recipes.
 fn Tables.blocks_of(self, id: LevelId) -> List<Block> {
+  // After the shorter levels, it has a block for each form, with the recipes that `origin` reads.
+  spec forms = forms_of(id)
+  claim result.size == id.length - 1 + forms.size
+  claim every k, form in forms {
+    @is_block(result[id.length - 1 + k], form, @first_recipe(forms[..k]))
+  }
+
   known = Numbering { first: already_known, per_run: 0, per_entry: 0 }
   var blocks = known_sources(id).map(source => Block { source, numbering: known }), first = 1
-  for form in forms_of(id) {
-    source = form.source()
-    numbering = if form is :binary(_, left, right) and left != source.along {
-      Numbering { first, per_run: @level(right).size, per_entry: 1 }
-    } else {
-      Numbering { first, per_run: 1, per_entry: @level(source.fixed).size }
+  for at, form in forms_of(id) {
+    invariant blocks.size == id.length - 1 + at and first == @first_recipe(forms[..at])
+    invariant every k in 0..at {
+      @is_block(blocks[id.length - 1 + k], forms[k], @first_recipe(forms[..k]))
     }
 
-    blocks.push(Block { source, numbering })
+    blocks.push(@block_of(form, first))
     first += @count(form)
   }
 
@@ -262,7 +319,26 @@ fn Tables.blocks_of(self, id: LevelId) -> List<Block> {
   blocks
 }
 
+fn Tables.block_of(self, form: Form, first: Int) -> Block {
+  claim @is_block(result, form, first)
+
+  source = form.source()
+  numbering = match form {
+    :unary(_, _) => Numbering { first, per_run: 0, per_entry: 1 }
+    :binary(_, left, right) if left == source.along => Numbering {
+      first,
+      per_run: 1,
+      per_entry: @level(right).size,
+    }
+    :binary(_, _, right) => Numbering { first, per_run: @level(right).size, per_entry: 1 }
+  }
+
+  Block { source, numbering }
+}
+
 inline fn Numbering.recipe(self, run: Int, position: Int) -> u32 {
+  claim result == @number(run, position)
+
   u32(@first + run * @per_run + position * @per_entry)
 }
 
@@ -279,6 +355,8 @@ fn Tables.build(self, id: LevelId) -> Level {
 // sizes. It also means that an estimate which straddles a cut is of a value that's already known,
 // so no shard needs to look at its neighbors.
 fn cuts_of(previous: Level, shard_size: ShardSize) -> List<F64> {
+  claim result.first() == all_values.low and result.last() == all_values.high
+
   var cuts: List<F64> = [all_values.low]
   for at in shard_size..previous.size by shard_size { cuts.push(previous.value(at).low) }
   cuts.push(all_values.high)
