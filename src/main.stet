@@ -20,13 +20,14 @@ Options is cli.Cli {
 }
 
 fn main() -> u8 {
-  // A formula is only shown if it's true, for the size and the tolerance on the command line.
+  // A formula is only shown if it's true and links the size to pi, as the command line asked.
   claim before describe(formula, shown_size) {
     any cli.read<Options>(_, _, _, _, _) returned options {
       shown_size == options.size
         and Fraction.parse(options.size) is some(size)
         and Fraction.parse(options.tolerance) is some(tolerance)
         and formula.is_true(size, tolerance)
+        and formula.links_size_to_pi()
     }
   }
 

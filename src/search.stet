@@ -28,6 +28,12 @@ pub spec fn Formula.is_true(self, size: Fraction, tolerance: Fraction) -> Bool {
   is_true(@left, @right, size.ratio(), tolerance.ratio())
 }
 
+// The size is only on the left and pi only on the right, once each.
+pub spec fn Formula.links_size_to_pi(self) -> Bool {
+  (@left.mentions(:size), @left.mentions(:pi)) == (1, 0)
+    and (@right.mentions(:size), @right.mentions(:pi)) == (0, 1)
+}
+
 // How the work is divided. It only affects the speed.
 pub data Tuning {
   shard_size: ShardSize = 512,
@@ -39,6 +45,7 @@ pub data Tuning {
 
 // Some of the size's entries of one length, to be swept against all of pi's of another.
 data Shard { left: LevelId, right: LevelId, start: Int, end: Int }
+  where left.family == :size and right.family == :pi
 
 type Search { tables: Tables, checker: Checker, reach: F64, limit: Limit, tuning: Tuning }
 
@@ -50,7 +57,9 @@ pub fn shortest_formula(
   limit: Limit,
   tuning: Tuning = Tuning {},
 ) -> Formula? {
-  claim if result is some(formula) { formula.is_true(size, tolerance) }
+  claim if result is some(formula) {
+    formula.is_true(size, tolerance) and formula.links_size_to_pi()
+  }
 
   given = if tuning.uses_prebuilt { prebuilt[..] } else { nothing_given[..] }
   var search = Search {
@@ -140,6 +149,7 @@ fn Search.provide_partners(edit self, length: Int) -> List<Spot> {
 // Sweeps the tables at the spots, and returns the first of the formulas with the smallest gap.
 fn Search.closest(self, spots: [Spot]) -> Formula? {
   claim if result is some(formula) { formula.is_true(@checker.size, @checker.tolerance) }
+  claim if result is some(formula) { formula.links_size_to_pi() }
 
   var shards = List<Shard>()
   for Spot { left, right, span } in spots {
@@ -157,6 +167,9 @@ fn Search.closest(self, spots: [Spot]) -> Formula? {
 // The sweep proposes pairs, and the exact check decides.
 fn formulas_in(shard: Shard, tables: Tables, reach: F64, checker: Checker) -> List<Formula> {
   claim every formula in result { formula.is_true(checker.size, checker.tolerance) }
+  claim every formula in result {
+    shard.left.describes(formula.left) and shard.right.describes(formula.right)
+  }
 
   (lefts, rights) = (tables.level(shard.left), tables.level(shard.right))
   var found = List<Formula>()

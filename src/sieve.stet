@@ -14,6 +14,7 @@ import ./tables { Family, LevelId, Stream, Tables, usual_size }
 
 // A place where a left side and a right side from these levels may be within the tolerance.
 pub data Spot { left: LevelId, right: LevelId, span: Estimate }
+  where left.family == :size and right.family == :pi
 
 // The formulas to look for have from `shortest` to `longest` symbols, and sides that overlap
 // `sides`.
