@@ -3,6 +3,8 @@
 // The line is cut into tiny cells, and a value's key is the number of its cell. So two values can
 // only meet if they have the same key, or if one of them straddles cells, which is rare. For speed,
 // a value is worked out as a single float, with a bound on how many floats away the truth may be.
+part proofs/scan
+
 import cpu/simd512
 import ./bits { each_position }
 import ./estimate { Estimate, all_values }
@@ -171,6 +173,7 @@ inline fn fill(
     fixed = stream.runs.fixed.value(run)
 
     // The truth is within `spread` floats for each float of the operand's width, and `slack` more.
+    // `error_is_bounded` proves that this is enough.
     magnification = step.magnification(fixed.high, least) * last_step.magnification(0.0, least)
     most = (magnification * floats_per_epsilon).to_int(0, 1 << 30) else panic("least is tiny")
     spread = u32(most + 1)

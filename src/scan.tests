@@ -54,3 +54,13 @@ test "few values straddle cells of a usual width, even if they're whole numbers"
   keys = scans_of(streams[0], view).flat_map(scan => copy scan.keys()[..scan.size])
   expect keys.size > 1000 and keys.count(key => key == straddling) < 5
 }
+
+// The proof of the error bound stops at this.
+test "a float is between half an epsilon and a whole one of its value" (place: u64, floats: u32) {
+  octave = each(-11..22)
+  for fraction in [u64(0), place >> 12, (1 << 52) - 1] {
+    value = Estimate.of_bits(1.0.ldexp(octave).bits() + fraction, floats)
+    share = F64(floats) * F64.epsilon()
+    expect value.low * share / 2.0 <= value.high - value.low <= value.high * share
+  }
+}
