@@ -65,6 +65,15 @@ test "it gives the plain version's formula for real and odd sizes" {
   expect_same_as_plain(size, each("1e-4", "1e-6", "2e-8", "1e-17"), 6)
 }
 
+test "a formula is still found at a tolerance just above its gap" (halves: Halves, places: Places) {
+  size = fraction("{F64(halves) / 2.0}")
+  formula = shortest_formula(size, fraction("3e-{places}"), 7) else panic("there's no formula")
+  tolerance = fraction("{formula.measures.gap * (1.0 + 1e-15)}")
+  for sift_from in [2, 99] {
+    expect shortest_formula(size, tolerance, 7, Tuning { sift_from }) == formula
+  }
+}
+
 test "the answer doesn't depend on how the tables are split" {
   (size, tolerance) = (fraction(each("7", "38.5")), fraction(each("1e-2", "1e-4", "1e-5")))
   whole =

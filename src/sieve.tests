@@ -1,7 +1,11 @@
+import ./entry { Entry }
+import ./level { Level }
+import ./runs { Runs }
 import ./sweep
 
 type Halves = Int where 1 <= it <= 700
 type SmallLimit = Int where 2 <= it <= 5
+type Bits = Int where 0 <= it <= 31
 
 const sides = Estimate { low: 1.0, high: 2e6 }
 
@@ -54,4 +58,37 @@ test "it gives up if nearly everything meets" {
   var tables = Tables.new(3.141592653589793, 1000)
   goal = Goal { shortest: 2, longest: 12, limit: 6, sides, tolerance: 1e-17 }
   expect spots(edit tables, goal, 1000) fails Crowded {}
+}
+
+fn level_of(value: Estimate) -> Level { Level.new([[Entry.new(value, 1)]]) }
+
+fn stream_of(family: Family, level: Level) -> Stream {
+  runs = Runs { step: :keep, along: level, fixed: level }
+  Stream { id: LevelId { family, length: 1 }, runs, last_step: :keep }
+}
+
+// With nothing else in the shard, no false alarm can let the pair through by luck. Either value may
+// be wide enough to straddle cells, and the shard only touches the tested one.
+test "a lone pair is found at a tolerance of just its gap, across a shard's edge" (
+  place: u32,
+  widths: (Bits, Bits),
+  gap: Bits,
+) {
+  lower = Estimate.of_bits(1.5.bits() + u64(place), u32(1) << widths.0)
+  upper = Estimate.of_bits(lower.high.bits() + (u64(1) << gap), u32(1) << widths.1)
+  (marked, tested, span) = each(
+    (lower, upper, Estimate { low: upper.low, high: upper.low + 1e-9 }),
+    (upper, lower, Estimate { low: lower.high - 1e-9, high: lower.high }),
+  )
+
+  (lefts, rights) = (level_of(marked), level_of(tested))
+  pass = Pass {
+    marked_family: :size,
+    marked: [stream_of(:size, lefts)],
+    tested: [stream_of(:pi, rights)],
+  }
+
+  goal = Goal { shortest: 2, longest: 2, limit: 1, sides, tolerance: upper.low - lower.high }
+  found = spots_in(Shard { pass: 0, span, marks: 1, tests: 1 }, pass, goal)
+  expect found.any(spot => spot.span.overlaps(lower) and spot.span.overlaps(upper))
 }

@@ -112,6 +112,29 @@ test "so does an excerpt that's made from others, even if the first margin is to
   expect_exact_excerpt(each(1.0, 42.0), id, picks, 0.0, each(first_margin, 1e-17))
 }
 
+// Such a repeat reaches far beyond the entry that's kept for it, so the margin has to grow.
+test "an excerpt at the end of a blurred repeat doesn't take it for a new value" {
+  id = LevelId { family: :size, length: 6 }
+  size = each(42.0, 1000.0)
+  whole = tables_for(size, id.length)
+  var candidates = Candidates.new(0)
+  for block in whole.blocks_of(id) { whole.add_candidates(edit candidates, block, [all_values]) }
+  values = List.filled_by(candidates.lows.size, at => Estimate {
+    low: F64.from_bits(candidates.lows[at]),
+    high: F64.from_bits(candidates.highs[at]),
+  })
+
+  entries = whole.level(id).values()
+  widest =
+    values.filter(value => value.is_usable()).sorted_by(value => value.width()).last_items(200)
+  for value in widest {
+    span = Estimate { low: value.high, high: value.high }
+    var tables = Tables.new(size, 1000)
+    tables.provide([Request { id, spans: [span] }], 1e-17)
+    expect tables.level(id).values() == entries.filter(entry => entry.overlaps(span))
+  }
+}
+
 test "a request for much of a level builds it whole" {
   var tables = Tables.new(42.0, 1000)
   spans = List.filled_by(1000, at => Estimate.around(F64(at + 1)))
