@@ -60,9 +60,7 @@ pub fn Enclosure.apply(self, operation: Unary, one: Nat) -> Enclosure {
 
 pub fn Enclosure.combine(self, operation: Binary, other: Enclosure, one: Nat) -> Enclosure {
   proved require one.value() > 0
-  claim result.bounds(one).hold_binary(operation, @bounds(one), other.bounds(one)) by {
-    cases operation
-  }
+  claim result.bounds(one).hold_binary(operation, @bounds(one), other.bounds(one))
 
   value = match operation {
     :add => @add(other)
@@ -164,6 +162,8 @@ fn arctangent(scale: u64, k: u64, one: Nat) -> Enclosure {
   var added = Nat.zero(), subtracted = Nat.zero()
   while not power.is_zero() {
     invariant is_quotient(power.value(), one.value() * scale, Int(k).power(2 * terms + 1))
+
+    // The sum so far is off by at most a unit for each term.
     invariant is_within(
       added.value() - subtracted.value(),
       terms,
@@ -173,13 +173,6 @@ fn arctangent(scale: u64, k: u64, one: Nat) -> Enclosure {
 
     spec before = power.value()
     term = divide_down(power, Nat.from_u64(2 * terms + 1))
-    proof divided_twice(
-      one.value() * scale,
-      Int(k).power(2 * terms + 1),
-      before,
-      2 * terms + 1,
-      term.value(),
-    )
     proof next_term(scale, k, terms, one.value(), added.value() - subtracted.value(), term.value())
     if terms % 2 == 0 { added = added.add(term) } else { subtracted = subtracted.add(term) }
     power = divide_down(power, Nat.from_u64(k * k))
@@ -190,7 +183,6 @@ fn arctangent(scale: u64, k: u64, one: Nat) -> Enclosure {
       k * k,
       power.value(),
     )
-    proof two_more_factors(k, 2 * terms + 1)
     terms += 1
   }
 

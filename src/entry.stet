@@ -133,31 +133,18 @@ pub fn Candidates.new_values(self, span: Estimate) -> List<Entry> {
   var kept = List.filled(clusters.size, Entry { low: 0, width: 0, recipe: 0 }), count = 0
   for next in 1..clusters.size {
     invariant 0 <= count < next
-    invariant every j in 0..count {
-      every i in 0..j { kept[i].low + kept[i].width < kept[j].low }
-    }
 
     invariant every i in 0..count { kept[i].low + kept[i].width <= clusters[next - 1].high }
-    invariant every i in 0..count {
-      kept[i].recipe != already_known
-        and any at in 0..@lows.size { @is_wanted(at, span) and @is_entry(at, kept[i]) }
-    }
 
     invariant every i in 1..next { @is_in(u32.wrap(clusters[i].first), kept[..count]) }
 
     cluster = clusters[next]
     (recipe, at) = (u32(cluster.first >> 32), u32.wrap(cluster.first))
     kept[count] = Entry { low: @lows[at], width: u32(@highs[at] - @lows[at]), recipe }
-    prove @is_wanted(at, span) and @is_entry(at, kept[count])
     count += Int(recipe != already_known)
   }
 
   kept.truncate(count)
-  prove every position in order {
-    any i in 1..clusters.size { @stands_for(u32.wrap(clusters[i].first), position, span) }
-  } by {
-    first_stands_for_all(self, clusters, position, span)
-  }
 
   kept
 }
@@ -248,8 +235,6 @@ fn Candidates.clusters(self, order: [u32], span: ProofOnly<Estimate>) -> List<Cl
       continue
     }
 
-    proof joined_is_a_cluster(self, last, next, span)
-
     // Whether it starts a new cluster is too hard to predict for a branch.
     is_new = u64(next.low > last.high)
     forget = 0 -% is_new
@@ -295,21 +280,14 @@ fn insert(
   }
 
   var end = count + 1
-  while clusters[end - 1].low > cluster.high {
-    invariant 1 <= end <= count + 1 and every i in end..count + 1 { clusters[i].low > cluster.high }
-
-    end -= 1
-  }
+  while clusters[end - 1].low > cluster.high { end -= 1 }
 
   var start = end, joined = cluster
   while clusters[start - 1].high >= cluster.low {
-    invariant 1 <= start <= end and candidates.is_cluster(joined, span)
     invariant joined.includes(cluster) and every i in start..end { joined.includes(clusters[i]) }
     invariant joined.low == cluster.low or clusters[start - 1].high < joined.low
-    invariant end > count or joined.high < clusters[end].low
 
     start -= 1
-    proof joined_is_a_cluster(candidates, joined, clusters[start], span)
     joined = joined.joined(clusters[start])
   }
 

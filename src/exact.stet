@@ -114,7 +114,6 @@ fn compare_sides(left: Enclosure, right: Enclosure, tolerance: Fraction, one: Na
   }
 
   proof scaled_gap(left.low.value() - right.high.value(), one.value(), tolerance.ratio())
-  proof scaled_gap(right.low.value() - left.high.value(), one.value(), tolerance.ratio())
   gap = left.distance(right)
   is_near = gap.is_at_most(tolerance, one) else return :unsure
   if not is_near { return :misses }
@@ -129,14 +128,8 @@ fn Precision.enclose(self, expression: Expression) -> Enclosure {
   claim result.bounds(@one).hold(expression, @exact_size)
 
   match expression {
-    :size => {
-      proof leaf_holds(@size.bounds(@one), expression, @exact_size)
-      copy @size
-    }
-    :pi => {
-      proof leaf_holds(@pi.bounds(@one), expression, @exact_size)
-      copy @pi
-    }
+    :size => copy @size
+    :pi => copy @pi
     :digit(digit) => {
       units = @one.mul(Nat.from_u64(u64(digit)))
       value = Enclosure { low: units, high: units }

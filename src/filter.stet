@@ -48,14 +48,7 @@ pub fn Filter.add_range(edit self, first: u32, count: Int) {
   claim @has_all_of(old self)
 
   if count > @words.size * 32 { return @words.fill(u32.max_value()) }
-  for offset in 0..count {
-    invariant @has_all_of(old self)
-    invariant every key: u32 {
-      if key -% first < offset { @has(key) }
-    }
-
-    @add(first +% u32(offset))
-  }
+  for offset in 0..count { @add(first +% u32(offset)) }
 }
 
 pub fn Filter.has_any(self, first: u32, count: Int) -> Bool {
@@ -65,10 +58,6 @@ pub fn Filter.has_any(self, first: u32, count: Int) -> Bool {
 
   if count > @words.size * 32 { return true }
   for offset in 0..count {
-    invariant every key: u32 {
-      if key -% first < offset { not @has(key) }
-    }
-
     if @has(first +% u32(offset)) { return true }
   }
 
@@ -83,25 +72,13 @@ pub simd fn Filter.add_all(edit self, keys: [u32]) {
   var words = [u32(0); 256], patterns = [u32(0); 256]
   var done = 0
   while done < keys.size {
-    invariant @has_all_of(old self)
-    invariant 0 <= done <= keys.size and every i in 0..done { @has(keys[i]) }
-
-    spec before = self
     part = keys[done..min(done + 256, keys.size)]
-    for at, key in part {
-      invariant every i in 0..at {
-        words[i] == @word(part[i]) and patterns[i] == @pattern(part[i])
-      }
-
-      (words[at], patterns[at]) = (@word(key), @pattern(key))
-    }
+    for at, key in part { (words[at], patterns[at]) = (@word(key), @pattern(key)) }
 
     for at in 0..part.size {
-      invariant @has_all_of(old self) and @hashes_like(before)
       invariant every i in 0..done + at { @has(keys[i]) }
 
       @set(words[at], patterns[at])
-      prove @has(part[at])
     }
 
     done += part.size

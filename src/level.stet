@@ -141,9 +141,6 @@ fn check_order(size: Size, lows: [u64], widths: [u32]) {
 
   var least = floor_bits
   for at in 0..size {
-    invariant are_in_order(at, lows, widths)
-    invariant least >= floor_bits and every i in 0..at { lows[i] + widths[i] < least }
-
     if not least <= lows[at] <= ceiling_bits { panic("a level's entries are out of order") }
     least = lows[at] + u64(widths[at]) + 1
   }
@@ -157,8 +154,6 @@ pub inline fn Level.row(self, at: Int) -> Row {
   (lows, widths) = (@lows[at..at + row_size], @widths[at..at + row_size])
   var row = Row { lows: [0.0; row_size], highs: [0.0; row_size] }
   for k in 0..row_size {
-    invariant every i in 0..k { identical(row.value(i), @value(at + i)) }
-
     value = Estimate.of_bits(lows[k], widths[k])
     (row.lows[k], row.highs[k]) = (value.low, value.high)
   }
@@ -219,17 +214,6 @@ pub inline fn Level.buckets(self, span: Estimate) -> (u32, u32) {
 
   // An entry that overlaps the span may start below it, by as much as a width can be.
   (first, last) = (index_bits(span.low) - u64(u32.max_value()), index_bits(span.high))
-  prove every low in @lows {
-    if first <= low { bucket_of_bits(first, @shift) <= bucket_of_bits(low, @shift) }
-  } by {
-    buckets_are_in_order(first, low, @shift)
-  }
-
-  prove every low in @lows {
-    if low <= last { bucket_of_bits(low, @shift) <= bucket_of_bits(last, @shift) }
-  } by {
-    buckets_are_in_order(low, last, @shift)
-  }
 
   (bucket_of_bits(first, @shift), bucket_of_bits(last, @shift) + 1)
 }
@@ -286,10 +270,6 @@ inline fn bucket_of_bits(bits: u64, shift: Shift) -> u32 {
   u32((bits.clamp(floor_bits, ceiling_bits) - floor_bits) >> shift)
 }
 
-proof fn buckets_are_in_order(a: u64, b: u64, shift: Shift) {
-  claim if a <= b { bucket_of_bits(a, shift) <= bucket_of_bits(b, shift) } by { cases shift }
-}
-
 // Item n is the number of entries whose low ends are in buckets before the nth.
 fn bucket_starts(lows: [u64], shift: Shift) -> List<u32> {
   proved require every j in 0..lows.size {
@@ -298,19 +278,9 @@ fn bucket_starts(lows: [u64], shift: Shift) -> List<u32> {
 
   claim every bucket, start in result { is_start(lows, shift, bucket, start) }
 
-  prove every j in 0..lows.size {
-    every i in 0..j {
-      bucket_of_bits(lows[i], shift) <= bucket_of_bits(lows[j], shift)
-    }
-  } by {
-    buckets_are_in_order(lows[i], lows[j], shift)
-  }
-
   var starts = List.filled((index_octaves << (fraction_bits - shift)) + 2, u32(0))
   jobs = lows.size / entries_per_job + 1
   starts.parallel_chunks(starts.size.ceil_div(jobs), (first, edit part) => {
-    invariant every bucket in 0..first { is_start(lows, shift, bucket, starts[bucket]) }
-
     fill_starts(edit part, first, lows, shift)
   })
 
@@ -338,15 +308,12 @@ fn fill_starts(edit part: [u32], first: Int, lows: [u64], shift: Shift) {
     part[Int(bucket_of_bits(lows[at], shift)) + 1 - first] = u32(at + 1)
   }
 
-  spec marks = part
   var before = u32(start)
   for slot in 0..part.size {
     invariant is_start(lows, shift, first + max(slot - 1, 0), before)
     invariant every done in 0..slot { is_start(lows, shift, first + done, part[done]) }
-    invariant every rest in slot..part.size { part[rest] == marks[rest] }
 
     before = max(before, part[slot])
-    prove is_start(lows, shift, first + slot, before)
     part[slot] = before
   }
 }

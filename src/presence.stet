@@ -37,13 +37,7 @@ pub fn Presence.new(count: Int, value: fn(Int) -> Estimate) -> Presence {
     shift: Shift(52 - u64(count * cells_per_entry_in_octave).bit_width()),
   }
 
-  for at in 0..count {
-    invariant every i in 0..at {
-      if value(i) returns entry { presence.has(entry) }
-    }
-
-    presence.add(value(at))
-  }
+  for at in 0..count { presence.add(value(at)) }
 
   presence
 }
@@ -53,7 +47,6 @@ fn Presence.add(edit self, entry: Estimate) {
 
   first = @cell(entry.low) - 1
   for cell in first..@cell(entry.high) + 1 {
-    invariant @has_all_of(old self)
     invariant every done: u64 {
       if first <= done < cell { @is_set(done) }
     }

@@ -83,7 +83,6 @@ inline fn Runs.add_pieces_by_rows(self, edit pieces: List<Piece>, span: Estimate
   pieces.grow_by(@fixed.size, Piece { run: 0, start: 0, end: 0 })
   var first_run = 0
   while first_run < @fixed.size {
-    invariant first_run >= 0 and first <= count <= pieces.size and (old pieces).is_prefix_of(pieces)
     invariant if is_sound {
       every run in 0..min(first_run, @fixed.size) { @are_covered(run, span, pieces[first..count]) }
     }
@@ -91,12 +90,6 @@ inline fn Runs.add_pieces_by_rows(self, edit pieces: List<Piece>, span: Estimate
     row = @fixed.row(first_run)
     var firsts = [u32(0); row_size], lasts = [u32(0); row_size]
     for k in 0..row_size {
-      invariant every i in 0..k {
-        if is_sound {
-          @along.has_in_buckets(@step.undo(span, row.value(i)), firsts[i], lasts[i])
-        }
-      }
-
       (firsts[k], lasts[k]) = @along.buckets(@step.undo(span, row.value(k)))
     }
 
@@ -108,7 +101,6 @@ inline fn Runs.add_pieces_by_rows(self, edit pieces: List<Piece>, span: Estimate
 
       (start, end) = @along.positions(firsts[k], lasts[k])
       prove if is_sound { @are_between(first_run + k, span, start, end) } by {
-        prove identical(row.value(k), @fixed.value(first_run + k))
         found_by_undoing(self, first_run + k, span, start, end)
       }
 
@@ -136,18 +128,13 @@ pub simd fn Runs.add_narrow_pieces(self, edit pieces: List<Piece>, spans: [Estim
 inline fn Runs.add_likely_pieces(self, edit pieces: List<Piece>, spans: [Estimate]) {
   claim every span in spans { @are_all_covered(@fixed.size, span, pieces) }
 
-  for done, span in spans {
-    invariant every i in 0..done { @are_all_covered(@fixed.size, spans[i], pieces) }
-
-    spec earlier = pieces
+  for span in spans {
     var first_run = 0
     while first_run < @fixed.size {
-      invariant first_run >= 0 and earlier.is_prefix_of(pieces)
       invariant @are_all_covered(first_run, span, pieces)
 
       var likely = u64(@likely_runs(first_run, span))
       while likely != 0 {
-        invariant earlier.is_prefix_of(pieces) and @are_all_covered(first_run, span, pieces)
         invariant every run in first_run..first_run + row_size {
           has_bit(likely, run - first_run) or @are_covered(run, span, pieces)
         }
@@ -168,8 +155,6 @@ inline fn Runs.likely_runs(self, first_run: Int, span: Estimate) -> u8 {
   row = @fixed.row(first_run)
   var likely = u8(0)
   for k in 0..row_size {
-    invariant every i in 0..k { has_bit(likely, i) or @misses(first_run + i, span) }
-
     is_likely = @along.presence.may_overlap(@step.undo(span, row.value(k)))
     prove if not is_likely
         and @are_sound()

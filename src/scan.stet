@@ -101,18 +101,10 @@ fn cut_into_scans(
 
     size += pieces[at].size()
     while size > most {
-      invariant 0 <= first <= at and none_is_dropped(old pieces, scans, pieces[first..])
-
-      spec uncut = pieces[first..]
       size -= most
       cut = pieces[at].end - u32(size)
       var taken = copy pieces[first..at + 1]
       (taken[at - first].end, pieces[at].start) = (cut, cut)
-      prove every piece in uncut {
-        every i in piece.start..piece.end {
-          has_operand(taken, piece.run, i) or has_operand(pieces[at..], piece.run, i)
-        }
-      }
 
       scans.push(Scan { stream, size: most, view, pieces: taken })
       first = at

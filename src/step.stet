@@ -111,10 +111,7 @@ proof fn low_difference(a: F64, b: F64, results: Estimate) {
 
   spec reaches = x.combine(:subtract, y).low <= results.high
   claim if reaches { a <= results.loosened().combine(:add, y).high } by { cases a - b >= 0.0 }
-  claim if reaches { x.combine(:subtract, results.loosened()).low <= b } by {
-    cases a - b >= 0.0
-    cases a - results.loosened().high >= 0.0
-  }
+  claim if reaches { x.combine(:subtract, results.loosened()).low <= b }
 }
 
 proof fn high_difference(a: F64, b: F64, results: Estimate) {
@@ -124,11 +121,8 @@ proof fn high_difference(a: F64, b: F64, results: Estimate) {
   require x.is_moderate(), y.is_moderate(), results.is_moderate()
 
   spec reaches = results.low <= x.combine(:subtract, y).high
-  claim if reaches { results.loosened().combine(:add, y).low <= a } by { cases a - b >= 0.0 }
-  claim if reaches { b <= x.combine(:subtract, results.loosened()).high } by {
-    cases a - b >= 0.0
-    cases a - results.loosened().low >= 0.0
-  }
+  claim if reaches { results.loosened().combine(:add, y).low <= a }
+  claim if reaches { b <= x.combine(:subtract, results.loosened()).high }
 }
 
 // Calls `body` with the step as a constant, so that a loop in it is compiled once for each step.

@@ -24,13 +24,9 @@ pub fn near_pairs(
 
   var pairs = List<(Int, Int)>(), left_at: Int = start, first = 0
   while left_at < end {
-    invariant start <= left_at and 0 <= first
-    invariant if is_sound { first <= right.size }
     invariant if is_sound {
       has_pairs(pairs, left, start, min(left_at, end), right, tolerance)
     }
-
-    invariant if is_sound { are_far_below(right, first, left, left_at, tolerance) }
 
     first = first_near(left, left_at, right, first, tolerance)
     if first == right.size { break }
@@ -83,7 +79,6 @@ inline fn first_near(left: Level, left_at: Int, right: Level, from: Int, toleran
   entry = left.value(left_at)
   var first = skip_toward(left, left_at, right, from, tolerance)
   while first < right.size and is_far_below(right.value(first), entry, tolerance) {
-    invariant first >= 0
     invariant if is_sound {
       first <= right.size and are_far_below(right, first, left, left_at, tolerance)
     }
@@ -113,7 +108,6 @@ inline fn add_pairs(
   }
 
   for right_at in first..right.size {
-    invariant every pair in old pairs { pairs.has(pair) }
     invariant every j in first..right_at { pairs.has((left_at, j)) }
 
     proof further_is_farther(left, left_at, right, right_at, tolerance)

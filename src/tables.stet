@@ -307,9 +307,6 @@ fn Tables.blocks_of(self, id: LevelId) -> List<Block> {
   var blocks = known_sources(id).map(source => Block { source, numbering: known }), first = 1
   for at, form in forms_of(id) {
     invariant blocks.size == id.length - 1 + at and first == @first_recipe(forms[..at])
-    invariant every k in 0..at {
-      @is_block(blocks[id.length - 1 + k], forms[k], @first_recipe(forms[..k]))
-    }
 
     blocks.push(@block_of(form, first))
     first += @count(form)

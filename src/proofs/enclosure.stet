@@ -31,27 +31,12 @@ spec fn is_within(units: Int, error: Int, one: Int, sum: Ratio) -> Bool {
 proof fn divided_twice(dividend: Int, a: Int, first: Int, b: Int, second: Int) {
   require is_quotient(first, dividend, a), is_quotient(second, first, b)
   claim is_quotient(second, dividend, b * a)
-
-  prove a > 0
-  prove second * b * a <= first * a
-  prove (first + 1) * a <= (second + 1) * b * a
-}
-
-proof fn two_more_factors(k: Int, n: Int) {
-  require n >= 0
-  claim k.power(n + 2) == k * k * k.power(n)
 }
 
 proof fn errors_add(units: Int, error: Int, one: Int, sum: Ratio, term: Int, exact: Ratio) {
   require is_within(units, error, one, sum), is_quotient(term, one * exact.top, exact.bottom)
   claim is_within(units + term, error + 1, one, sum.plus(exact))
   claim is_within(units - term, error + 1, one, sum.minus(exact))
-
-  prove exact.bottom > 0
-  prove (units - error) * sum.bottom * exact.bottom <= sum.top * one * exact.bottom
-  prove sum.top * one * exact.bottom <= (units + error) * sum.bottom * exact.bottom
-  prove term * exact.bottom * sum.bottom <= one * exact.top * sum.bottom
-  prove one * exact.top * sum.bottom <= (term + 1) * exact.bottom * sum.bottom
 }
 
 proof fn next_term(scale: Int, k: Int, terms: Int, one: Int, units: Int, term: Int) {
@@ -73,10 +58,8 @@ proof fn last_term(scale: Int, k: Int, terms: Terms, one: Int, units: Int, low: 
   claim in_units(low, high, one).hold_arctangent(scale, k)
 
   n = terms.count
-  divided_twice(one * scale, k.power(2 * n + 1), 0, 2 * n + 1, 0)
   next_term(scale, k, n, one, units, 0)
   reaches(units, n, one, series(scale, k, n), low, high)
-  reaches(units, n + 1, one, series(scale, k, n + 1), low, high)
 }
 
 proof fn reaches(units: Int, error: Int, one: Int, sum: Ratio, low: Int, high: Int) {

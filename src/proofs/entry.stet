@@ -43,27 +43,12 @@ proof fn key_keeps_position(rank: u64, at: u32, bits: Shift) {
   require at + 1 < 1 << bits
 
   spec key = u32.wrap(rank <<% bits) | at
-  claim key != u32.max_value() and key & ~(u32.max_value() <<% bits) == at by { cases bits }
+  claim key != u32.max_value() and key & ~(u32.max_value() <<% bits) == at
 }
 
 proof fn alone_is_a_cluster(candidates: Candidates, at: u32, span: Estimate) {
   require candidates.is_wanted(at, span), at < candidates.recipes.size
   claim candidates.is_cluster(candidates.alone(at), span)
-
-  (low, high) = (candidates.lows[at], candidates.highs[at])
-  prove u32.wrap(candidates.alone(at).first) == at
-  prove F64.from_bits(low).bits() == low and F64.from_bits(high).bits() == high
-  prove 0 < low <= high
-  prove every bits: u64 {
-    if low <= bits <= high { candidates.cover(bits, span) }
-  }
-}
-
-proof fn joined_is_a_cluster(candidates: Candidates, a: Cluster, b: Cluster, span: Estimate) {
-  spec overlap = a.low <= b.high and b.low <= a.high
-  claim if overlap and candidates.is_cluster(a, span) and candidates.is_cluster(b, span) {
-    candidates.is_cluster(a.joined(b), span)
-  }
 }
 
 // The clusters from `start` up to `end` give way to one that joins them with `added`.
@@ -93,24 +78,4 @@ proof fn replaced(
   claim every other: Cluster {
     if is_among(other, before, count) { is_among(other, after, new_count) }
   }
-
-  prove every i in end..count + 1 { after[i - end + start + 1] == before[i] }
-}
-
-proof fn first_stands_for_all(
-  candidates: Candidates,
-  clusters: [Cluster],
-  at: u32,
-  span: Estimate,
-) {
-  require candidates.are_clusters(clusters, clusters.size - 1, span)
-  require candidates.is_wanted(at, span), candidates.recipes.size >= candidates.lows.size
-  claim every i in 1..clusters.size {
-    if clusters[i].includes(candidates.alone(at)) {
-      candidates.stands_for(u32.wrap(clusters[i].first), at, span)
-    }
-  }
-
-  alone_is_a_cluster(candidates, at, span)
-  prove u32.wrap(candidates.alone(at).first) == at
 }

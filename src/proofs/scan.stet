@@ -96,9 +96,7 @@ proof fn product_is_bounded(x: Estimate, a: F64, y: Estimate, b: F64) {
   claim x.combine(:multiply, y).high - guess <= guess * (1.05 * operands_error(a, b))
 
   prove y.high <= y.low * 1.00001
-  prove (x.high - x.low) * y.low <= guess * (a + 1e-20) * 1.001
   prove (x.high - x.low) * y.high <= guess * (a + 1e-20) * 1.002
-  prove (y.high - y.low) * x.low <= guess * (b + 1e-20) * 1.001
 }
 
 proof fn difference_is_bounded(x: Estimate, a: F64, y: Estimate, b: F64, fixed: F64, least: F64) {
@@ -146,7 +144,7 @@ proof fn last_step_is_bounded(step: Step, inner: Estimate, guess: F64, share: F6
   require 0.1 <= inner.low <= inner.high <= 1e7, 0.1 <= guess <= 2e7, is_within(inner, guess, share)
   require 4.1 * F64.epsilon() <= share <= allowed <= straddling_share
   require 1.35 * step.magnification(0.0, 1.0) * share <= allowed
-  claim is_within(step.apply(inner, inner), step.approximate(guess, 0.0), allowed) by { cases step }
+  claim is_within(step.apply(inner, inner), step.approximate(guess, 0.0), allowed)
 
   if step is :square { square_is_bounded(inner, guess, share, allowed) }
 }
@@ -157,13 +155,9 @@ proof fn square_is_bounded(x: Estimate, guess: F64, share: F64, allowed: F64) {
   claim is_within(x.apply(:square), guess * guess, allowed)
 
   prove x.high <= guess * 1.011
-  prove (x.high - guess) * (x.high + guess) <= guess * share * (guess * 2.02) by {
-    cases x.high >= guess
-  }
+  prove (x.high - guess) * (x.high + guess) <= guess * share * (guess * 2.02)
 
   prove (guess - x.low) * (x.low + guess) <= guess * share * (guess * 2.02) by {
     cases guess >= x.low
   }
-
-  prove is_within(x.apply(:square), guess * guess, 2.69 * share)
 }

@@ -32,6 +32,4 @@ proof fn further_is_farther(lower: Level, i: Int, upper: Level, j: Int, toleranc
 proof fn gap_grows(lowest: F64, low: F64, high: F64, highest: F64) {
   require 0.0 < lowest <= low <= 1e7, 0.0 < high <= highest <= 1e7
   claim highest - lowest >= high - low
-
-  prove highest - lowest >= highest - low
 }

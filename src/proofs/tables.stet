@@ -95,18 +95,4 @@ proof fn recipes_are_distinct(
   require tables.first_recipe(forms[..at]) + offset == tables.recipe_of(forms[..k], forms[k], i, j)
   claim k == at
   claim i == offset / tables.right_count(forms[k]) and j == offset % tables.right_count(forms[k])
-
-  prove 0 <= tables.offset_of(forms[k], i, j) < tables.pair_count(forms[k])
-
-  if k < at { later_forms_start_later(tables, forms, k, at) }
-  if at < k { later_forms_start_later(tables, forms, at, k) }
-  prove k == at
-}
-
-proof fn later_forms_start_later(tables: Tables, forms: [Form], a: Int, b: Int) {
-  require 0 <= a < b <= forms.size
-  claim tables.first_recipe(forms[..a]) + tables.pair_count(forms[a])
-    <= tables.first_recipe(forms[..b])
-
-  if a + 1 < b { later_forms_start_later(tables, forms, a, b - 1) }
 }
