@@ -28,6 +28,7 @@
   operation, in the order `+`, `-`, `*`, `/`, `^2`, `sqrt`. After that it's the one whose operand of
   plain digits is shorter, then the one with that operand on the right, and then the one whose
   operands are smaller, left first.
+- Two gaps tie if they round to the same float, which has about 16 digits.
 - A value that's within rounding of 0.001, 1 or 1,000,000 counts as being on that boundary.
 - A value is also discarded if rounding has left it with fewer than about six good digits.
 - The size has to be from 0.001 to 1,000,000, like every other value.

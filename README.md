@@ -56,20 +56,54 @@ src/level.stet).
    (src/exact.stet).
 
 ## What's proved, and what isn't
+### The printed formula is true
 **Checked on every run:** a formula is printed only after that fresh working shows that it holds.
 
-**Proved,** about that check: its addition, subtraction, multiplication and division never round a
-bound inward. Given bounds on the two sides, it accepts a formula only if all values in them are
-within the tolerance, and turns one down only if none are.
+**Proved:**
+- That working is right for a whole expression, square roots and pi included. It accepts a formula
+  only if it's true and no part of it is undefined, and turns one down only if it's false.
+- The formula that the command goes on to print is true for the size and tolerance that it read. It
+  has the size once, on the left, and pi once, on the right.
 
-**Only tested:**
-- The rest of the check: reading your numbers, pi, square roots, following the expression, and
-  printing it. Printed formulas are read back and worked out again to 60 digits in Python.
-- That the formula is the shortest, that ties follow the order above, and that "No formula" is
-  right. These are compared with a check of every pair up to a limit of 5. Lengths and gaps are also
-  compared with a reference in Python at a limit of 7. NOTES.md has one exception, for different
-  values that agree to within rounding.
-- That sifting, and building only parts of a level, lose nothing. Answers are compared with a plain
-  version that builds every table whole (src/plain.tests) up to a limit of 6, and with 91 answers
-  that were recorded from whole tables at limits of 9 to 11 (test/day.sh).
-- That the answer is the same for any number of threads and any size of shard.
+The prover has no real numbers, so src/meaning.stet says what "true" means, by fractions on either
+side of each value. It takes for granted Machin's formula for pi, and that an arctangent lies
+between any two successive sums of its series.
+
+**Only tested:** reading your numbers, writing the formula and its figures as text, that its parts
+are in range and its sides within the limit, and that the check ends without a panic. Printed
+formulas are read back and worked out again to 60 digits in Python.
+
+### No shorter formula is true, and "No formula" is right
+This isn't proved as a whole, and NOTES.md has one exception to it, for different values that agree
+to within rounding. These parts of the search are **proved** to lose nothing:
+
+| Part | What's proved | Where the proof stops |
+|-|-|-|
+| Shards and excerpts (src/runs.stet) | The operands that are picked for a span include all whose results overlap it, however they round. | Choosing the spans, and copying the results into a shard |
+| Thinning (src/entry.stet) | A shard comes out sorted, with no overlaps. A usable value is dropped only for one that's kept or already known, whose recipe is no later, and which it overlaps, directly or through others. | That a shard needn't look at its neighbors |
+| Levels (src/level.stet) | The index finds exactly the entries that overlap a span, and the bitmap rules out no span that has one. | That a whole level is in order is checked each time that one is made, and the program panics if it isn't. |
+| Recipes (src/tables.stet) | The number for an operation and its operands reads back as just those. An entry's expression has its level's length and name. | Storing that number beside the right value |
+| Scans (src/scan.stet) | Cutting the picked operands into scans drops none. The constants allow for the error of every step and pair of steps, as a share of the value, up to 1%. | Turning that share into floats, cells and keys, which includes that a larger error always straddles cells |
+| The filter (src/filter.stet) | It has every key that was added, whether they're added or tested singly, in groups or in ranges. | How the sieve uses it |
+| The sweep (src/sweep.stet) | It returns every pair whose bounds, as floats, are no further apart than the tolerance. | Which levels and spans are swept, and picking the best formula |
+
+**Only tested:** the last column, how the parts fit together, that every way to make an expression
+is listed, and that an entry's two floats hold its true value.
+
+| What it's compared with | Limits | Where |
+|-|-|-|
+| A check of every pair, with the order of ties | up to 5 | src/model.tests |
+| A plain version that builds every table whole | up to 6 | src/plain.tests |
+| A reference in Python, at tolerances just above and below each answer's gap | 7 and 8 | test/reference.py |
+| Planted formulas, at a tolerance a hair above their gap | 8 to 10 | test/planted.py |
+| Whole tables, for thousands of near pairs and not just the best | 9 and 10 | test/near_pairs.stet |
+| The tables' arithmetic, for the key of every value that a scan wants | 8 to 11 | test/long_scans.stet |
+| 91 answers that were recorded from whole tables | 9 to 11 | test/day.sh |
+| The reference at 9, and more planted formulas | 9 to 11 | slow/large_limits.py |
+
+`stet test --scripts` runs all but the last, which takes some minutes. Run that as
+`PROGRAM=out/shoe-to-pi slow/large_limits.py`.
+
+### The same answer every time
+It's **only tested** that the answer is the same for any number of threads and any size of shard.
+The times above were measured by hand.
