@@ -24,6 +24,8 @@ pub fn near_pairs(
 
   var pairs = List<(Int, Int)>(), left_at: Int = start, first = 0
   while left_at < end {
+    // The right entries that have been passed are too far below all the left ones that remain.
+    invariant if is_sound { are_far_below(right, first, left, left_at, tolerance) }
     invariant if is_sound {
       has_pairs(pairs, left, start, min(left_at, end), right, tolerance)
     }
