@@ -101,6 +101,15 @@ test "floats don't decide a close call" {
   expect written("3", "0.14159265358979323847", 1) == "size = pi"
 }
 
+test "a value isn't lost to another that shares its first 15 digits" {
+  // The size is 0.7724538509055158 from sqrt(pi), and its square is 0.7724538509055156 from it.
+  expect written("1.0000000000000002", "0.7724538509055157", 2) == "size^2 = sqrt(pi)"
+
+  // With the size and the 7 swapped, this just misses.
+  expect written("7.000000000000001", "5.66595e-12", 9)
+    == "sqrt(3 / (sqrt(size) - 8 / 7)) = pi / (sqrt(sqrt(6)) / 7 + 2)"
+}
+
 test "no formula is exact, even if floats can't tell the size from pi" {
   expect written("3.141592653589793", "0", 3) is none
 }
