@@ -1,5 +1,6 @@
 import ./model
 import ./plain { Term }
+import ./truth { NearlySimple, every_expression, fraction, one, true_value }
 
 fn tables_for(size: F64, length: Int, shard_size: ShardSize = 50) -> Tables {
   var tables = Tables.new(size, shard_size)
@@ -67,6 +68,35 @@ test "each level has exactly the values that first appear at its length" {
       for at, value in found { expect model.is_close(value.low, expected[at]) }
     }
   }
+}
+
+// Every expression's true value has to be that of an entry that's no longer, to 22 places.
+fn expect_none_lost(size: Str, longest: Int) {
+  (exact, close) = (fraction(size), fraction("1e-22"))
+  tables = tables_for(exact.to_float(), longest)
+  var terms = List<Term>()
+  for length in 1..=longest {
+    terms.append(tables.terms(:size, length))
+    var kept = terms.map(term => true_value(term.expression, exact))
+    kept.sort_with((a, b) => a.low.compare(b.low) < 0)
+    for expression in every_expression(length, exact) {
+      value = true_value(expression, exact)
+      at = kept.partition_point(other => other.low.compare(value.low) < 0)
+      neighbors = kept[max(at - 1, 0)..min(at + 1, kept.size)]
+      is_kept = neighbors.any(other => other.distance(value).is_at_most(close, one()) == true)
+      if not is_kept {
+        panic("the tables have lost {expression.written()} for the size {size}")
+      }
+    }
+  }
+}
+
+test "no value is lost to another, however simple the size nearly is" (size: NearlySimple) {
+  expect_none_lost(size.written(), 4)
+}
+
+test "nor is one lost from a longer level, or for a size that's nearly a root" {
+  expect_none_lost(each("42.666666666666664", "1.4142135623730951", "1.618033988749895"), 5)
 }
 
 test "the tables don't depend on how they're split, and no two entries overlap" {
