@@ -32,8 +32,8 @@ const shards_per_wave = 256
 
 type Shift = Int where fraction_bits - most_bucket_bits <= it <= fraction_bits
 
-// Its entries are in order, and no two overlap. They're kept in columns, each of which has a spare
-// row at its end, so that a loop can read whole rows.
+// Its entries are in order of their low ends, and may overlap. They're kept in columns, each of
+// which has a spare row at its end, so that a loop can read whole rows.
 pub type Level {
   pub readonly size: Size,
   pub readonly lows: List<u64>,
@@ -54,13 +54,13 @@ pub spec fn Level.is_sound(self) -> Bool {
     and (every at in 0..@size { @presence.has(@value(at)) })
 }
 
-// The entries are within the index's range, and each is wholly below all the later ones.
+// The entries are within the index's range, and none starts above a later one.
 spec fn are_in_order(size: Int, lows: [u64], widths: [u32]) -> Bool {
   size <= lows.size
     and size <= widths.size
     and (every i in 0..size { floor_bits <= lows[i] <= ceiling_bits })
     and (every j in 0..size {
-      every i in 0..j { lows[i] + widths[i] < lows[j] }
+      every i in 0..j { lows[i] <= lows[j] }
     })
 }
 
@@ -134,7 +134,7 @@ fn Columns.into_level(take self) -> Level {
   }
 }
 
-// That shards don't overlap each other isn't proved, and every search relies on it.
+// That shards follow each other isn't proved, and every search relies on it.
 fn check_order(size: Size, lows: [u64], widths: [u32]) {
   require size <= lows.size, size <= widths.size
   claim are_in_order(size, lows, widths)
@@ -142,7 +142,7 @@ fn check_order(size: Size, lows: [u64], widths: [u32]) {
   var least = floor_bits
   for at in 0..size {
     if not least <= lows[at] <= ceiling_bits { panic("a level's entries are out of order") }
-    least = lows[at] + u64(widths[at]) + 1
+    least = lows[at]
   }
 }
 
@@ -212,9 +212,7 @@ pub inline fn Level.buckets(self, span: Estimate) -> (u32, u32) {
 
   claim if @is_sound() { @has_in_buckets(span, result.0, result.1) }
 
-  // An entry that overlaps the span may start below it, by as much as a width can be.
-  (first, last) = (index_bits(span.low) - u64(u32.max_value()), index_bits(span.high))
-
+  (first, last) = (earliest_start(span), index_bits(span.high))
   (bucket_of_bits(first, @shift), bucket_of_bits(last, @shift) + 1)
 }
 
@@ -244,21 +242,25 @@ pub spec fn Level.has_between(self, span: Estimate, start: Int, end: Int) -> Boo
   }
 }
 
-// Returns the range of positions of just the entries that overlap the span.
+// Returns the shortest range of positions that has every entry that overlaps the span.
 pub inline fn Level.overlapping(self, span: Estimate) -> (Int, Int) {
-  claim if @is_sound() and span.low <= span.high {
-    every at in 0..@size { (result.0 <= at < result.1) == @value(at).overlaps(span) }
+  claim if @is_sound() { @has_between(span, result.0, result.1) }
+  claim if result.0 < result.1 {
+    @value(result.0).overlaps(span) and @value(result.1 - 1).overlaps(span)
   }
 
-  claim if @is_sound() { @has_between(span, result.0, result.1) }
-
   (first, last) = @around(span)
-  var start = first + @lows[first..last].partition_point(low => F64.from_bits(low) < span.low)
+  var start = first + @lows[first..last].partition_point(low => low < earliest_start(span))
+  while start < last and @value(start).high < span.low { start += 1 }
+
   var end = start
-  if start > first and @value(start - 1).high >= span.low { start -= 1 }
   while end < last and @value(end).low <= span.high { end += 1 }
+  while end > start and @value(end - 1).high < span.low { end -= 1 }
   (start, end)
 }
+
+// An entry that overlaps the span may start below it, by as much as a width can be.
+inline fn earliest_start(span: Estimate) -> u64 { index_bits(span.low) - u64(u32.max_value()) }
 
 // A value beyond either end of the index, even a negative one, is in the bucket at that end.
 inline fn index_bits(value: F64) -> u64 {

@@ -27,6 +27,25 @@ test "the index finds the entries that overlap a span" (numbers: Set<u16>, a: u1
   }
 }
 
+test "it finds entries that overlap each other, or lie inside a wider one" (
+  ranges: List<(u8, u8)>,
+  ends: (u8, u8),
+) {
+  // Each starts at one of 256 places around the edge of a bucket, and is up to 255 places wide.
+  (first, place) = (2.0.bits() - (128 << 24), u32(1) << 24)
+  values = ranges.sorted().map(((start, width)) => {
+    Estimate.of_bits(first + u64(u32(start) * place), u32(width) * place)
+  })
+
+  span = Estimate.of_bits(first + u64(u32(ends.0) * place), u32(ends.1 % 4) * place)
+  (start, end) = Level.new([values.map(value => Entry.new(value, 1))]).overlapping(span)
+  if values.find_where(value => value.overlaps(span)) is some(at) {
+    expect start == at and values.find_last_where(value => value.overlaps(span)) == end - 1
+  } else {
+    expect start == end
+  }
+}
+
 test "an entry is found from the bucket after its own" {
   level = Level.new([[Entry { low: 1.9999999.bits(), width: u32.max_value(), recipe: 1 }]])
   expect level.overlapping(Estimate { low: 2.0, high: 2.0 }) == (0, 1)

@@ -43,3 +43,25 @@ test "so it does if it skips through either side by the index" (numbers: Set<u8>
   visited = near_pairs(spread_level(left), 0, left.size, spread_level(right), F64(reach))
   expect visited == expected
 }
+
+// Each pair of numbers is a range's start and its width, in floats above 1.
+fn overlapping_level(ranges: [(u8, u8)]) -> Level {
+  values =
+    ranges.sorted().map(((low, width)) => Estimate.of_bits(1.0.bits() + u64(low), width % 32))
+  Level.new([values.map(value => Entry.new(value, 1))])
+}
+
+test "it skips no near pair of entries that overlap their neighbors" (
+  a: List<(u8, u8)>,
+  b: List<(u8, u8)>,
+  reach: u8,
+) {
+  (left, right) = (overlapping_level(a), overlapping_level(b))
+  tolerance = F64(reach % 8) * F64.epsilon()
+  visited = Set.of(near_pairs(left, 0, left.size, right, tolerance))
+  for i, x in left.values() {
+    for j, y in right.values() {
+      if max(x.low - y.high, y.low - x.high) <= tolerance { expect visited.has((i, j)) }
+    }
+  }
+}

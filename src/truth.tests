@@ -36,7 +36,9 @@ pub fn true_value(expression: Expression, size: Fraction) -> Enclosure {
 // Lists every expression of a length that uses the size once, or only digits, and whose parts are
 // all clearly in range.
 pub fn every_expression(length: Int, size: Fraction, has_size: Bool = true) -> List<Expression> {
-  if length == 1 { return if has_size { [:size] } else { List.filled_by(9, n => :digit(n + 1)) } }
+  if length == 1 {
+    return if has_size { [:size] } else { List.filled_by(9, n => :digit(n + 1)) }
+  }
 
   var found = List<Expression>()
   for x in every_expression(length - 1, size, has_size) {
