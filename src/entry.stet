@@ -5,27 +5,29 @@ import cpu/simd512
 import sorted/numbers
 import ./estimate { Estimate }
 import ./level { Lane, row_size }
+import ./precise { Place, Precise }
 
-// A value in 16 bytes. Its recipe is a number that stands for an operation and for the positions of
+// A value in 24 bytes. Its recipe is a number that stands for an operation and for the positions of
 // the operands in the tables of shorter expressions.
-pub data Entry { low: u64, width: u32, recipe: u32 }
+pub data Entry { low: u64, width: u32, recipe: u32, offset: F64 }
 
 // Marks a value that a shorter expression already has. Real recipes are all above it.
 pub const already_known = 0
 
 // Expressions that have been worked out, in no order. The first columns have the bits of floats.
-pub data Candidates { lows: List<u64>, highs: List<u64>, recipes: List<u32> }
+pub data Candidates { lows: List<u64>, highs: List<u64>, offsets: List<F64>, recipes: List<u32> }
 
-// Candidates whose estimates overlap, directly or through others. Its ends are the bits of positive
-// floats, which are in the same order. `first` is the least recipe, above its candidate's position.
-data Cluster { low: u64, high: u64, first: u64 }
+// Candidates whose places overlap, directly or through others. `first` is the least recipe, above
+// its candidate's position.
+data Cluster { low: i128, high: i128, first: u64 }
 
 const nothing = Cluster { low: 0, high: 0, first: 0 }
 
 type Shift = Int where 0 <= it < 32
 
-pub inline fn Entry.new(value: Estimate, recipe: Int) -> Entry {
-  Entry { low: value.low.bits(), width: u32(value.width()), recipe: u32(recipe) }
+pub inline fn Entry.new(value: Precise, recipe: Int) -> Entry {
+  Precise { estimate, offset } = value
+  Entry { low: estimate.low.bits(), width: u32(estimate.width()), recipe: u32(recipe), offset }
 }
 
 pub fn Entry.value(self) -> Estimate { Estimate.of_bits(@low, @width) }
@@ -34,37 +36,51 @@ pub fn Candidates.new(size: Int) -> Candidates {
   Candidates {
     lows: List.filled(size, u64(0)),
     highs: List.filled(size, u64(0)),
+    offsets: List.filled(size, 0.0),
     recipes: List.filled(size, u32(0)),
   }
 }
 
-pub fn Candidates.push(edit self, value: Estimate, recipe: u32) {
-  @lows.push(value.low.bits())
-  @highs.push(value.high.bits())
+pub fn Candidates.push(edit self, value: Precise, recipe: u32) {
+  @lows.push(value.estimate.low.bits())
+  @highs.push(value.estimate.high.bits())
+  @offsets.push(value.offset)
   @recipes.push(recipe)
 }
 
 pub inline fn Candidates.put_row(
   edit self,
   at: Int,
-  value: fn(Lane) -> Estimate,
+  value: fn(Lane) -> Precise,
   recipe: fn(Lane) -> u32,
 ) {
   var lows = [u64(0); row_size], highs = [u64(0); row_size], recipes = [u32(0); row_size]
+  var offsets = [0.0; row_size]
   for k in 0..row_size {
-    result = value(k)
-    (lows[k], highs[k], recipes[k]) = (result.low.bits(), result.high.bits(), recipe(k))
+    Precise { estimate, offset } = value(k)
+    (lows[k], highs[k]) = (estimate.low.bits(), estimate.high.bits())
+    (offsets[k], recipes[k]) = (offset, recipe(k))
   }
 
   @lows[at..at + row_size].copy_from(lows)
   @highs[at..at + row_size].copy_from(highs)
+  @offsets[at..at + row_size].copy_from(offsets)
   @recipes[at..at + row_size].copy_from(recipes)
 }
 
 pub fn Candidates.truncate(edit self, size: Int) {
   @lows.truncate(size)
   @highs.truncate(size)
+  @offsets.truncate(size)
   @recipes.truncate(size)
+}
+
+inline fn Candidates.estimate(self, at: Int) -> Estimate {
+  Estimate { low: F64.from_bits(@lows[at]), high: F64.from_bits(@highs[at]) }
+}
+
+inline fn Candidates.place(self, at: Int) -> Place {
+  Precise { estimate: @estimate(at), offset: @offsets[at] }.place()
 }
 
 spec fn Candidates.is_wanted(self, at: Int, span: Estimate) -> Bool {
@@ -78,23 +94,27 @@ spec fn Candidates.is_entry(self, at: Int, entry: Entry) -> Bool {
     and @recipes.get(at) == entry.recipe
     and @highs.get(at) is some(high)
     and high == entry.low + entry.width
+    and @offsets.get(at) is some(offset)
+    and identical(offset, entry.offset)
 }
 
 spec fn Candidates.is_in(self, at: Int, entries: [Entry]) -> Bool {
   @recipes.get(at) == already_known or any entry in entries { @is_entry(at, entry) }
 }
 
-// The wanted estimates leave no gap from one float's bits to the other's.
-spec fn Candidates.bridge(self, from: u64, to: u64, span: Estimate) -> Bool {
-  every bits: u64 {
-    if from <= bits <= to or to <= bits <= from { @cover(bits, span) }
+// The wanted candidates' places leave no gap from one point to the other.
+spec fn Candidates.bridge(self, from: i128, to: i128, span: Estimate) -> Bool {
+  every point: i128 {
+    if from <= point <= to or to <= point <= from { @cover(point, span) }
   }
 }
 
-spec fn Candidates.cover(self, bits: u64, span: Estimate) -> Bool {
+spec fn Candidates.cover(self, point: i128, span: Estimate) -> Bool {
   opaque
 
-  any at in 0..@lows.size { @is_wanted(at, span) and @lows[at] <= bits <= @highs[at] }
+  any at in 0..@lows.size {
+    @is_wanted(at, span) and @place(at).low <= point <= @place(at).high
+  }
 }
 
 // The candidate at `kept` has the same value as the one at `at`, and a recipe that's no later.
@@ -103,16 +123,16 @@ spec fn Candidates.stands_for(self, kept: Int, at: Int, span: Estimate) -> Bool 
   0 <= kept < size
     and 0 <= at < size
     and @recipes[kept] <= @recipes[at]
-    and @bridge(@lows[kept], @lows[at], span)
+    and @bridge(@place(kept).low, @place(at).low, span)
 }
 
 // Sorts the usable candidates that overlap the span, and keeps one for each value that isn't
-// already known: the one with the first recipe. Candidates have the same value if their estimates
+// already known: the one with the first recipe. Candidates have the same value if their places
 // overlap, as those of 2 * (pi + 1) and pi * 2 + 2 must, however they were rounded.
 pub fn Candidates.new_values(self, span: Estimate) -> List<Entry> {
-  // The entries are in order, and no two overlap.
+  // The entries are in order of their low ends.
   claim every j in 0..result.size {
-    every i in 0..j { result[i].low + result[i].width < result[j].low }
+    every i in 0..j { result[i].low <= result[j].low }
   }
 
   // Each is a wanted candidate, with that candidate's own recipe.
@@ -130,33 +150,35 @@ pub fn Candidates.new_values(self, span: Estimate) -> List<Entry> {
 
   order = @rough_order(span)
   clusters = @clusters(order, proof_only(span))
-  var kept = List.filled(clusters.size, Entry { low: 0, width: 0, recipe: 0 }), count = 0
+  var kept = List.filled(clusters.size, Entry { low: 0, width: 0, recipe: 0, offset: 0.0 })
+  var count = 0
   for next in 1..clusters.size {
     invariant 0 <= count < next
-
-    invariant every i in 0..count { kept[i].low + kept[i].width <= clusters[next - 1].high }
 
     invariant every i in 1..next { @is_in(u32.wrap(clusters[i].first), kept[..count]) }
 
     cluster = clusters[next]
     (recipe, at) = (u32(cluster.first >> 32), u32.wrap(cluster.first))
-    kept[count] = Entry { low: @lows[at], width: u32(@highs[at] - @lows[at]), recipe }
+    width = u32(@highs[at] - @lows[at])
+    kept[count] = Entry { low: @lows[at], width, recipe, offset: @offsets[at] }
     count += Int(recipe != already_known)
   }
 
+  // They're in order of value, but a wide estimate may start below that of a smaller value.
   kept.truncate(count)
-
+  kept.sort_by(entry => entry.low)
   kept
 }
 
-// Returns how far the longest chain of overlapping estimates reaches, as a share of its value.
-pub fn Candidates.longest_chain(self, span: Estimate) -> F64 {
-  var longest = 0.0
-  for cluster in @clusters(@rough_order(span), proof_only(span))[1..] {
-    longest = max(longest, F64.from_bits(cluster.high) / F64.from_bits(cluster.low) - 1.0)
+// Returns the width of the widest usable estimate, as a share of its value.
+pub fn Candidates.widest(self) -> F64 {
+  var widest = 0.0
+  for at in 0..@lows.size {
+    value = @estimate(at)
+    if value.is_usable() { widest = max(widest, value.high / value.low - 1.0) }
   }
 
-  longest
+  widest
 }
 
 // Returns the positions of the usable candidates that overlap the span, nearly in order of value.
@@ -216,17 +238,18 @@ fn Candidates.clusters(self, order: [u32], span: ProofOnly<Estimate>) -> List<Cl
   claim every at in order { is_among(@alone(at), result, result.size - 1) }
   claim @recipes.size >= @lows.size
 
-  (highs, recipes) = (@highs[..@lows.size], @recipes[..@lows.size])
+  recipes = @recipes[..@lows.size]
 
   // The list starts with a cluster of nothing, so that there's always one before the last.
-  var clusters = List.filled(order.size + 1, nothing), count = 0, last = nothing, before = u64(0)
+  var clusters = List.filled(order.size + 1, nothing), count = 0, last = nothing, before = i128(0)
   for done, position in order {
     invariant 0 <= count <= done and @are_clusters(clusters, count, span)
     invariant last == clusters[count] and before == clusters[max(count - 1, 0)].high
     invariant every i in 0..done { is_among(@alone(order[i]), clusters, count) }
 
     first = (u64(recipes[position]) << 32) | u64(position)
-    next = Cluster { low: @lows[position], high: highs[position], first }
+    Place { low, high } = @place(position)
+    next = Cluster { low, high, first }
     proof alone_is_a_cluster(self, position, span)
     prove next == @alone(position)
     if (next.high < last.low) | (next.low <= before) {
@@ -235,15 +258,10 @@ fn Candidates.clusters(self, order: [u32], span: ProofOnly<Estimate>) -> List<Cl
       continue
     }
 
-    // Whether it starts a new cluster is too hard to predict for a branch.
-    is_new = u64(next.low > last.high)
-    forget = 0 -% is_new
-    before = max(before, last.high & forget)
-    last =
-      Cluster { low: last.low | forget, high: last.high, first: last.first | forget }.joined(next)
+    is_new = next.low > last.high
+    (last, before) = if is_new { (next, last.high) } else { (last.joined(next), before) }
     spec earlier = clusters
     spec earlier_count = count
-    prove last == if is_new == 1 { next } else { clusters[count].joined(next) }
     count += Int(is_new)
     clusters[count] = last
     proof replaced(

@@ -1,34 +1,40 @@
 const everything = Estimate { low: 0.0005, high: 2e6 }
 
-fn near(value: F64, recipe: Int) -> (Estimate, Int) { (Estimate.around(value), recipe) }
+fn near(value: F64, recipe: Int) -> (Precise, Int) { (Precise.near(value), recipe) }
 
-fn candidates(items: [(Estimate, Int)]) -> Candidates {
-  Candidates {
-    lows: items.map(((value, _)) => value.low.bits()),
-    highs: items.map(((value, _)) => value.high.bits()),
-    recipes: items.map(((_, recipe)) => u32(recipe)),
-  }
+fn candidates(items: [(Precise, Int)]) -> Candidates {
+  var all = Candidates.new(0)
+  for (value, recipe) in items { all.push(value, u32(recipe)) }
+  all
 }
 
-fn kept(items: [(Estimate, Int)], span: Estimate = everything) -> List<Int> {
+fn kept(items: [(Precise, Int)], span: Estimate = everything) -> List<Int> {
   candidates(items).new_values(span).map(entry => Int(entry.recipe))
 }
 
 test "an entry gives back its estimate" {
-  value = Estimate.around(each(0.001, 1.0, 9.5, 1e6))
+  value = Precise.near(each(0.001, 1.0, 9.5, 1e6))
   entry = candidates([(value, 1)]).new_values(everything)[0]
-  expect entry.value() == value
+  expect entry.value() == value.estimate and entry.offset == value.offset
 }
 
 test "the first recipe is kept for each new value, in order of value" {
-  items = [near(3.0, 5), near(2.0, 4), near(3.0000000000000004, 2), near(1.0, 3), near(2.0, 1)]
+  three = Precise.near(3.0).apply(:root).apply(:square)
+  items = [near(3.0, 5), near(2.0, 4), (three, 2), near(1.0, 3), near(2.0, 1)]
   expect kept(items) == [3, 1, 2]
   expect kept([near(2.0, 1), near(2.0, already_known), near(4.0, 2)]) == [2]
   expect kept([]).is_empty()
 }
 
-test "values that agree to 14 digits are still told apart" {
+test "values that agree to 14 digits, or to 27, are still told apart" {
   expect kept([near(1.0, 1), near(1.00000000000001, 2)]).size == 2
+  expect kept([(Precise.near(1.0, 1e-27), 1), near(1.0, 2)]) == [2, 1]
+}
+
+test "a wide estimate hides no value inside it, and comes before those that start later" {
+  wide = Precise { estimate: Estimate { low: 1.9999999, high: 2.0000001 }, offset: 1.5e-7 }
+  expect kept([near(2.0, 2), (wide, 1)]) == [1, 2]
+  expect kept([near(2.0, 2), (wide, already_known)]) == [2]
 }
 
 test "what's unusable or outside the span is left out" {
@@ -43,18 +49,19 @@ test "the sort agrees with the library's, with or without a crowd" (spread: Set<
   expect kept(items).map(recipe => values[recipe - 1]) == values.sorted_by(value => value)
 }
 
-test "estimates that overlap through others are one value, in any order" (ranges: List<(u8, u8)>) {
-  // Each range covers up to 8 floats, from one of the first 256 above 1.
+test "places that overlap through others are one value, in any order" (ranges: List<(u8, u8)>) {
+  // Each value is at one of 256 points just above 1, and its place reaches up to 3 on either side.
   items = List.filled_by(ranges.size, at => {
     (start, width) = ranges[at]
-    (Estimate.of_bits(1.0.bits() + u64(start), u32(width % 8)), at + 1)
+    estimate = Estimate.of_bits(1.0.bits(), u32(width % 4))
+    (Precise { estimate, offset: F64(start).ldexp(-96) }, at + 1)
   })
 
-  var expected = List<Int>(), reach = 0.0
-  for (value, recipe) in items.sorted_by(((value, _)) => value.low) {
-    if value.low > reach { expected.push(recipe) }
+  var expected = List<Int>(), reach = i128(0)
+  for (value, recipe) in items.sorted_by(((value, _)) => value.place().low) {
+    if value.place().low > reach { expected.push(recipe) }
     expected[expected.size - 1] = min(expected[expected.size - 1], recipe)
-    reach = max(reach, value.high)
+    reach = max(reach, value.place().high)
   }
 
   expect kept(items) == expected

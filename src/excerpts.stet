@@ -12,8 +12,8 @@ pub data Request { id: LevelId, spans: List<Estimate> }
 // An excerpt that's to be built. Its spans are in order, and more than two margins apart.
 data Excerpt { id: LevelId, spans: List<Estimate>, sources: List<Source> }
 
-// Whether an entry is kept depends on the estimates that overlap it, and on those that overlap
-// them. So an excerpt looks beyond its spans by this share of the value, or more if it has to.
+// Whether an entry is kept depends on the others with its value, which may be anywhere in its
+// estimate. So an excerpt looks beyond its spans by this share of the value, or more if it has to.
 const first_margin = 1e-9
 
 // About how many runs can be searched in the time that it takes to build an entry, to sort a span,
@@ -140,14 +140,14 @@ fn Tables.build_excerpts(edit self, excerpts: [Excerpt], margin: F64) -> Bool {
 
 type NarrowMargin {}
 
-// Returns none if a chain of overlapping estimates may lead from a span to beyond its margin.
+// Returns none if an estimate may reach from a span to beyond its margin.
 fn Tables.entries_in(self, spans: [Estimate], blocks: [Block], margin: F64) -> List<Entry>? {
   searched = spans.map(span => padded(span, margin))
   var candidates = Candidates.new(0)
   for block in blocks { @add_candidates(edit candidates, block, searched) }
 
+  if candidates.widest() > margin / 2.0 { return none }
   reach = searched[0].hull(searched[searched.size - 1])
-  if candidates.longest_chain(reach) > margin / 2.0 { return none }
   candidates.new_values(reach).into_filtered(entry => {
     value = entry.value()
     spans.get(spans.partition_point(span => span.high < value.low)) is some(span)
@@ -161,7 +161,7 @@ fn Tables.add_candidates(self, edit candidates: Candidates, block: Block, spans:
   runs.add_narrow_pieces(edit pieces, spans)
   for Piece { run, start, end } in pieces {
     for at in start..end {
-      candidates.push(runs.value(run, at), block.numbering.recipe(run, at))
+      candidates.push(runs.precise(run, at), block.numbering.recipe(run, at))
     }
   }
 }

@@ -2,6 +2,7 @@
 import parallel
 import ./entry { Entry }
 import ./estimate { Estimate }
+import ./precise { Precise }
 import ./presence { Presence }
 
 // How many entries a vector loop reads at once.
@@ -38,6 +39,7 @@ pub type Level {
   pub readonly size: Size,
   pub readonly lows: List<u64>,
   pub readonly widths: List<u32>,
+  offsets: List<F64>,
   recipes: List<u32>,
   // A value's bucket comes from the bits of its float, without the last `shift` of them.
   shift: Shift,
@@ -71,8 +73,13 @@ spec fn is_start(lows: [u64], shift: Shift, bucket: Int, start: Int) -> Bool {
 }
 
 // A level that's being filled, of which the first `size` entries are done.
-type Columns { size: Size, lows: List<u64>, widths: List<u32>, recipes: List<u32> }
-  where size <= lows.size and size <= widths.size
+type Columns {
+  size: Size,
+  lows: List<u64>,
+  widths: List<u32>,
+  offsets: List<F64>,
+  recipes: List<u32>,
+} where size <= lows.size and size <= widths.size
 
 // Joins shards that are in order.
 pub fn Level.new(shards: [List<Entry>]) -> Level {
@@ -100,6 +107,7 @@ fn Columns.new(room: Int) -> Columns {
     size: 0,
     lows: List.filled(room + row_size, u64(0)),
     widths: List.filled(room + row_size, u32(0)),
+    offsets: List.filled(room + row_size, 0.0),
     recipes: List.filled(room + row_size, u32(0)),
   }
 }
@@ -108,6 +116,7 @@ fn Columns.new(room: Int) -> Columns {
 fn Columns.add(edit self, shards: [List<Entry>]) {
   copy_field(edit @lows[@size..], shards, entry => entry.low)
   copy_field(edit @widths[@size..], shards, entry => entry.width)
+  copy_field(edit @offsets[@size..], shards, entry => entry.offset)
   copy_field(edit @recipes[@size..], shards, entry => entry.recipe)
   @size += shards.sum(shard => shard.size)
 }
@@ -117,14 +126,16 @@ fn Columns.into_level(take self) -> Level {
 
   @lows.truncate(@size + row_size)
   @widths.truncate(@size + row_size)
+  @offsets.truncate(@size + row_size)
   @recipes.truncate(@size + row_size)
 
-  Columns { size, lows, widths, recipes } = take self
+  Columns { size, lows, widths, offsets, recipes } = take self
   check_order(size, lows, widths)
   bucket_bits = min(u64(size / 8).bit_width(), most_bucket_bits)
   shift = Shift(fraction_bits - bucket_bits)
   Level {
     size,
+    offsets,
     recipes,
     shift,
     bucket_starts: bucket_starts(lows[..size], shift),
@@ -147,6 +158,12 @@ fn check_order(size: Size, lows: [u64], widths: [u32]) {
 }
 
 pub inline fn Level.value(self, at: Int) -> Estimate { Estimate.of_bits(@lows[at], @widths[at]) }
+
+pub inline fn Level.precise(self, at: Int) -> Precise {
+  Precise { estimate: @value(at), offset: @offsets[at] }
+}
+
+pub inline fn Level.row_offsets(self, at: Int) -> [F64] { @offsets[at..at + row_size] }
 
 pub inline fn Level.row(self, at: Int) -> Row {
   claim every k in 0..row_size { identical(result.value(k), @value(at + k)) }

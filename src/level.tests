@@ -1,7 +1,8 @@
+import ./samples { entry_of }
+
 // Spreads the numbers over the whole range of values. Each entry is as wide as one can be.
 fn level_of(numbers: [u16]) -> Level {
-  entries =
-    numbers.map(n => Entry { low: value_of(n).bits(), width: u32.max_value(), recipe: u32(n) })
+  entries = numbers.map(n => entry_of(Estimate.of_bits(value_of(n).bits(), u32.max_value()), n))
   Level.new(entries.chunks(3).map(shard => copy shard))
 }
 
@@ -38,7 +39,7 @@ test "it finds entries that overlap each other, or lie inside a wider one" (
   })
 
   span = Estimate.of_bits(first + u64(u32(ends.0) * place), u32(ends.1 % 4) * place)
-  (start, end) = Level.new([values.map(value => Entry.new(value, 1))]).overlapping(span)
+  (start, end) = Level.new([values.map(value => entry_of(value))]).overlapping(span)
   if values.find_where(value => value.overlaps(span)) is some(at) {
     expect start == at and values.find_last_where(value => value.overlaps(span)) == end - 1
   } else {
@@ -47,7 +48,7 @@ test "it finds entries that overlap each other, or lie inside a wider one" (
 }
 
 test "an entry is found from the bucket after its own" {
-  level = Level.new([[Entry { low: 1.9999999.bits(), width: u32.max_value(), recipe: 1 }]])
+  level = Level.new([[entry_of(Estimate.of_bits(1.9999999.bits(), u32.max_value()))]])
   expect level.overlapping(Estimate { low: 2.0, high: 2.0 }) == (0, 1)
 }
 
@@ -59,7 +60,7 @@ test "an index that's built in several jobs finds every entry" {
 test "a level that's made in waves is the same as one that's joined at once" {
   count = each(0, shards_per_wave, shards_per_wave + 1, 3 * shards_per_wave)
   shards = List.filled_by(count, shard => {
-    List.filled_by(shard % 3, at => Entry.new(Estimate.around(F64(3 * shard + at)), shard + at))
+    List.filled_by(shard % 3, at => entry_of(Estimate.around(F64(3 * shard + at)), shard + at))
   })
 
   room = shards.sum(shard => shard.size) + each(0, 100)

@@ -1,24 +1,23 @@
 // The method with nothing done for speed: every table is built whole on one thread, and its entries
 // hold their expressions. Unlike the model, it rounds as the program does and has the same exact
 // check, so the two have to agree on every digit, and on how each value is written.
-import math
-import ./estimate { Estimate }
 import ./exact { Checker, Measures }
 import ./expression { Binary, Digit, Expression, Unary }
 import ./fraction { Fraction }
+import ./precise { Precise }
 
-pub data Term { value: Estimate, expression: Expression }
+pub data Term { value: Precise, expression: Expression }
 
 // Item n of the result has the digits-only values whose shortest expression has n symbols.
 pub fn numbers(limit: Int) -> List<List<Term>> {
-  digits = List.filled_by(9, at => leaf(F64(at + 1), :digit(Digit(at + 1))))
+  digits = List.filled_by(9, at => leaf(Precise.near(F64(at + 1)), :digit(Digit(at + 1))))
   var levels: List<List<Term>> = [[], digits]
   for _ in 2..=limit { levels.push(next_level(levels, levels, has_name: false)) }
   levels
 }
 
 // The same, for the expressions that use `name` once.
-pub fn sides(name: Expression, value: F64, limit: Int) -> List<List<Term>> {
+pub fn sides(name: Expression, value: Precise, limit: Int) -> List<List<Term>> {
   operands = numbers(limit - 2)
   var levels: List<List<Term>> = [[], [leaf(value, name)]]
   for _ in 2..=limit { levels.push(next_level(levels, operands, has_name: true)) }
@@ -30,7 +29,7 @@ pub fn shortest_formula(
   tolerance: Fraction,
   limit: Int,
 ) -> (Expression, Expression, Measures)? {
-  (lefts, rights) = (sides(:size, size.to_float(), limit), sides(:pi, math.pi, limit))
+  (lefts, rights) = (sides(:size, Precise.of(size), limit), sides(:pi, Precise.pi(), limit))
   checker = Checker.new(size, tolerance)
   reach = tolerance.to_float()
   for length in 2..=2 * limit {
@@ -38,10 +37,13 @@ pub fn shortest_formula(
     for left_length in max(1, length - limit)..=min(limit, length - 1) {
       others = rights[length - left_length]
       for left in lefts[left_length] {
-        start = others.partition_point(right => left.value.low - right.value.high > reach)
+        // No estimate is wider than a millionth of its value.
+        x = left.value.estimate
+        start = others.partition_point(right => x.low - right.value.estimate.low * 1.000001 > reach)
         for right in others[start..] {
-          if right.value.low - left.value.high > reach { break }
-          if min(left.value.high, right.value.high) < 1.0 { continue }
+          y = right.value.estimate
+          if y.low - x.high > reach { break }
+          if x.low - y.high > reach or min(x.high, y.high) < 1.0 { continue }
           if checker.check(left.expression, right.expression) is some(measures) {
             found.push((left.expression, right.expression, measures))
           }
@@ -55,9 +57,7 @@ pub fn shortest_formula(
   none
 }
 
-fn leaf(value: F64, take expression: Expression) -> Term {
-  Term { value: Estimate.around(value), expression }
-}
+fn leaf(value: Precise, take expression: Expression) -> Term { Term { value, expression } }
 
 fn next_level(shorter: [List<Term>], operands: [List<Term>], has_name: Bool) -> List<Term> {
   length = shorter.size
@@ -79,7 +79,8 @@ fn next_level(shorter: [List<Term>], operands: [List<Term>], has_name: Bool) -> 
     }
   }
 
-  first_of_each_value(shorter.flat_map(level => copy level), terms.filter(x => x.value.is_usable()))
+  usable = terms.filter(x => x.value.estimate.is_usable())
+  first_of_each_value(shorter.flat_map(level => copy level), usable)
 }
 
 fn every_pair(operation: Binary, lefts: [Term], rights: [Term]) -> List<Term> {
@@ -89,20 +90,22 @@ fn every_pair(operation: Binary, lefts: [Term], rights: [Term]) -> List<Term> {
   }))
 }
 
-// Estimates that overlap are of one value. Its first term is kept, unless it's already known.
+// Places that overlap are of one value. Its first term is kept, unless it's already known.
 fn first_of_each_value(known: List<Term>, fresh: List<Term>) -> List<Term> {
   terms = known + fresh
-  order = List.filled_by(terms.size, at => at).sorted_by(at => terms[at].value.low)
-  var firsts = List<Int>(), reach = 0.0
+  places = terms.map(term => term.value.place())
+  order = List.filled_by(terms.size, at => at).sorted_by(at => places[at].low)
+  var firsts = List<Int>(), reach = i128(0)
   for at in order {
-    if edit firsts.last() is some(first) and terms[at].value.low <= reach {
+    if edit firsts.last() is some(first) and places[at].low <= reach {
       first = min(first, at)
     } else {
       firsts.push(at)
     }
 
-    reach = max(reach, terms[at].value.high)
+    reach = max(reach, places[at].high)
   }
 
-  firsts.filter(at => at >= known.size).map(at => copy terms[at])
+  kept = firsts.filter(at => at >= known.size).map(at => copy terms[at])
+  kept.sorted_by(term => term.value.estimate.low)
 }

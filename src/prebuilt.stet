@@ -1,6 +1,7 @@
 // The short levels of pi and of numbers are the same for every shoe, so they're built when the
-// program is compiled. These are all that the default limit ever stores of them, about 3 MB.
+// program is compiled. These are all that the default limit ever stores of them, about 4 MB.
 import ./level { Level }
+import ./precise { Precise }
 import ./tables { Tables }
 
 const prebuilt_length = 7
@@ -9,7 +10,7 @@ const prebuilt_length = 7
 pub const prebuilt: List<List<Level>> = build()
 
 fn build() -> List<List<Level>> {
-  var tables = Tables.new(1.0, 4096)
+  var tables = Tables.new(Precise.near(1.0), 4096)
   tables.extend(:pi, prebuilt_length)
   tables.extend(:numbers, prebuilt_length)
   tables.without_size()

@@ -64,7 +64,8 @@ pub inline fn Precise.combine(self, operation: Binary, other: Precise) -> Precis
   offset = match operation {
     :add => sum_above(x, y, low) + (@offset + other.offset)
     :subtract => sum_above(x, -y, low) + (@offset - other.offset)
-    :multiply => x.mul_add(y, -low) + x * other.offset + @offset * other.nearest()
+    // The tables may swap the operands, so this rounds the same either way around.
+    :multiply => x.mul_add(y, -low) + (x * other.offset + y * @offset) + @offset * other.offset
     :divide => (low.mul_add(-y, x) + @offset - low * other.offset) / other.nearest()
   }
 

@@ -6,6 +6,7 @@ import cpu/simd
 import cpu/simd512
 import ./estimate { Estimate }
 import ./level { Level, row_size }
+import ./precise { Precise }
 import ./step { Step, undo_misses_nothing }
 
 // It has a run for each entry of `fixed`. If the step ignores that operand, it has just one.
@@ -20,6 +21,10 @@ pub fn Runs.count(self) -> Int { @along.size * @fixed.size }
 
 pub inline fn Runs.value(self, run: Int, at: Int) -> Estimate {
   @step.apply(@along.value(at), @fixed.value(run))
+}
+
+pub inline fn Runs.precise(self, run: Int, at: Int) -> Precise {
+  @step.apply_precisely(@along.precise(at), @fixed.precise(run))
 }
 
 pub spec fn Runs.are_sound(self) -> Bool { @along.is_sound() and @fixed.is_sound() }

@@ -1,8 +1,8 @@
-import ./entry { Entry }
+import ./samples { entry_of }
 
 fn level_of(numbers: Set<u8>, scale: F64) -> Level {
   values = numbers.keys().sorted().map(n => Estimate.around(F64(Int(n) + 1) * scale))
-  Level.new([values.map(value => Entry.new(value, 1))])
+  Level.new([values.map(value => entry_of(value))])
 }
 
 test "the pieces have every result that overlaps the span" (

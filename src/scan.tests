@@ -1,3 +1,4 @@
+import ./precise { Precise }
 import ./tables { Family, LevelId, Tables }
 
 // Checks every key against the estimate that the tables would work out, and returns those
@@ -29,7 +30,7 @@ fn every_value(stream: Stream, view: View) -> List<Estimate> {
 
 // The cells are so narrow that many values are near an edge.
 test "a scan has every wanted value, and one that has a key is wholly in that cell" {
-  var tables = Tables.new(each(9.5, 1.0001, 999_999.0), 1000)
+  var tables = Tables.new(Precise.near(each(9.5, 1.0001, 999_999.0)), 1000)
   tables.extend(:size, 4)
   tables.extend(:numbers, 4)
   view = each(
@@ -47,7 +48,7 @@ test "a scan has every wanted value, and one that has a key is wholly in that ce
 }
 
 test "few values straddle cells of a usual width, even if they're whole numbers" {
-  var tables = Tables.new(42.0, 1000)
+  var tables = Tables.new(Precise.near(42.0), 1000)
   tables.extend(:numbers, 5)
   streams = tables.streams(LevelId { family: :numbers, length: 5 })
   view = View { span: Estimate { low: 1.0, high: 2e6 }, blur: 0.0, cell_bits: 20 }

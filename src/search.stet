@@ -9,6 +9,7 @@ import ./expression { Expression }
 import ./fraction { Fraction }
 import ./meaning { Ratio, is_true }
 import ./prebuilt { prebuilt }
+import ./precise { Precise }
 import ./sieve { Crowded, Goal, Spot }
 import ./sweep
 import ./tables { LevelId, Request, ShardSize, Tables, longest_level, nothing_given }
@@ -63,7 +64,7 @@ pub fn shortest_formula(
 
   given = if tuning.uses_prebuilt { prebuilt[..] } else { nothing_given[..] }
   var search = Search {
-    tables: Tables.new(size.to_float(), tuning.shard_size, given),
+    tables: Tables.new(Precise.of(size), tuning.shard_size, given),
     checker: Checker.new(size, tolerance),
     reach: tolerance.to_float(),
     limit,

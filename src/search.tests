@@ -61,7 +61,17 @@ test "it gives the plain version's formula for any size" (
 }
 
 test "it gives the plain version's formula for real and odd sizes" {
-  size = each("7", "9.5", "42", "1", "0.001", "1e6", "3.141592653589793", "1.7724538509")
+  size = each(
+    "7",
+    "9.5",
+    "42",
+    "1",
+    "0.001",
+    "1e6",
+    "3.141592653589793",
+    "1.7724538509",
+    "7.000000000000001",
+  )
   expect_same_as_plain(size, each("1e-4", "1e-6", "2e-8", "1e-17"), 6)
 }
 

@@ -1,6 +1,7 @@
-import ./entry { Entry }
 import ./level { Level }
+import ./precise { Precise }
 import ./runs { Runs }
+import ./samples { entry_of }
 import ./sweep
 
 type Halves = Int where 1 <= it <= 700
@@ -11,7 +12,9 @@ const sides = Estimate { low: 1.0, high: 2e6 }
 
 // Sweeps the whole tables, and returns how many near pairs they have.
 fn expect_a_spot_for_each_pair(size: F64, goal: Goal, marks_per_run: Int) -> Int {
-  var tables = Tables.new(size, 1000), whole = Tables.new(size, 1000), pairs = 0
+  var tables = Tables.new(Precise.near(size), 1000)
+  var whole = Tables.new(Precise.near(size), 1000)
+  var pairs = 0
   found = spots(edit tables, goal, marks_per_run) catch _ { panic("it's crowded") }
   expect tables.whole_length(:size) == max(1, min(goal.longest - 1, goal.limit) - 2)
   for family in [Family.size, Family.pi] { whole.extend(family, goal.limit) }
@@ -49,18 +52,18 @@ test "so it does in larger tables, in one shard or many" {
 }
 
 test "where nothing is near, there are no spots" {
-  var tables = Tables.new(42.0, 1000)
+  var tables = Tables.new(Precise.near(42.0), 1000)
   goal = Goal { shortest: 2, longest: 12, limit: 6, sides, tolerance: 1e-12 }
   expect spots(edit tables, goal, 16).is_empty()
 }
 
 test "it gives up if nearly everything meets" {
-  var tables = Tables.new(3.141592653589793, 1000)
+  var tables = Tables.new(Precise.near(3.141592653589793), 1000)
   goal = Goal { shortest: 2, longest: 12, limit: 6, sides, tolerance: 1e-17 }
   expect spots(edit tables, goal, 1000) fails Crowded {}
 }
 
-fn level_of(value: Estimate) -> Level { Level.new([[Entry.new(value, 1)]]) }
+fn level_of(value: Estimate) -> Level { Level.new([[entry_of(value)]]) }
 
 fn stream_of(family: Family, level: Level) -> Stream {
   runs = Runs { step: :keep, along: level, fixed: level }

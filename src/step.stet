@@ -1,6 +1,7 @@
 // An operation as one of its operands sees it, when the other is a fixed number.
 import ./estimate { Estimate }
 import ./expression { Binary, Unary }
+import ./precise { Precise }
 
 // `subtract_from` and `divide_into` have the fixed number on the left. The last three ignore it.
 pub type Step =
@@ -29,6 +30,22 @@ pub table Step.of_unary(operation: Unary) -> Step {
 }
 
 pub inline fn Step.apply(self, operand: Estimate, fixed: Estimate) -> Estimate {
+  match self {
+    :add => operand.combine(:add, fixed)
+    :subtract => operand.combine(:subtract, fixed)
+    :subtract_from => fixed.combine(:subtract, operand)
+    :multiply => operand.combine(:multiply, fixed)
+    :divide => operand.combine(:divide, fixed)
+    :divide_into => fixed.combine(:divide, operand)
+    :square => operand.apply(:square)
+    :root => operand.apply(:root)
+    :keep => operand
+  }
+}
+
+pub inline fn Step.apply_precisely(self, operand: Precise, fixed: Precise) -> Precise {
+  claim identical(result.estimate, @apply(operand.estimate, fixed.estimate))
+
   match self {
     :add => operand.combine(:add, fixed)
     :subtract => operand.combine(:subtract, fixed)

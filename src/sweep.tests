@@ -1,11 +1,11 @@
-import ./entry { Entry }
+import ./samples { entry_of }
 
 // Each number n stands for the range from 2n + 1 to 2n + 2 floats above 1, so all is exact.
 fn level_of(numbers: [u8]) -> Level {
   unit = F64.epsilon()
   entries = numbers.map(n => {
     low = 1.0 + F64(2 * Int(n) + 1) * unit
-    Entry.new(Estimate { low, high: low + unit }, 1)
+    entry_of(Estimate { low, high: low + unit })
   })
 
   Level.new([entries])
@@ -27,7 +27,7 @@ test "it visits the same pairs as a comparison of every pair" (a: Set<u8>, b: Se
 
 // Each number n stands for n + 1, so the entries are spread over many of the index's buckets.
 fn spread_level(numbers: [u8]) -> Level {
-  Level.new([numbers.map(n => Entry.new(Estimate.around(F64(n) + 1.0), 1))])
+  Level.new([numbers.map(n => entry_of(Estimate.around(F64(n) + 1.0)))])
 }
 
 test "so it does if it skips through either side by the index" (numbers: Set<u8>, reach: u8) {
@@ -48,7 +48,7 @@ test "so it does if it skips through either side by the index" (numbers: Set<u8>
 fn overlapping_level(ranges: [(u8, u8)]) -> Level {
   values =
     ranges.sorted().map(((low, width)) => Estimate.of_bits(1.0.bits() + u64(low), width % 32))
-  Level.new([values.map(value => Entry.new(value, 1))])
+  Level.new([values.map(value => entry_of(value))])
 }
 
 test "it skips no near pair of entries that overlap their neighbors" (

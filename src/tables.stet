@@ -4,13 +4,13 @@
 // and thins its shard while it's in the cache, and there's nothing to merge afterward.
 part excerpts, proofs/tables
 
-import math
 import parallel
 import cpu/simd512
 import ./entry { Candidates, Entry, already_known }
 import ./estimate { Estimate, all_values }
 import ./expression { Binary, Digit, Expression, Unary }
 import ./level { Level, row_size }
+import ./precise { Precise }
 import ./runs { Piece, Runs }
 import ./step { Step }
 
@@ -64,7 +64,7 @@ pub const nothing_given: List<List<Level>> = [[], [], []]
 
 // `given` is what `without_size` returned for some other tables.
 pub fn Tables.new(
-  size: F64,
+  size: Precise,
   shard_size: ShardSize,
   given: [List<Level>] = nothing_given,
 ) -> Tables {
@@ -77,14 +77,14 @@ pub fn Tables.new(
   tables
 }
 
-fn first_level(family: Family, size: F64) -> Level {
-  values: List<F64> = match family {
+fn first_level(family: Family, size: Precise) -> Level {
+  values: List<Precise> = match family {
     :size => [size]
-    :pi => [math.pi]
-    :numbers => List.filled_by(9, at => F64(at + 1))
+    :pi => [Precise.pi()]
+    :numbers => List.filled_by(9, at => Precise.near(F64(at + 1)))
   }
 
-  Level.new([List.filled_by(values.size, at => Entry.new(Estimate.around(values[at]), at + 1))])
+  Level.new([List.filled_by(values.size, at => Entry.new(values[at], at + 1))])
 }
 
 // Returns each family's whole levels, if they don't depend on the size.
@@ -343,22 +343,31 @@ fn Tables.build(self, id: LevelId) -> Level {
   blocks = @blocks_of(id)
   cuts = cuts_of(@level(LevelId { ..id, length: id.length - 1 }), @shard_size)
   Level.in_waves(cuts.size - 1, forms_of(id).sum(form => @count(form)), at => {
-    span = Estimate { low: cuts[at], high: cuts[at + 1] }
-    @candidates_around(blocks, span).new_values(span)
+    // A shard has the entries that start in it. It looks further, for others with their values.
+    (start, end) = (cuts[at], cuts[at + 1])
+    span = Estimate { low: start, high: furthest_reach(end) }
+    entries = @candidates_around(blocks, span).new_values(span)
+    entries.into_filtered(entry => start <= entry.value().low < end)
   })
 }
 
 // Divides the range of values at some of the previous level's entries. That makes shards of similar
-// sizes. It also means that an estimate which straddles a cut is of a value that's already known,
-// so no shard needs to look at its neighbors.
+// sizes. They're far enough apart that a shard only looks into the next one.
 fn cuts_of(previous: Level, shard_size: ShardSize) -> List<F64> {
   claim result.first() == all_values.low and result.last() == all_values.high
 
   var cuts: List<F64> = [all_values.low]
-  for at in shard_size..previous.size by shard_size { cuts.push(previous.value(at).low) }
+  for at in shard_size..previous.size by shard_size {
+    cut = previous.value(at).low
+    if cut > furthest_reach(cuts[cuts.size - 1]) { cuts.push(cut) }
+  }
+
   cuts.push(all_values.high)
   cuts
 }
+
+// No usable estimate that starts at `low` ends above this.
+fn furthest_reach(low: F64) -> F64 { Estimate.of_bits(low.bits(), u32.max_value()).high }
 
 // Works out every candidate that overlaps the span, and a few that don't.
 simd fn Tables.candidates_around(self, blocks: [Block], span: Estimate) -> Candidates {
@@ -377,13 +386,16 @@ simd fn Tables.candidates_around(self, blocks: [Block], span: Estimate) -> Candi
     runs = @runs(source)
     runs.step.specialize(step => {
       for Piece { run, start, end } in pieces[bounds[index]..bounds[index + 1]] {
-        fixed = runs.fixed.value(run)
+        fixed = runs.fixed.precise(run)
         for at in Int(start)..Int(end) by row_size {
-          row = runs.along.row(at)
+          (row, offsets) = (runs.along.row(at), runs.along.row_offsets(at))
           recipe = numbering.recipe(run, at)
           candidates.put_row(
             count + at - start,
-            k => step.apply(row.value(k), fixed),
+            k => step.apply_precisely(
+              Precise { estimate: row.value(k), offset: offsets[k] },
+              fixed,
+            ),
             k => recipe +% u32.wrap(k) *% u32.wrap(numbering.per_entry),
           )
         }

@@ -1,9 +1,13 @@
+import math
 import ./model
 import ./plain { Term }
 import ./truth { NearlySimple, every_expression, fraction, one, true_value }
 
+// The number as it's written, which its float is only near to.
+fn decimal(size: F64) -> Precise { Precise.of(fraction("{size}")) }
+
 fn tables_for(size: F64, length: Int, shard_size: ShardSize = 50) -> Tables {
-  var tables = Tables.new(size, shard_size)
+  var tables = Tables.new(decimal(size), shard_size)
   tables.extend(:size, length)
   tables.extend(:pi, length)
   tables
@@ -12,7 +16,10 @@ fn tables_for(size: F64, length: Int, shard_size: ShardSize = 50) -> Tables {
 fn Tables.terms(self, family: Family, length: Int) -> List<Term> {
   id = LevelId { family, length }
   level = @level(id)
-  List.filled_by(level.size, at => Term { value: level.value(at), expression: @expression(id, at) })
+  List.filled_by(level.size, at => Term {
+    value: level.precise(at),
+    expression: @expression(id, at),
+  })
 }
 
 fn Tables.written(self, family: Family, length: Int) -> List<Text> {
@@ -34,7 +41,7 @@ test "each entry points back to an expression of its length, family and value" {
       for Term { value, expression } in tables.terms(family, length) {
         text = expression.written()
         expect expression.length() == length
-        expect model.is_close(model.evaluate(expression, size), value.low)
+        expect model.is_close(model.evaluate(expression, size), value.estimate.low)
         expect text.count(family.name) == 1 and text.count("size") + text.count("pi") == 1
       }
     }
@@ -73,21 +80,21 @@ test "each level has exactly the values that first appear at its length" {
 // Every expression's true value has to be that of an entry that's no longer, to 22 places.
 fn expect_none_lost(size: Str, longest: Int) {
   (exact, close) = (fraction(size), fraction("1e-22"))
-  tables = tables_for(exact.to_float(), longest)
+  var tables = Tables.new(Precise.of(exact), 50)
+  tables.extend(:size, longest)
   var terms = List<Term>()
   for length in 1..=longest {
     terms.append(tables.terms(:size, length))
     var kept = terms.map(term => true_value(term.expression, exact))
     kept.sort_with((a, b) => a.low.compare(b.low) < 0)
-    for expression in every_expression(length, exact) {
+    lost = every_expression(length, exact).filter(expression => {
       value = true_value(expression, exact)
       at = kept.partition_point(other => other.low.compare(value.low) < 0)
       neighbors = kept[max(at - 1, 0)..min(at + 1, kept.size)]
-      is_kept = neighbors.any(other => other.distance(value).is_at_most(close, one()) == true)
-      if not is_kept {
-        panic("the tables have lost {expression.written()} for the size {size}")
-      }
-    }
+      not neighbors.any(other => other.distance(value).is_at_most(close, one()) == true)
+    })
+
+    expect lost.map(expression => expression.written()) == []
   }
 }
 
@@ -99,36 +106,37 @@ test "nor is one lost from a longer level, or for a size that's nearly a root" {
   expect_none_lost(each("42.666666666666664", "1.4142135623730951", "1.618033988749895"), 5)
 }
 
-test "the tables don't depend on how they're split, and no two entries overlap" {
-  size = each(1.0, 7.0, 38.5)
+test "the tables don't depend on how they're split, and no two entries have one value" {
+  size = each(1.0, 7.0, 38.5, 1.0000000000000002, 7.000000000000001, 6561.002)
   whole = tables_for(size, 6, shard_size: 1_000_000)
   expect tables_for(size, 6, shard_size: each(1, 3, 64)).levels == whole.levels
   for levels in whole.levels {
-    all = levels.flat_map(level => level.values()).sorted_by(value => value.low)
+    places = levels.flat_map(level => List.filled_by(level.size, at => level.precise(at).place()))
+    all = places.sorted_by(place => place.low)
     for at in 1..all.size { expect all[at - 1].high < all[at].low }
   }
 }
 
 test "the tables have the plain version's estimates and expressions" {
-  size = each(0.001, 1.0, 7.0, 9.5, 42.0, 1e6)
+  size = each(0.001, 1.0, 7.0, 9.5, 42.0, 1e6, 7.000000000000001, 6561.002)
   tables = tables_for(size, 6)
-  (sides, numbers) = (plain.sides(:size, size, 6), plain.numbers(4))
+  (sides, numbers) = (plain.sides(:size, decimal(size), 6), plain.numbers(4))
   for length in 1..=6 { expect tables.terms(:size, length) == sides[length] }
   for length in 1..=4 { expect tables.terms(:numbers, length) == numbers[length] }
 }
 
 // Requests spans around some of a level's own entries, and compares the excerpt with the level.
 fn expect_exact_excerpt(size: F64, id: LevelId, picks: [u16], blur: F64, margin: F64) {
-  var whole = Tables.new(size, 1000)
+  var whole = Tables.new(decimal(size), 1000)
   whole.extend(id.family, id.length)
   all = whole.terms(id.family, id.length)
-  spans = picks.map(pick => all[Int(pick) * all.size / 65_536].value.blurred(blur))
+  spans = picks.map(pick => all[Int(pick) * all.size / 65_536].value.estimate.blurred(blur))
 
-  var tables = Tables.new(size, 1000)
+  var tables = Tables.new(decimal(size), 1000)
   tables.provide([Request { id, spans }], margin)
   expect tables.whole_length(id.family) < id.length
   expect tables.terms(id.family, id.length)
-    == all.filter(term => spans.any(span => span.overlaps(term.value)))
+    == all.filter(term => spans.any(span => span.overlaps(term.value.estimate)))
 }
 
 test "an excerpt has the whole level's entries in its spans" (picks: [u16; 8], halves: u8) {
@@ -139,7 +147,13 @@ test "an excerpt has the whole level's entries in its spans" (picks: [u16; 8], h
 test "so does an excerpt that's made from others, even if the first margin is too narrow" {
   id = LevelId { family: each(Family.size, Family.numbers), length: 7 }
   picks = List.filled_by(12, at => u16(at * 5957))
-  expect_exact_excerpt(each(1.0, 42.0), id, picks, 0.0, each(first_margin, 1e-17))
+  expect_exact_excerpt(
+    each(1.0, 42.0, 7.000000000000001),
+    id,
+    picks,
+    0.0,
+    each(first_margin, 1e-17),
+  )
 }
 
 // Such a repeat reaches far beyond the entry that's kept for it, so the margin has to grow.
@@ -159,14 +173,14 @@ test "an excerpt at the end of a blurred repeat doesn't take it for a new value"
     values.filter(value => value.is_usable()).sorted_by(value => value.width()).last_items(200)
   for value in widest {
     span = Estimate { low: value.high, high: value.high }
-    var tables = Tables.new(size, 1000)
+    var tables = Tables.new(decimal(size), 1000)
     tables.provide([Request { id, spans: [span] }], 1e-17)
     expect tables.level(id).values() == entries.filter(entry => entry.overlaps(span))
   }
 }
 
 test "a request for much of a level builds it whole" {
-  var tables = Tables.new(42.0, 1000)
+  var tables = Tables.new(decimal(42.0), 1000)
   spans = List.filled_by(1000, at => Estimate.around(F64(at + 1)))
   tables.provide([Request { id: LevelId { family: :pi, length: 5 }, spans }])
   expect tables.whole_length(:pi) == 5

@@ -2,6 +2,7 @@
 // the scans leave no value out. It's a script so that it's optimized.
 import parallel
 import ../src/estimate { Estimate }
+import ../src/precise { Precise }
 import ../src/runs { Piece }
 import ../src/scan { View, cells, scans_of, straddling }
 import ../src/tables { Family, LevelId, Stream, Tables }
@@ -28,7 +29,7 @@ fn main() {
 
 fn check_level(size: F64, family: Family, length: Int) {
   Log.line("size {size}: {family} at length {length}")
-  var tables = Tables.new(size, 512)
+  var tables = Tables.new(Precise.near(size), 512)
   tables.extend(family, length - 2)
   tables.extend(:numbers, length - 2)
   streams = tables.streams(LevelId { family, length })

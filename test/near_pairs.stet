@@ -1,6 +1,7 @@
 // Builds whole tables at the limits that people use, and checks that the sieve and the excerpts
 // lose none of their near pairs. An answer only shows the best pair, where this sees thousands.
 import ../src/estimate { Estimate }
+import ../src/precise { Precise }
 import ../src/sieve { Goal, Spot }
 import ../src/sweep
 import ../src/tables { LevelId, Request, Tables }
@@ -11,12 +12,15 @@ data Side { id: LevelId, at: Int, value: Estimate }
 data Pair { left: Side, right: Side }
 
 fn main() {
-  for size in [0.001, 1.0, 1.0001, 7.0, 9.5, 42.0, 999_999.0] { check(size, 9, 1e-9) }
+  for size in [0.001, 1.0, 1.0001, 7.0, 7.000000000000001, 9.5, 42.0, 999_999.0] {
+    check(size, 9, 1e-9)
+  }
+
   check(38.5, 10, 1e-10)
 }
 
 fn check(size: F64, limit: Int, tolerance: F64) {
-  var whole = Tables.new(size, 512)
+  var whole = Tables.new(Precise.near(size), 512)
   whole.extend(:size, limit)
   whole.extend(:pi, limit)
   pairs = near_pairs(whole, limit, tolerance).sorted_by(pair => pair.gap())
@@ -31,7 +35,7 @@ fn check(size: F64, limit: Int, tolerance: F64) {
   ] {
     nearest = pairs[..pairs.size / share]
     goal = Goal { shortest: 2, longest, limit, sides, tolerance: nearest[nearest.size - 1].gap() }
-    var tables = Tables.new(size, 512)
+    var tables = Tables.new(Precise.near(size), 512)
     spots = sieve.spots(edit tables, goal, marks_per_run) catch _ { panic("it's crowded") }
     for pair in nearest {
       if pair.length() <= longest and not spots.any(spot => pair.is_at(spot)) {
@@ -40,7 +44,7 @@ fn check(size: F64, limit: Int, tolerance: F64) {
     }
   }
 
-  var tables = Tables.new(size, 512)
+  var tables = Tables.new(Precise.near(size), 512)
   for some_pairs in pairs.first_items(400).chunks(20) {
     check_excerpts(edit tables, whole, some_pairs.flat_map(pair => [pair.left, pair.right]))
   }
@@ -63,6 +67,7 @@ fn near_pairs(whole: Tables, limit: Int, tolerance: F64) -> List<Pair> {
         for j in first..rights.size {
           b = rights.value(j)
           if b.low - a.high > tolerance { break }
+          if a.low - b.high > tolerance { continue }
           merged.push((i, j))
           if min(a.high, b.high) < 1.0 { continue }
           pairs.push(Pair {
@@ -72,7 +77,9 @@ fn near_pairs(whole: Tables, limit: Int, tolerance: F64) -> List<Pair> {
         }
       }
 
+      // The sweep may also return an entry that's only inside a wider one that's near.
       swept = sweep.near_pairs(lefts, 0, lefts.size, rights, tolerance)
+        .filter(((i, j)) => lefts.value(i).low - rights.value(j).high <= tolerance)
       if swept != merged { panic("the sweep and the merge disagree") }
     }
   }
@@ -88,12 +95,13 @@ fn check_excerpts(edit tables: Tables, whole: Tables, wanted: [Side]) {
   }))
 
   for Side { id, at, value } in wanted {
-    (start, end) = tables.level(id).overlapping(value)
-    if end != start + 1 or tables.level(id).value(start) != value {
-      panic("an excerpt lost an entry")
-    }
+    (excerpt, entry) = (tables.level(id), whole.level(id).precise(at))
+    (start, end) = excerpt.overlapping(value)
+    positions = List.filled_by(end - start, k => start + k)
+    [position] = positions.filter(other => excerpt.precise(other) == entry)
+      else panic("an excerpt lost an entry, or has it twice")
 
-    if tables.expression(id, start) != whole.expression(id, at) {
+    if tables.expression(id, position) != whole.expression(id, at) {
       panic("an excerpt has another expression")
     }
   }

@@ -4,8 +4,8 @@ part of entry
 // The cluster of just one candidate.
 spec fn Candidates.alone(self, at: u32) -> Cluster {
   Cluster {
-    low: @lows.get(at) else 0,
-    high: @highs.get(at) else 0,
+    low: @place(at).low,
+    high: @place(at).high,
     first: (u64(@recipes.get(at) else 0) <<% 32) | u64(at),
   }
 }
@@ -16,7 +16,7 @@ spec fn Candidates.is_cluster(self, cluster: Cluster, span: Estimate) -> Bool {
   @is_wanted(at, span)
     and at < @recipes.size
     and @recipes[at] == cluster.first >> 32
-    and 0 < cluster.low <= @lows[at] <= @highs[at] <= cluster.high
+    and 0 < cluster.low <= @place(at).low <= @place(at).high <= cluster.high
     and @bridge(cluster.low, cluster.high, span)
 }
 
