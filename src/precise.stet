@@ -86,6 +86,14 @@ pub inline fn Precise.place(self) -> Place {
   Place { low: middle - error, high: middle + error }
 }
 
+// Returns true only if the two differ by more than `tolerance`, which may itself have been rounded.
+pub fn Precise.is_far_from(self, other: Precise, tolerance: F64) -> Bool {
+  gap = (@estimate.low - other.estimate.low) + (@offset - other.offset)
+  gap.abs() - @error() - other.error() > tolerance * (1.0 + 8.0 * F64.epsilon())
+}
+
+inline fn Precise.error(self) -> F64 { (@estimate.high - @estimate.low) / F64(1 << offset_bits) }
+
 inline fn Precise.nearest(self) -> F64 { @estimate.low + @offset }
 
 // Returns x + y - low, for a `low` that's near the sum, with what rounding the sum would lose.

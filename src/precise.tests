@@ -80,6 +80,27 @@ test "so it is when a difference cancels most of its digits" (moves: [Move; 6]) 
   expect_near_after([cancel] + moves, fraction("390625.0123456789012345678901234567890123"))
 }
 
+// Whether it's far at a tolerance of exactly the gap, and at one that's just under it.
+fn far_at_edge(a: Expression, b: Expression, size: Fraction) -> (Bool, Bool) {
+  (some(x), some(y)) = (evaluate(a, size), evaluate(b, size)) else panic("it isn't usable")
+  gap = true_value(a, size).distance(true_value(b, size))
+  tolerance = Fraction { numerator: gap.high, denominator: one() }.to_float()
+  (x.is_far_from(y, tolerance), x.is_far_from(y, tolerance * (1.0 - 1e-14) - 1e-23))
+}
+
+test "two values are far apart only if their gap is over the tolerance" (size: NearlySimple) {
+  (a, b) = each(
+    ("size", "size + 7"),
+    ("size", "size + (9^2)^2 - (9^2)^2"),
+    ("size + 1", "size * 2"),
+    ("sqrt(size)", "size^2"),
+    ("size / 3", "1 / size"),
+  )
+
+  expect far_at_edge(read_expression(a), read_expression(b), fraction(size.written()))
+    == (false, true)
+}
+
 test "pi is within its error" { expect_near(Precise.pi(), Enclosure.pi(one())) }
 
 test "two ways to write a value have places that overlap, even at a power of two" {

@@ -62,6 +62,9 @@ pub fn shortest_formula(
     formula.is_true(size, tolerance) and formula.links_size_to_pi()
   }
 
+  // Pi is transcendental, so no formula is exact.
+  if tolerance.numerator.is_zero() { return none }
+
   given = if tuning.uses_prebuilt { prebuilt[..] } else { nothing_given[..] }
   var search = Search {
     tables: Tables.new(Precise.of(size), tuning.shard_size, given),
@@ -176,6 +179,10 @@ fn formulas_in(shard: Shard, tables: Tables, reach: F64, checker: Checker) -> Li
   var found = List<Formula>()
   for (left_at, right_at) in sweep.near_pairs(lefts, shard.start, shard.end, rights, reach) {
     if min(lefts.value(left_at).high, rights.value(right_at).high) < smallest_side { continue }
+
+    // For a size that's nearly pi, floats can't tell millions of pairs apart, and the check is
+    // slow.
+    if lefts.precise(left_at).is_far_from(rights.precise(right_at), reach) { continue }
     left = tables.expression(shard.left, left_at)
     right = tables.expression(shard.right, right_at)
     if checker.check(left, right) is some(measures) {

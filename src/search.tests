@@ -121,7 +121,7 @@ test "a value isn't lost to another that shares its first 15 digits" {
 }
 
 test "no formula is exact, even if floats can't tell the size from pi" {
-  expect written("3.141592653589793", "0", 3) is none
+  expect written("3.141592653589793", each("0", "1e-9999"), 3) is none
 }
 
 test "a huge tolerance needs no operations" { expect written("42", "1e400", 5) == "size = pi" }

@@ -36,6 +36,9 @@ const usual_error = 1000.0
 
 const most_spots_in_shard = 2000
 
+// How many shards are sifted before any others. If they're crowded, most of the rest will be.
+const first_wave = 8
+
 // Returns spots that cover both sides of every formula that meets the goal. It may fail with
 // Crowded.
 pub fn spots(edit tables: Tables, goal: Goal, marks_per_run: Int) -> List<Spot> {
@@ -66,7 +69,15 @@ pub fn spots(edit tables: Tables, goal: Goal, marks_per_run: Int) -> List<Spot> 
     shards.append(shards_of(tables, at, pass, goal, marks_per_run))
   }
 
-  parallel.map(shards, shard => spots_in(shard, passes[shard.pass], goal)).flatten()
+  // A parallel map runs to its end after a failure, so the shards go in waves, which grow.
+  var found = List<Spot>(), done = 0
+  while done < shards.size {
+    wave = shards[done..].first_items(max(first_wave, 4 * done))
+    found.append(parallel.map(wave, shard => spots_in(shard, passes[shard.pass], goal)).flatten())
+    done += wave.size
+  }
+
+  found
 }
 
 fn streams_of(tables: Tables, family: Family, shortest: Int, longest: Int) -> List<Stream> {
