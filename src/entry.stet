@@ -80,7 +80,20 @@ inline fn Candidates.estimate(self, at: Int) -> Estimate {
 }
 
 inline fn Candidates.place(self, at: Int) -> Place {
+  claim result == @place_of(at)
+
   Precise { estimate: @estimate(at), offset: @offsets[at] }.place()
+}
+
+// The same, for claims, which need an answer even for a candidate that has no place.
+spec fn Candidates.place_of(self, at: Int) -> Place {
+  opaque
+
+  claim 0 < result.low <= result.high
+
+  nowhere = Place { low: 1, high: 1 }
+  if not 0 <= at < min(@lows.size, min(@highs.size, @offsets.size)) { return nowhere }
+  Precise { estimate: @estimate(at), offset: @offsets[at] }.try_place() else nowhere
 }
 
 spec fn Candidates.is_wanted(self, at: Int, span: Estimate) -> Bool {
@@ -113,7 +126,7 @@ spec fn Candidates.cover(self, point: i128, span: Estimate) -> Bool {
   opaque
 
   any at in 0..@lows.size {
-    @is_wanted(at, span) and @place(at).low <= point <= @place(at).high
+    @is_wanted(at, span) and @place_of(at).low <= point <= @place_of(at).high
   }
 }
 
@@ -123,7 +136,7 @@ spec fn Candidates.stands_for(self, kept: Int, at: Int, span: Estimate) -> Bool 
   0 <= kept < size
     and 0 <= at < size
     and @recipes[kept] <= @recipes[at]
-    and @bridge(@place(kept).low, @place(at).low, span)
+    and @bridge(@place_of(kept).low, @place_of(at).low, span)
 }
 
 // Sorts the usable candidates that overlap the span, and keeps one for each value that isn't

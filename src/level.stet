@@ -262,7 +262,7 @@ pub spec fn Level.has_between(self, span: Estimate, start: Int, end: Int) -> Boo
 // Returns the shortest range of positions that has every entry that overlaps the span.
 pub inline fn Level.overlapping(self, span: Estimate) -> (Int, Int) {
   claim if @is_sound() { @has_between(span, result.0, result.1) }
-  claim if result.0 < result.1 {
+  claim if @is_sound() and span.low <= span.high and result.0 < result.1 {
     @value(result.0).overlaps(span) and @value(result.1 - 1).overlaps(span)
   }
 

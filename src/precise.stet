@@ -73,16 +73,20 @@ pub inline fn Precise.combine(self, operation: Binary, other: Precise) -> Precis
 }
 
 // Two expressions for one value have places that overlap.
-pub inline fn Precise.place(self) -> Place {
-  claim 0 < result.low <= result.high
+pub inline fn Precise.place(self) -> Place { @try_place() else panic("it isn't usable") }
+
+// Every usable value has one.
+pub fn Precise.try_place(self) -> Place? {
+  claim never panics
+  claim if result is some(place) { 0 < place.low <= place.high }
 
   nearest = @nearest()
   remainder = @offset - (nearest - @estimate.low)
   step = F64.from_bits(nearest.bits() >> fraction_bits << fraction_bits) * F64.epsilon()
-  parts = (remainder / step * F64(1 << place_bits)).to_int() else panic("it isn't usable")
+  parts = try (remainder / step * F64(1 << place_bits)).to_int()
   middle = (i128(nearest.bits()) << place_bits) + parts
   error = i128(@estimate.width()) << (place_bits - offset_bits)
-  if middle <= error { panic("it isn't usable") }
+  if middle <= error { return none }
   Place { low: middle - error, high: middle + error }
 }
 

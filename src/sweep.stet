@@ -8,7 +8,7 @@ import ./level { Level }
 const long_walk = 16
 
 // Returns the positions of each pair that may be within `tolerance`, in order, for the left entries
-// from `start` up to `end`.
+// from `start` up to `end`. Where entries overlap, it may return a few that are further apart.
 pub fn near_pairs(
   left: Level,
   start: Size,
@@ -131,12 +131,16 @@ inline fn skip_toward(other: Level, other_at: Int, level: Level, at: Int, tolera
   if at + long_walk >= level.size or level.value(at + long_walk).low >= target.low { return at }
   first = level.around(target.loosened().blurred(tolerance)).0
   prove if level.is_sound() and other.is_sound() and 0 <= other_at < other.size and first > 0 {
-    is_far_below(level.value(first - 1), target, tolerance)
+    are_far_below(level, first, other, other_at, tolerance)
   } by {
-    below_blur_is_far(level.value(first - 1), target, tolerance)
+    prove every i in 0..first {
+      every j in other_at..other.size { is_far_below(level.value(i), other.value(j), tolerance) }
+    } by {
+      below_blur_is_far(level.value(i), target, tolerance)
+      further_is_farther(level, i, other, other_at, tolerance)
+    }
   }
 
-  proof further_is_farther(level, first - 1, other, other_at, tolerance)
   max(at, first)
 }
 

@@ -4,8 +4,8 @@ part of entry
 // The cluster of just one candidate.
 spec fn Candidates.alone(self, at: u32) -> Cluster {
   Cluster {
-    low: @place(at).low,
-    high: @place(at).high,
+    low: @place_of(at).low,
+    high: @place_of(at).high,
     first: (u64(@recipes.get(at) else 0) <<% 32) | u64(at),
   }
 }
@@ -16,7 +16,7 @@ spec fn Candidates.is_cluster(self, cluster: Cluster, span: Estimate) -> Bool {
   @is_wanted(at, span)
     and at < @recipes.size
     and @recipes[at] == cluster.first >> 32
-    and 0 < cluster.low <= @place(at).low <= @place(at).high <= cluster.high
+    and 0 < cluster.low <= @place_of(at).low <= @place_of(at).high <= cluster.high
     and @bridge(cluster.low, cluster.high, span)
 }
 

@@ -15,21 +15,19 @@ proof fn further_is_farther(lower: Level, i: Int, upper: Level, j: Int, toleranc
       and 0 <= i < lower.size
       and 0 <= j < upper.size
       and is_far_below(lower.value(i), upper.value(j), tolerance) {
-    are_far_below(lower, i + 1, upper, j, tolerance)
+    every b in j..upper.size { is_far_below(lower.value(i), upper.value(b), tolerance) }
   }
 
   if lower.is_sound() and upper.is_sound() and 0 <= i < lower.size and 0 <= j < upper.size {
-    prove every a in 0..i + 1 {
-      every b in j..upper.size {
-        upper.value(b).low - lower.value(a).high >= upper.value(j).low - lower.value(i).high
-      }
+    prove every b in j..upper.size {
+      upper.value(b).low - lower.value(i).high >= upper.value(j).low - lower.value(i).high
     } by {
-      gap_grows(lower.value(a).high, lower.value(i).high, upper.value(j).low, upper.value(b).low)
+      gap_grows(lower.value(i).high, upper.value(j).low, upper.value(b).low)
     }
   }
 }
 
-proof fn gap_grows(lowest: F64, low: F64, high: F64, highest: F64) {
-  require 0.0 < lowest <= low <= 1e7, 0.0 < high <= highest <= 1e7
-  claim highest - lowest >= high - low
+proof fn gap_grows(low: F64, high: F64, highest: F64) {
+  require 0.0 < low <= 1e7, 0.0 < high <= highest <= 1e7
+  claim highest - low >= high - low
 }
