@@ -166,8 +166,6 @@ pub fn Candidates.new_values(self, span: Estimate) -> List<Entry> {
   var kept = List.filled(clusters.size, Entry { low: 0, width: 0, recipe: 0, offset: 0.0 })
   var count = 0
   for next in 1..clusters.size {
-    invariant 0 <= count < next
-
     invariant every i in 1..next { @is_in(u32.wrap(clusters[i].first), kept[..count]) }
 
     cluster = clusters[next]
@@ -256,6 +254,7 @@ fn Candidates.clusters(self, order: [u32], span: ProofOnly<Estimate>) -> List<Cl
   // The list starts with a cluster of nothing, so that there's always one before the last.
   var clusters = List.filled(order.size + 1, nothing), count = 0, last = nothing, before = i128(0)
   for done, position in order {
+    // The clusters so far are in order and apart, and have every candidate that's been seen.
     invariant 0 <= count <= done and @are_clusters(clusters, count, span)
     invariant last == clusters[count] and before == clusters[max(count - 1, 0)].high
     invariant every i in 0..done { is_among(@alone(order[i]), clusters, count) }
@@ -264,7 +263,6 @@ fn Candidates.clusters(self, order: [u32], span: ProofOnly<Estimate>) -> List<Cl
     Place { low, high } = @place(position)
     next = Cluster { low, high, first }
     proof alone_is_a_cluster(self, position, span)
-    prove next == @alone(position)
     if (next.high < last.low) | (next.low <= before) {
       count = insert(edit clusters, count, next, proof_only(self), span)
       (last, before) = (clusters[count], clusters[count - 1].high)

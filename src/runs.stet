@@ -136,6 +136,7 @@ inline fn Runs.add_likely_pieces(self, edit pieces: List<Piece>, spans: [Estimat
   for span in spans {
     var first_run = 0
     while first_run < @fixed.size {
+      // The pieces have the results of every run before this row.
       invariant @are_all_covered(first_run, span, pieces)
 
       var likely = u64(@likely_runs(first_run, span))

@@ -97,6 +97,7 @@ fn cut_into_scans(
 
   var scans = List<Scan>(), first = 0, size = 0
   for at in 0..pieces.size {
+    // Each operand is in a scan already, or in a piece that remains.
     invariant 0 <= first <= at and none_is_dropped(old pieces, scans, pieces[first..])
 
     size += pieces[at].size()

@@ -110,6 +110,7 @@ inline fn add_pairs(
   }
 
   for right_at in first..right.size {
+    // Every right entry so far has been paired with it.
     invariant every j in first..right_at { pairs.has((left_at, j)) }
 
     proof further_is_farther(left, left_at, right, right_at, tolerance)

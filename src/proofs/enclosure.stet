@@ -59,10 +59,4 @@ proof fn last_term(scale: Int, k: Int, terms: Terms, one: Int, units: Int, low: 
 
   n = terms.count
   next_term(scale, k, n, one, units, 0)
-  reaches(units, n, one, series(scale, k, n), low, high)
-}
-
-proof fn reaches(units: Int, error: Int, one: Int, sum: Ratio, low: Int, high: Int) {
-  require is_within(units, error, one, sum), low == 0 or low <= units - error, high >= units + error
-  claim in_units(low, high, one).reach(sum)
 }

@@ -96,7 +96,6 @@ proof fn product_is_bounded(x: Estimate, a: F64, y: Estimate, b: F64) {
   claim x.combine(:multiply, y).high - guess <= guess * (1.05 * operands_error(a, b))
 
   prove y.high <= y.low * 1.00001
-  prove (x.high - x.low) * y.high <= guess * (a + 1e-20) * 1.002
 }
 
 proof fn difference_is_bounded(x: Estimate, a: F64, y: Estimate, b: F64, fixed: F64, least: F64) {

@@ -17,17 +17,4 @@ proof fn further_is_farther(lower: Level, i: Int, upper: Level, j: Int, toleranc
       and is_far_below(lower.value(i), upper.value(j), tolerance) {
     every b in j..upper.size { is_far_below(lower.value(i), upper.value(b), tolerance) }
   }
-
-  if lower.is_sound() and upper.is_sound() and 0 <= i < lower.size and 0 <= j < upper.size {
-    prove every b in j..upper.size {
-      upper.value(b).low - lower.value(i).high >= upper.value(j).low - lower.value(i).high
-    } by {
-      gap_grows(lower.value(i).high, upper.value(j).low, upper.value(b).low)
-    }
-  }
-}
-
-proof fn gap_grows(low: F64, high: F64, highest: F64) {
-  require 0.0 < low <= 1e7, 0.0 < high <= highest <= 1e7
-  claim highest - low >= high - low
 }
