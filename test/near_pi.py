@@ -49,6 +49,9 @@ if __name__ == "__main__":
     seconds_taken("3.141592653589793", "1e-30", 9, allowed)
     seconds_taken("3.14159265359", "1e-16", 11, allowed)
 
+    # Some thousands of pairs nearly meet, which is too few to need the longest levels whole.
+    seconds_taken("3.1415926", "1e-15", 11, 3 * allowed)
+
     draws = random.Random(1)
     for _ in range(12):
         check_any_size(draws, allowed)
