@@ -34,7 +34,9 @@ pub type Crowded {}
 // About how many floats a value's error covers, on average.
 const usual_error = 1000.0
 
-const most_spots_in_shard = 2000
+// A shard is crowded if it has more than a few spots, and more than one for this many values.
+const few_spots = 2000
+const values_per_spot = 32
 
 // How many shards are sifted before any others. If they're crowded, most of the rest will be.
 const first_wave = 8
@@ -147,7 +149,7 @@ fn spots_in(shard: Shard, pass: Pass, goal: Goal) -> List<Spot> {
 
   last_filter = filter_of(marked, cell_bits, 2)
   tested.retain(suspect => may_overlap(last_filter, cell_bits, suspect.value))
-  swept(marked + tested, goal)
+  swept(marked + tested, goal, max(few_spots, (shard.marks + shard.tests) / values_per_spot))
 }
 
 // Marks the scan's values, and returns their keys.
@@ -202,7 +204,7 @@ fn sift(
 }
 
 // Finds the chains of overlapping suspects, and the formulas that each could hold.
-fn swept(take suspects: List<Suspect>, goal: Goal) -> List<Spot> {
+fn swept(take suspects: List<Suspect>, goal: Goal, most_spots: Int) -> List<Spot> {
   suspects.sort_by(suspect => suspect.value.low)
   var spots = List<Spot>(), at = 0
   while at < suspects.size {
@@ -221,7 +223,7 @@ fn swept(take suspects: List<Suspect>, goal: Goal) -> List<Spot> {
       }
     }))
 
-    if spots.size > most_spots_in_shard { fail Crowded {} }
+    if spots.size > most_spots { fail Crowded {} }
   }
 
   spots
