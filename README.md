@@ -22,27 +22,28 @@ every core, unless `STET_CORES` says how many.
   9, `+`, `-`, `*`, `/`, `^2` and `sqrt`.
 - Each name, digit and operation is one symbol, and parentheses are free. `--limit` is the most
   symbols on each side, from 1 to 11, and a formula's length counts both.
-- An expression is discarded if any part of it is undefined, below 0.001 or above 1,000,000. A whole
-  side has to be at least 1.
+- An expression is discarded if any part of it is undefined, below 0.001 or above 1,000,000, or if
+  rounding leaves a part with fewer than about six good digits. A whole side has to be at least 1.
 - A formula holds if its sides differ by no more than the tolerance.
 - Among the shortest, the smallest gap wins. Ties then go to the shorter left side, the smaller left
   side and the smaller right side.
 
 | `--limit` | Values, for size 42 | Reaches about | A whole search on 4 cores | Memory |
 |-|-|-|-|-|
-| 9, the default | 7 million | 1e-12 | 0.03 s | 15 MB |
-| 10 | 50 million | 1e-13 | 0.2 s | 50 MB |
-| 11 | some 350 million | 1e-15 | 1.6 s | 210 MB |
+| 9, the default | 7 million | 1e-12 | 0.02 s | 15 MB |
+| 10 | 50 million | 1e-13 | 0.1 s | 60 MB |
+| 11 | some 350 million | 1e-15 | 1 s | 300 MB |
 
 A short formula is found sooner. The exception is a size that matches pi, or something as simple as
-its root, to nine digits or so, with a tolerance that's too small for that match. So many pairs then
-nearly meet that the tables may have to be built whole. That takes up to 15 s and 180 MB at the
-default limit, and a minute or more and 7 GB at 11.
+its root, to eight digits or more, with a tolerance that's too small for that match. So many pairs
+then nearly meet that the tables may have to be built whole. That takes about 1 s and 260 MB at the
+default limit, and up to a minute and 10 GB at 11. If the size matches to over 25 digits, each of
+those pairs needs big numbers too: the default limit takes 6 s for 30 digits, and 50 s for 1,000.
 
 ## How it works
-A *level* is the sorted table of one side's values of one length. An entry is 16 bytes: bounds on
-its value, and a number that points back to its operation and operands (src/entry.stet,
-src/level.stet).
+A *level* is the sorted table of one side's values of one length. An entry is 24 bytes: bounds on
+its value, an offset that places it between them to about 28 digits, and a number that points back
+to its operation and operands (src/entry.stet, src/precise.stet, src/level.stet).
 
 1. The shorter levels are built whole, in shards that each have a span of values (src/tables.stet).
    The shortest that don't depend on the size are built at compile time (src/prebuilt.stet).
@@ -75,25 +76,28 @@ formulas are read back and worked out again to 60 digits in Python.
 
 ### No shorter formula is true, and "No formula" is right
 This isn't proved as a whole, and NOTES.md has one exception to it, for different values that agree
-to within rounding. These parts of the search are **proved** to lose nothing:
+to about 28 digits. These parts of the search are **proved** to lose nothing:
 
 | Part | What's proved | Where the proof stops |
 |-|-|-|
 | Shards and excerpts (src/runs.stet) | The operands that are picked for a span include all whose results overlap it, however they round. | Choosing the spans, and copying the results into a shard |
-| Thinning (src/entry.stet) | A shard comes out sorted, with no overlaps. A usable value is dropped only for one that's kept or already known, whose recipe is no later, and which it overlaps, directly or through others. | That a shard needn't look at its neighbors |
-| Levels (src/level.stet) | The index finds exactly the entries that overlap a span, and the bitmap rules out no span that has one. | That a whole level is in order is checked each time that one is made, and the program panics if it isn't. |
+| Thinning (src/entry.stet) | A shard comes out sorted. A usable value is dropped only for one that's kept or already known, whose recipe is no later, and whose 28 digits match its own, directly or through others. | Working out those digits, that no value is kept twice, and which shard takes a value at its edge |
+| Levels (src/level.stet) | The index finds every entry that overlaps a span, and the bitmap rules out no span that has one. | That a whole level is in order is checked each time that one is made, and the program panics if it isn't. |
 | Recipes (src/tables.stet) | The number for an operation and its operands reads back as just those. An entry's expression has its level's length and name. | Storing that number beside the right value |
 | Scans (src/scan.stet) | Cutting the picked operands into scans drops none. The constants allow for the error of every step and pair of steps, as a share of the value, up to 1%. | Turning that share into floats, cells and keys, which includes that a larger error always straddles cells |
 | The filter (src/filter.stet) | It has every key that was added, whether they're added or tested singly, in groups or in ranges. | How the sieve uses it |
-| The sweep (src/sweep.stet) | It returns every pair whose bounds, as floats, are no further apart than the tolerance. | Which levels and spans are swept, and picking the best formula |
+| The sweep (src/sweep.stet) | It returns every pair whose bounds, as floats, are no further apart than the tolerance. | Which levels and spans are swept, ruling a pair out by its 28 digits, and picking the best formula |
 
 **Only tested:** the last column, how the parts fit together, that every way to make an expression
-is listed, and that an entry's two floats hold its true value.
+is listed, and that an entry's two floats hold its true value. A tolerance of 0 gets "No formula" with
+no search, which takes for granted that pi is transcendental.
 
 | What it's compared with | Limits | Where |
 |-|-|-|
 | A check of every pair, with the order of ties | up to 5 | src/model.tests |
 | A plain version that builds every table whole | up to 6 | src/plain.tests |
+| Every expression's value, to 60 digits, for sizes a hair from a simple number | up to 5 | src/tables.tests |
+| A search to 60 digits, for such sizes, on both sides of each answer's gap | 4 to 7 | test/many_digits.py |
 | A reference in Python, at tolerances just above and below each answer's gap | 7 and 8 | test/reference.py |
 | Planted formulas, at a tolerance a hair above their gap | 8 to 10 | test/planted.py |
 | Whole tables, for thousands of near pairs and not just the best | 9 and 10 | test/near_pairs.stet |
@@ -106,4 +110,4 @@ is listed, and that an entry's two floats hold its true value.
 
 ### The same answer every time
 It's **only tested** that the answer is the same for any number of threads and any size of shard.
-The times above were measured by hand.
+The times above were measured by hand, and test/near_pi.py checks that sizes near pi stay quick.
