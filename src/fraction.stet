@@ -5,6 +5,8 @@ import ./meaning { Ratio }
 // A larger exponent would take a long time to expand, and no shoe or tolerance needs one.
 const max_exponent = 9999
 
+const float_bits = 53
+
 // A number that's zero or more.
 pub data Fraction { numerator: Nat, denominator: Nat } where not denominator.is_zero()
 
@@ -30,4 +32,15 @@ pub fn Fraction.parse(text: Str) -> Fraction? {
 // Returns the nearest F64, which is infinity if the number is too large for any other.
 pub fn Fraction.to_float(self) -> F64 {
   @numerator.to_integer().divide_to_float(@denominator.to_integer()) else F64.infinity()
+}
+
+// The float has to be finite, and zero or more.
+pub fn Fraction.of_float(number: F64) -> Fraction {
+  (mantissa, exponent) = number.frexp()
+  digits = mantissa.ldexp(float_bits).to_int() else panic("it isn't finite")
+  shift = exponent - float_bits
+  Fraction {
+    numerator: Nat.from_u64(u64(digits)).shl(max(shift, 0)),
+    denominator: Nat.from_u64(1).shl(max(-shift, 0)),
+  }
 }

@@ -26,3 +26,10 @@ test "a number may be beyond the range of floats" {
   expect Fraction.parse("1e9999")?.to_float() == F64.infinity()
   expect Fraction.parse("1e-9999")?.to_float() == 0.0
 }
+
+test "a float is taken exactly" {
+  number = each(0.0, 5e-324, 1e-310, 0.1, 42.0, 1e300)
+  expect Fraction.of_float(number).to_float() == number
+  Fraction { numerator, denominator } = Fraction.of_float(0.1)
+  expect numerator.shl(55) == denominator.mul(Nat.from_u64(3_602_879_701_896_397))
+}

@@ -71,6 +71,38 @@ pub fn best_match(size: F64, tolerance: F64, limit: Int) -> Match? {
   best
 }
 
+// Compares every pair for the closest of each length, and keeps those that beat the last one kept.
+pub fn rungs(size: F64, limit: Int) -> List<Match> {
+  (lefts, rights) = (values_by_length(size, limit), values_by_length(math.pi, limit))
+  var kept = List<Match>()
+  for length in 2..=2 * limit {
+    var best: Match? = none
+    for left_length in max(1, length - limit)..=min(limit, length - 1) {
+      right_length = length - left_length
+      for left in lefts[left_length] {
+        for right in rights[right_length] {
+          if min(left, right) < 1.0 - noise { continue }
+          found = Match { left_length, right_length, left, right }
+          if best is some(other) and not found.is_before(other) { continue }
+          best = found
+        }
+      }
+    }
+
+    closest = best else continue
+    if kept.last() is some(last)
+        and (closest.gap() > last.gap() or is_close(closest.gap(), last.gap())) {
+      continue
+    }
+
+    kept.push(closest)
+  }
+
+  kept
+}
+
+fn Match.gap(self) -> F64 { (@left - @right).abs() }
+
 fn Match.is_before(self, other: Match) -> Bool {
   theirs = other.rank()
   for at, own in @rank() {
@@ -81,5 +113,5 @@ fn Match.is_before(self, other: Match) -> Bool {
 }
 
 fn Match.rank(self) -> List<F64> {
-  [F64(@left_length + @right_length), (@left - @right).abs(), F64(@left_length), @left, @right]
+  [F64(@left_length + @right_length), @gap(), F64(@left_length), @left, @right]
 }

@@ -24,37 +24,54 @@ pub fn sides(name: Expression, value: Precise, limit: Int) -> List<List<Term>> {
   levels
 }
 
-pub fn shortest_formula(
-  size: Fraction,
-  tolerance: Fraction,
-  limit: Int,
-) -> (Expression, Expression, Measures)? {
+pub type Found = (Expression, Expression, Measures)
+
+pub fn shortest_formula(size: Fraction, tolerance: Fraction, limit: Int) -> Found? {
   (lefts, rights) = (sides(:size, Precise.of(size), limit), sides(:pi, Precise.pi(), limit))
   checker = Checker.new(size, tolerance)
-  reach = tolerance.to_float()
   for length in 2..=2 * limit {
-    var found = List<(Expression, Expression, Measures)>()
-    for left_length in max(1, length - limit)..=min(limit, length - 1) {
-      others = rights[length - left_length]
-      for left in lefts[left_length] {
-        // No estimate is wider than a millionth of its value.
-        x = left.value.estimate
-        start = others.partition_point(right => x.low - right.value.estimate.low * 1.000001 > reach)
-        for right in others[start..] {
-          y = right.value.estimate
-          if y.low - x.high > reach { break }
-          if x.low - y.high > reach or min(x.high, y.high) < 1.0 { continue }
-          if checker.check(left.expression, right.expression) is some(measures) {
-            found.push((left.expression, right.expression, measures))
-          }
-        }
-      }
-    }
-
-    if found.min_by(((_, _, measures)) => measures.gap) is some(closest) { return closest }
+    if closest(lefts, rights, length, checker) is some(formula) { return formula }
   }
 
   none
+}
+
+pub fn rungs(size: Fraction, limit: Int) -> List<Found> {
+  (lefts, rights) = (sides(:size, Precise.of(size), limit), sides(:pi, Precise.pi(), limit))
+  var found = List<Found>(), last_gap = 1e7
+  for length in 2..=2 * limit {
+    plenty = Fraction.parse("{last_gap * 1.5}") else panic("a gap is a number")
+    formula = closest(lefts, rights, length, Checker.new(size, plenty)) else continue
+    if formula.2.gap < last_gap {
+      last_gap = formula.2.gap
+      found.push(formula)
+    }
+  }
+
+  found
+}
+
+fn closest(lefts: [List<Term>], rights: [List<Term>], length: Int, checker: Checker) -> Found? {
+  (limit, reach) = (lefts.size - 1, checker.tolerance.to_float())
+  var found = List<Found>()
+  for left_length in max(1, length - limit)..=min(limit, length - 1) {
+    others = rights[length - left_length]
+    for left in lefts[left_length] {
+      // No estimate is wider than a millionth of its value.
+      x = left.value.estimate
+      start = others.partition_point(right => x.low - right.value.estimate.low * 1.000001 > reach)
+      for right in others[start..] {
+        y = right.value.estimate
+        if y.low - x.high > reach { break }
+        if x.low - y.high > reach or min(x.high, y.high) < 1.0 { continue }
+        if checker.check(left.expression, right.expression) is some(measures) {
+          found.push((left.expression, right.expression, measures))
+        }
+      }
+    }
+  }
+
+  found.min_by(((_, _, measures)) => measures.gap)
 }
 
 fn leaf(value: Precise, take expression: Expression) -> Term { Term { value, expression } }

@@ -35,6 +35,9 @@ pub spec fn Formula.links_size_to_pi(self) -> Bool {
     and (@right.mentions(:size), @right.mentions(:pi)) == (0, 1)
 }
 
+// If it's within the tolerance, that's by its last rung.
+pub data Ladder { rungs: List<Formula>, is_within_tolerance: Bool }
+
 // How the work is divided. It only affects the speed.
 pub data Tuning {
   shard_size: ShardSize = 512,
@@ -48,7 +51,17 @@ pub data Tuning {
 data Shard { left: LevelId, right: LevelId, start: Int, end: Int }
   where left.family == :size and right.family == :pi
 
-type Search { tables: Tables, checker: Checker, reach: F64, limit: Limit, tuning: Tuning }
+type Search {
+  tables: Tables,
+  checker: Checker,
+  reach: F64,
+  limit: Limit,
+  tuning: Tuning,
+  // What the sieve last found, which covers formulas of up to `sifted_to` symbols.
+  spots: List<Spot> = [],
+  sifted_to: Int = 0,
+  is_crowded: Bool = false,
+}
 
 // Returns the shortest formula that holds, if any does. Ties go to the one with the smallest gap,
 // and then to the shorter left side, the smaller left side and the smaller right side.
@@ -65,38 +78,75 @@ pub fn shortest_formula(
   // Pi is transcendental, so no formula is exact.
   if tolerance.numerator.is_zero() { return none }
 
+  var search = Search.new(size, tolerance, limit, tuning)
+  for length in 2..=2 * limit {
+    if search.closest_of(length) is some(formula) { return formula }
+  }
+
+  none
+}
+
+// Returns the rungs of the ladder, shortest first: each length's closest formula, if it's closer
+// than all that are shorter and doesn't tie with them. It stops at one that's within `tolerance`.
+pub fn ladder(
+  size: Fraction,
+  tolerance: Fraction?,
+  limit: Limit,
+  tuning: Tuning = Tuning {},
+) -> Ladder {
+  enough = tolerance.map(within => Checker.new(size, within))
+  var search = Search.new(size, Fraction.of_float(all_sides.high), limit, tuning)
+  var rungs = List<Formula>()
+  for length in 2..=2 * limit {
+    formula = search.closest_of(length) else continue
+    gap = formula.measures.gap
+    if rungs.last() is some(above) and gap >= above.measures.gap { continue }
+
+    rungs.push(formula)
+    if enough is some(checker) and checker.check(formula.left, formula.right) is not none {
+      return Ladder { rungs, is_within_tolerance: true }
+    }
+
+    // Any smaller gap would round to the same float.
+    if gap == 0.0 { break }
+    search.narrow_to(gap)
+  }
+
+  Ladder { rungs, is_within_tolerance: false }
+}
+
+fn Search.new(size: Fraction, tolerance: Fraction, limit: Limit, tuning: Tuning) -> Search {
   given = if tuning.uses_prebuilt { prebuilt[..] } else { nothing_given[..] }
-  var search = Search {
+  Search {
     tables: Tables.new(Precise.of(size), tuning.shard_size, given),
     checker: Checker.new(size, tolerance),
     reach: tolerance.to_float(),
     limit,
     tuning,
   }
+}
 
-  sift_from = tuning.sift_from else usual_sift_from(search.reach, limit)
-  var spots = List<Spot>(), sifted_to = 0, is_crowded = false
-  for length in 2..=2 * limit {
-    if length >= sift_from and length > sifted_to and not is_crowded {
-      goal = search.goal_from(length)
-      {
-        spots = sieve.spots(edit search.tables, goal, tuning.marks_per_run)
-        sifted_to = goal.longest
-      } catch Crowded(_) {
-        is_crowded = true
-      }
+// The spots for a wider tolerance cover this one too.
+fn Search.narrow_to(edit self, tolerance: F64) {
+  @checker = Checker.new(@checker.size, Fraction.of_float(tolerance))
+  @reach = tolerance
+}
+
+// Returns the closest formula of one length that holds. The lengths have to be asked for in order.
+fn Search.closest_of(edit self, length: Int) -> Formula? {
+  sift_from = @tuning.sift_from else usual_sift_from(@reach, @limit)
+  if length >= sift_from and length > @sifted_to and not @is_crowded {
+    goal = @goal_from(length)
+    {
+      @spots = sieve.spots(edit @tables, goal, @tuning.marks_per_run)
+      @sifted_to = goal.longest
+    } catch Crowded(_) {
+      @is_crowded = true
     }
-
-    places = if length <= sifted_to {
-      search.provide_spots(spots, length)
-    } else {
-      search.provide_partners(length)
-    }
-
-    if search.closest(places) is some(formula) { return formula }
   }
 
-  none
+  places = if length <= @sifted_to { @provide_spots(length) } else { @provide_partners(length) }
+  @closest(places)
 }
 
 // Guesses the length of the shortest formula. Each symbol makes one about 7.5 times as close.
@@ -119,8 +169,8 @@ fn Search.goal_from(self, shortest: Int) -> Goal {
 }
 
 // Builds the entries at the spots for formulas of one length, and returns those spots in order.
-fn Search.provide_spots(edit self, all: [Spot], length: Int) -> List<Spot> {
-  spots = all.filter(spot => spot.left.length + spot.right.length == length)
+fn Search.provide_spots(edit self, length: Int) -> List<Spot> {
+  spots = @spots.filter(spot => spot.left.length + spot.right.length == length)
   @tables.provide(spots.flat_map(spot => [
     Request { id: spot.left, spans: [spot.span] },
     Request { id: spot.right, spans: [spot.span] },

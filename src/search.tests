@@ -18,11 +18,13 @@ fn expect_same_as_model(size: Str, tolerance: Str, limit: Limit) {
   found = shortest_formula(fraction(size), fraction(tolerance), limit)
   expected = model.best_match(shoe, reach, limit)
   expect (found is none) == (expected is none)
-  if found is some(formula) and expected is some(best) {
-    expect formula.left.length() == best.left_length and formula.right.length() == best.right_length
-    expect model.is_close(model.evaluate(formula.left, shoe), best.left)
-    expect model.is_close(model.evaluate(formula.right, shoe), best.right)
-  }
+  if found is some(formula) and expected is some(best) { expect_match(formula, best, shoe) }
+}
+
+fn expect_match(formula: Formula, best: model.Match, shoe: F64) {
+  expect formula.left.length() == best.left_length and formula.right.length() == best.right_length
+  expect model.is_close(model.evaluate(formula.left, shoe), best.left)
+  expect model.is_close(model.evaluate(formula.right, shoe), best.right)
 }
 
 test "it agrees with a comparison of every pair" (
@@ -39,14 +41,16 @@ test "it agrees on larger tables, and at the ends of the range" {
   expect_same_as_model(size, tolerance, 5)
 }
 
-// It tries the usual way, and then without prebuilt levels, both sifting from the start and never.
+// The usual way, and then without prebuilt levels, both sifting from the start and never.
+const tunings = [
+  Tuning {},
+  Tuning { uses_prebuilt: false, sift_from: 2, marks_per_run: 1 },
+  Tuning { uses_prebuilt: false, sift_from: 99 },
+]
+
 fn expect_same_as_plain(size: Str, tolerance: Str, limit: Limit) {
   expected = plain.shortest_formula(fraction(size), fraction(tolerance), limit)
-  for tuning in [
-    Tuning {},
-    Tuning { uses_prebuilt: false, sift_from: 2, marks_per_run: 1 },
-    Tuning { uses_prebuilt: false, sift_from: 99 },
-  ] {
+  for tuning in tunings {
     found = shortest_formula(fraction(size), fraction(tolerance), limit, tuning)
     expect found.map(formula => (formula.left, formula.right, formula.measures)) == expected
   }
@@ -125,3 +129,41 @@ test "no formula is exact, even if floats can't tell the size from pi" {
 }
 
 test "a huge tolerance needs no operations" { expect written("42", "1e400", 5) == "size = pi" }
+
+test "a ladder agrees with a comparison of every pair" (halves: Halves, limit: SmallLimit) {
+  shoe = F64(halves) / 2.0
+  (found, expected) = (ladder(fraction("{shoe}"), none, limit).rungs, model.rungs(shoe, limit))
+  expect found.size == expected.size
+  for at, formula in found { expect_match(formula, expected[at], shoe) }
+}
+
+fn expect_plain_rungs(size: Str, limit: Limit) {
+  expected = plain.rungs(fraction(size), limit)
+  for tuning in tunings[..] + [Tuning { uses_prebuilt: false, shard_size: 3 }] {
+    found = ladder(fraction(size), none, limit, tuning).rungs
+    expect found.map(formula => (formula.left, formula.right, formula.measures)) == expected
+  }
+}
+
+test "a ladder has the plain version's rungs for any size" (size: Thousandths, limit: SmallLimit) {
+  expect_plain_rungs("{size}e-3", limit + 1)
+}
+
+test "a ladder has the plain version's rungs for real and odd sizes" {
+  size = each("9.5", "42", "1", "0.001", "1e6", "3.141592653589793", "7.000000000000001")
+  expect_plain_rungs(size, 6)
+}
+
+test "a ladder stops at the shortest formula that holds" (halves: Halves, places: Places) {
+  (size, tolerance) = (fraction("{F64(halves) / 2.0}"), fraction("3e-{places}"))
+  (whole, found) = (ladder(size, none, 5).rungs, ladder(size, tolerance, 5))
+  expected = match shortest_formula(size, tolerance, 5) {
+    some(formula) => Ladder {
+      rungs: whole[..(whole.find(formula) else panic("it isn't a rung")) + 1],
+      is_within_tolerance: true,
+    }
+    none => Ladder { rungs: whole, is_within_tolerance: false }
+  }
+
+  expect found == expected
+}
