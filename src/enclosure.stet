@@ -209,7 +209,7 @@ fn divide_down(dividend: Nat, divisor: Nat) -> Nat {
   division.quotient
 }
 
-fn divide_up(dividend: Nat, divisor: Nat) -> Nat {
+pub fn divide_up(dividend: Nat, divisor: Nat) -> Nat {
   claim result.value() * divisor.value() >= dividend.value()
 
   division = dividend.div_rem(divisor) else panic("a divisor isn't positive")

@@ -34,13 +34,11 @@ pub type Checker { pub readonly size: Fraction, pub readonly tolerance: Fraction
 pub fn Checker.new(size: Fraction, tolerance: Fraction) -> Checker {
   claim result.size == size and result.tolerance == tolerance
 
-  // A size that has many digits may agree with pi in all of them.
-  Checker {
-    size,
-    tolerance,
-    first: Precision.new(spare_bits + size.denominator.bit_length(), size),
-  }
+  Checker { size, tolerance, first: Precision.new(first_bits(size), size) }
 }
+
+// A size that has many digits may agree with pi in all of them.
+pub fn first_bits(size: Fraction) -> Size { spare_bits + size.denominator.bit_length() }
 
 // Returns none if the sides differ by more than the tolerance. Every part of both has to be
 // positive, and only the right one may use pi, exactly once. The gap is then transcendental, so it
@@ -68,6 +66,19 @@ pub fn Checker.check(self, left: Expression, right: Expression) -> Measures? {
       }
     }
   }
+}
+
+// Returns fractions on either side of the gap, which close in on it as the bits grow.
+pub fn gap_bounds(
+  left: Expression,
+  right: Expression,
+  size: Fraction,
+  bits: Size,
+) -> (Fraction, Fraction) {
+  precision = Precision.new(bits, size)
+  Enclosure { low, high } = precision.enclose(left).distance(precision.enclose(right))
+  denominator = precision.one
+  (Fraction { numerator: low, denominator }, Fraction { numerator: high, denominator })
 }
 
 fn Precision.new(bits: Size, size: Fraction) -> Precision {

@@ -1,0 +1,61 @@
+import ./reader { read_expression }
+import ./truth { fraction }
+
+type FewDigits = Int where 2 <= it <= 9
+
+test "a number is rounded up, and written with one digit before the point" {
+  (number, digits, figure) = each(
+    ("6.351", 3, "6.36e+00"),
+    ("0.00075", 3, "7.50e-04"),
+    ("0.00075000000000000000000001", 3, "7.51e-04"),
+    ("4.6312e-7", 4, "4.632e-07"),
+    ("9.99", 3, "9.99e+00"),
+    ("9.991", 3, "1.00e+01"),
+    ("0.9999", 3, "1.00e+00"),
+    ("999996.8", 3, "1.00e+06"),
+    ("1e-400", 3, "1.00e-400"),
+  )
+
+  expect rounded_up(fraction(number), digits) == figure
+}
+
+fn is_at_most(a: Fraction, b: Fraction) -> Bool {
+  a.numerator.mul(b.denominator).compare(b.numerator.mul(a.denominator)) <= 0
+}
+
+test "a figure is the least that isn't below the number" (
+  top: u32,
+  bottom: u32,
+  digits: FewDigits,
+) {
+  number = Fraction {
+    numerator: Nat.from_u64(u64(top) + 1),
+    denominator: Nat.from_u64(u64(bottom) + 1),
+  }
+
+  figure = rounded_up(number, digits)
+  (mantissa, some(power)) = figure.cut('e') else panic("it has no exponent")
+  units = mantissa.replace(".", "").to_int() else panic("it has no digits")
+  exponent = (power.to_int() else panic("it has no exponent")) - (digits - 1)
+  expect 10.pow(digits - 1) <= units < 10.pow(digits)
+  expect is_at_most(number, fraction(figure))
+
+  // Just below a power of ten, figures are ten times as close together.
+  before = if units == 10.pow(digits - 1) { units * 10 - 1 } else { units * 10 - 10 }
+  expect not is_at_most(number, fraction("{before}e{exponent - 1}"))
+}
+
+fn gap(size: Str, left: Str, digits: Digits) -> Text {
+  of_gap(read_expression(left), :pi, fraction(size), digits)
+}
+
+test "a gap is rounded from its true value, to any number of digits" {
+  expect gap("22", "size / 7", 3) == "1.27e-03"
+  expect gap("3", "size", 70)
+    == "1.415926535897932384626433832795028841971693993751058209749445923078165e-01"
+}
+
+test "floats don't decide which side of a figure a gap is on" {
+  expect gap("3.64159265358979323846264338327", "size", 3) == "5.00e-01"
+  expect gap("3.64159265358979323846264338328", "size", 3) == "5.01e-01"
+}
