@@ -56,15 +56,15 @@ fn parse_size(text: Str) -> Fraction? {
 fn refuse(message: LogLine) -> u8 { cli.report(cli.invalid("shoe-to-pi", message)) }
 
 fn describe(formula: Formula, size: Str) -> Text {
-  Formula { left, right, measures } = formula
+  measures = formula.measures
   """
-    {left.written()} = {right.written()}
+    {formula.written()}
 
       size    {size}
       left    {measures.left}
       right   {measures.right}
       gap     {describe_gap(measures.gap)}
-      length  {left.length() + right.length()} symbols
+      length  {formula.length()} symbols
     """
 }
 

@@ -25,6 +25,13 @@ pub type Limit = Int where 1 <= it <= longest_level
 
 pub data Formula { left: Expression, right: Expression, measures: Measures }
 
+pub fn Formula.length(self) -> Int { @left.length() + @right.length() }
+
+pub fn Formula.written(self) -> Text { "{@left.written()} = {@right.written()}" }
+
+// Works it out afresh, for the checker's size and tolerance.
+pub fn Formula.holds(self, checker: Checker) -> Bool { checker.check(@left, @right) is not none }
+
 pub spec fn Formula.is_true(self, size: Fraction, tolerance: Fraction) -> Bool {
   is_true(@left, @right, size.ratio(), tolerance.ratio())
 }
@@ -103,7 +110,7 @@ pub fn ladder(
     if rungs.last() is some(above) and gap >= above.measures.gap { continue }
 
     rungs.push(formula)
-    if enough is some(checker) and checker.check(formula.left, formula.right) is not none {
+    if enough is some(checker) and formula.holds(checker) {
       return Ladder { rungs, is_within_tolerance: true }
     }
 
