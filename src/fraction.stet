@@ -29,6 +29,21 @@ pub fn Fraction.parse(text: Str) -> Fraction? {
   Fraction { numerator: digits.mul(ten.pow(max(shift, 0))), denominator: ten.pow(max(-shift, 0)) }
 }
 
+pub fn Fraction.add(self, other: Fraction) -> Fraction {
+  Fraction {
+    numerator: @numerator.mul(other.denominator).add(other.numerator.mul(@denominator)),
+    denominator: @denominator.mul(other.denominator),
+  }
+}
+
+// Returns none if the difference is negative.
+pub fn Fraction.checked_sub(self, other: Fraction) -> Fraction? {
+  Fraction {
+    numerator: try @numerator.mul(other.denominator).checked_sub(other.numerator.mul(@denominator)),
+    denominator: @denominator.mul(other.denominator),
+  }
+}
+
 // Returns the nearest F64, which is infinity if the number is too large for any other.
 pub fn Fraction.to_float(self) -> F64 {
   @numerator.to_integer().divide_to_float(@denominator.to_integer()) else F64.infinity()

@@ -4,8 +4,8 @@ import ./truth { NearlySimple, fraction }
 type Thousandths = Int where 1 <= it <= 1_000_000_000
 type SmallLimit = Int where 1 <= it <= 5
 
-fn lines_for(size: Str, limit: Limit) -> List<Line> {
-  lines_of(search.ladder(fraction(size), none, limit).rungs, fraction(size))
+fn lines_for(size: Str, limit: Limit, step: Str = "0.5") -> List<Line> {
+  lines_of(search.ladder(fraction(size), none, limit).rungs, fraction(size), fraction(step))
 }
 
 test "a figure has more digits only if it needs them to be below the gap above" {
@@ -29,4 +29,37 @@ test "a figure, given as the tolerance, finds its rung" (size: Thousandths, limi
 
 test "so it does if many gaps nearly tie" (size: NearlySimple, limit: SmallLimit) {
   expect_figures_lead_back(size.written(), limit)
+}
+
+test "a rung is shared if it holds within its figure for a neighbor that counts" {
+  (size, step, formula, is_shared) = each(
+    // Only the smaller neighbor is near enough, and then only the larger.
+    ("42", "0.5", "size = pi", true),
+    ("2", "0.5", "size = pi", true),
+    ("3", "0.5", "size = pi", false),
+    // The figure is 0.142, which is above the true gap, and pi + 0.142 is 3.2835926535…
+    ("3", "0.28359265358979323846", "size = pi", true),
+    ("3", "0.28359265358979323847", "size = pi", false),
+    // It would hold for 0.001 and for 0.0009, but only the first is a size.
+    ("0.2825", "0.2815", "size + 3 = pi", true),
+    ("0.2825", "0.2816", "size + 3 = pi", false),
+    ("0.2825", "0.2825", "size + 3 = pi", false),
+    // The figure is 2.25, so 1 and 0.999 are both near enough, but a side has to be at least 1.
+    ("5.39", "4.39", "size = pi", true),
+    ("5.39", "4.391", "size = pi", false),
+    // For the smaller neighbor, this is the root of a negative number, and then of zero.
+    ("13.6", "10", "sqrt(size - 4) = pi", false),
+    ("13.6", "9.6", "sqrt(size - 4) = pi", false),
+  )
+
+  lines = lines_for(size, 4, step)
+  expect lines.first_where(line => line.formula.written() == formula)?.is_shared == is_shared
+}
+
+test "a neighbor has to be an allowed size" {
+  expect neighbors_of(fraction("999999.5"), fraction("0.5")).map(size => size.to_float())
+    == [1e6, 999_999.0]
+  expect neighbors_of(fraction("1e6"), fraction("0.001")).map(size => size.to_float())
+    == [999_999.999]
+  expect neighbors_of(fraction("1e6"), fraction("1e6")).is_empty()
 }

@@ -4,8 +4,8 @@
 // with 2 for a mistake in the command line.
 import cli
 import printf
-import ./estimate { largest_value, smallest_value }
 import ./fraction { Fraction }
+import ./rules
 import ./search { Formula, Limit }
 
 // Finds the shortest formula that links your shoe size to pi.
@@ -50,7 +50,7 @@ fn main() -> u8 {
 
 fn parse_size(text: Str) -> Fraction? {
   size = try Fraction.parse(text)
-  if smallest_value <= size.to_float() <= largest_value { size } else { none }
+  if rules.is_allowed_size(size) { size } else { none }
 }
 
 fn refuse(message: LogLine) -> u8 { cli.report(cli.invalid("shoe-to-pi", message)) }

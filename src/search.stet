@@ -10,12 +10,10 @@ import ./fraction { Fraction }
 import ./meaning { Ratio, is_true }
 import ./prebuilt { prebuilt }
 import ./precise { Precise }
+import ./rules { smallest_side }
 import ./sieve { Crowded, Goal, Spot }
 import ./sweep
 import ./tables { LevelId, Request, ShardSize, Tables, longest_level, nothing_given }
-
-// Any two numbers are close if they're small enough, so a side has to be at least this.
-const smallest_side = 1.0
 
 // Every side is inside this span, even one that's only within rounding of the smallest.
 const all_sides = Estimate { low: smallest_side * 0.999, high: all_values.high }
