@@ -1,22 +1,28 @@
 // shoe-to-pi SIZE TOLERANCE [--limit N]
+// shoe-to-pi SIZE [TOLERANCE] --ladder [--step STEP] [--limit N]
 //
-// Prints the shortest formula that links a shoe size to pi. It exits with 1 if there's none, and
-// with 2 for a mistake in the command line.
+// Prints the shortest formula that links a shoe size to pi, or a ladder of ever closer ones. It
+// exits with 1 if there's none, and with 2 for a mistake in the command line.
 import cli
 import printf
 import ./fraction { Fraction }
+import ./ladder
 import ./rules
 import ./search { Formula, Limit }
+
+const usual_step = "0.5"
 
 // Finds the shortest formula that links your shoe size to pi.
 data Options {
   size: Text,        // your shoe size, such as 42 or 9.5
-  tolerance: Text,   // how far apart the two sides may be, such as 0.001 or 1e-9
+  tolerance: Text?,  // how far apart the two sides may be, such as 1e-9 (optional with --ladder)
   limit: Limit = 9,  // the most symbols on each side
+  ladder: Bool,      // list ever closer formulas, shortest first, until one is within TOLERANCE
+  step: Text?,       // with --ladder, mark what also fits a size this far away (0.5 by default)
 }
 
 Options is cli.Cli {
-  size as "SIZE", tolerance as "TOLERANCE", limit as "-l --limit N"
+  size as "SIZE", tolerance as "TOLERANCE", limit as "-l --limit N", step as "--step STEP"
 }
 
 fn main() -> u8 {
@@ -25,7 +31,8 @@ fn main() -> u8 {
     any cli.read<Options>(_, _, _, _, _) returned options {
       shown_size == options.size
         and Fraction.parse(options.size) is some(size)
-        and Fraction.parse(options.tolerance) is some(tolerance)
+        and options.tolerance is some(tolerance_text)
+        and Fraction.parse(tolerance_text) is some(tolerance)
         and formula.is_true(size, tolerance)
         and formula.links_size_to_pi()
     }
@@ -35,15 +42,37 @@ fn main() -> u8 {
   size = parse_size(options.size)
     else return refuse("SIZE must be a number from 0.001 to 1000000, such as 42 or 9.5")
 
-  tolerance = Fraction.parse(options.tolerance)
-    else return refuse("TOLERANCE must be a number that's 0 or more, such as 0.001 or 1e-9")
+  if options.step is not none and not options.ladder { return refuse("--step needs --ladder") }
+  step = parse_size(options.step else usual_step)
+    else return refuse("--step must be a number from 0.001 to 1000000, such as 0.5 or 5")
 
-  formula = search.shortest_formula(size, tolerance, options.limit) else {
-    symbols = options.limit.with_noun("symbol", "symbols")
-    Console.print("No formula with up to {symbols} on each side holds within {options.tolerance}.")
-    return 1
+  symbols = options.limit.with_noun("symbol", "symbols")
+  tolerance_text = options.tolerance else {
+    if not options.ladder { return refuse("TOLERANCE is needed without --ladder") }
+    rungs = search.ladder(size, none, options.limit).rungs
+    if rungs.is_empty() {
+      return report_none("No formula has up to {symbols} on each side.")
+    }
+
+    Console.print(ladder.written(ladder.lines_of(rungs, size, step)))
+    return 0
   }
 
+  tolerance = Fraction.parse(tolerance_text)
+    else return refuse("TOLERANCE must be a number that's 0 or more, such as 0.001 or 1e-9")
+
+  none_holds = "No formula with up to {symbols} on each side holds within {tolerance_text}."
+  if options.ladder {
+    found = search.ladder(size, tolerance, options.limit)
+    if found.rungs.is_empty() { return report_none(none_holds) }
+    Console.print(ladder.written(ladder.lines_of(found.rungs, size, step)))
+    if found.is_within_tolerance { return 0 }
+    Console.print("")
+    return report_none(none_holds)
+  }
+
+  formula =
+    search.shortest_formula(size, tolerance, options.limit) else return report_none(none_holds)
   Console.print(describe(formula, options.size))
   0
 }
@@ -54,6 +83,11 @@ fn parse_size(text: Str) -> Fraction? {
 }
 
 fn refuse(message: LogLine) -> u8 { cli.report(cli.invalid("shoe-to-pi", message)) }
+
+fn report_none(message: Str) -> u8 {
+  Console.print(message)
+  1
+}
 
 fn describe(formula: Formula, size: Str) -> Text {
   measures = formula.measures

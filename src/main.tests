@@ -55,6 +55,17 @@ test "a mistake in the command line is named" with scenarios {
     ("42 nan", "TOLERANCE must"),
     ("42 0.1 --limit 0", "--limit"),
     ("42 0.1 --limit 12", "--limit"),
+    ("--ladder", "SIZE"),
+    ("0 --ladder", "SIZE must"),
+    ("42 nan --ladder", "TOLERANCE must"),
+    ("42 1e-6 --step 1", "--step"),
+    ("42 --step 0.5", "--step"),
+    ("42 --ladder --step", "--step"),
+    ("42 --ladder --step half", "--step"),
+    ("42 --ladder --step 0", "--step"),
+    ("42 --ladder --step -1", "--step"),
+    ("42 --ladder --step 0.0009", "--step"),
+    ("42 --ladder --step 1000001", "--step"),
   )
 
   with_tool(() => {
@@ -65,4 +76,125 @@ test "a mistake in the command line is named" with scenarios {
 
 test "a gap that's too small for a float isn't shown as zero" {
   expect describe_gap(0.0) == "under 1e-300"
+}
+
+fn expect_output(arguments: Str, exit_code: u8, stdout: Str) {
+  with_tool(() => {
+    expect run_command(arguments) == CommandResult { exit_code, stdout }
+  })
+}
+
+test "a ladder stops at the first rung that's within the tolerance" with scenarios {
+  stdout = """
+    length  within    formula
+         2  3.89e+01  size = pi  (shared)
+         3  3.34e+00  sqrt(size) = pi  (shared)
+         4  5.96e-01  sqrt(sqrt(size)) = pi  (shared)
+         5  9.88e-02  sqrt(size) / 2 = pi  (shared)
+         6  7.50e-04  sqrt(sqrt(size)) = 8 / pi
+         7  1.65e-04  sqrt(size + 9) = pi + 4
+         9  3.08e-05  sqrt(sqrt(size + 9)) = sqrt(pi + 4)
+        10  2.67e-07  6 / (size + 3 / 8) + 3 = pi
+
+    """
+  expect_output("42 1e-6 --ladder", 0, stdout)
+}
+
+test "with no tolerance, a ladder has every rung" with scenarios {
+  stdout = """
+    length  within    formula
+         2  6.36e+00  size = pi  (shared)
+         3  5.94e-02  sqrt(size) = pi  (shared)
+         4  2.51e-02  size / 3 = pi
+         5  1.69e-02  sqrt(sqrt(size)) = sqrt(pi)  (shared)
+         6  7.06e-03  sqrt(size / 3) = sqrt(pi)
+         7  8.96e-05  size / 8 = pi / sqrt(7)
+
+    """
+  expect_output("9.5 --ladder -l 4", 0, stdout)
+}
+
+test "if no rung is within the tolerance, it says so below them" with scenarios {
+  stdout = """
+    length  within    formula
+         2  3.89e+01  size = pi  (shared)
+         3  3.34e+00  sqrt(size) = pi  (shared)
+         4  5.96e-01  sqrt(sqrt(size)) = pi  (shared)
+         5  1.98e-01  sqrt(size) = pi * 2  (shared)
+         6  7.50e-04  sqrt(sqrt(size)) = 8 / pi
+
+    No formula with up to 3 symbols on each side holds within 1e-9.
+
+    """
+  expect_output("42 1e-9 --ladder --limit 3", 1, stdout)
+}
+
+test "a figure that needs more digits pushes its formula along" with scenarios {
+  stdout = """
+    length  within    formula
+         2  1.05e+01  size = pi  (shared)
+         3  5.47e-01  sqrt(size) = pi  (shared)
+         4  2.59e-01  size / 4 = pi  (shared)
+         5  4.33e-02  sqrt(size - 4) = pi  (shared)
+         6  5.47e-03  2 / size + 3 = pi  (shared)
+         7  5.68e-04  7^2 / (size + 2) = pi
+         8  7.41e-05  size / 6 = pi - 7 / 8
+         9  1.92e-06  size + 9 = (8^2 + 7) / pi
+        10  4.64e-07  (size + 9) / 7 = 6 / (5 - pi)
+        11  4.632e-07  sqrt(size - 3 / 8) = 2 / pi + 3
+        12  1.18e-07  (7^2 - 3) / size = (9 - pi) / sqrt(3)
+
+    """
+  expect_output("13.6 --ladder -l 6", 0, stdout)
+}
+
+test "the step says which sizes are neighbors" with scenarios {
+  stdout = """
+    length  within    formula
+         2  2.67e+02  size = pi  (shared)
+         3  1.33e+01  sqrt(size) = pi  (shared)
+         4  9.13e-01  sqrt(sqrt(size)) = pi  (shared)
+         5  1.45e-01  sqrt(size) / 5 = pi  (shared)
+         6  5.33e-02  sqrt(size) / 9 = sqrt(pi)  (shared)
+         7  6.90e-03  sqrt(size) - 7 = pi * 3
+         8  3.54e-03  sqrt(size) / 5 = pi^2 / 3
+
+    """
+  expect_output("270 --ladder --step 5 -l 4", 0, stdout)
+}
+
+test "a neighbor of zero doesn't count" with scenarios {
+  stdout = """
+    length  within    formula
+         4  1.59e-01  size + 3 = pi
+         5  2.76e-02  size * 6 = sqrt(pi)
+         6  1.69e-02  size + 6 = pi * 2
+
+    """
+  expect_output("0.3 --ladder --step 0.3 -l 3", 0, stdout)
+}
+
+test "with no rungs, there's only a line that says so" with scenarios {
+  (arguments, line) = each(
+    ("0.5 --ladder -l 1", "No formula has up to 1 symbol on each side."),
+    ("0.5 --ladder -l 2", "No formula has up to 2 symbols on each side."),
+    ("0.5 9 --ladder -l 1", "No formula with up to 1 symbol on each side holds within 9."),
+  )
+
+  expect_output(arguments, 1, "{line}\n")
+}
+
+test "a ladder stops by a rung's true gap, and not by its figure" with scenarios {
+  table_text = "length  within    formula\n     2  1.42e-01  size = pi\n"
+  none_holds = "No formula with up to 1 symbol on each side holds within"
+  expect_output("3 0.14159265358979323847 --ladder -l 1", 0, table_text)
+  tolerance = each("0.14159265358979323846", "0")
+  expect_output("3 {tolerance} --ladder -l 1", 1, "{table_text}\n{none_holds} {tolerance}.\n")
+}
+
+test "the help describes the ladder's options" with scenarios {
+  with_tool(() => {
+    help = run_command("--help").stdout
+    expect help.contains("--ladder  ") and help.contains("--step STEP  ")
+  })
 }
