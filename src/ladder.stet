@@ -3,17 +3,17 @@ import ./exact { Checker }
 import ./figure { Digits }
 import ./fraction { Fraction }
 import ./rules
-import ./search { Formula }
+import ./search { Formula, Limit }
 
 const usual_digits = 3
 
 pub data Line { formula: Formula, figure: Text, is_shared: Bool }
 
-pub fn lines_of(rungs: [Formula], size: Fraction, step: Fraction) -> List<Line> {
+pub fn lines_of(rungs: [Formula], size: Fraction, step: Fraction, limit: Limit) -> List<Line> {
   neighbors = neighbors_of(size, step)
   var lines = List<Line>()
   for at, formula in rungs {
-    (figure, within) = figure_of(formula, rungs.get(at - 1), size)
+    (figure, within) = figure_of(formula, rungs.get(at - 1), size, limit)
     is_shared = neighbors.any(neighbor => fits(formula, neighbor, within))
     lines.push(Line { formula, figure, is_shared })
   }
@@ -34,17 +34,33 @@ pub fn written(lines: [Line]) -> Text {
 
 // Returns a rung's figure, as text and as a number. The number is read back from the text, so that
 // what's checked is what's printed.
-fn figure_of(formula: Formula, above: read Formula?, size: Fraction) -> (Text, Fraction) {
+fn figure_of(
+  formula: Formula,
+  above: read Formula?,
+  size: Fraction,
+  limit: Limit,
+) -> (Text, Fraction) {
   var digits: Digits = usual_digits
   loop {
     text = figure.of_gap(formula.left, formula.right, size, digits)
     within = Fraction.parse(text) else panic("a figure can't be read back")
     checker = Checker.new(size, within)
     if not formula.holds(checker) { panic("a figure is below its gap") }
-    rival = above else return (text, within)
-    if not rival.holds(checker) { return (text, within) }
-    digits += 1
+    if above is some(rung) and admits_shorter(checker, rung, formula.length(), limit) {
+      digits += 1
+    } else {
+      return (text, within)
+    }
   }
+}
+
+// Whether a formula with fewer than `length` symbols holds. If the rung above doesn't, only one
+// that ties with it can, and only if the tolerance is the same float as their gaps.
+fn admits_shorter(checker: Checker, above: Formula, length: Int, limit: Limit) -> Bool {
+  if above.holds(checker) { return true }
+  above.ties_with(checker.tolerance)
+    and search.shortest_formula(checker.size, checker.tolerance, limit) is some(shortest)
+    and shortest.length() < length
 }
 
 fn neighbors_of(size: Fraction, step: Fraction) -> List<Fraction> {

@@ -5,7 +5,7 @@ type Thousandths = Int where 1 <= it <= 1_000_000_000
 type SmallLimit = Int where 1 <= it <= 5
 
 fn lines_for(size: Str, limit: Limit, step: Str = "0.5") -> List<Line> {
-  lines_of(search.ladder(fraction(size), none, limit).rungs, fraction(size), fraction(step))
+  lines_of(search.ladder(fraction(size), none, limit).rungs, fraction(size), fraction(step), limit)
 }
 
 test "a figure has more digits only if it needs them to be below the gap above" {
@@ -29,6 +29,14 @@ test "a figure, given as the tolerance, finds its rung" (size: Thousandths, limi
 
 test "so it does if many gaps nearly tie" (size: NearlySimple, limit: SmallLimit) {
   expect_figures_lead_back(size.written(), limit)
+}
+
+test "a figure is also below the gap of a formula that ties with the rung above" {
+  // 4.719755119659775e-02 is below the gap of size = pi / 3, but not that of sqrt(size) = pi / 3.
+  size = "0.999999999999999994"
+  line = lines_for(size, 3).first_where(line => line.formula.written() == "2 - size = pi / 3")
+  expect line?.figure == "4.7197551196597741e-02"
+  expect_figures_lead_back(size, 3)
 }
 
 test "a rung is shared if it holds within its figure for a neighbor that counts" {

@@ -54,7 +54,7 @@ fn main() -> u8 {
       return report_none("No formula has up to {symbols} on each side.")
     }
 
-    Console.print(ladder.written(ladder.lines_of(rungs, size, step)))
+    Console.print(ladder.written(ladder.lines_of(rungs, size, step, options.limit)))
     return 0
   }
 
@@ -65,7 +65,7 @@ fn main() -> u8 {
   if options.ladder {
     found = search.ladder(size, tolerance, options.limit)
     if found.rungs.is_empty() { return report_none(none_holds) }
-    Console.print(ladder.written(ladder.lines_of(found.rungs, size, step)))
+    Console.print(ladder.written(ladder.lines_of(found.rungs, size, step, options.limit)))
     if found.is_within_tolerance { return 0 }
     Console.print("")
     return report_none(none_holds)

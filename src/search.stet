@@ -30,6 +30,9 @@ pub fn Formula.written(self) -> Text { "{@left.written()} = {@right.written()}" 
 // Works it out afresh, for the checker's size and tolerance.
 pub fn Formula.holds(self, checker: Checker) -> Bool { checker.check(@left, @right) is not none }
 
+// Its gap rounds to the same float as `gap` does.
+pub fn Formula.ties_with(self, gap: Fraction) -> Bool { @measures.gap == gap.to_float() }
+
 pub spec fn Formula.is_true(self, size: Fraction, tolerance: Fraction) -> Bool {
   is_true(@left, @right, size.ratio(), tolerance.ratio())
 }
