@@ -68,7 +68,9 @@ fn main() -> u8 {
     Console.print(ladder.written(ladder.lines_of(found.rungs, size, step, options.limit)))
     if found.is_within_tolerance { return 0 }
     Console.print("")
-    return report_none(none_holds)
+
+    // A formula that ties with a rung may hold where the rung just misses, so that takes a search.
+    if not found.rungs.any(rung => rung.ties_with(tolerance)) { return report_none(none_holds) }
   }
 
   formula =

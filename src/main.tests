@@ -192,6 +192,24 @@ test "a ladder stops by a rung's true gap, and not by its figure" with scenarios
   expect_output("3 {tolerance} --ladder -l 1", 1, "{table_text}\n{none_holds} {tolerance}.\n")
 }
 
+test "a ladder doesn't say that no formula holds, if one that ties with a rung does"
+    with scenarios {
+  // The gap is 0.772453850905516027288… for the size, and 0.772453850905516027278… for its square.
+  arguments = "1.00000000000000000001 0.77245385090551602728 -l 2"
+  with_tool(() => {
+    answer = run_command(arguments).stdout
+    stdout = """
+      length  within    formula
+           2  2.15e+00  size = pi  (shared)
+           3  7.73e-01  size = sqrt(pi)  (shared)
+
+      {answer}
+      """
+    expect answer.starts_with("size^2 = sqrt(pi)\n")
+    expect run_command("{arguments} --ladder") == CommandResult { stdout }
+  })
+}
+
 test "the help describes the ladder's options" with scenarios {
   with_tool(() => {
     help = run_command("--help").stdout
