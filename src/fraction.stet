@@ -15,11 +15,19 @@ pub spec fn Fraction.ratio(self) -> Ratio {
 }
 
 // Reads a decimal such as 42, 9.5, .001 or 1e-9.
-pub fn Fraction.parse(text: Str) -> Fraction? {
+pub fn Fraction.parse(text: Str) -> Fraction? { parse_decimal(text, -max_exponent) }
+
+// A size with thousands of decimals may match pi in all of them, so its gaps need lower exponents.
+// This allows about three places for each of its own.
+pub fn Fraction.parse_tolerance(text: Str, size: Fraction) -> Fraction? {
+  parse_decimal(text, -max(max_exponent, size.denominator.bit_length()))
+}
+
+fn parse_decimal(text: Str, least_exponent: Int) -> Fraction? {
   lowered = text.lower_ascii()
   (mantissa, exponent_text) = lowered.cut('e')
   exponent = try (exponent_text else "0").to_int()
-  if not -max_exponent <= exponent <= max_exponent { return none }
+  if not least_exponent <= exponent <= max_exponent { return none }
 
   (whole, after_point) = mantissa.cut('.')
   decimals = after_point else ""

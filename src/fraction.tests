@@ -33,3 +33,11 @@ test "a float is taken exactly" {
   Fraction { numerator, denominator } = Fraction.of_float(0.1)
   expect numerator.shl(55) == denominator.mul(Nat.from_u64(3_602_879_701_896_397))
 }
+
+test "a tolerance may have a lower exponent only if the size has thousands of decimals" {
+  usual = Fraction.parse("9.5") else panic("not a number")
+  long = Fraction.parse("9.{"5".repeat(10_000)}") else panic("not a number")
+  expect Fraction.parse_tolerance("1e-9999", usual) == Fraction.parse("1e-9999")
+  expect Fraction.parse_tolerance("1e-10000", usual) is none
+  expect Fraction.parse_tolerance("1e-10000", long) == Fraction.parse("0.1e-9999")
+}

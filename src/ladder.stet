@@ -43,7 +43,7 @@ fn figure_of(
   var digits: Digits = usual_digits
   loop {
     text = figure.of_gap(formula.left, formula.right, size, digits)
-    within = Fraction.parse(text) else panic("a figure can't be read back")
+    within = Fraction.parse_tolerance(text, size) else panic("a figure can't be read back")
     checker = Checker.new(size, within)
     if not formula.holds(checker) { panic("a figure is below its gap") }
     if above is some(rung) and admits_shorter(checker, rung, formula.length(), limit) {

@@ -32,7 +32,7 @@ fn main() -> u8 {
       shown_size == options.size
         and Fraction.parse(options.size) is some(size)
         and options.tolerance is some(tolerance_text)
-        and Fraction.parse(tolerance_text) is some(tolerance)
+        and Fraction.parse_tolerance(tolerance_text, size) is some(tolerance)
         and formula.is_true(size, tolerance)
         and formula.links_size_to_pi()
     }
@@ -58,7 +58,7 @@ fn main() -> u8 {
     return 0
   }
 
-  tolerance = Fraction.parse(tolerance_text)
+  tolerance = Fraction.parse_tolerance(tolerance_text, size)
     else return refuse("TOLERANCE must be a number that's 0 or more, such as 0.001 or 1e-9")
 
   none_holds = "No formula with up to {symbols} on each side holds within {tolerance_text}."
