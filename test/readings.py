@@ -14,9 +14,10 @@ HAIR = Decimal("1e-25")
 Reading = collections.namedtuple("Reading", "length gap formula")
 
 
-def evaluate(side, size):
-    code = re.sub(r"\d", r"Decimal(\g<0>)", side.replace("^2", "@")).replace("@", "**2")
-    return eval(code, {"Decimal": Decimal, "sqrt": Decimal.sqrt, "size": Decimal(size), "pi": PI})
+def evaluate(side, size, number=Decimal):
+    code = re.sub(r"\d", r"number(\g<0>)", side.replace("^2", "@")).replace("@", "**2")
+    names = {"number": number, "sqrt": number.sqrt, "size": number(size), "pi": number(PI)}
+    return eval(code, names)
 
 
 def run(size, tolerance, limit):
