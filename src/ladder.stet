@@ -9,7 +9,21 @@ const usual_digits = 3
 
 pub data Line { formula: Formula, figure: Text, is_shared: Bool }
 
+// The formula is true within the number that the figure's text stands for.
+pub spec fn Line.is_true(self, size: Fraction) -> Bool {
+  Fraction.parse_tolerance(@figure, size) is some(within) and @formula.is_true(size, within)
+}
+
+// Its figure is too small for the other formula.
+spec fn Line.rules_out(self, other: Formula, size: Fraction) -> Bool {
+  Fraction.parse_tolerance(@figure, size) is some(within) and other.is_false(size, within)
+}
+
 pub fn lines_of(rungs: [Formula], size: Fraction, step: Fraction, limit: Limit) -> List<Line> {
+  claim result.size == rungs.size
+  claim every at, line in result { identical(line.formula, rungs[at]) and line.is_true(size) }
+  claim every at in 1..result.size { result[at].rules_out(rungs[at - 1], size) }
+
   neighbors = neighbors_of(size, step)
   var lines = List<Line>()
   for at, formula in rungs {
@@ -40,6 +54,9 @@ fn figure_of(
   size: Fraction,
   limit: Limit,
 ) -> (Text, Fraction) {
+  claim Fraction.parse_tolerance(result.0, size) == result.1 and formula.is_true(size, result.1)
+  claim if above is some(rung) { rung.is_false(size, result.1) }
+
   var digits: Digits = usual_digits
   loop {
     text = figure.of_gap(formula.left, formula.right, size, digits)

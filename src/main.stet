@@ -38,6 +38,14 @@ fn main() -> u8 {
     }
   }
 
+  // So is a ladder, each of whose rungs is true within its own figure.
+  claim before ladder.written(lines) {
+    any cli.read<Options>(_, _, _, _, _) returned options {
+      Fraction.parse(options.size) is some(size)
+        and every line in lines { line.is_true(size) and line.formula.links_size_to_pi() }
+    }
+  }
+
   options = cli.read<Options>("shoe-to-pi") catch e { return cli.report(e) }
   size = parse_size(options.size)
     else return refuse("SIZE must be a number from 0.001 to 1000000, such as 42 or 9.5")

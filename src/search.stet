@@ -7,7 +7,7 @@ import ./estimate { Estimate, all_values }
 import ./exact { Checker, Measures }
 import ./expression { Expression }
 import ./fraction { Fraction }
-import ./meaning { Ratio, is_true }
+import ./meaning { Ratio, is_false, is_true }
 import ./prebuilt { prebuilt }
 import ./precise { Precise }
 import ./rules { smallest_side }
@@ -28,13 +28,25 @@ pub fn Formula.length(self) -> Int { @left.length() + @right.length() }
 pub fn Formula.written(self) -> Text { "{@left.written()} = {@right.written()}" }
 
 // Works it out afresh, for the checker's size and tolerance.
-pub fn Formula.holds(self, checker: Checker) -> Bool { checker.check(@left, @right) is not none }
+pub fn Formula.holds(self, checker: Checker) -> Bool {
+  claim if result {
+    @is_true(checker.size, checker.tolerance)
+  } else {
+    @is_false(checker.size, checker.tolerance)
+  }
+
+  checker.check(@left, @right) is not none
+}
 
 // Its gap rounds to the same float as `gap` does.
 pub fn Formula.ties_with(self, gap: Fraction) -> Bool { @measures.gap == gap.to_float() }
 
 pub spec fn Formula.is_true(self, size: Fraction, tolerance: Fraction) -> Bool {
   is_true(@left, @right, size.ratio(), tolerance.ratio())
+}
+
+pub spec fn Formula.is_false(self, size: Fraction, tolerance: Fraction) -> Bool {
+  is_false(@left, @right, size.ratio(), tolerance.ratio())
 }
 
 // The size is only on the left and pi only on the right, once each.
@@ -102,10 +114,29 @@ pub fn ladder(
   limit: Limit,
   tuning: Tuning = Tuning {},
 ) -> Ladder {
+  claim every rung in result.rungs { rung.links_size_to_pi() }
+
+  // It stops at the first rung that's within the tolerance, and says whether there was one.
+  claim if result.is_within_tolerance { tolerance is not none and result.rungs.size > 0 }
+  claim if tolerance is some(within) {
+    every at, rung in result.rungs {
+      if result.is_within_tolerance and at == result.rungs.size - 1 {
+        rung.is_true(size, within)
+      } else {
+        rung.is_false(size, within)
+      }
+    }
+  }
+
   enough = tolerance.map(within => Checker.new(size, within))
   var search = Search.new(size, Fraction.of_float(all_sides.high), limit, tuning)
   var rungs = List<Formula>()
   for length in 2..=2 * limit {
+    invariant every rung in rungs { rung.links_size_to_pi() }
+    invariant if tolerance is some(within) {
+      every rung in rungs { rung.is_false(size, within) }
+    }
+
     formula = search.closest_of(length) else continue
     gap = formula.measures.gap
     if rungs.last() is some(above) and gap >= above.measures.gap { continue }
@@ -142,6 +173,11 @@ fn Search.narrow_to(edit self, tolerance: F64) {
 
 // Returns the closest formula of one length that holds. The lengths have to be asked for in order.
 fn Search.closest_of(edit self, length: Int) -> Formula? {
+  claim @checker == old @checker
+  claim if result is some(formula) {
+    formula.is_true(@checker.size, @checker.tolerance) and formula.links_size_to_pi()
+  }
+
   sift_from = @tuning.sift_from else usual_sift_from(@reach, @limit)
   if length >= sift_from and length > @sifted_to and not @is_crowded {
     goal = @goal_from(length)
