@@ -23,6 +23,9 @@ data Cluster { low: i128, high: i128, first: u64 }
 
 const nothing = Cluster { low: 0, high: 0, first: 0 }
 
+// What claims take for the place of a value that has none.
+const nowhere = Place { low: 1, high: 1 }
+
 type Shift = Int where 0 <= it < 32
 
 pub inline fn Entry.new(value: Precise, recipe: Int) -> Entry {
@@ -31,6 +34,13 @@ pub inline fn Entry.new(value: Precise, recipe: Int) -> Entry {
 }
 
 pub fn Entry.value(self) -> Estimate { Estimate.of_bits(@low, @width) }
+
+spec fn Entry.place(self) -> Place {
+  opaque
+
+  estimate = Estimate { low: F64.from_bits(@low), high: F64.from_bits(@low +% u64(@width)) }
+  Precise { estimate, offset: @offset }.try_place() else nowhere
+}
 
 pub fn Candidates.new(size: Int) -> Candidates {
   Candidates {
@@ -91,7 +101,6 @@ spec fn Candidates.place_of(self, at: Int) -> Place {
 
   claim 0 < result.low <= result.high
 
-  nowhere = Place { low: 1, high: 1 }
   if not 0 <= at < min(@lows.size, min(@highs.size, @offsets.size)) { return nowhere }
   Precise { estimate: @estimate(at), offset: @offsets[at] }.try_place() else nowhere
 }
@@ -118,15 +127,30 @@ spec fn Candidates.is_in(self, at: Int, entries: [Entry]) -> Bool {
 // The wanted candidates' places leave no gap from one point to the other.
 spec fn Candidates.bridge(self, from: i128, to: i128, span: Estimate) -> Bool {
   every point: i128 {
-    if from <= point <= to or to <= point <= from { @cover(point, span) }
+    if from <= point < to or to <= point < from { @cover(point, span) }
   }
 }
 
+// One place has both this point and the next. Places that only come side by side don't overlap.
 spec fn Candidates.cover(self, point: i128, span: Estimate) -> Bool {
   opaque
 
   any at in 0..@lows.size {
-    @is_wanted(at, span) and @place_of(at).low <= point <= @place_of(at).high
+    @is_wanted(at, span) and @place_of(at).low <= point < @place_of(at).high
+  }
+}
+
+// The two places overlap, directly or through those of wanted candidates.
+spec fn Candidates.are_one_value(self, a: Place, b: Place, span: Estimate) -> Bool {
+  (a.low <= b.high and b.low <= a.high) or @bridge(a.low, b.low, span)
+}
+
+// No wanted candidate that has the entry's value is already known.
+spec fn Candidates.is_new(self, entry: Entry, span: Estimate) -> Bool {
+  every at, recipe in @recipes {
+    if recipe == already_known and @is_wanted(at, span) {
+      not @are_one_value(entry.place(), @place_of(at), span)
+    }
   }
 }
 
@@ -161,23 +185,48 @@ pub fn Candidates.new_values(self, span: Estimate) -> List<Entry> {
     }
   }
 
+  // No value is kept twice, and none is kept that's already known.
+  claim every j in 0..result.size {
+    every i in 0..j {
+      not @are_one_value(result[i].place(), result[j].place(), span)
+    }
+  }
+
+  claim every entry in result { @is_new(entry, span) }
+
   order = @rough_order(span)
   clusters = @clusters(order, proof_only(span))
+  prove @are_all_clusters(clusters, span)
   var kept = List.filled(clusters.size, Entry { low: 0, width: 0, recipe: 0, offset: 0.0 })
   var count = 0
   for next in 1..clusters.size {
     invariant every i in 1..next { @is_in(u32.wrap(clusters[i].first), kept[..count]) }
+    invariant every entry in kept[..count] { @is_new(entry, span) }
+    invariant every entry in kept[..count] {
+      entry.place().low <= entry.place().high <= clusters[next - 1].high
+    }
+
+    invariant @are_distinct(kept[..count], span)
 
     cluster = clusters[next]
     (recipe, at) = (u32(cluster.first >> 32), u32.wrap(cluster.first))
     width = u32(@highs[at] - @lows[at])
     kept[count] = Entry { low: @lows[at], width, recipe, offset: @offsets[at] }
+    proof entry_has_its_place(self, at, kept[count])
+    proof first_is_new(self, clusters, next, kept[count], span)
+    proof gap_after(self, clusters, next - 1, span)
     count += Int(recipe != already_known)
   }
 
   // They're in order of value, but a wide estimate may start below that of a smaller value.
   kept.truncate(count)
+  spec unsorted = kept
   kept.sort_by(entry => entry.low)
+  proof permutation_all_pairs(
+    kept,
+    unsorted,
+    (a, b) => not @are_one_value(a.place(), b.place(), span),
+  )
   kept
 }
 

@@ -79,3 +79,54 @@ proof fn replaced(
     if is_among(other, before, count) { is_among(other, after, new_count) }
   }
 }
+
+// They're in order and apart, and have every wanted candidate.
+spec fn Candidates.are_all_clusters(self, clusters: [Cluster], span: Estimate) -> Bool {
+  @are_clusters(clusters, clusters.size - 1, span)
+    and every at: u32 {
+      if @is_wanted(at, span) { is_among(@alone(at), clusters, clusters.size - 1) }
+    }
+    and every at in 0..@lows.size {
+      if @is_wanted(at, span) { at <= u32.max_value() }
+    }
+}
+
+spec fn Candidates.are_distinct(self, entries: [Entry], span: Estimate) -> Bool {
+  every j in 0..entries.size {
+    every i in 0..j {
+      not @are_one_value(entries[i].place(), entries[j].place(), span)
+    }
+  }
+}
+
+proof fn entry_has_its_place(candidates: Candidates, at: Int, entry: Entry) {
+  require candidates.is_entry(at, entry)
+  claim entry.place() == candidates.place_of(at) by {
+    unfold entry.place()
+    unfold candidates.place_of(at)
+  }
+}
+
+// No place reaches from the end of a cluster to the next point.
+proof fn gap_after(candidates: Candidates, clusters: [Cluster], i: Int, span: Estimate) {
+  require candidates.are_all_clusters(clusters, span), 0 <= i < clusters.size
+  claim not candidates.cover(clusters[i].high, span) by {
+    unfold candidates.cover(clusters[i].high, span)
+  }
+}
+
+// A known value's recipe comes before all others, so it would be its cluster's first.
+proof fn first_is_new(
+  candidates: Candidates,
+  clusters: [Cluster],
+  i: Int,
+  entry: Entry,
+  span: Estimate,
+) {
+  require candidates.are_all_clusters(clusters, span), 1 <= i < clusters.size
+  require entry.place() == candidates.place_of(u32.wrap(clusters[i].first))
+  claim if clusters[i].first >> 32 != already_known { candidates.is_new(entry, span) }
+
+  gap_after(candidates, clusters, i - 1, span)
+  gap_after(candidates, clusters, i, span)
+}
