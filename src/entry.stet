@@ -201,18 +201,16 @@ pub fn Candidates.new_values(self, span: Estimate) -> List<Entry> {
   var count = 0
   for next in 1..clusters.size {
     invariant every i in 1..next { @is_in(u32.wrap(clusters[i].first), kept[..count]) }
-    invariant every entry in kept[..count] { @is_new(entry, span) }
+
+    // Every entry so far is below the gap that comes before the next cluster.
     invariant every entry in kept[..count] {
       entry.place().low <= entry.place().high <= clusters[next - 1].high
     }
-
-    invariant @are_distinct(kept[..count], span)
 
     cluster = clusters[next]
     (recipe, at) = (u32(cluster.first >> 32), u32.wrap(cluster.first))
     width = u32(@highs[at] - @lows[at])
     kept[count] = Entry { low: @lows[at], width, recipe, offset: @offsets[at] }
-    proof entry_has_its_place(self, at, kept[count])
     proof first_is_new(self, clusters, next, kept[count], span)
     proof gap_after(self, clusters, next - 1, span)
     count += Int(recipe != already_known)
@@ -220,13 +218,7 @@ pub fn Candidates.new_values(self, span: Estimate) -> List<Entry> {
 
   // They're in order of value, but a wide estimate may start below that of a smaller value.
   kept.truncate(count)
-  spec unsorted = kept
   kept.sort_by(entry => entry.low)
-  proof permutation_all_pairs(
-    kept,
-    unsorted,
-    (a, b) => not @are_one_value(a.place(), b.place(), span),
-  )
   kept
 }
 

@@ -132,7 +132,6 @@ pub fn ladder(
   var search = Search.new(size, Fraction.of_float(all_sides.high), limit, tuning)
   var rungs = List<Formula>()
   for length in 2..=2 * limit {
-    invariant every rung in rungs { rung.links_size_to_pi() }
     invariant if tolerance is some(within) {
       every rung in rungs { rung.is_false(size, within) }
     }

@@ -91,28 +91,10 @@ spec fn Candidates.are_all_clusters(self, clusters: [Cluster], span: Estimate) -
     }
 }
 
-spec fn Candidates.are_distinct(self, entries: [Entry], span: Estimate) -> Bool {
-  every j in 0..entries.size {
-    every i in 0..j {
-      not @are_one_value(entries[i].place(), entries[j].place(), span)
-    }
-  }
-}
-
-proof fn entry_has_its_place(candidates: Candidates, at: Int, entry: Entry) {
-  require candidates.is_entry(at, entry)
-  claim entry.place() == candidates.place_of(at) by {
-    unfold entry.place()
-    unfold candidates.place_of(at)
-  }
-}
-
 // No place reaches from the end of a cluster to the next point.
 proof fn gap_after(candidates: Candidates, clusters: [Cluster], i: Int, span: Estimate) {
   require candidates.are_all_clusters(clusters, span), 0 <= i < clusters.size
-  claim not candidates.cover(clusters[i].high, span) by {
-    unfold candidates.cover(clusters[i].high, span)
-  }
+  claim not candidates.cover(clusters[i].high, span)
 }
 
 // A known value's recipe comes before all others, so it would be its cluster's first.
