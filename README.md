@@ -17,6 +17,28 @@ Finds the shortest formula that links your shoe size to pi, to within a toleranc
 It exits with 0 for a formula, 1 if there's none, and 2 for a mistake in the command line. It uses
 every core, unless `STET_CORES` says how many.
 
+## The ladder
+`--ladder` shows how near each length can come, so you needn't guess a tolerance.
+
+    $ out/shoe-to-pi 9.5 --ladder --limit 4
+    length  within    formula
+         2  6.36e+00  size = pi  (shared)
+         3  5.94e-02  sqrt(size) = pi  (shared)
+         4  2.51e-02  size / 3 = pi
+         5  1.69e-02  sqrt(sqrt(size)) = sqrt(pi)  (shared)
+         6  7.06e-03  sqrt(size / 3) = sqrt(pi)
+         7  8.96e-05  size / 8 = pi / sqrt(7)
+
+- Each line is a *rung*: the closest formula of its length, if that beats all shorter ones.
+- Its figure is its true gap, rounded up. Give that as the tolerance, and you get that formula.
+- `(shared)` means that it also holds, within its figure, for the size one step smaller or larger.
+  `--step` sets the step, which is otherwise 0.5.
+- With a tolerance, it stops at the first rung that's within it. If none is, it prints them all and
+  then the "No formula" line, and exits with 1. It also exits with 1 if there are no rungs.
+
+NOTES.md has the exact rules, with two exceptions for gaps that agree to 16 digits. For a real shoe
+size, a whole ladder takes under 0.1 s at the default limit, and about 3 s and 300 MB at 11.
+
 ## The rules of the game
 - The left side uses your size once, and the right side uses pi once. Both may use the digits 1 to
   9, `+`, `-`, `*`, `/`, `^2` and `sqrt`.
@@ -39,6 +61,7 @@ its root, to eight digits or more, with a tolerance that's too small for that ma
 then nearly meet that the tables may have to be built whole. That takes about 1 s and 260 MB at the
 default limit, and up to a minute and 10 GB at 11. If the size matches to over 25 digits, each of
 those pairs needs big numbers too: the default limit takes 6 s for 30 digits, and 50 s for 1,000.
+A whole ladder has the same costs for such a size, and took 10 s for 30 digits.
 
 ## How it works
 A *level* is the sorted table of one side's values of one length. An entry is 24 bytes: bounds on
@@ -55,6 +78,9 @@ to its operation and operands (src/entry.stet, src/precise.stet, src/level.stet)
 4. Threads sweep the size's entries against pi's (src/search.stet), and each pair that may be near
    enough is worked out afresh with big numbers, to as many digits as it takes to decide
    (src/exact.stet).
+
+A ladder is one such search, whose tolerance narrows to each rung's gap as it's found. Its figures
+and marks come from the big numbers too (src/figure.stet, src/ladder.stet).
 
 ## What's proved, and what isn't
 ### The printed formula is true
@@ -74,6 +100,23 @@ between any two successive sums of its series.
 are in range and its sides within the limit, and that the check ends without a panic. Printed
 formulas are read back and worked out again to 60 digits in Python.
 
+### Every rung is true within its figure
+**Checked on every run:** each figure is read back from its text, and its rung is worked out afresh
+against it. The program panics if that doesn't hold.
+
+**Proved:**
+- So every rung that the command goes on to print is true within its figure, for the size that it
+  read. It has the size once, on the left, and pi once, on the right.
+- A rung's figure is below the true gap of the rung above.
+- The search for rungs stops at the first that's within the tolerance, and rightly says whether it
+  found one.
+
+**Only tested:** that no rung is missing, which rests on the search below; that a figure is rounded
+up no further than it has to be, and finds its rung when it's given as the tolerance; the `(shared)`
+marks; and the layout, last line and exit code. The rungs are compared with src/model.tests and
+src/plain.tests. test/ladder.py checks whole ladders against a search to 60 digits at limits up to 6,
+and against single searches up to 10, which slow/large_limits.py takes to 11.
+
 ### No shorter formula is true, and "No formula" is right
 This isn't proved as a whole, and NOTES.md has one exception to it, for different values that agree
 to about 28 digits. These parts of the search are **proved** to lose nothing:
@@ -81,7 +124,7 @@ to about 28 digits. These parts of the search are **proved** to lose nothing:
 | Part | What's proved | Where the proof stops |
 |-|-|-|
 | Shards and excerpts (src/runs.stet) | The operands that are picked for a span include all whose results overlap it, however they round. | Choosing the spans, and copying the results into a shard |
-| Thinning (src/entry.stet) | A shard comes out sorted. A usable value is dropped only for one that's kept or already known, whose recipe is no later, and whose 28 digits match its own, directly or through others. | Working out those digits, that no value is kept twice, and which shard takes a value at its edge |
+| Thinning (src/entry.stet) | A shard comes out sorted, with no value twice and none that's already known: no two match to 28 digits, directly or through others. A usable value is dropped only for one that's kept or already known, whose recipe is no later, and whose 28 digits match its own, directly or through others. | Working out those digits, and which shard takes a value at its edge, so that two shards don't both keep it |
 | Levels (src/level.stet) | The index finds every entry that overlaps a span, and the bitmap rules out no span that has one. | That a whole level is in order is checked each time that one is made, and the program panics if it isn't. |
 | Recipes (src/tables.stet) | The number for an operation and its operands reads back as just those. An entry's expression has its level's length and name. | Storing that number beside the right value |
 | Scans (src/scan.stet) | Cutting the picked operands into scans drops none. The constants allow for the error of every step and pair of steps, as a share of the value, up to 1%. | Turning that share into floats, cells and keys, which includes that a larger error always straddles cells |
@@ -109,5 +152,6 @@ no search, which takes for granted that pi is transcendental.
 `PROGRAM=out/shoe-to-pi slow/large_limits.py`.
 
 ### The same answer every time
-It's **only tested** that the answer is the same for any number of threads and any size of shard.
-The times above were measured by hand, and test/near_pi.py checks that sizes near pi stay quick.
+It's **only tested** that the answer and the ladder are the same for any number of threads and any
+size of shard. The times above were measured by hand. test/near_pi.py checks that sizes near pi stay
+quick, and test/ladder.py that the longest ladder does.
