@@ -1,13 +1,10 @@
 # Notes
 
 ## Open questions about the spec
-- **What ends a ladder if no rung is within the tolerance, but a formula that ties with one is?** The
-  ticket asks for the "No formula" line, which would break rule 3. So the rungs and the empty line
-  are followed by that formula, as it's printed without `--ladder`, and the exit code is 0. It takes
-  a tolerance that's the same float as the last rung's gap.
-- **May a figure have more digits than it takes to be below the rung above?** Only where rule 7 needs
-  them: a formula that ties with the rung above can be a hair closer than it, and the figure has to
-  be below that one's gap too.
+- **What does `--fill` write if two places would make the formula false?** The ticket asks for two
+  places, but `42 2/3` at 1e-6 would then get `4 - 7 / sqrt(42.67) = sqrt((6 - pi) * 3)`, which is off
+  by 4e-5. That breaks rule 1, and in a ladder rule 7. So just there, the number takes more places:
+  here 42.66667. So it does where rule 5 needs them, as when 0.004 would be written as 0.
 
 ## Rules that must always hold
 1. The printed formula is true: worked out afresh, in exact arithmetic, its sides differ by no more
@@ -23,6 +20,9 @@
    size and limit and no `--ladder`, prints that rung's formula.
 8. No rung is missing: no formula within the limit is closer than the last rung that's no longer
    than it, ties aside, up to where the ladder stops.
+9. `--fill` changes only how the size is written in a formula: never which formulas are chosen, their
+   figures and marks, the other lines or the exit code.
+10. A size gets the same formulas however I write it, as `9 1/2`, `9 2/4` or `9.5`.
 
 ## Other rules
 The owner has settled these six, and the ladder shares them.
@@ -42,12 +42,25 @@ These are about the ladder.
 - Of the closest formulas of each length, the first is a rung, and so is each that's closer than the
   last rung and doesn't tie with it.
 - A rung's figure is its true gap rounded up to three significant digits, or to the fewest more that
-  bring it below the true gap of the rung above.
+  bring it below the true gap of the rung above, and of any formula that ties with that rung.
 - A rung is shared if its formula also holds, within its figure, for the size one step smaller or
   larger. That has to be an allowed size, for which the formula wouldn't be discarded.
-- The step is 0.5 unless it's given, is written like a size and has the same range. It's refused
-  without `--ladder`.
-- With a tolerance, the ladder stops at the first rung whose true gap is within it.
+- The step is 0.5 unless it's given, is written like a size or as a fraction alone, and has the same
+  range as a size. It's refused without `--ladder`.
+- With a tolerance, the ladder stops at the first rung whose true gap is within it. If none is,
+  but a formula that ties with one holds, the rungs and the empty line are followed by that formula,
+  as it's printed without `--ladder`, and the exit code is 0.
+
+These are about labels and `--fill`.
+- A size may be a whole number, one space and a fraction, and stands for exactly that number. The
+  three parts are plain digits, and the fraction's top is at least 1 and less than its bottom. A
+  fraction alone isn't a size, and a tolerance takes no fraction.
+- `--fill` writes the size as a decimal, rounded to two places, halves up, with no trailing zeros or
+  bare point. It still counts as one symbol, and the `size` line shows what was typed.
+- The filled formula has to hold as it's written, with every part in range: within the tolerance, or
+  for a rung within its figure, and within the tolerance too if the ladder stops there. If it doesn't
+  at two places, it takes the fewest more at which it does, so one ladder may write a size in several
+  ways. Past 50 places, they're doubled until it holds.
 
 These are the builder's choices.
 - Of the shortest expressions for one value, the one that's printed is the first by its outermost
@@ -62,5 +75,5 @@ These are the builder's choices.
   size 0.9999999999999999 may be a whole side.
 - The size has to be from 0.001 to 1,000,000, like every other value.
 - A tolerance of 0 is accepted, and never has a formula, since pi is transcendental.
-- A number is written with a point and no sign, and an exponent is from -9999 to 9999. For a size
+- A decimal is written with a point and no sign, and an exponent is from -9999 to 9999. For a size
   with thousands of decimals, the tolerance's may be lower, so that any figure can be given back.
