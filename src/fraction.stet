@@ -17,6 +17,19 @@ pub spec fn Fraction.ratio(self) -> Ratio {
 // Reads a decimal such as 42, 9.5, .001 or 1e-9.
 pub fn Fraction.parse(text: Str) -> Fraction? { parse_decimal(text, -max_exponent) }
 
+// Reads a decimal, or a shoe's label such as 9 1/2. A fraction alone isn't a size, since 41/42 on a
+// shoe means two sizes.
+pub fn Fraction.parse_size(text: Str) -> Fraction? {
+  (whole, some(part)) = text.cut(' ') else return Fraction.parse(text)
+  units = Fraction { numerator: try parse_digits(whole), denominator: Nat.from_u64(1) }
+  units.add(try parse_proper(part))
+}
+
+// Reads what a size may be, or a fraction alone such as 2/3.
+pub fn Fraction.parse_step(text: Str) -> Fraction? {
+  parse_proper(text) else Fraction.parse_size(text)
+}
+
 // A size with thousands of decimals may match pi in all of them, so its gaps need lower exponents.
 // This allows about three places for each of its own.
 pub fn Fraction.parse_tolerance(text: Str, size: Fraction) -> Fraction? {
@@ -31,11 +44,21 @@ fn parse_decimal(text: Str, least_exponent: Int) -> Fraction? {
 
   (whole, after_point) = mantissa.cut('.')
   decimals = after_point else ""
-  digits = try Nat.parse_decimal("{whole}{decimals}", text.size)
+  digits = try parse_digits("{whole}{decimals}")
   shift = exponent - decimals.size
   ten = Nat.from_u64(10)
   Fraction { numerator: digits.mul(ten.pow(max(shift, 0))), denominator: ten.pow(max(-shift, 0)) }
 }
+
+// Reads a fraction whose top is at least 1 and less than its bottom.
+fn parse_proper(text: Str) -> Fraction? {
+  (top, bottom) = text.cut('/')
+  (numerator, denominator) = (try parse_digits(top), try parse_digits(try bottom))
+  if numerator.is_zero() or numerator.compare(denominator) >= 0 { return none }
+  Fraction { numerator, denominator }
+}
+
+fn parse_digits(text: Str) -> Nat? { Nat.parse_decimal(text, text.size) }
 
 pub fn Fraction.add(self, other: Fraction) -> Fraction {
   Fraction {

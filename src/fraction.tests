@@ -17,6 +17,75 @@ test "anything else is refused" {
   expect shown(text) is none
 }
 
+test "a label stands for exactly its number" (whole: u16, top: u16, rest: u16) {
+  (numerator, bottom) = (u64(top) + 1, u64(top) + u64(rest) + 2)
+  label = "{whole} {numerator}/{bottom}"
+  expect Fraction.parse_size(label) == Fraction {
+    numerator: Nat.from_u64(u64(whole) * bottom + numerator),
+    denominator: Nat.from_u64(bottom),
+  }
+
+  expect Fraction.parse_step(label) == Fraction.parse_size(label)
+}
+
+test "a label's parts may have any number of digits" {
+  zeros = "0".repeat(6000)
+  expect Fraction.parse_size("{zeros}9 1{zeros}/02{zeros}")?.to_float() == 9.5
+}
+
+test "a fraction alone is only a step" {
+  expect Fraction.parse_step("2/3")?.to_float() == 2.0 / 3.0
+  expect Fraction.parse_size("2/3") is none
+}
+
+test "a fraction has plain digits, and a top that's from 1 to less than its bottom" {
+  part = each(
+    "0/2",
+    "2/2",
+    "3/2",
+    "1/0",
+    "0/0",
+    "/2",
+    "1/",
+    "/",
+    "1/2/3",
+    "1 /2",
+    "1/ 2",
+    "1/2 ",
+    " 1/2",
+    "+1/2",
+    "1/-2",
+    "1.0/2",
+    "1/2.0",
+    "1/2e1",
+    "1/1_0",
+    "½",
+    "1\u{2044}2",
+  )
+
+  expect Fraction.parse_size("9 {part}") is none and Fraction.parse_step("9 {part}") is none
+  expect Fraction.parse_step(part) is none
+}
+
+test "a label has a whole number, one space and a fraction" {
+  text = each(
+    "9 ",
+    "9 1",
+    "9 .5",
+    " 9 1/2",
+    "9\t1/2",
+    "9-1/2",
+    "9.0 1/2",
+    "1e1 1/2",
+    "+9 1/2",
+    "-9 1/2",
+    "9 9 1/2",
+    "1/2 1/2",
+  )
+
+  expect Fraction.parse_size(text) is none and Fraction.parse_step(text) is none
+}
+
 test "it converts to the nearest float" (digits: u32, exponent: i8) {
   text = "{digits}.5e{exponent}"
   expect Fraction.parse(text)?.to_float() == text.to_float()

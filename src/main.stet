@@ -14,11 +14,12 @@ const usual_step = "0.5"
 
 // Finds the shortest formula that links your shoe size to pi.
 data Options {
-  size: Text,        // your shoe size, such as 42 or 9.5
+  size: Text,        // your shoe size, such as 42, 9.5 or "9 1/2"
   tolerance: Text?,  // how far apart the two sides may be, such as 1e-9 (optional with --ladder)
   limit: Limit = 9,  // the most symbols on each side
   ladder: Bool,      // list ever closer formulas, shortest first, until one is within TOLERANCE
-  step: Text?,       // with --ladder, mark what also fits a size this far away (0.5 by default)
+  // with --ladder, mark what also fits a size this far away, such as 2/3 (0.5 by default)
+  step: Text?,
 }
 
 Options is cli.Cli {
@@ -30,7 +31,7 @@ fn main() -> u8 {
   claim before describe(formula, shown_size) {
     any cli.read<Options>(_, _, _, _, _) returned options {
       shown_size == options.size
-        and Fraction.parse(options.size) is some(size)
+        and Fraction.parse_size(options.size) is some(size)
         and options.tolerance is some(tolerance_text)
         and Fraction.parse_tolerance(tolerance_text, size) is some(tolerance)
         and formula.is_true(size, tolerance)
@@ -41,18 +42,18 @@ fn main() -> u8 {
   // So is a ladder, each of whose rungs is true within its own figure.
   claim before ladder.written(lines) {
     any cli.read<Options>(_, _, _, _, _) returned options {
-      Fraction.parse(options.size) is some(size)
+      Fraction.parse_size(options.size) is some(size)
         and every line in lines { line.is_true(size) and line.formula.links_size_to_pi() }
     }
   }
 
   options = cli.read<Options>("shoe-to-pi") catch e { return cli.report(e) }
-  size = parse_size(options.size)
-    else return refuse("SIZE must be a number from 0.001 to 1000000, such as 42 or 9.5")
+  size = in_range(Fraction.parse_size(options.size))
+    else return refuse("SIZE must be a number from 0.001 to 1000000, such as 42, 9.5 or \"9 1/2\"")
 
   if options.step is not none and not options.ladder { return refuse("--step needs --ladder") }
-  step = parse_size(options.step else usual_step)
-    else return refuse("--step must be a number from 0.001 to 1000000, such as 0.5 or 5")
+  step = in_range(Fraction.parse_step(options.step else usual_step))
+    else return refuse("--step must be a number from 0.001 to 1000000, such as 0.5, 2/3 or 5")
 
   symbols = options.limit.with_noun("symbol", "symbols")
   tolerance_text = options.tolerance else {
@@ -87,8 +88,8 @@ fn main() -> u8 {
   0
 }
 
-fn parse_size(text: Str) -> Fraction? {
-  size = try Fraction.parse(text)
+fn in_range(take number: Fraction?) -> Fraction? {
+  size = try number
   if rules.is_allowed_size(size) { size } else { none }
 }
 

@@ -66,6 +66,17 @@ test "a mistake in the command line is named" with scenarios {
     ("42 --ladder --step -1", "--step"),
     ("42 --ladder --step 0.0009", "--step"),
     ("42 --ladder --step 1000001", "--step"),
+    ("41/42 1e-6", "SIZE must"),
+    ("'9 1/0' 1e-6", "SIZE must"),
+    ("'0 1/1001' 0.1", "SIZE must"),
+    ("'1000000 1/2' 0.1", "SIZE must"),
+    ("42 1/2", "TOLERANCE must"),
+    ("42 '1 1/2'", "TOLERANCE must"),
+    ("42 1/2 --ladder", "TOLERANCE must"),
+    ("42 0.1 --step 2/3", "--step"),
+    ("42 --ladder --step 3/2", "--step must"),
+    ("42 --ladder --step 1/1001", "--step must"),
+    ("42 --ladder --step '1000000 1/2'", "--step must"),
   )
 
   with_tool(() => {
@@ -214,5 +225,59 @@ test "the help describes the ladder's options" with scenarios {
   with_tool(() => {
     help = run_command("--help").stdout
     expect help.contains("--ladder  ") and help.contains("--step STEP  ")
+  })
+}
+
+test "a size may be a shoe's label" with scenarios {
+  stdout = """
+    4 - 7 / sqrt(size) = sqrt((6 - pi) * 3)
+
+      size    42 2/3
+      left    2.9283482375323597
+      right   2.928348005143962
+      gap     2.32e-07
+      length  12 symbols
+
+    """
+  expect_output("'42 2/3' 1e-6 -l 6", 0, stdout)
+}
+
+test "a step may be a fraction" with scenarios {
+  stdout = """
+    length  within    formula
+         2  3.42e+01  size = pi  (shared)
+         3  2.97e+00  sqrt(size) = pi  (shared)
+         4  6.70e-01  sqrt(sqrt(size)) = pi  (shared)
+         5  3.15e-02  sqrt(size) = pi + 3  (shared)
+         6  6.56e-03  size / 9 = pi + 1
+         7  1.06e-03  sqrt(size - 3) = 9 - pi
+         8  6.20e-04  sqrt(size) - 5 = pi / sqrt(8)
+
+    """
+  expect_output("'37 1/3' --ladder --step {each("2/3", "'0 4/6'")} -l 4", 0, stdout)
+}
+
+test "a size gets the same formulas however it's written" with scenarios {
+  (size, same) = each(
+    ("9.5", "9 1/2"),
+    ("9.5", "9 2/4"),
+    ("42 2/3", "042 2000000000000000000000000000002/3000000000000000000000000000003"),
+    ("0.001", "0 1/1000"),
+    ("999999.875", "999999 7/8"),
+  )
+
+  options = each("--ladder -l 5", "1e-2 -l 5")
+  with_tool(() => {
+    expected = run_command("'{size}' {options}")
+    stdout = expected.stdout.replace("size    {size}", "size    {same}")
+    expect expected.exit_code != 2
+    expect run_command("'{same}' {options}") == CommandResult { ..expected, stdout }
+  })
+}
+
+test "the help describes labels" with scenarios {
+  with_tool(() => {
+    help = run_command("--help").stdout
+    expect help.contains("9 1/2") and help.contains("2/3")
   })
 }
