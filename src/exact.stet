@@ -37,8 +37,12 @@ pub fn Checker.new(size: Fraction, tolerance: Fraction) -> Checker {
   Checker { size, tolerance, first: Precision.new(first_bits(size), size) }
 }
 
-// A size that has many digits may agree with pi in all of them.
-pub fn first_bits(size: Fraction) -> Size { spare_bits + size.denominator.bit_length() }
+// A size that has many digits may agree with pi in all of them. A label's top and bottom both
+// count, as 3 16/113 is right to six places.
+pub fn first_bits(size: Fraction) -> Size {
+  bits = size.denominator.bit_length()
+  spare_bits + if size.is_decimal() { bits } else { 2 * bits }
+}
 
 // Returns none if the sides differ by more than the tolerance. Every part of both has to be
 // positive, and only the right one may use pi, exactly once. The gap is then transcendental, so it

@@ -34,3 +34,12 @@ test "rearranging a formula doesn't change its gap" {
   expect check("9.5", "size / 3", "pi", "1")?.gap
     == check("9.5", "size / 3 + 7", "pi + 7", "1")?.gap
 }
+
+// Each further try works pi out again, and for such a size there are millions of pairs to check.
+test "the first try settles a label that matches pi to twice the digits of its bottom" {
+  top = "126447838034828677520963664168392120232068972242504051074249084994561"
+  bottom = "893039538627191313089158596549606265611472858084463970643690535852361"
+  size = Fraction.parse_size("3 {top}/{bottom}") else panic("not a size")
+  tolerance = fraction("1e-200")
+  expect Checker.new(size, tolerance).first.judge(:size, :pi, tolerance) is :misses
+}

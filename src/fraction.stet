@@ -60,6 +60,11 @@ fn parse_proper(text: Str) -> Fraction? {
 
 fn parse_digits(text: Str) -> Nat? { Nat.parse_decimal(text, text.size) }
 
+// Its bottom is a power of ten.
+pub fn Fraction.is_decimal(self) -> Bool {
+  @denominator.trailing_zeros() is some(zeros) and @denominator == Nat.from_u64(10).pow(zeros)
+}
+
 pub fn Fraction.add(self, other: Fraction) -> Fraction {
   Fraction {
     numerator: @numerator.mul(other.denominator).add(other.numerator.mul(@denominator)),

@@ -33,6 +33,11 @@ test "a label's parts may have any number of digits" {
   expect Fraction.parse_size("{zeros}9 1{zeros}/02{zeros}")?.to_float() == 9.5
 }
 
+test "a number is a decimal if its bottom is a power of ten" {
+  expect Fraction.parse_size(each("42", "9.5", "1e-3", "9 5/10"))?.is_decimal() == true
+  expect Fraction.parse_size(each("9 1/2", "42 2/3", "9 1/30"))?.is_decimal() == false
+}
+
 test "a fraction alone is only a step" {
   expect Fraction.parse_step("2/3")?.to_float() == 2.0 / 3.0
   expect Fraction.parse_size("2/3") is none
