@@ -4,7 +4,7 @@
 - **What does `--fill` write if two places would make the formula false?** The ticket asks for two
   places, but `42 2/3` at 1e-6 would then get `4 - 7 / sqrt(42.67) = sqrt((6 - pi) * 3)`, which is off
   by 4e-5. That breaks rule 1, and in a ladder rule 7. So just there, the number takes more places:
-  here 42.66667. So it does where rule 5 needs them, as when 0.004 would be written as 0.
+  here 42.6667. So it does where rule 5 needs them, as when 0.004 would be written as 0.
 
 ## Rules that must always hold
 1. The printed formula is true: worked out afresh, in exact arithmetic, its sides differ by no more

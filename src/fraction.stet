@@ -80,6 +80,16 @@ pub fn Fraction.checked_sub(self, other: Fraction) -> Fraction? {
   }
 }
 
+// Writes it to some number of places, halves up, with no trailing zeros or bare point.
+pub fn Fraction.rounded(self, places: Size) -> Text {
+  doubled = @numerator.mul(Nat.from_u64(10).pow(places)).shl(1)
+  division = doubled.add(@denominator).div_rem(@denominator.shl(1)) else panic("a bottom is zero")
+  var digits = division.quotient.decimal().pad_start(places + 1, '0')
+  digits.insert(digits.size - places, ".")
+  while digits.ends_with("0") { _ = digits.pop() }
+  digits.trim_suffix(".")
+}
+
 // Returns the nearest F64, which is infinity if the number is too large for any other.
 pub fn Fraction.to_float(self) -> F64 {
   @numerator.to_integer().divide_to_float(@denominator.to_integer()) else F64.infinity()

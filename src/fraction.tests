@@ -115,3 +115,21 @@ test "a tolerance may have a lower exponent only if the size has thousands of de
   expect Fraction.parse_tolerance("1e-10000", usual) is none
   expect Fraction.parse_tolerance("1e-10000", long) == Fraction.parse("0.1e-9999")
 }
+
+test "it's rounded exactly, halves up, with no trailing zeros or bare point" {
+  (size, rounded) = each(
+    ("9 1/2", "9.5"),
+    ("10 1/4", "10.25"),
+    ("2.700e2", "270"),
+    ("42 2/3", "42.67"),
+    ("37 1/3", "37.33"),
+    ("9 1/8", "9.13"),
+    ("1.005", "1.01"),
+    ("1.004999999999999999999999", "1"),
+    ("99.995", "100"),
+    (".05", "0.05"),
+    ("0.004", "0"),
+  )
+
+  expect Fraction.parse_size(size)?.rounded(2) == rounded
+}

@@ -15,6 +15,10 @@ pub fn is_allowed_side(side: Expression, size: Fraction) -> Bool {
   estimate_of(side, size.to_float()) is some(value) and value.high >= smallest_side
 }
 
+pub fn has_usable_parts(side: Expression, size: Fraction) -> Bool {
+  estimate_of(side, size.to_float()) is not none
+}
+
 // Rounds just as the tables do, and returns none if they'd discard any part.
 fn estimate_of(expression: Expression, size: F64) -> Estimate? {
   value = match expression {
