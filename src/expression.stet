@@ -48,28 +48,28 @@ pub spec fn Expression.mentions(self, name: Expression) -> Int {
 }
 
 // Writes the expression as a calculator would read it, with no more parentheses than it takes to
-// keep the order of its operations.
-pub fn Expression.written(self) -> Text {
+// keep the order of its operations. If there's a number, it's written in place of the size.
+pub fn Expression.written(self, number: Str? = none) -> Text {
   match self {
-    :size => "size"
+    :size => number else "size"
     :pi => "pi"
     :digit(digit) => "{digit}"
-    :unary(:square, operand) => "{operand.written_above(square_precedence)}^2"
-    :unary(:root, operand) => "sqrt({operand.written()})"
+    :unary(:square, operand) => "{operand.written_above(square_precedence, number)}^2"
+    :unary(:root, operand) => "sqrt({operand.written(number)})"
     :binary(operation, left, right) => {
-      first = left.written_above(operation.precedence - 1)
-      "{first} {operation.sign} {right.written_above(operation.precedence)}"
+      first = left.written_above(operation.precedence - 1, number)
+      "{first} {operation.sign} {right.written_above(operation.precedence, number)}"
     }
   }
 }
 
 // Adds parentheses unless the expression binds more tightly than `precedence`.
-fn Expression.written_above(self, precedence: Int) -> Text {
+fn Expression.written_above(self, precedence: Int, number: Str?) -> Text {
   own = match self {
     :size | :pi | :digit(_) | :unary(:root, _) => atom_precedence
     :unary(:square, _) => square_precedence
     :binary(operation, _, _) => operation.precedence
   }
 
-  if own > precedence { @written() } else { "({@written()})" }
+  if own > precedence { @written(number) } else { "({@written(number)})" }
 }

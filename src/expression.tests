@@ -24,3 +24,7 @@ test "each number, name and operation is one symbol" {
   expect read_expression("sqrt(size^2)").length() == 3
   expect read_expression("(size + 1) / (2 * 3)").length() == 7
 }
+
+test "a number changes only how the size is written" (expression: Expression) {
+  expect expression.written("9.5") == expression.written().replace("size", "9.5")
+}

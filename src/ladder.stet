@@ -1,17 +1,29 @@
 // Turns the rungs that the search found into the lines that are printed.
 import ./exact { Checker }
 import ./figure { Digits }
+import ./fill { is_true_with }
 import ./fraction { Fraction }
 import ./rules
 import ./search { Formula, Limit }
 
 const usual_digits = 3
 
-pub data Line { formula: Formula, figure: Text, is_shared: Bool }
+// If it has a number, that's written in place of the size.
+pub data Line { formula: Formula, figure: Text, is_shared: Bool, number: Text? = none }
 
-// The formula is true within the number that the figure's text stands for.
+// The formula is true within the number that the figure's text stands for, both for the size and as
+// it's written.
 pub spec fn Line.is_true(self, size: Fraction) -> Bool {
-  Fraction.parse_tolerance(@figure, size) is some(within) and @formula.is_true(size, within)
+  Fraction.parse_tolerance(@figure, size) is some(within)
+    and @formula.is_true(size, within)
+    and if @number is some(number) { is_true_with(@formula, number, within) }
+}
+
+// If its formula is within the tolerance for the size, then it still is as it's written.
+pub spec fn Line.stays_within(self, size: Fraction, tolerance: Fraction) -> Bool {
+  if @number is some(number) {
+    @formula.is_false(size, tolerance) or is_true_with(@formula, number, tolerance)
+  }
 }
 
 // Its figure is too small for the other formula.
@@ -22,6 +34,7 @@ spec fn Line.rules_out(self, other: Formula, size: Fraction) -> Bool {
 pub fn lines_of(rungs: [Formula], size: Fraction, step: Fraction, limit: Limit) -> List<Line> {
   claim result.size == rungs.size
   claim every at, line in result { identical(line.formula, rungs[at]) and line.is_true(size) }
+  claim every line in result { line.number is none }
   claim every at in 1..result.size { result[at].rules_out(rungs[at - 1], size) }
 
   neighbors = neighbors_of(size, step)
@@ -35,11 +48,28 @@ pub fn lines_of(rungs: [Formula], size: Fraction, step: Fraction, limit: Limit) 
   lines
 }
 
+// Gives the line a number for the size, and changes nothing else.
+pub fn Line.fill_in(edit self, size: Fraction, tolerance: Fraction?) {
+  claim @number is not none and identical(self, Line { ..old self, number: @number })
+  claim if (old self).is_true(size) { @is_true(size) }
+  claim if tolerance is some(asked) { @stays_within(size, asked) }
+
+  within = Fraction.parse_tolerance(@figure, size) else panic("a figure can't be read back")
+  var tolerances: List<Fraction> = [within]
+
+  // The last rung's figure may be above the tolerance that the ladder stopped for.
+  if tolerance is some(asked) and @formula.holds(Checker.new(size, asked)) {
+    tolerances.push(asked)
+  }
+
+  @number = fill.number_for(@formula, size, tolerances)
+}
+
 pub fn written(lines: [Line]) -> Text {
   var text = "length  within    formula"
-  for Line { formula, figure, is_shared } in lines {
+  for Line { formula, figure, is_shared, number } in lines {
     length = "{formula.length()}".pad_start(6)
-    text.add("\n{length}  {figure}  {formula.written()}")
+    text.add("\n{length}  {figure}  {formula.written(number)}")
     if is_shared { text.add("  (shared)") }
   }
 

@@ -1,10 +1,11 @@
-// shoe-to-pi SIZE TOLERANCE [--limit N]
-// shoe-to-pi SIZE [TOLERANCE] --ladder [--step STEP] [--limit N]
+// shoe-to-pi SIZE TOLERANCE [--limit N] [--fill]
+// shoe-to-pi SIZE [TOLERANCE] --ladder [--step STEP] [--limit N] [--fill]
 //
 // Prints the shortest formula that links a shoe size to pi, or a ladder of ever closer ones. It
 // exits with 1 if there's none, and with 2 for a mistake in the command line.
 import cli
 import printf
+import ./fill { is_true_with }
 import ./fraction { Fraction }
 import ./ladder
 import ./rules
@@ -20,6 +21,8 @@ data Options {
   ladder: Bool,      // list ever closer formulas, shortest first, until one is within TOLERANCE
   // with --ladder, mark what also fits a size this far away, such as 2/3 (0.5 by default)
   step: Text?,
+  // write your number in place of "size", to two places, or more if the formula needs them
+  fill: Bool,
 }
 
 Options is cli.Cli {
@@ -28,7 +31,7 @@ Options is cli.Cli {
 
 fn main() -> u8 {
   // A formula is only shown if it's true and links the size to pi, as the command line asked.
-  claim before describe(formula, shown_size) {
+  claim before describe(formula, shown_size, number) {
     any cli.read<Options>(_, _, _, _, _) returned options {
       shown_size == options.size
         and Fraction.parse_size(options.size) is some(size)
@@ -36,6 +39,8 @@ fn main() -> u8 {
         and Fraction.parse_tolerance(tolerance_text, size) is some(tolerance)
         and formula.is_true(size, tolerance)
         and formula.links_size_to_pi()
+        and (number is not none) == options.fill
+        and if number is some(text) { is_true_with(formula, text, tolerance) }
     }
   }
 
@@ -44,6 +49,11 @@ fn main() -> u8 {
     any cli.read<Options>(_, _, _, _, _) returned options {
       Fraction.parse_size(options.size) is some(size)
         and every line in lines { line.is_true(size) and line.formula.links_size_to_pi() }
+        and every line in lines { (line.number is not none) == options.fill }
+        and if options.tolerance is some(tolerance_text) {
+          Fraction.parse_tolerance(tolerance_text, size) is some(tolerance)
+            and every line in lines { line.stays_within(size, tolerance) }
+        }
     }
   }
 
@@ -63,7 +73,7 @@ fn main() -> u8 {
       return report_none("No formula has up to {symbols} on each side.")
     }
 
-    Console.print(ladder.written(ladder.lines_of(rungs, size, step, options.limit)))
+    print_ladder(rungs, size, step, none, options)
     return 0
   }
 
@@ -74,7 +84,7 @@ fn main() -> u8 {
   if options.ladder {
     found = search.ladder(size, tolerance, options.limit)
     if found.rungs.is_empty() { return report_none(none_holds) }
-    Console.print(ladder.written(ladder.lines_of(found.rungs, size, step, options.limit)))
+    print_ladder(found.rungs, size, step, tolerance, options)
     if found.is_within_tolerance { return 0 }
     Console.print("")
 
@@ -84,8 +94,24 @@ fn main() -> u8 {
 
   formula =
     search.shortest_formula(size, tolerance, options.limit) else return report_none(none_holds)
-  Console.print(describe(formula, options.size))
+  number = if options.fill { fill.number_for(formula, size, [tolerance]) } else { none }
+  Console.print(describe(formula, options.size, number))
   0
+}
+
+fn print_ladder(
+  rungs: [Formula],
+  size: Fraction,
+  step: Fraction,
+  tolerance: Fraction?,
+  options: Options,
+) {
+  var lines = ladder.lines_of(rungs, size, step, options.limit)
+  if options.fill {
+    for edit line in lines { line.fill_in(size, tolerance) }
+  }
+
+  Console.print(ladder.written(lines))
 }
 
 fn in_range(take number: Fraction?) -> Fraction? {
@@ -100,10 +126,10 @@ fn report_none(message: Str) -> u8 {
   1
 }
 
-fn describe(formula: Formula, size: Str) -> Text {
+fn describe(formula: Formula, size: Str, number: Str?) -> Text {
   measures = formula.measures
   """
-    {formula.written()}
+    {formula.written(number)}
 
       size    {size}
       left    {measures.left}

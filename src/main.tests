@@ -275,9 +275,87 @@ test "a size gets the same formulas however it's written" with scenarios {
   })
 }
 
-test "the help describes labels" with scenarios {
+test "the help describes labels and --fill" with scenarios {
   with_tool(() => {
     help = run_command("--help").stdout
-    expect help.contains("9 1/2") and help.contains("2/3")
+    expect help.contains("9 1/2") and help.contains("2/3") and help.contains("--fill  ")
+  })
+}
+
+test "--fill writes the size in the formula" with scenarios {
+  stdout = """
+    6 / (42 + 3 / 8) + 3 = pi
+
+      size    42
+      left    3.1415929203539825
+      right   3.141592653589793
+      gap     2.67e-07
+      length  10 symbols
+
+    """
+  expect_output("42 1e-6 --fill", 0, stdout)
+}
+
+test "a label is filled in as a decimal, and shown as it was typed" with scenarios {
+  stdout = """
+    3 / 10.25 * 5 = sqrt(pi - 1)
+
+      size    10 1/4
+      left    1.4634146341463414
+      right   1.4634181403788165
+      gap     3.51e-06
+      length  9 symbols
+
+    """
+  expect_output("'10 1/4' 1e-4 --fill -l 5", 0, stdout)
+}
+
+test "--fill writes the size in every rung" with scenarios {
+  stdout = """
+    length  within    formula
+         2  6.36e+00  9.5 = pi  (shared)
+         3  5.94e-02  sqrt(9.5) = pi  (shared)
+         4  2.51e-02  9.5 / 3 = pi
+         5  1.69e-02  sqrt(sqrt(9.5)) = sqrt(pi)  (shared)
+         6  7.06e-03  sqrt(9.5 / 3) = sqrt(pi)
+         7  8.96e-05  9.5 / 8 = pi / sqrt(7)
+
+    """
+  expect_output("'{each("9 1/2", "9 2/4", "9.5")}' --ladder -l 4 --fill", 0, stdout)
+}
+
+test "a filled ladder may end with no formula" with scenarios {
+  stdout = """
+    length  within    formula
+         2  2.67e+02  270 = pi  (shared)
+         3  1.33e+01  sqrt(270) = pi  (shared)
+         4  9.13e-01  sqrt(sqrt(270)) = pi  (shared)
+         5  7.24e-01  sqrt(270) = pi * 5  (shared)
+         6  8.80e-02  sqrt(sqrt(270)) = pi + 1  (shared)
+
+    No formula with up to 3 symbols on each side holds within 1e-9.
+
+    """
+  expect_output("2.700e2 1e-9 --ladder --fill -l 3", 1, stdout)
+}
+
+test "a filled formula takes more places only where two would make it false" with scenarios {
+  (arguments, line) = each(
+    ("'42 2/3' 40", "42.67 = pi"),
+    ("'42 2/3' 1e-6 -l 6", "4 - 7 / sqrt(42.6667) = sqrt((6 - pi) * 3)"),
+    ("'37 1/3' --ladder -l 4", "     5  3.15e-02  sqrt(37.3333) = pi + 3  (shared)"),
+    ("'37 1/3' --ladder -l 4", "     6  6.56e-03  37.33 / 9 = pi + 1"),
+    // 42.67 is within this rung's figure, but not within the tolerance that the ladder stops for.
+    ("'42 2/3' 39.526 --ladder", "     2  3.96e+01  42.667 = pi  (shared)"),
+    ("'42 2/3' 39.525 --ladder", "     2  3.96e+01  42.67 = pi  (shared)"),
+    // This is the formula that follows the rungs, because it ties with the last.
+    (
+      "1.00000000000000000001 0.77245385090551602728 -l 2 --ladder",
+      "1.00000000000000000001^2 = sqrt(pi)",
+    ),
+  )
+
+  with_tool(() => {
+    expect run_command("{arguments} --fill").stdout.lines().has(line)
   })
 }

@@ -25,7 +25,9 @@ pub data Formula { left: Expression, right: Expression, measures: Measures }
 
 pub fn Formula.length(self) -> Int { @left.length() + @right.length() }
 
-pub fn Formula.written(self) -> Text { "{@left.written()} = {@right.written()}" }
+pub fn Formula.written(self, number: Str? = none) -> Text {
+  "{@left.written(number)} = {@right.written()}"
+}
 
 // Works it out afresh, for the checker's size and tolerance.
 pub fn Formula.holds(self, checker: Checker) -> Bool {
