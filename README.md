@@ -17,6 +17,26 @@ Finds the shortest formula that links your shoe size to pi, to within a toleranc
 It exits with 0 for a formula, 1 if there's none, and 2 for a mistake in the command line. It uses
 every core, unless `STET_CORES` says how many.
 
+## Labels, and your number in the formula
+The size may be written as it is on the shoe, in quotes: `"9 1/2"` or `"42 2/3"`. It stands for
+exactly that number. A fraction alone isn't a size, since 41/42 on a shoe means two.
+
+`--fill` writes your number in place of the word `size`, with or without `--ladder`.
+
+    $ out/shoe-to-pi "10 1/4" 1e-4 --fill --limit 5
+    3 / 10.25 * 5 = sqrt(pi - 1)
+
+      size    10 1/4
+      left    1.4634146341463414
+      right   1.4634181403788165
+      gap     3.51e-06
+      length  9 symbols
+
+It's rounded to two places, unless the formula would then be false, or have a part that's undefined
+or out of range. There it takes more: `"42 2/3"` is 42.67 in `42.67 = pi` within 40, but at 1e-6 it's
+`4 - 7 / sqrt(42.6667) = sqrt((6 - pi) * 3)`. The figures, the marks and the lines under a formula are
+always those of your exact size.
+
 ## The ladder
 `--ladder` shows how near each length can come, so you needn't guess a tolerance.
 
@@ -32,7 +52,7 @@ every core, unless `STET_CORES` says how many.
 - Each line is a *rung*: the closest formula of its length, if that beats all shorter ones.
 - Its figure is its true gap, rounded up. Give that as the tolerance, and you get that formula.
 - `(shared)` means that it also holds, within its figure, for the size one step smaller or larger.
-  `--step` sets the step, which is otherwise 0.5.
+  `--step` sets the step, which is otherwise 0.5. It may be a label, or a fraction such as `2/3`.
 - With a tolerance, it stops at the first rung that's within it. If none is, it prints them all and
   then the "No formula" line, and exits with 1. It also exits with 1 if there are no rungs.
 
@@ -80,7 +100,8 @@ to its operation and operands (src/entry.stet, src/precise.stet, src/level.stet)
    (src/exact.stet).
 
 A ladder is one such search, whose tolerance narrows to each rung's gap as it's found. Its figures
-and marks come from the big numbers too (src/figure.stet, src/ladder.stet).
+and marks come from the big numbers too (src/figure.stet, src/ladder.stet). So does the number that
+`--fill` writes, which is chosen after the search (src/fill.stet).
 
 ## What's proved, and what isn't
 ### The printed formula is true
@@ -116,6 +137,21 @@ up no further than it has to be, and finds its rung when it's given as the toler
 marks; and the layout, last line and exit code. The rungs are compared with src/model.tests and
 src/plain.tests. test/ladder.py checks whole ladders against a search to 60 digits at limits up to 6,
 and against single searches up to 10, which slow/large_limits.py takes to 11.
+
+### A filled formula is true as it's written
+**Checked on every run:** the number is read back from its text, and the formula is worked out afresh
+with it. It gets more places until that holds.
+
+**Proved:**
+- So with `--fill`, the formula that the command goes on to print is true within the tolerance for
+  that number, as well as for your size. Each rung is true for its number within its figure, and
+  within the tolerance too if it is for your size.
+- Giving a rung its number leaves its formula, its figure and its mark as they were.
+
+**Only tested:** that the number is your size, rounded, and to no more places than NOTES.md says; that
+such a number is always found; putting it into the text; that the other lines and the exit code stay
+the same; reading a label; and that a size gets the same formulas however it's written.
+test/labels.py checks these to 60 digits, for drawn sizes and tolerances.
 
 ### No shorter formula is true, and "No formula" is right
 This isn't proved as a whole, and NOTES.md has one exception to it, for different values that agree
