@@ -79,7 +79,7 @@ size, a whole ladder takes under 0.1 s at the default limit, and about 3 s and 3
 A short formula is found sooner. The exception is a size that matches pi, or something as simple as
 its root, to eight digits or more, with a tolerance that's too small for that match. So many pairs
 then nearly meet that the tables may have to be built whole. That takes about 1 s and 260 MB at the
-default limit, and up to a minute and 10 GB at 11. If the size matches to over 25 digits, each of
+default limit, and up to a minute and 12 GB at 11. If the size matches to over 25 digits, each of
 those pairs needs big numbers too: the default limit takes 6 s for 30 digits, and 50 s for 1,000.
 A whole ladder has the same costs for such a size, and took 10 s for 30 digits.
 
@@ -104,71 +104,82 @@ and marks come from the big numbers too (src/figure.stet, src/ladder.stet). So d
 `--fill` writes, which is chosen after the search (src/fill.stet).
 
 ## What's proved, and what isn't
+It's proved that a formula is true if the command prints it. It's only tested that the command finds
+the shortest, and that "No formula" is right.
+
+The proofs start once your numbers have been read, and stop before the answer is turned into text.
+So these are **only tested**, in every section below: reading a decimal or a label, writing a formula
+out, the lines under it, the exit code, and that the command ends without a panic. Printed formulas
+are read back and worked out again to 60 digits in Python.
+
 ### The printed formula is true
-**Checked on every run:** a formula is printed only after that fresh working shows that it holds.
+**Checked on every run:** a formula is worked out afresh with big numbers, and is printed only if it
+holds.
 
 **Proved:**
-- That working is right for a whole expression, square roots and pi included. It accepts a formula
-  only if it's true and no part of it is undefined, and turns one down only if it's false.
-- The formula that the command goes on to print is true for the size and tolerance that it read. It
-  has the size once, on the left, and pi once, on the right.
+- That check is right, square roots and pi included. It accepts a formula only if it's true and no
+  part of it is undefined, and turns one down only if it's false.
+- So the formula is true for your size and tolerance. It has the size once, on the left, and pi
+  once, on the right.
 
 The prover has no real numbers, so src/meaning.stet says what "true" means, by fractions on either
 side of each value. It takes for granted Machin's formula for pi, and that an arctangent lies
 between any two successive sums of its series.
 
-**Only tested:** reading your numbers, writing the formula and its figures as text, that its parts
-are in range and its sides within the limit, and that the check ends without a panic. Printed
-formulas are read back and worked out again to 60 digits in Python.
+**Only tested:** that each part is in range, and that each side is at least 1 and within the limit.
 
 ### Every rung is true within its figure
 **Checked on every run:** each figure is read back from its text, and its rung is worked out afresh
 against it. The program panics if that doesn't hold.
 
 **Proved:**
-- So every rung that the command goes on to print is true within its figure, for the size that it
-  read. It has the size once, on the left, and pi once, on the right.
+- So every rung is true within its figure, for your size. It has the size once, on the left, and pi
+  once, on the right.
 - A rung's figure is below the true gap of the rung above.
-- The search for rungs stops at the first that's within the tolerance, and rightly says whether it
-  found one.
+- Of the rungs that it finds, the search stops at the first that's within the tolerance, and rightly
+  says whether there was one.
 
-**Only tested:** that no rung is missing, which rests on the search below; that a figure is rounded
-up no further than it has to be, and finds its rung when it's given as the tolerance; the `(shared)`
-marks; and the layout, last line and exit code. The rungs are compared with src/model.tests and
-src/plain.tests. test/ladder.py checks whole ladders against a search to 60 digits at limits up to 6,
-and against single searches up to 10, which slow/large_limits.py takes to 11.
+**Only tested:** that no rung is missing; that a figure is rounded up no further than it has to be,
+and finds its rung when it's given as the tolerance; the `(shared)` marks; and what follows the last
+rung. The rungs are compared with src/model.tests and src/plain.tests. test/ladder.py checks whole
+ladders against a search to 60 digits at limits up to 6, and against single searches up to 10, which
+slow/large_limits.py takes to 11.
 
 ### A filled formula is true as it's written
-**Checked on every run:** the number is read back from its text, and the formula is worked out afresh
-with it. It gets more places until that holds.
+**Checked on every run:** the number that `--fill` writes is read back from its text, and the formula
+is worked out afresh with it. It gets more places until that holds.
 
 **Proved:**
-- So with `--fill`, the formula that the command goes on to print is true within the tolerance for
-  that number, as well as for your size. Each rung is true for its number within its figure, and
-  within the tolerance too if it is for your size.
+- So the formula is true within the tolerance for that number, as well as for your size.
+- Each rung is true within its figure for its number. If it's within the tolerance for your size,
+  it's within it for its number too.
 - Giving a rung its number leaves its formula, its figure and its mark as they were.
 
 **Only tested:** that the number is your size, rounded, and to no more places than NOTES.md says; that
-such a number is always found; putting it into the text; that the other lines and the exit code stay
-the same; reading a label; and that a size gets the same formulas however it's written.
-test/labels.py checks these to 60 digits, for drawn sizes and tolerances.
+such a number is always found; that the same formulas are chosen with and without `--fill`; and that
+a size gets the same formulas however it's written. test/labels.py checks these to 60 digits, for
+drawn sizes and tolerances.
 
 ### No shorter formula is true, and "No formula" is right
-This isn't proved as a whole, and NOTES.md has one exception to it, for different values that agree
-to about 28 digits. These parts of the search are **proved** to lose nothing:
+This is **only tested** as a whole, and it has an exception. Two values count as one if they *match*:
+if they agree to about 28 digits, or as few as 19 after a subtraction has cancelled most of them. The
+search keeps just one of the two, so it can miss a formula that needs the other. NOTES.md has an
+example.
+
+Some parts of the search are **proved**, each by itself. "How it works" says what they're for.
 
 | Part | What's proved | Where the proof stops |
 |-|-|-|
-| Shards and excerpts (src/runs.stet) | The operands that are picked for a span include all whose results overlap it, however they round. | Choosing the spans, and copying the results into a shard |
-| Thinning (src/entry.stet) | A shard comes out sorted, with no value twice and none that's already known: no two match to 28 digits, directly or through others. A usable value is dropped only for one that's kept or already known, whose recipe is no later, and whose 28 digits match its own, directly or through others. | Working out those digits, and which shard takes a value at its edge, so that two shards don't both keep it |
+| Shards and excerpts (src/runs.stet) | The operands that are picked for a span of values include all whose results overlap it, however they round. | Choosing the spans, and copying the results into a shard |
+| Dropping repeats (src/entry.stet) | A shard comes out sorted. None of its values matches another, or one marked as having a shorter expression. A usable value is dropped only for a match, direct or through others, that's shorter or no later in the order of expressions. | Working out the digits, how many of them make a match, and which shard takes a value at its edge |
 | Levels (src/level.stet) | The index finds every entry that overlaps a span, and the bitmap rules out no span that has one. | That a whole level is in order is checked each time that one is made, and the program panics if it isn't. |
-| Recipes (src/tables.stet) | The number for an operation and its operands reads back as just those. An entry's expression has its level's length and name. | Storing that number beside the right value |
-| Scans (src/scan.stet) | Cutting the picked operands into scans drops none. The constants allow for the error of every step and pair of steps, as a share of the value, up to 1%. | Turning that share into floats, cells and keys, which includes that a larger error always straddles cells |
+| Pointing back to the parts (src/tables.stet) | The number for an operation and its operands reads back as just those. An entry's expression has its level's length, and uses the size or pi as its side should. | Storing that number beside the right value |
+| Scans (src/scan.stet) | Cutting the picked operands into scans drops none. The margin for rounding is wide enough, as a share of the value, wherever it's under 1%. | That the scan uses that margin rightly, and lets through any value whose margin is wider |
 | The filter (src/filter.stet) | It has every key that was added, whether they're added or tested singly, in groups or in ranges. | How the sieve uses it |
 | The sweep (src/sweep.stet) | It returns every pair whose bounds, as floats, are no further apart than the tolerance. | Which levels and spans are swept, ruling a pair out by its 28 digits, and picking the best formula |
 
 **Only tested:** the last column, how the parts fit together, that every way to make an expression
-is listed, and that an entry's two floats hold its true value. A tolerance of 0 gets "No formula" with
+is listed, and that an entry's bounds hold its true value. A tolerance of 0 gets "No formula" with
 no search, which takes for granted that pi is transcendental.
 
 | What it's compared with | Limits | Where |
