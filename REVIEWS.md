@@ -32,3 +32,36 @@
 
 NOTES.md's two examples of a wrong "No formula" still give it. You've settled both, and they take
 sizes of over 30 digits.
+
+## 2027-01-07, of 643b9af
+**No bug found.** The code is the same as in the review above, so I looked where that one didn't.
+
+### What I tried
+- **Which formula is printed, and how it's spelled.** The last review's search compared only gaps. Mine
+  builds whole tables to 33 digits, and follows the written order of ties and of expressions. For 130
+  sizes at limits 5 to 9, it gave the same formula, letter for letter, in all 650 ladders and about
+  18,500 single searches. Their tolerances were powers of ten, and a hair below each rung's gap.
+- **Other kinds of size.** Those 130 include quarters, eighths, sixteenths, centimeters, and what a
+  spreadsheet leaves, such as 42.666666666666664, 9.499999999999998 and 10.300000190734863.
+- **Single searches at limit 11.** For 48 of those sizes, 240 searches from 1e-12 to 1e-16 each gave the
+  formula that the ladder called for, on 4 to 256 threads.
+- **Parts at the edge of their range.** About 1,000 filled ladders at limits 8 to 10, for sizes of up to
+  40 digits that put a part near 0.001 or 1,000,000, or make a subtraction cancel. None panicked or
+  took a second. Every rung was true as written, and the last one's figure found its formula.
+- **`--fill`** for 400 labels in thirds, sixths, eighths and sixteenths. All of about 6,000 rungs were
+  true as written, and rounding took no side below 1.
+- **Where a size near pi gets costly.** README.md's "eight digits" is right. At limit 11, 15 sizes that
+  match to seven digits or fewer, such as `3 1/7`, `3 16/113` and 9.869604, took under 5 s and 370 MB.
+  3.1415927 and `97 9/22`, whose fourth root is nearly pi, took up to 12 s and 1.5 GB.
+- **The surroundings.** Six runs under Valgrind, which has no AVX-512, printed the same as without it.
+  So did 24 copies at once. Bad values of `STET_CORES`, arguments that aren't UTF-8, a label without
+  its quotes and a closed output each got a clear message.
+
+### For the owner to decide
+The three points above still stand. This one is new, and small.
+
+4. **The `gap` line is rounded to the nearest, while a ladder's figure is rounded up.** So giving it back
+   as the tolerance may not find its formula. `42 1e-3` prints `sqrt(sqrt(size)) = 8 / pi` with a gap of
+   0.000749, where the ladder says 7.50e-04, and `42 0.000749` prints a longer formula. It can also
+   look larger than the tolerance: `42 2.6677e-7` shows 2.67e-07. The formulas are right in each case,
+   and only a ladder's figure is promised to find its formula.
