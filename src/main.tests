@@ -15,7 +15,7 @@ test "it prints the formula and its working" with scenarios {
       size    22
       left    3.142857142857143
       right   3.141592653589793
-      gap     0.00126
+      gap     1.27e-03
       length  4 symbols
 
     """
@@ -83,10 +83,6 @@ test "a mistake in the command line is named" with scenarios {
     result = run_command(arguments)
     expect result.exit_code == 2 and result.stdout == "" and result.stderr.contains(culprit)
   })
-}
-
-test "a gap that's too small for a float isn't shown as zero" {
-  expect describe_gap(0.0) == "under 1e-300"
 }
 
 fn expect_output(arguments: Str, exit_code: u8, stdout: Str) {
@@ -217,6 +213,7 @@ test "a ladder doesn't say that no formula holds, if one that ties with a rung d
       {answer}
       """
     expect answer.starts_with("size^2 = sqrt(pi)\n")
+    expect answer.contains("  gap     7.7245385090551602728e-01\n")
     expect run_command("{arguments} --ladder") == CommandResult { stdout }
   })
 }
@@ -235,7 +232,7 @@ test "a size may be a shoe's label" with scenarios {
       size    42 2/3
       left    2.9283482375323597
       right   2.928348005143962
-      gap     2.32e-07
+      gap     2.33e-07
       length  12 symbols
 
     """
@@ -357,5 +354,91 @@ test "a filled formula takes more places only where two would make it false" wit
 
   with_tool(() => {
     expect run_command("{arguments} --fill").stdout.lines().has(line)
+  })
+}
+
+test "the gap is rounded up, so giving it back prints the same answer" with scenarios {
+  stdout = """
+    sqrt(sqrt(size)) = 8 / pi
+
+      size    42
+      left    2.5457298950218306
+      right   2.5464790894703255
+      gap     7.50e-04
+      length  6 symbols
+
+    """
+  expect_output(each("42 1e-3 -l 6", "42 7.50e-04"), 0, stdout)
+}
+
+test "the gap takes more digits if three would be above the tolerance" with scenarios {
+  (tolerance, gap) =
+    each(("2.67e-7", "2.67e-07"), ("2.669e-7", "2.668e-07"), ("2.6677e-7", "2.6677e-07"))
+
+  stdout = """
+    6 / (size + 3 / 8) + 3 = pi
+
+      size    42
+      left    3.1415929203539825
+      right   3.141592653589793
+      gap     {gap}
+      length  10 symbols
+
+    """
+  expect_output("42 {tolerance}", 0, stdout)
+}
+
+test "a large gap is written as a figure too" with scenarios {
+  stdout = """
+    size = pi
+
+      size    270
+      left    270
+      right   3.141592653589793
+      gap     2.67e+02
+      length  2 symbols
+
+    """
+  expect_output("270 {each("300", "1e9999")} -l 3", 0, stdout)
+}
+
+test "so is a gap that's too small for a float to have three digits of it" with scenarios {
+  size = [
+    "3.14159265358979323846264338327950288419716939937510582097494459230781640628620899",
+    "8628034825342117067982148086513282306647093844609550582231725359408128481117450284",
+    "1027019385211055596446229489549303819644288109756659334461284756482337867831652712",
+    "0190914564856692346034861045432664821339360726024914127372458700660631558817",
+  ].join("")
+
+  stdout = """
+    size = pi
+
+      size    {size}
+      left    3.141592653589793
+      right   3.141592653589793
+      gap     4.89e-321
+      length  2 symbols
+
+    """
+  expect_output("{size} {each("1e-6", "4.89e-321")} -l 1", 0, stdout)
+}
+
+test "with --fill, the gap is still that of the exact size" with scenarios {
+  stdout = """
+    9.5 / 8 = pi / sqrt(7)
+
+      size    9 1/2
+      left    1.1875
+      right   1.1874104117237259
+      gap     8.96e-05
+      length  7 symbols
+
+    """
+  expect_output("'9 1/2' 1e-4 --fill -l 4", 0, stdout)
+
+  // The gap is 0.19174… for the size, and 0.18840… for 3.33.
+  with_tool(() => {
+    lines = run_command("'3 1/3' 1 --fill").stdout.lines().map(line => copy line)
+    expect lines[0] == "3.33 = pi" and lines.has("  gap     1.92e-01")
   })
 }
