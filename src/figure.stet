@@ -4,9 +4,18 @@ import ./enclosure { divide_up }
 import ./exact
 import ./expression { Expression }
 import ./fraction { Fraction }
+import ./search { Formula }
 
 // How many significant digits a figure has.
 pub type Digits = Int where it >= 2
+
+// The text can be given as a tolerance. The formula is true within it, and it's no larger than the
+// tolerance that was asked for.
+pub spec fn is_quotable(figure: Str, formula: Formula, size: Fraction, asked: Fraction) -> Bool {
+  Fraction.parse_tolerance(figure, size) is some(within)
+    and formula.is_true(size, within)
+    and within.ratio().is_at_most(asked.ratio())
+}
 
 // The formula has to be one that `Checker.check` can take. Its gap is then transcendental, so it
 // isn't exactly any figure, and at some precision both of its bounds round alike.

@@ -5,6 +5,7 @@
 // exits with 1 if there's none, and with 2 for a mistake in the command line.
 import cli
 import printf
+import ./figure { is_quotable }
 import ./fill { is_true_with }
 import ./fraction { Fraction }
 import ./ladder
@@ -31,7 +32,7 @@ Options is cli.Cli {
 
 fn main() -> u8 {
   // A formula is only shown if it's true and links the size to pi, as the command line asked.
-  claim before describe(formula, shown_size, number) {
+  claim before describe(formula, shown_size, number, _) {
     any cli.read<Options>(_, _, _, _, _) returned options {
       shown_size == options.size
         and Fraction.parse_size(options.size) is some(size)
@@ -44,7 +45,17 @@ fn main() -> u8 {
     }
   }
 
-  // So is a ladder, each of whose rungs is true within its own figure.
+  // It's also true within the gap that's shown, which is never above the tolerance.
+  claim before describe(formula, _, _, gap) {
+    any cli.read<Options>(_, _, _, _, _) returned options {
+      Fraction.parse_size(options.size) is some(size)
+        and options.tolerance is some(tolerance_text)
+        and Fraction.parse_tolerance(tolerance_text, size) is some(tolerance)
+        and is_quotable(gap, formula, size, tolerance)
+    }
+  }
+
+  // Each rung of a ladder links the size to pi too, and is true within its own figure.
   claim before ladder.written(lines) {
     any cli.read<Options>(_, _, _, _, _) returned options {
       Fraction.parse_size(options.size) is some(size)
@@ -95,7 +106,8 @@ fn main() -> u8 {
   formula =
     search.shortest_formula(size, tolerance, options.limit) else return report_none(none_holds)
   number = if options.fill { fill.number_for(formula, size, [tolerance]) } else { none }
-  Console.print(describe(formula, options.size, number))
+  gap = describe_gap(formula.measures.gap)
+  Console.print(describe(formula, options.size, number, gap))
   0
 }
 
@@ -126,7 +138,7 @@ fn report_none(message: Str) -> u8 {
   1
 }
 
-fn describe(formula: Formula, size: Str, number: Str?) -> Text {
+fn describe(formula: Formula, size: Str, number: Str?, gap: Str) -> Text {
   measures = formula.measures
   """
     {formula.written(number)}
@@ -134,7 +146,7 @@ fn describe(formula: Formula, size: Str, number: Str?) -> Text {
       size    {size}
       left    {measures.left}
       right   {measures.right}
-      gap     {describe_gap(measures.gap)}
+      gap     {gap}
       length  {formula.length()} symbols
     """
 }
