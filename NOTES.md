@@ -23,6 +23,8 @@
 9. `--fill` changes only how the size is written in a formula: never which formulas are chosen, their
    figures and marks, the other lines or the exit code.
 10. A size gets the same formulas however I write it, as `9 1/2`, `9 2/4` or `9.5`.
+11. A formula is true within its `gap` line, and that line is never above my tolerance.
+12. Giving the `gap` line back as the tolerance, with the same size and limit, prints the same formula.
 
 ## Other rules
 The owner has settled these six, and the ladder shares them.
@@ -37,6 +39,11 @@ The owner has settled these six, and the ladder shares them.
   531441.00318309886183790671537767526745 gets "No formula" at 1e-20, though
   `1 / (size - (9^2 * 9)^2) = pi * (5 * 2)^2` holds.
 - A size that's nearly pi may be costly: `3.14159265 1e-20 --limit 11` takes half a minute and 10 GB.
+
+This is about the `gap` line.
+- It's the true gap for the exact size, however large or small, written as a rung's figure is. It's
+  rounded up to three significant digits, or to the fewest more at which it isn't above the
+  tolerance. So it is for a tied formula that follows a ladder.
 
 These are about the ladder.
 - Of the closest formulas of each length, the first is a rung, and so is each that's closer than the

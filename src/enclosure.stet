@@ -202,7 +202,7 @@ fn arctangent(scale: u64, k: u64, one: Nat) -> Enclosure {
   enclosure
 }
 
-fn divide_down(dividend: Nat, divisor: Nat) -> Nat {
+pub fn divide_down(dividend: Nat, divisor: Nat) -> Nat {
   claim is_quotient(result.value(), dividend.value(), divisor.value())
 
   division = dividend.div_rem(divisor) else panic("a divisor isn't positive")

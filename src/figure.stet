@@ -1,13 +1,15 @@
 // Writes a formula's true gap as a figure such as 2.67e-07, rounded up and never down.
 import big { Nat }
-import ./enclosure { divide_up }
-import ./exact
+import ./enclosure { divide_down, divide_up }
+import ./exact { Checker }
 import ./expression { Expression }
 import ./fraction { Fraction }
 import ./search { Formula }
 
 // How many significant digits a figure has.
 pub type Digits = Int where it >= 2
+
+pub const usual_digits = 3
 
 // The text can be given as a tolerance. The formula is true within it, and it's no larger than the
 // tolerance that was asked for.
@@ -23,10 +25,47 @@ pub fn of_gap(left: Expression, right: Expression, size: Fraction, digits: Digit
   var bits = exact.first_bits(size)
   loop {
     (low, high) = exact.gap_bounds(left, right, size, bits)
-    figure = rounded_up(high, digits)
-    if not low.numerator.is_zero() and rounded_up(low, digits) == figure { return figure }
+    if figure_between(low, high, digits) is some(figure) { return figure }
     bits *= 2
   }
+}
+
+// Rounds the gap up to the usual digits, or to the fewest more at which it isn't above the
+// tolerance. That has to be a decimal, within which the formula holds.
+pub fn within_tolerance(formula: Formula, size: Fraction, tolerance: Fraction) -> Text {
+  claim is_quotable(result, formula, size, tolerance)
+
+  var bits = exact.first_bits(size)
+  loop {
+    (low, high) = exact.gap_bounds(formula.left, formula.right, size, bits)
+    if figure_between(low, high, digits_below(low, tolerance)) is some(figure) {
+      // It's read back from the text, so that what's checked is what's printed.
+      within = Fraction.parse_tolerance(figure, size) else panic("a figure can't be read back")
+      if not formula.holds(Checker.new(size, within)) { panic("a figure is below its gap") }
+      if not within.is_at_most(tolerance) { panic("a figure is above the tolerance") }
+      return figure
+    }
+
+    bits *= 2
+  }
+}
+
+// Returns the figure that all numbers from `low` to `high` round up to, if there's just one.
+fn figure_between(low: Fraction, high: Fraction, digits: Digits) -> Text? {
+  if low.numerator.is_zero() { return none }
+  figure = rounded_up(high, digits)
+  if rounded_up(low, digits) == figure { figure } else { none }
+}
+
+// A figure for anything that's just above the number is within a larger decimal once it reaches the
+// first digit at which the two differ. They may share thousands, too many to round to one by one.
+fn digits_below(number: Fraction, decimal: Fraction) -> Digits {
+  below = divide_down(number.numerator.mul(decimal.denominator), number.denominator).decimal()
+  above = decimal.numerator.decimal()
+  if below.size < above.size { return usual_digits }
+  var shared = 0
+  while shared < below.size and below[shared] == above[shared] { shared += 1 }
+  max(usual_digits, shared + 1)
 }
 
 fn rounded_up(number: Fraction, digits: Digits) -> Text {

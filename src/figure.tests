@@ -1,3 +1,4 @@
+import ./exact { Measures }
 import ./reader { read_expression }
 import ./truth { fraction }
 
@@ -19,10 +20,6 @@ test "a number is rounded up, and written with one digit before the point" {
   expect rounded_up(fraction(number), digits) == figure
 }
 
-fn is_at_most(a: Fraction, b: Fraction) -> Bool {
-  a.numerator.mul(b.denominator).compare(b.numerator.mul(a.denominator)) <= 0
-}
-
 test "a figure is the least that isn't below the number" (
   top: u32,
   bottom: u32,
@@ -38,11 +35,11 @@ test "a figure is the least that isn't below the number" (
   units = mantissa.replace(".", "").to_int() else panic("it has no digits")
   exponent = (power.to_int() else panic("it has no exponent")) - (digits - 1)
   expect 10.pow(digits - 1) <= units < 10.pow(digits)
-  expect is_at_most(number, fraction(figure))
+  expect number.is_at_most(fraction(figure))
 
   // Just below a power of ten, figures are ten times as close together.
   before = if units == 10.pow(digits - 1) { units * 10 - 1 } else { units * 10 - 10 }
-  expect not is_at_most(number, fraction("{before}e{exponent - 1}"))
+  expect not number.is_at_most(fraction("{before}e{exponent - 1}"))
 }
 
 fn gap(size: Str, left: Str, digits: Digits) -> Text {
@@ -58,4 +55,44 @@ test "a gap is rounded from its true value, to any number of digits" {
 test "floats don't decide which side of a figure a gap is on" {
   expect gap("3.64159265358979323846264338327", "size", 3) == "5.00e-01"
   expect gap("3.64159265358979323846264338328", "size", 3) == "5.01e-01"
+}
+
+fn gap_within(size: Str, tolerance: Str) -> Text {
+  measures = Measures { left: 0.0, right: 0.0, gap: 0.0 }
+  within_tolerance(
+    Formula { left: :size, right: :pi, measures },
+    fraction(size),
+    fraction(tolerance),
+  )
+}
+
+test "a figure takes the fewest digits at which it's within the tolerance" {
+  (size, tolerance, figure) = each(
+    // The gap is 0.14159265…
+    ("3", "1", "1.42e-01"),
+    ("3", "0.142", "1.42e-01"),
+    ("3", "0.14199999", "1.416e-01"),
+    ("3", "0.14160000", "1.416e-01"),
+    ("3", "1415999e-7", "1.41593e-01"),
+    // It's 9.99990734…, so rounding it up may carry.
+    ("13.1415", "10", "1.00e+01"),
+    ("13.1415", "9.99999999", "9.99991e+00"),
+    // It's 0.50000000000000000000000000000049…, and then 0.49999999999999999999999999999049…
+    ("3.64159265358979323846264338328", "0.50001", "5.0001e-01"),
+    ("3.64159265358979323846264338327", "0.5", "5.00e-01"),
+  )
+
+  expect gap_within(size, tolerance) == figure
+}
+
+type ManyDigits = Int where 2 <= it <= 80
+
+test "that's what trying each number of digits gives" (size: u16, tolerance_digits: ManyDigits) {
+  tolerance = gap("{size}.5", "size", tolerance_digits)
+  var digits: Digits = 3
+  while not fraction(gap("{size}.5", "size", digits)).is_at_most(fraction(tolerance)) {
+    digits += 1
+  }
+
+  expect gap_within("{size}.5", tolerance) == gap("{size}.5", "size", digits)
 }

@@ -65,6 +65,12 @@ pub fn Fraction.is_decimal(self) -> Bool {
   @denominator.trailing_zeros() is some(zeros) and @denominator == Nat.from_u64(10).pow(zeros)
 }
 
+pub fn Fraction.is_at_most(self, other: Fraction) -> Bool {
+  claim result == @ratio().is_at_most(other.ratio())
+
+  @numerator.mul(other.denominator).compare(other.numerator.mul(@denominator)) <= 0
+}
+
 pub fn Fraction.add(self, other: Fraction) -> Fraction {
   Fraction {
     numerator: @numerator.mul(other.denominator).add(other.numerator.mul(@denominator)),

@@ -1,12 +1,10 @@
 // Turns the rungs that the search found into the lines that are printed.
 import ./exact { Checker }
-import ./figure { Digits }
+import ./figure { Digits, usual_digits }
 import ./fill { is_true_with }
 import ./fraction { Fraction }
 import ./rules
 import ./search { Formula, Limit }
-
-const usual_digits = 3
 
 // If it has a number, that's written in place of the size.
 pub data Line { formula: Formula, figure: Text, is_shared: Bool, number: Text? = none }

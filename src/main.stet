@@ -4,7 +4,6 @@
 // Prints the shortest formula that links a shoe size to pi, or a ladder of ever closer ones. It
 // exits with 1 if there's none, and with 2 for a mistake in the command line.
 import cli
-import printf
 import ./figure { is_quotable }
 import ./fill { is_true_with }
 import ./fraction { Fraction }
@@ -106,7 +105,7 @@ fn main() -> u8 {
   formula =
     search.shortest_formula(size, tolerance, options.limit) else return report_none(none_holds)
   number = if options.fill { fill.number_for(formula, size, [tolerance]) } else { none }
-  gap = describe_gap(formula.measures.gap)
+  gap = figure.within_tolerance(formula, size, tolerance)
   Console.print(describe(formula, options.size, number, gap))
   0
 }
@@ -149,9 +148,4 @@ fn describe(formula: Formula, size: Str, number: Str?, gap: Str) -> Text {
       gap     {gap}
       length  {formula.length()} symbols
     """
-}
-
-// A gap is never zero, though it can be too small for a float.
-fn describe_gap(gap: F64) -> Text {
-  if gap < 1e-300 { "under 1e-300" } else { printf.format_double(gap, 'g', 3) }
 }
