@@ -64,6 +64,14 @@ test "a rung is shared if it holds within its figure for a neighbor that counts"
   expect lines.first_where(line => line.formula.written() == formula)?.is_shared == is_shared
 }
 
+test "the last digit of a long step still decides whether a rung is shared" {
+  // This is the gap of 2.858 from pi, rounded up. It takes 3 to just beyond pi + 0.142.
+  beyond = figure.of_gap(:size, :pi, fraction("2.858"), 2000)
+  within = fraction(beyond).checked_sub(fraction("1e-2000")) else panic("it's positive")
+  expect not lines_for("3", 1, beyond)[0].is_shared
+  expect lines_for("3", 1, within.rounded(2000))[0].is_shared
+}
+
 test "a neighbor has to be an allowed size" {
   expect neighbors_of(fraction("999999.5"), fraction("0.5")).map(size => size.to_float())
     == [1e6, 999_999.0]

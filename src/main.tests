@@ -442,3 +442,17 @@ test "with --fill, the gap is still that of the exact size" with scenarios {
     expect lines[0] == "3.33 = pi" and lines.has("  gap     1.92e-01")
   })
 }
+
+test "the last digit of a long size still decides which float a side is nearest" with scenarios {
+  // With a 5 after it, this is halfway from 42 to the next float.
+  start = "42.00000000000000355271367880050092935562133789062"
+  (rest, left) = each(
+    ("4{"9".repeat(2000)}", "42"),
+    ("5{"0".repeat(2000)}", "42"),
+    ("5{"0".repeat(2000)}1", "42.00000000000001"),
+  )
+
+  with_tool(() => {
+    expect run_command("{start}{rest} 40").stdout.lines().has("  left    {left}")
+  })
+}

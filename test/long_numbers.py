@@ -5,8 +5,10 @@ It counts time on the processor, against an ordinary search on this machine, so 
 """
 import math
 import os
+import random
 import resource
 import subprocess
+from decimal import Decimal
 
 from near_pi import seconds_taken
 
@@ -30,8 +32,40 @@ def check_same(most, long, short, *options):
     assert lines_within(most, *long, *options) == lines_within(most, *short, *options), short
 
 
+def drawn_number(rng):
+    """Returns a long number, and a short one that agrees with it to about 60 digits."""
+    whole, digits = rng.randint(1, 50), "".join(rng.choices("0123456789", k=DIGITS))
+    if rng.random() < 0.25:
+        top, bottom = f"1{digits[: DIGITS // 2]}", f"7{digits[DIGITS // 2 :]}"
+        return f"{whole} {top}/{bottom}", f"{whole} {top[:60]}/{bottom[:60]}"
+
+    # Such a side is so near halfway between two floats that only its last digit says which it is.
+    halfway = f"{whole + Decimal(math.ulp(whole)) / 2}"
+    start, rest = rng.choice([
+        (f"{whole}.", digits),
+        (f"{whole}.", digits[: rng.randint(1, 6)] * DIGITS),
+        (f"{whole}.", rng.choice("09") * DIGITS),
+        (halfway, "0" * DIGITS),
+    ])
+    return f"{start}{rest[:DIGITS]}1", f"{start}{rest[:60]}1"
+
+
+def check_drawn_numbers(rng, most):
+    """Whichever of the numbers are long, it's quick, and the answer is that of the short ones."""
+    for _ in range(30):
+        size, step, tolerance = (drawn_number(rng) for _ in range(3))
+        exponent = rng.randint(3, 10)
+        long = [rng.choice(size), "--step", rng.choice(step)]
+        short = [size[1], "--step", step[1]]
+        if " " not in tolerance[0]:
+            long.append(f"{tolerance[0]}e-{exponent}")
+            short.append(f"{tolerance[1]}e-{exponent}")
+        check_same(most, long, short, "--ladder", *rng.choice([[], ["--fill"]]))
+
+
 if __name__ == "__main__":
     allowed = math.ceil(2 * seconds_taken("42", "1e-17", 11, most=600))
+    check_drawn_numbers(random.Random(1), allowed)
 
     for digits in 30_000, DIGITS:
         for fill in [], ["--fill"]:
