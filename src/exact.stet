@@ -11,11 +11,9 @@ import ./meaning { Bounds, Ratio, Working, are_far, are_near, is_false, is_true 
 // Enough to settle nearly every formula at the first try.
 const spare_bits = 160
 
-// A formula's two sides and the gap between them. The gap is the nearest F64 to its true value, so
-// formulas that are rearrangements of each other get exactly the same one.
-pub data Measures { left: F64, right: F64, gap: F64 }
-
-type Verdict = holds(Measures) | misses | unsure
+// The gap is the nearest F64 to its true value, so formulas that are rearrangements of each other
+// get exactly the same one.
+type Verdict = holds(gap: F64) | misses | unsure
 
 // The values of the two names, to some number of bits after the point.
 type Precision {
@@ -44,10 +42,10 @@ pub fn first_bits(size: Fraction) -> Size {
   spare_bits + if size.is_decimal() { bits } else { 2 * bits }
 }
 
-// Returns none if the sides differ by more than the tolerance. Every part of both has to be
+// Returns the gap, or none if it's more than the tolerance. Every part of both sides has to be
 // positive, and only the right one may use pi, exactly once. The gap is then transcendental, so it
 // isn't exactly the tolerance, and some precision tells them apart.
-pub fn Checker.check(self, left: Expression, right: Expression) -> Measures? {
+pub fn Checker.check(self, left: Expression, right: Expression) -> F64? {
   spec size = @size.ratio()
   spec tolerance = @tolerance.ratio()
   claim if result is none {
@@ -62,7 +60,7 @@ pub fn Checker.check(self, left: Expression, right: Expression) -> Measures? {
     invariant if verdict is :misses { is_false(left, right, size, tolerance) }
 
     match verdict {
-      :holds(measures) => return measures
+      :holds(gap) => return gap
       :misses => return none
       :unsure => {
         bits *= 2
@@ -70,6 +68,11 @@ pub fn Checker.check(self, left: Expression, right: Expression) -> Measures? {
       }
     }
   }
+}
+
+// Returns the F64 that's nearest to a side.
+pub fn Checker.value_of(self, side: Expression) -> F64 {
+  Fraction { numerator: @first.enclose(side).low, denominator: @first.one }.to_float()
 }
 
 // Returns fractions on either side of the gap, which close in on it as the bits grow.
@@ -132,11 +135,7 @@ fn compare_sides(left: Enclosure, right: Enclosure, tolerance: Fraction, one: Na
   gap = left.distance(right)
   is_near = gap.is_at_most(tolerance, one) else return :unsure
   if not is_near { return :misses }
-  :holds(Measures {
-    left: Fraction { numerator: left.low, denominator: one }.to_float(),
-    right: Fraction { numerator: right.low, denominator: one }.to_float(),
-    gap: gap.to_float(one) else return :unsure,
-  })
+  :holds(gap.to_float(one) else return :unsure)
 }
 
 fn Precision.enclose(self, expression: Expression) -> Enclosure {

@@ -1,21 +1,25 @@
 import ./reader { read_expression }
 
-fn check(size: Str, left: Str, right: Str, tolerance: Str) -> Measures? {
+fn check(size: Str, left: Str, right: Str, tolerance: Str) -> F64? {
   checker = Checker.new(fraction(size), fraction(tolerance))
   checker.check(read_expression(left), read_expression(right))
+}
+
+fn value_of(size: Str, side: Str) -> F64 {
+  Checker.new(fraction(size), fraction("1")).value_of(read_expression(side))
 }
 
 fn fraction(text: Str) -> Fraction { Fraction.parse(text) else panic("not a number") }
 
 test "22/7 is within 0.0013 of pi, but not 0.0012" {
-  expect check("22", "size / 7", "pi", "0.0013")
-    == Measures { left: 22.0 / 7.0, right: 3.141592653589793, gap: 0.0012644892673496187 }
+  expect check("22", "size / 7", "pi", "0.0013") == 0.0012644892673496187
+  expect value_of("22", "size / 7") == 22.0 / 7.0 and value_of("22", "pi") == 3.141592653589793
   expect check("22", "size / 7", "pi", "0.0012") is none
 }
 
 test "every operation is worked out" {
-  measures = check("4", "sqrt(size^2 + 9) * 3 / 2 - 1", "pi * 2", "1") else panic("it holds")
-  expect measures.left == 6.5
+  side = "sqrt(size^2 + 9) * 3 / 2 - 1"
+  expect check("4", side, "pi * 2", "1") is not none and value_of("4", side) == 6.5
 }
 
 test "a tolerance that agrees with the gap to 70 places is still told from it" {
@@ -27,12 +31,11 @@ test "a tolerance that agrees with the gap to 70 places is still told from it" {
 test "a size that a float can't tell from pi isn't pi" {
   expect check("3.141592653589793", "size", "pi", "0") is none
   expect check("3.141592653589793", "size", "pi", "2e-16") is none
-  expect check("3.141592653589793", "size", "pi", "3e-16")?.gap == 2.384626433832795e-16
+  expect check("3.141592653589793", "size", "pi", "3e-16") == 2.384626433832795e-16
 }
 
 test "rearranging a formula doesn't change its gap" {
-  expect check("9.5", "size / 3", "pi", "1")?.gap
-    == check("9.5", "size / 3 + 7", "pi + 7", "1")?.gap
+  expect check("9.5", "size / 3", "pi", "1") == check("9.5", "size / 3 + 7", "pi + 7", "1")
 }
 
 // Each further try works pi out again, and for such a size there are millions of pairs to check.

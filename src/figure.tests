@@ -1,4 +1,3 @@
-import ./exact { Measures }
 import ./reader { read_expression }
 import ./truth { fraction }
 
@@ -58,12 +57,8 @@ test "floats don't decide which side of a figure a gap is on" {
 }
 
 fn gap_within(size: Str, tolerance: Str) -> Text {
-  measures = Measures { left: 0.0, right: 0.0, gap: 0.0 }
-  within_tolerance(
-    Formula { left: :size, right: :pi, measures },
-    fraction(size),
-    fraction(tolerance),
-  )
+  formula = Formula { left: :size, right: :pi, gap: 0.0 }
+  within_tolerance(formula, fraction(size), fraction(tolerance))
 }
 
 test "a figure takes the fewest digits at which it's within the tolerance" {

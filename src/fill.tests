@@ -1,15 +1,9 @@
-import ./exact { Measures }
 import ./reader { read_expression }
 import ./truth { fraction }
 
 fn number_in(text: Str, size: Str, tolerances: [Str]) -> Text {
   (left, some(right)) = text.cut_text(" = ") else panic("not a formula")
-  formula = Formula {
-    left: read_expression(left),
-    right: read_expression(right),
-    measures: Measures { left: 0.0, right: 0.0, gap: 0.0 },
-  }
-
+  formula = Formula { left: read_expression(left), right: read_expression(right), gap: 0.0 }
   exact_size = Fraction.parse_size(size) else panic("not a size")
   number_for(formula, exact_size, tolerances.map(tolerance => fraction(tolerance)))
 }

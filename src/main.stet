@@ -4,6 +4,7 @@
 // Prints the shortest formula that links a shoe size to pi, or a ladder of ever closer ones. It
 // exits with 1 if there's none, and with 2 for a mistake in the command line.
 import cli
+import ./exact { Checker }
 import ./figure { is_quotable }
 import ./fill { is_true_with }
 import ./fraction { Fraction }
@@ -31,7 +32,7 @@ Options is cli.Cli {
 
 fn main() -> u8 {
   // A formula is only shown if it's true and links the size to pi, as the command line asked.
-  claim before describe(formula, shown_size, number, _) {
+  claim before describe(formula, shown_size, number, _, _) {
     any cli.read<Options>(_, _, _, _, _) returned options {
       shown_size == options.size
         and Fraction.parse_size(options.size) is some(size)
@@ -45,7 +46,7 @@ fn main() -> u8 {
   }
 
   // It's also true within the gap that's shown, which is never above the tolerance.
-  claim before describe(formula, _, _, gap) {
+  claim before describe(formula, _, _, _, gap) {
     any cli.read<Options>(_, _, _, _, _) returned options {
       Fraction.parse_size(options.size) is some(size)
         and options.tolerance is some(tolerance_text)
@@ -106,7 +107,9 @@ fn main() -> u8 {
     search.shortest_formula(size, tolerance, options.limit) else return report_none(none_holds)
   number = if options.fill { fill.number_for(formula, size, [tolerance]) } else { none }
   gap = figure.within_tolerance(formula, size, tolerance)
-  Console.print(describe(formula, options.size, number, gap))
+  checker = Checker.new(size, tolerance)
+  sides = (checker.value_of(formula.left), checker.value_of(formula.right))
+  Console.print(describe(formula, options.size, number, sides, gap))
   0
 }
 
@@ -137,14 +140,13 @@ fn report_none(message: Str) -> u8 {
   1
 }
 
-fn describe(formula: Formula, size: Str, number: Str?, gap: Str) -> Text {
-  measures = formula.measures
+fn describe(formula: Formula, size: Str, number: Str?, sides: (F64, F64), gap: Str) -> Text {
   """
     {formula.written(number)}
 
       size    {size}
-      left    {measures.left}
-      right   {measures.right}
+      left    {sides.0}
+      right   {sides.1}
       gap     {gap}
       length  {formula.length()} symbols
     """

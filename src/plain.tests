@@ -1,7 +1,7 @@
 // The method with nothing done for speed: every table is built whole on one thread, and its entries
 // hold their expressions. Unlike the model, it rounds as the program does and has the same exact
 // check, so the two have to agree on every digit, and on how each value is written.
-import ./exact { Checker, Measures }
+import ./exact { Checker }
 import ./expression { Binary, Digit, Expression, Unary }
 import ./fraction { Fraction }
 import ./precise { Precise }
@@ -24,7 +24,7 @@ pub fn sides(name: Expression, value: Precise, limit: Int) -> List<List<Term>> {
   levels
 }
 
-pub type Found = (Expression, Expression, Measures)
+pub type Found = (Expression, Expression, F64)
 
 pub fn shortest_formula(size: Fraction, tolerance: Fraction, limit: Int) -> Found? {
   (lefts, rights) = (sides(:size, Precise.of(size), limit), sides(:pi, Precise.pi(), limit))
@@ -42,8 +42,8 @@ pub fn rungs(size: Fraction, limit: Int) -> List<Found> {
   for length in 2..=2 * limit {
     plenty = Fraction.parse("{last_gap * 1.5}") else panic("a gap is a number")
     formula = closest(lefts, rights, length, Checker.new(size, plenty)) else continue
-    if formula.2.gap < last_gap {
-      last_gap = formula.2.gap
+    if formula.2 < last_gap {
+      last_gap = formula.2
       found.push(formula)
     }
   }
@@ -64,14 +64,14 @@ fn closest(lefts: [List<Term>], rights: [List<Term>], length: Int, checker: Chec
         y = right.value.estimate
         if y.low - x.high > reach { break }
         if x.low - y.high > reach or min(x.high, y.high) < 1.0 { continue }
-        if checker.check(left.expression, right.expression) is some(measures) {
-          found.push((left.expression, right.expression, measures))
+        if checker.check(left.expression, right.expression) is some(gap) {
+          found.push((left.expression, right.expression, gap))
         }
       }
     }
   }
 
-  found.min_by(((_, _, measures)) => measures.gap)
+  found.min_by(((_, _, gap)) => gap)
 }
 
 fn leaf(value: Precise, take expression: Expression) -> Term { Term { value, expression } }

@@ -4,7 +4,7 @@
 // depends on which thread ran which, or when.
 import parallel
 import ./estimate { Estimate, all_values }
-import ./exact { Checker, Measures }
+import ./exact { Checker }
 import ./expression { Expression }
 import ./fraction { Fraction }
 import ./meaning { Ratio, is_false, is_true }
@@ -21,7 +21,8 @@ const all_sides = Estimate { low: smallest_side * 0.999, high: all_values.high }
 // The most symbols on a side.
 pub type Limit = Int where 1 <= it <= longest_level
 
-pub data Formula { left: Expression, right: Expression, measures: Measures }
+// Its gap is the nearest F64 to the true one.
+pub data Formula { left: Expression, right: Expression, gap: F64 }
 
 pub fn Formula.length(self) -> Int { @left.length() + @right.length() }
 
@@ -41,7 +42,7 @@ pub fn Formula.holds(self, checker: Checker) -> Bool {
 }
 
 // Its gap rounds to the same float as `gap` does.
-pub fn Formula.ties_with(self, gap: Fraction) -> Bool { @measures.gap == gap.to_float() }
+pub fn Formula.ties_with(self, gap: Fraction) -> Bool { @gap == gap.to_float() }
 
 pub spec fn Formula.is_true(self, size: Fraction, tolerance: Fraction) -> Bool {
   is_true(@left, @right, size.ratio(), tolerance.ratio())
@@ -139,8 +140,8 @@ pub fn ladder(
     }
 
     formula = search.closest_of(length) else continue
-    gap = formula.measures.gap
-    if rungs.last() is some(above) and gap >= above.measures.gap { continue }
+    gap = formula.gap
+    if rungs.last() is some(above) and gap >= above.gap { continue }
 
     rungs.push(formula)
     if enough is some(checker) and formula.holds(checker) {
@@ -260,7 +261,7 @@ fn Search.closest(self, spots: [Spot]) -> Formula? {
   }
 
   found = parallel.map(shards, shard => formulas_in(shard, @tables, @reach, @checker)).flatten()
-  found.min_by(formula => formula.measures.gap)
+  found.min_by(formula => formula.gap)
 }
 
 // The sweep proposes pairs, and the exact check decides.
@@ -280,9 +281,7 @@ fn formulas_in(shard: Shard, tables: Tables, reach: F64, checker: Checker) -> Li
     if lefts.precise(left_at).is_far_from(rights.precise(right_at), reach) { continue }
     left = tables.expression(shard.left, left_at)
     right = tables.expression(shard.right, right_at)
-    if checker.check(left, right) is some(measures) {
-      found.push(Formula { left, right, measures })
-    }
+    if checker.check(left, right) is some(gap) { found.push(Formula { left, right, gap }) }
   }
 
   found

@@ -52,7 +52,7 @@ fn expect_same_as_plain(size: Str, tolerance: Str, limit: Limit) {
   expected = plain.shortest_formula(fraction(size), fraction(tolerance), limit)
   for tuning in tunings {
     found = shortest_formula(fraction(size), fraction(tolerance), limit, tuning)
-    expect found.map(formula => (formula.left, formula.right, formula.measures)) == expected
+    expect found.map(formula => (formula.left, formula.right, formula.gap)) == expected
   }
 }
 
@@ -82,7 +82,7 @@ test "it gives the plain version's formula for real and odd sizes" {
 test "a formula is still found at a tolerance just above its gap" (halves: Halves, places: Places) {
   size = fraction("{F64(halves) / 2.0}")
   formula = shortest_formula(size, fraction("3e-{places}"), 7) else panic("there's no formula")
-  tolerance = fraction("{formula.measures.gap * (1.0 + 1e-15)}")
+  tolerance = fraction("{formula.gap * (1.0 + 1e-15)}")
   for sift_from in [2, 99] {
     expect shortest_formula(size, tolerance, 7, Tuning { sift_from }) == formula
   }
@@ -141,7 +141,7 @@ fn expect_plain_rungs(size: Str, limit: Limit) {
   expected = plain.rungs(fraction(size), limit)
   for tuning in tunings[..] + [Tuning { uses_prebuilt: false, shard_size: 3 }] {
     found = ladder(fraction(size), none, limit, tuning).rungs
-    expect found.map(formula => (formula.left, formula.right, formula.measures)) == expected
+    expect found.map(formula => (formula.left, formula.right, formula.gap)) == expected
   }
 }
 
