@@ -13,7 +13,7 @@ const spare_bits = 160
 
 // The gap is the nearest F64 to its true value, so formulas that are rearrangements of each other
 // get exactly the same one.
-type Verdict = holds(gap: F64) | misses | unsure
+pub type Verdict = holds(gap: F64) | misses | unsure
 
 // The values of the two names, to some number of bits after the point.
 type Precision {
@@ -26,66 +26,75 @@ type Precision {
   claim @one.value() > 0
   claim @size.bounds(@one).cover(@exact_size, @exact_size) and @pi.bounds(@one).hold_pi()
 
-pub type Checker { pub readonly size: Fraction, pub readonly tolerance: Fraction, first: Precision }
-  claim @first.exact_size == @size.ratio()
+// It keeps the precision that it last needed, since pi is slow to work out to thousands of digits.
+pub type Checker { pub readonly size: Fraction, precision: Precision }
+  claim @precision.exact_size == @size.ratio()
 
-pub fn Checker.new(size: Fraction, tolerance: Fraction) -> Checker {
-  claim result.size == size and result.tolerance == tolerance
+pub fn Checker.new(size: Fraction) -> Checker {
+  claim result.size == size
 
-  Checker { size, tolerance, first: Precision.new(first_bits(size), size) }
-}
-
-// A size that has many digits may agree with pi in all of them. A label's top and bottom both
-// count, as 3 16/113 is right to six places.
-pub fn first_bits(size: Fraction) -> Size {
-  bits = size.denominator.bit_length()
-  spare_bits + if size.is_decimal() { bits } else { 2 * bits }
+  Checker { size, precision: Precision.new(full_bits(size), size) }
 }
 
 // Returns the gap, or none if it's more than the tolerance. Every part of both sides has to be
 // positive, and only the right one may use pi, exactly once. The gap is then transcendental, so it
 // isn't exactly the tolerance, and some precision tells them apart.
-pub fn Checker.check(self, left: Expression, right: Expression) -> F64? {
-  spec size = @size.ratio()
-  spec tolerance = @tolerance.ratio()
+pub fn Checker.check(edit self, left: Expression, right: Expression, tolerance: Fraction) -> F64? {
+  claim @size == old @size
   claim if result is none {
-    is_false(left, right, size, tolerance)
+    is_false(left, right, @size.ratio(), tolerance.ratio())
   } else {
-    is_true(left, right, size, tolerance)
+    is_true(left, right, @size.ratio(), tolerance.ratio())
   }
 
-  var verdict = @first.judge(left, right, @tolerance), bits = @first.bits
   loop {
-    invariant if verdict is :holds(_) { is_true(left, right, size, tolerance) }
-    invariant if verdict is :misses { is_false(left, right, size, tolerance) }
-
-    match verdict {
+    match @judge(left, right, tolerance) {
       :holds(gap) => return gap
       :misses => return none
-      :unsure => {
-        bits *= 2
-        verdict = Precision.new(bits, @size).judge(left, right, @tolerance)
-      }
+      :unsure => @sharpen()
     }
   }
 }
 
-// Returns the F64 that's nearest to a side.
-pub fn Checker.value_of(self, side: Expression) -> F64 {
-  Fraction { numerator: @first.enclose(side).low, denominator: @first.one }.to_float()
+// The same, as far as the present precision can tell.
+pub fn Checker.judge(self, left: Expression, right: Expression, tolerance: Fraction) -> Verdict {
+  claim if result is :holds(_) { is_true(left, right, @size.ratio(), tolerance.ratio()) }
+  claim if result is :misses { is_false(left, right, @size.ratio(), tolerance.ratio()) }
+
+  compare_sides(@precision.enclose(left), @precision.enclose(right), tolerance, @precision.one)
 }
 
-// Returns fractions on either side of the gap, which close in on it as the bits grow.
-pub fn gap_bounds(
-  left: Expression,
-  right: Expression,
-  size: Fraction,
-  bits: Size,
-) -> (Fraction, Fraction) {
-  precision = Precision.new(bits, size)
-  Enclosure { low, high } = precision.enclose(left).distance(precision.enclose(right))
-  denominator = precision.one
+// Returns the F64 that's nearest to a side.
+pub fn Checker.value_of(self, side: Expression) -> F64 {
+  Fraction { numerator: @precision.enclose(side).low, denominator: @precision.one }.to_float()
+}
+
+// Returns fractions on either side of the gap, which close in on it as the checker is sharpened.
+pub fn Checker.gap_bounds(self, left: Expression, right: Expression) -> (Fraction, Fraction) {
+  Enclosure { low, high } = @precision.enclose(left).distance(@precision.enclose(right))
+  denominator = @precision.one
   (Fraction { numerator: low, denominator }, Fraction { numerator: high, denominator })
+}
+
+pub fn Checker.sharpen(edit self) {
+  claim @size == old @size
+
+  @precision = Precision.new(2 * @precision.bits, @size)
+}
+
+// Gives up any bits that only a long tolerance called for. They'd slow down every other pair.
+pub fn Checker.relax(edit self) {
+  claim @size == old @size
+
+  full = full_bits(@size)
+  if @precision.bits > full { @precision = Precision.new(full, @size) }
+}
+
+// A size that has many digits may agree with pi in all of them. A label's top and bottom both
+// count, as 3 16/113 is right to six places.
+fn full_bits(size: Fraction) -> Size {
+  bits = size.denominator.bit_length()
+  spare_bits + if size.is_decimal() { bits } else { 2 * bits }
 }
 
 fn Precision.new(bits: Size, size: Fraction) -> Precision {
@@ -99,13 +108,6 @@ fn Precision.new(bits: Size, size: Fraction) -> Precision {
     pi: Enclosure.pi(one),
     exact_size: proof_only(size.ratio()),
   }
-}
-
-fn Precision.judge(self, left: Expression, right: Expression, tolerance: Fraction) -> Verdict {
-  claim if result is :holds(_) { is_true(left, right, @exact_size, tolerance.ratio()) }
-  claim if result is :misses { is_false(left, right, @exact_size, tolerance.ratio()) }
-
-  compare_sides(@enclose(left), @enclose(right), tolerance, @one)
 }
 
 fn compare_sides(left: Enclosure, right: Enclosure, tolerance: Fraction, one: Nat) -> Verdict {

@@ -1,12 +1,12 @@
 import ./reader { read_expression }
 
 fn check(size: Str, left: Str, right: Str, tolerance: Str) -> F64? {
-  checker = Checker.new(fraction(size), fraction(tolerance))
-  checker.check(read_expression(left), read_expression(right))
+  var checker = Checker.new(fraction(size))
+  checker.check(read_expression(left), read_expression(right), fraction(tolerance))
 }
 
 fn value_of(size: Str, side: Str) -> F64 {
-  Checker.new(fraction(size), fraction("1")).value_of(read_expression(side))
+  Checker.new(fraction(size)).value_of(read_expression(side))
 }
 
 fn fraction(text: Str) -> Fraction { Fraction.parse(text) else panic("not a number") }
@@ -44,5 +44,15 @@ test "the first try settles a label that matches pi to twice the digits of its b
   bottom = "893039538627191313089158596549606265611472858084463970643690535852361"
   size = Fraction.parse_size("3 {top}/{bottom}") else panic("not a size")
   tolerance = fraction("1e-200")
-  expect Checker.new(size, tolerance).first.judge(:size, :pi, tolerance) is :misses
+  expect Checker.new(size).judge(:size, :pi, tolerance) is :misses
+}
+
+test "it keeps the precision that a long tolerance took, until it's relaxed" {
+  tolerance = fraction("0.1415926535897932384626433832795028841971693993751058209749445923078165")
+  var checker = Checker.new(fraction("3"))
+  expect checker.judge(:size, :pi, tolerance) is :unsure
+  expect checker.check(:size, :pi, tolerance) is not none
+  expect checker.judge(:size, :pi, tolerance) is :holds(_)
+  checker.relax()
+  expect checker.judge(:size, :pi, tolerance) is :unsure
 }

@@ -21,33 +21,41 @@ pub spec fn is_quotable(figure: Str, formula: Formula, size: Fraction, asked: Fr
 
 // The formula has to be one that `Checker.check` can take. Its gap is then transcendental, so it
 // isn't exactly any figure, and at some precision both of its bounds round alike.
-pub fn of_gap(left: Expression, right: Expression, size: Fraction, digits: Digits) -> Text {
-  var bits = exact.first_bits(size)
+pub fn of_gap(left: Expression, right: Expression, edit checker: Checker, digits: Digits) -> Text {
+  claim checker.size == old checker.size
+
   loop {
-    (low, high) = exact.gap_bounds(left, right, size, bits)
+    (low, high) = checker.gap_bounds(left, right)
     if figure_between(low, high, digits) is some(figure) { return figure }
-    bits *= 2
+    checker.sharpen()
   }
 }
 
 // Rounds the gap up to the usual digits, or to the fewest more at which it isn't above the
 // tolerance. That has to be a decimal, within which the formula holds.
-pub fn within_tolerance(formula: Formula, size: Fraction, tolerance: Fraction) -> Text {
-  claim is_quotable(result, formula, size, tolerance)
+pub fn within_tolerance(formula: Formula, edit checker: Checker, tolerance: Fraction) -> Text {
+  claim checker.size == old checker.size and is_quotable(result, formula, checker.size, tolerance)
 
-  var bits = exact.first_bits(size)
   loop {
-    (low, high) = exact.gap_bounds(formula.left, formula.right, size, bits)
+    (low, high) = checker.gap_bounds(formula.left, formula.right)
     if figure_between(low, high, digits_below(low, tolerance)) is some(figure) {
-      // It's read back from the text, so that what's checked is what's printed.
-      within = Fraction.parse_tolerance(figure, size) else panic("a figure can't be read back")
-      if not formula.holds(Checker.new(size, within)) { panic("a figure is below its gap") }
+      within = checked(figure, formula, checker)
       if not within.is_at_most(tolerance) { panic("a figure is above the tolerance") }
       return figure
     }
 
-    bits *= 2
+    checker.sharpen()
   }
+}
+
+// Reads a figure back from its text, so that what's checked is what's printed.
+pub fn checked(figure: Str, formula: Formula, checker: Checker) -> Fraction {
+  claim Fraction.parse_tolerance(figure, checker.size) == result
+  claim formula.is_true(checker.size, result)
+
+  within = Fraction.parse_tolerance(figure, checker.size) else panic("a figure can't be read back")
+  if not formula.holds(checker, within) { panic("a figure is below its gap") }
+  within
 }
 
 // Returns the figure that all numbers from `low` to `high` round up to, if there's just one.

@@ -42,7 +42,8 @@ test "a figure is the least that isn't below the number" (
 }
 
 fn gap(size: Str, left: Str, digits: Digits) -> Text {
-  of_gap(read_expression(left), :pi, fraction(size), digits)
+  var checker = Checker.new(fraction(size))
+  of_gap(read_expression(left), :pi, edit checker, digits)
 }
 
 test "a gap is rounded from its true value, to any number of digits" {
@@ -58,7 +59,8 @@ test "floats don't decide which side of a figure a gap is on" {
 
 fn gap_within(size: Str, tolerance: Str) -> Text {
   formula = Formula { left: :size, right: :pi, gap: 0.0 }
-  within_tolerance(formula, fraction(size), fraction(tolerance))
+  var checker = Checker.new(fraction(size))
+  within_tolerance(formula, edit checker, fraction(tolerance))
 }
 
 test "a figure takes the fewest digits at which it's within the tolerance" {

@@ -28,7 +28,7 @@ pub fn number_for(formula: Formula, size: Fraction, tolerances: [Fraction]) -> T
 
     // The exact check can only take a formula whose parts are all defined.
     if rules.has_usable_parts(formula.left, number)
-        and tolerances.all(tolerance => formula.holds(Checker.new(number, tolerance))) {
+        and tolerances.all(tolerance => formula.holds(Checker.new(number), tolerance)) {
       return text
     }
 

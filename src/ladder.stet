@@ -56,7 +56,7 @@ pub fn Line.fill_in(edit self, size: Fraction, tolerance: Fraction?) {
   var tolerances: List<Fraction> = [within]
 
   // The last rung's figure may be above the tolerance that the ladder stopped for.
-  if tolerance is some(asked) and @formula.holds(Checker.new(size, asked)) {
+  if tolerance is some(asked) and @formula.holds(Checker.new(size), asked) {
     tolerances.push(asked)
   }
 
@@ -74,8 +74,7 @@ pub fn written(lines: [Line]) -> Text {
   text
 }
 
-// Returns a rung's figure, as text and as a number. The number is read back from the text, so that
-// what's checked is what's printed.
+// Returns a rung's figure, as text and as a number.
 fn figure_of(
   formula: Formula,
   above: read Formula?,
@@ -85,13 +84,11 @@ fn figure_of(
   claim Fraction.parse_tolerance(result.0, size) == result.1 and formula.is_true(size, result.1)
   claim if above is some(rung) { rung.is_false(size, result.1) }
 
-  var digits: Digits = usual_digits
+  var checker = Checker.new(size), digits: Digits = usual_digits
   loop {
-    text = figure.of_gap(formula.left, formula.right, size, digits)
-    within = Fraction.parse_tolerance(text, size) else panic("a figure can't be read back")
-    checker = Checker.new(size, within)
-    if not formula.holds(checker) { panic("a figure is below its gap") }
-    if above is some(rung) and admits_shorter(checker, rung, formula.length(), limit) {
+    text = figure.of_gap(formula.left, formula.right, edit checker, digits)
+    within = figure.checked(text, formula, checker)
+    if above is some(rung) and admits_shorter(checker, within, rung, formula.length(), limit) {
       digits += 1
     } else {
       return (text, within)
@@ -101,10 +98,16 @@ fn figure_of(
 
 // Whether a formula with fewer than `length` symbols holds. If the rung above doesn't, only one
 // that ties with it can, and only if the tolerance is the same float as their gaps.
-fn admits_shorter(checker: Checker, above: Formula, length: Int, limit: Limit) -> Bool {
-  if above.holds(checker) { return true }
-  above.ties_with(checker.tolerance)
-    and search.shortest_formula(checker.size, checker.tolerance, limit) is some(shortest)
+fn admits_shorter(
+  checker: Checker,
+  within: Fraction,
+  above: Formula,
+  length: Int,
+  limit: Limit,
+) -> Bool {
+  if above.holds(checker, within) { return true }
+  above.ties_with(within)
+    and search.shortest_formula(checker.size, within, limit) is some(shortest)
     and shortest.length() < length
 }
 
@@ -116,5 +119,5 @@ fn neighbors_of(size: Fraction, step: Fraction) -> List<Fraction> {
 
 // The exact check can only take a formula whose parts are all defined, so the rules come first.
 fn fits(formula: Formula, size: Fraction, within: Fraction) -> Bool {
-  rules.is_allowed_side(formula.left, size) and formula.holds(Checker.new(size, within))
+  rules.is_allowed_side(formula.left, size) and formula.holds(Checker.new(size), within)
 }

@@ -66,7 +66,8 @@ test "a rung is shared if it holds within its figure for a neighbor that counts"
 
 test "the last digit of a long step still decides whether a rung is shared" {
   // This is the gap of 2.858 from pi, rounded up. It takes 3 to just beyond pi + 0.142.
-  beyond = figure.of_gap(:size, :pi, fraction("2.858"), 2000)
+  var checker = Checker.new(fraction("2.858"))
+  beyond = figure.of_gap(:size, :pi, edit checker, 2000)
   within = fraction(beyond).checked_sub(fraction("1e-2000")) else panic("it's positive")
   expect not lines_for("3", 1, beyond)[0].is_shared
   expect lines_for("3", 1, within.rounded(2000))[0].is_shared

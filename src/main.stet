@@ -103,11 +103,11 @@ fn main() -> u8 {
     if not found.rungs.any(rung => rung.ties_with(tolerance)) { return report_none(none_holds) }
   }
 
+  var checker = Checker.new(size)
   formula =
-    search.shortest_formula(size, tolerance, options.limit) else return report_none(none_holds)
+    search.shortest_by(edit checker, tolerance, options.limit) else return report_none(none_holds)
   number = if options.fill { fill.number_for(formula, size, [tolerance]) } else { none }
-  gap = figure.within_tolerance(formula, size, tolerance)
-  checker = Checker.new(size, tolerance)
+  gap = figure.within_tolerance(formula, edit checker, tolerance)
   sides = (checker.value_of(formula.left), checker.value_of(formula.right))
   Console.print(describe(formula, options.size, number, sides, gap))
   0

@@ -28,9 +28,8 @@ pub type Found = (Expression, Expression, F64)
 
 pub fn shortest_formula(size: Fraction, tolerance: Fraction, limit: Int) -> Found? {
   (lefts, rights) = (sides(:size, Precise.of(size), limit), sides(:pi, Precise.pi(), limit))
-  checker = Checker.new(size, tolerance)
   for length in 2..=2 * limit {
-    if closest(lefts, rights, length, checker) is some(formula) { return formula }
+    if closest(lefts, rights, length, size, tolerance) is some(formula) { return formula }
   }
 
   none
@@ -41,7 +40,7 @@ pub fn rungs(size: Fraction, limit: Int) -> List<Found> {
   var found = List<Found>(), last_gap = 1e7
   for length in 2..=2 * limit {
     plenty = Fraction.parse("{last_gap * 1.5}") else panic("a gap is a number")
-    formula = closest(lefts, rights, length, Checker.new(size, plenty)) else continue
+    formula = closest(lefts, rights, length, size, plenty) else continue
     if formula.2 < last_gap {
       last_gap = formula.2
       found.push(formula)
@@ -51,9 +50,15 @@ pub fn rungs(size: Fraction, limit: Int) -> List<Found> {
   found
 }
 
-fn closest(lefts: [List<Term>], rights: [List<Term>], length: Int, checker: Checker) -> Found? {
-  (limit, reach) = (lefts.size - 1, checker.tolerance.to_float())
-  var found = List<Found>()
+fn closest(
+  lefts: [List<Term>],
+  rights: [List<Term>],
+  length: Int,
+  size: Fraction,
+  tolerance: Fraction,
+) -> Found? {
+  (limit, reach) = (lefts.size - 1, tolerance.to_float())
+  var checker = Checker.new(size), found = List<Found>()
   for left_length in max(1, length - limit)..=min(limit, length - 1) {
     others = rights[length - left_length]
     for left in lefts[left_length] {
@@ -64,7 +69,7 @@ fn closest(lefts: [List<Term>], rights: [List<Term>], length: Int, checker: Chec
         y = right.value.estimate
         if y.low - x.high > reach { break }
         if x.low - y.high > reach or min(x.high, y.high) < 1.0 { continue }
-        if checker.check(left.expression, right.expression) is some(gap) {
+        if checker.check(left.expression, right.expression, tolerance) is some(gap) {
           found.push((left.expression, right.expression, gap))
         }
       }

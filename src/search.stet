@@ -4,7 +4,7 @@
 // depends on which thread ran which, or when.
 import parallel
 import ./estimate { Estimate, all_values }
-import ./exact { Checker }
+import ./exact { Checker, Verdict }
 import ./expression { Expression }
 import ./fraction { Fraction }
 import ./meaning { Ratio, is_false, is_true }
@@ -30,15 +30,12 @@ pub fn Formula.written(self, number: Str? = none) -> Text {
   "{@left.written(number)} = {@right.written()}"
 }
 
-// Works it out afresh, for the checker's size and tolerance.
-pub fn Formula.holds(self, checker: Checker) -> Bool {
-  claim if result {
-    @is_true(checker.size, checker.tolerance)
-  } else {
-    @is_false(checker.size, checker.tolerance)
-  }
+// Works it out afresh, for the checker's size.
+pub fn Formula.holds(self, take checker: Checker, tolerance: Fraction) -> Bool {
+  spec size = old checker.size
+  claim if result { @is_true(size, tolerance) } else { @is_false(size, tolerance) }
 
-  checker.check(@left, @right) is not none
+  checker.check(@left, @right, tolerance) is not none
 }
 
 // Its gap rounds to the same float as `gap` does.
@@ -74,9 +71,12 @@ pub data Tuning {
 data Shard { left: LevelId, right: LevelId, start: Int, end: Int }
   where left.family == :size and right.family == :pi
 
+// Two sides that the sweep found near each other, and what the exact check first made of them.
+data Pair { left: Expression, right: Expression, verdict: Verdict }
+
 type Search {
   tables: Tables,
-  checker: Checker,
+  tolerance: Fraction,
   reach: F64,
   limit: Limit,
   tuning: Tuning,
@@ -98,12 +98,29 @@ pub fn shortest_formula(
     formula.is_true(size, tolerance) and formula.links_size_to_pi()
   }
 
+  var checker = Checker.new(size)
+  shortest_by(edit checker, tolerance, limit, tuning)
+}
+
+// The same, for a caller that has more to ask the checker about the formula.
+pub fn shortest_by(
+  edit checker: Checker,
+  tolerance: Fraction,
+  limit: Limit,
+  tuning: Tuning = Tuning {},
+) -> Formula? {
+  claim checker.size == old checker.size
+  claim if result is some(formula) {
+    formula.is_true(checker.size, tolerance) and formula.links_size_to_pi()
+  }
+
   // Pi is transcendental, so no formula is exact.
   if tolerance.numerator.is_zero() { return none }
 
+  size = copy checker.size
   var search = Search.new(size, tolerance, limit, tuning)
   for length in 2..=2 * limit {
-    if search.closest_of(length) is some(formula) { return formula }
+    if search.closest_of(length, edit checker) is some(formula) { return formula }
   }
 
   none
@@ -131,7 +148,7 @@ pub fn ladder(
     }
   }
 
-  enough = tolerance.map(within => Checker.new(size, within))
+  var checker = Checker.new(size)
   var search = Search.new(size, Fraction.of_float(all_sides.high), limit, tuning)
   var rungs = List<Formula>()
   for length in 2..=2 * limit {
@@ -139,12 +156,12 @@ pub fn ladder(
       every rung in rungs { rung.is_false(size, within) }
     }
 
-    formula = search.closest_of(length) else continue
+    formula = search.closest_of(length, edit checker) else continue
     gap = formula.gap
     if rungs.last() is some(above) and gap >= above.gap { continue }
 
     rungs.push(formula)
-    if enough is some(checker) and formula.holds(checker) {
+    if tolerance is some(within) and formula.holds(Checker.new(size), within) {
       return Ladder { rungs, is_within_tolerance: true }
     }
 
@@ -160,7 +177,7 @@ fn Search.new(size: Fraction, tolerance: Fraction, limit: Limit, tuning: Tuning)
   given = if tuning.uses_prebuilt { prebuilt[..] } else { nothing_given[..] }
   Search {
     tables: Tables.new(Precise.of(size), tuning.shard_size, given),
-    checker: Checker.new(size, tolerance),
+    tolerance,
     reach: tolerance.to_float(),
     limit,
     tuning,
@@ -169,15 +186,15 @@ fn Search.new(size: Fraction, tolerance: Fraction, limit: Limit, tuning: Tuning)
 
 // The spots for a wider tolerance cover this one too.
 fn Search.narrow_to(edit self, tolerance: F64) {
-  @checker = Checker.new(@checker.size, Fraction.of_float(tolerance))
+  @tolerance = Fraction.of_float(tolerance)
   @reach = tolerance
 }
 
 // Returns the closest formula of one length that holds. The lengths have to be asked for in order.
-fn Search.closest_of(edit self, length: Int) -> Formula? {
-  claim @checker == old @checker
+fn Search.closest_of(edit self, length: Int, edit checker: Checker) -> Formula? {
+  claim @tolerance == old @tolerance and checker.size == old checker.size
   claim if result is some(formula) {
-    formula.is_true(@checker.size, @checker.tolerance) and formula.links_size_to_pi()
+    formula.is_true(checker.size, @tolerance) and formula.links_size_to_pi()
   }
 
   sift_from = @tuning.sift_from else usual_sift_from(@reach, @limit)
@@ -192,7 +209,7 @@ fn Search.closest_of(edit self, length: Int) -> Formula? {
   }
 
   places = if length <= @sifted_to { @provide_spots(length) } else { @provide_partners(length) }
-  @closest(places)
+  @closest(places, edit checker)
 }
 
 // Guesses the length of the shortest formula. Each symbol makes one about 7.5 times as close.
@@ -247,8 +264,9 @@ fn Search.provide_partners(edit self, length: Int) -> List<Spot> {
 }
 
 // Sweeps the tables at the spots, and returns the first of the formulas with the smallest gap.
-fn Search.closest(self, spots: [Spot]) -> Formula? {
-  claim if result is some(formula) { formula.is_true(@checker.size, @checker.tolerance) }
+fn Search.closest(self, spots: [Spot], edit checker: Checker) -> Formula? {
+  claim checker.size == old checker.size
+  claim if result is some(formula) { formula.is_true(checker.size, @tolerance) }
   claim if result is some(formula) { formula.links_size_to_pi() }
 
   var shards = List<Shard>()
@@ -260,19 +278,44 @@ fn Search.closest(self, spots: [Spot]) -> Formula? {
     }
   }
 
-  found = parallel.map(shards, shard => formulas_in(shard, @tables, @reach, @checker)).flatten()
+  checker.relax()
+  pairs = parallel.map(shards, shard => pairs_in(shard, @tables, @tolerance, @reach, checker))
+
+  // The threads share the checker, so it's only sharpened here. That then serves the longer
+  // formulas too, of which there are far more.
+  var found = List<Formula>()
+  for Pair { left, right, verdict } in pairs.flatten() {
+    gap = match verdict {
+      :holds(known) => known
+      else => checker.check(left, right, @tolerance) else continue
+    }
+
+    found.push(Formula { left, right, gap })
+  }
+
   found.min_by(formula => formula.gap)
 }
 
-// The sweep proposes pairs, and the exact check decides.
-fn formulas_in(shard: Shard, tables: Tables, reach: F64, checker: Checker) -> List<Formula> {
-  claim every formula in result { formula.is_true(checker.size, checker.tolerance) }
-  claim every formula in result {
-    shard.left.describes(formula.left) and shard.right.describes(formula.right)
+// The sweep proposes pairs, and the exact check drops those that it can tell are too far apart.
+fn pairs_in(
+  shard: Shard,
+  tables: Tables,
+  tolerance: Fraction,
+  reach: F64,
+  checker: Checker,
+) -> List<Pair> {
+  claim every pair in result {
+    if pair.verdict is :holds(_) {
+      is_true(pair.left, pair.right, checker.size.ratio(), tolerance.ratio())
+    }
+  }
+
+  claim every pair in result {
+    shard.left.describes(pair.left) and shard.right.describes(pair.right)
   }
 
   (lefts, rights) = (tables.level(shard.left), tables.level(shard.right))
-  var found = List<Formula>()
+  var found = List<Pair>()
   for (left_at, right_at) in sweep.near_pairs(lefts, shard.start, shard.end, rights, reach) {
     if min(lefts.value(left_at).high, rights.value(right_at).high) < smallest_side { continue }
 
@@ -281,7 +324,8 @@ fn formulas_in(shard: Shard, tables: Tables, reach: F64, checker: Checker) -> Li
     if lefts.precise(left_at).is_far_from(rights.precise(right_at), reach) { continue }
     left = tables.expression(shard.left, left_at)
     right = tables.expression(shard.right, right_at)
-    if checker.check(left, right) is some(gap) { found.push(Formula { left, right, gap }) }
+    verdict = checker.judge(left, right, tolerance)
+    if verdict is not :misses { found.push(Pair { left, right, verdict }) }
   }
 
   found
