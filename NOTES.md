@@ -25,6 +25,8 @@
 10. A size gets the same formulas however I write it, as `9 1/2`, `9 2/4` or `9.5`.
 11. A formula is true within its `gap` line, and that line is never above my tolerance.
 12. Giving the `gap` line back as the tolerance, with the same size and limit, prints the same formula.
+13. A ladder for a size that's far from anything made of pi takes seconds, even if the size or the
+    step has 100,000 digits. Every one of those digits still counts.
 
 ## Other rules
 The owner has settled these six, and the ladder shares them.

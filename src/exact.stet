@@ -8,8 +8,8 @@ import ./expression { Binary, Expression, Unary }
 import ./fraction { Fraction }
 import ./meaning { Bounds, Ratio, Working, are_far, are_near, is_false, is_true }
 
-// Enough to settle nearly every formula at the first try.
-const spare_bits = 160
+// Enough to settle nearly every formula at the first try, however many digits the size has.
+const first_bits = 160
 
 // The gap is the nearest F64 to its true value, so formulas that are rearrangements of each other
 // get exactly the same one.
@@ -33,7 +33,7 @@ pub type Checker { pub readonly size: Fraction, precision: Precision }
 pub fn Checker.new(size: Fraction) -> Checker {
   claim result.size == size
 
-  Checker { size, precision: Precision.new(full_bits(size), size) }
+  Checker { size, precision: Precision.new(first_bits, size) }
 }
 
 // Returns the gap, or none if it's more than the tolerance. Every part of both sides has to be
@@ -64,9 +64,17 @@ pub fn Checker.judge(self, left: Expression, right: Expression, tolerance: Fract
   compare_sides(@precision.enclose(left), @precision.enclose(right), tolerance, @precision.one)
 }
 
-// Returns the F64 that's nearest to a side.
-pub fn Checker.value_of(self, side: Expression) -> F64 {
-  Fraction { numerator: @precision.enclose(side).low, denominator: @precision.one }.to_float()
+// Returns the F64 that's nearest to a side. One that all of the size's digits can't tell from
+// halfway between two may be exactly there, where no precision would settle it.
+pub fn Checker.value_of(edit self, side: Expression) -> F64 {
+  loop {
+    value = @precision.enclose(side)
+    if value.to_float(@precision.one) is not none or @precision.bits >= full_bits(@size) {
+      return Fraction { numerator: value.low, denominator: @precision.one }.to_float()
+    }
+
+    @sharpen()
+  }
 }
 
 // Returns fractions on either side of the gap, which close in on it as the checker is sharpened.
@@ -76,10 +84,13 @@ pub fn Checker.gap_bounds(self, left: Expression, right: Expression) -> (Fractio
   (Fraction { numerator: low, denominator }, Fraction { numerator: high, denominator })
 }
 
+// Doubles the bits. Near to all that the size could need, it goes straight there, so that the tries
+// on the way cost next to nothing beside that one.
 pub fn Checker.sharpen(edit self) {
   claim @size == old @size
 
-  @precision = Precision.new(2 * @precision.bits, @size)
+  (bits, full) = (@precision.bits, full_bits(@size))
+  @precision = Precision.new(if full / 16 <= bits < full { full } else { 2 * bits }, @size)
 }
 
 // Gives up any bits that only a long tolerance called for. They'd slow down every other pair.
@@ -94,7 +105,7 @@ pub fn Checker.relax(edit self) {
 // count, as 3 16/113 is right to six places.
 fn full_bits(size: Fraction) -> Size {
   bits = size.denominator.bit_length()
-  spare_bits + if size.is_decimal() { bits } else { 2 * bits }
+  first_bits + if size.is_decimal() { bits } else { 2 * bits }
 }
 
 fn Precision.new(bits: Size, size: Fraction) -> Precision {

@@ -6,7 +6,8 @@ fn check(size: Str, left: Str, right: Str, tolerance: Str) -> F64? {
 }
 
 fn value_of(size: Str, side: Str) -> F64 {
-  Checker.new(fraction(size)).value_of(read_expression(side))
+  var checker = Checker.new(fraction(size))
+  checker.value_of(read_expression(side))
 }
 
 fn fraction(text: Str) -> Fraction { Fraction.parse(text) else panic("not a number") }
@@ -38,13 +39,16 @@ test "rearranging a formula doesn't change its gap" {
   expect check("9.5", "size / 3", "pi", "1") == check("9.5", "size / 3 + 7", "pi + 7", "1")
 }
 
-// Each further try works pi out again, and for such a size there are millions of pairs to check.
-test "the first try settles a label that matches pi to twice the digits of its bottom" {
+// For such a size there are millions of pairs, and the threads have to settle them at one try.
+test "a relaxed checker settles a label that matches pi to twice the digits of its bottom" {
   top = "126447838034828677520963664168392120232068972242504051074249084994561"
   bottom = "893039538627191313089158596549606265611472858084463970643690535852361"
   size = Fraction.parse_size("3 {top}/{bottom}") else panic("not a size")
   tolerance = fraction("1e-200")
-  expect Checker.new(size).judge(:size, :pi, tolerance) is :misses
+  var checker = Checker.new(size)
+  expect checker.check(:size, :pi, tolerance) is none
+  checker.relax()
+  expect checker.judge(:size, :pi, tolerance) is :misses
 }
 
 test "it keeps the precision that a long tolerance took, until it's relaxed" {
@@ -55,4 +59,21 @@ test "it keeps the precision that a long tolerance took, until it's relaxed" {
   expect checker.judge(:size, :pi, tolerance) is :holds(_)
   checker.relax()
   expect checker.judge(:size, :pi, tolerance) is :unsure
+}
+
+test "a long size takes only the bits that the question needs" {
+  var far = Checker.new(fraction("42.{"3".repeat(100_000)}"))
+  expect far.check(:size, :pi, fraction("40")) is not none and far.value_of(:size) == 127.0 / 3.0
+  expect far.precision.bits == first_bits
+
+  pi = "3.141592653589793238462643383279502884197169399375105820974944"
+  var near = Checker.new(fraction("{pi}{"3".repeat(100_000)}"))
+  expect near.check(:size, :pi, fraction("1e-9")) is not none
+  expect near.precision.bits == 2 * first_bits
+}
+
+test "a side that's exactly halfway between two floats still gets one of them" {
+  // Thirds aren't exact at any precision, and this is halfway from 42 to the next float.
+  halfway = "42.000000000000003552713678800500929355621337890625"
+  expect value_of(halfway, "size / 3 * 3") == 42.0
 }
