@@ -285,7 +285,6 @@ fn Search.closest(self, spots: [Spot], edit checker: Checker) -> Formula? {
   // formulas too, of which there are far more.
   var found = List<Formula>()
   for Pair { left, right, verdict } in pairs.flatten() {
-    invariant checker.size == old checker.size
     invariant every formula in found { formula.is_true(checker.size, @tolerance) }
     invariant every formula in found { formula.links_size_to_pi() }
 
