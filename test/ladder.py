@@ -5,7 +5,7 @@ import os
 import random
 import re
 import subprocess
-from decimal import ROUND_CEILING, Context, Decimal, localcontext
+from decimal import ROUND_CEILING, Context, Decimal, getcontext, localcontext
 
 from many_digits import NUDGE, SLACK, nearly_simple, smallest_gap
 from near_pi import seconds_so_far, seconds_taken
@@ -131,18 +131,23 @@ def check_speed():
     assert seconds_so_far() - before < 5 * search
 
 
+def long_pi():
+    """Works pi out to the context's digits, by the method of Gauss and Legendre."""
+    a, b, t = Decimal(1), Decimal("0.5").sqrt(), Decimal("0.25")
+    for n in range(getcontext().prec.bit_length()):
+        a, b, t = (a + b) / 2, (a * b).sqrt(), t - 2**n * ((a - b) / 2) ** 2
+    return (a + b) ** 2 / (4 * t)
+
+
 def check_thousands_of_digits():
     """The figure for pi to 10,050 digits has an exponent that's usually too low for a tolerance."""
     with localcontext(prec=10_100):
-        # This is the method of Gauss and Legendre.
-        a, b, t = Decimal(1), Decimal("0.5").sqrt(), Decimal("0.25")
-        for n in range(14):
-            a, b, t = (a + b) / 2, (a * b).sqrt(), t - 2**n * ((a - b) / 2) ** 2
-        pi = (a + b) ** 2 / (4 * t)
+        pi = long_pi()
         size = round(pi, 10_050)
         figure = f"{Context(3, ROUND_CEILING).plus(abs(size - pi)):e}"
     assert output(size, "--ladder").splitlines()[1:] == [f"     2  {figure}  size = pi"]
     assert output(size, figure).startswith("size = pi\n")
+    assert f"  gap     {figure}\n" in output(size, 1)
 
 
 if __name__ == "__main__":

@@ -1,5 +1,5 @@
 #!/usr/bin/env python3
-"""Checks that the built program, $PROGRAM, is quick for numbers that have 100,000 digits.
+"""Checks that the built program, $PROGRAM, is quick for numbers of up to 100,000 digits.
 
 It counts time on the processor, against an ordinary search on this machine, so load can't fail it.
 """
@@ -8,8 +8,9 @@ import os
 import random
 import resource
 import subprocess
-from decimal import Decimal
+from decimal import ROUND_CEILING, Context, Decimal, localcontext
 
+from ladder import long_pi
 from near_pi import seconds_taken
 
 DIGITS = 100_000
@@ -63,9 +64,20 @@ def check_drawn_numbers(rng, most):
         check_same(most, long, short, "--ladder", *rng.choice([[], ["--fill"]]))
 
 
+def check_every_digit_needed(most):
+    """Pi isn't worked out again for each digit of a gap line, or for each pair that's near."""
+    with localcontext(prec=10_100):
+        pi = long_pi()
+        gap = Context(10_000, ROUND_CEILING).plus(pi - 3)
+        size = round(pi, 10_000)
+    assert Decimal(lines_within(most, "3", str(gap))[5].split()[1]) == gap
+    seconds_taken(size, "1e-20000", 4, most)
+
+
 if __name__ == "__main__":
     allowed = math.ceil(2 * seconds_taken("42", "1e-17", 11, most=600))
     check_drawn_numbers(random.Random(1), allowed)
+    check_every_digit_needed(allowed)
 
     for digits in 30_000, DIGITS:
         for fill in [], ["--fill"]:
