@@ -1,10 +1,7 @@
 # Notes
 
 ## Open questions about the spec
-- **What does `--fill` write if two places would make the formula false?** The ticket asks for two
-  places, but `42 2/3` at 1e-6 would then get `4 - 7 / sqrt(42.67) = sqrt((6 - pi) * 3)`, which is off
-  by 4e-5. That breaks rule 1, and in a ladder rule 7. So just there, the number takes more places:
-  here 42.6667. So it does where rule 5 needs them, as when 0.004 would be written as 0.
+There are none.
 
 ## Rules that must always hold
 1. The printed formula is true: worked out afresh, in exact arithmetic, its sides differ by no more
@@ -24,7 +21,8 @@
    figures and marks, the other lines or the exit code.
 10. A size gets the same formulas however I write it, as `9 1/2`, `9 2/4` or `9.5`.
 11. A formula is true within its `gap` line, and that line is never above my tolerance.
-12. Giving the `gap` line back as the tolerance, with the same size and limit, prints the same formula.
+12. Giving the `gap` line back as the tolerance, with the same size and limit, prints the same
+    formula.
 13. A ladder for a size that's far from anything made of pi takes seconds, even if the size or the
     step has 100,000 digits. Every one of those digits still counts.
 
@@ -40,7 +38,8 @@ The owner has settled these six, and the ladder shares them.
 - A value is discarded if rounding has left its float with fewer than about six good digits. The size
   531441.00318309886183790671537767526745 gets "No formula" at 1e-20, though
   `1 / (size - (9^2 * 9)^2) = pi * (5 * 2)^2` holds.
-- A size that's nearly pi may be costly: `3.14159265 1e-20 --limit 11` takes half a minute and 10 GB.
+- A size that's nearly pi, or nearly made from pi as 31.41592653589793 is, may be costly: about a
+  minute and 12 GB at limit 11.
 
 This is about the `gap` line.
 - It's the true gap for the exact size, however large or small, written as a rung's figure is. It's
@@ -66,10 +65,11 @@ These are about labels and `--fill`.
   fraction alone isn't a size, and a tolerance takes no fraction.
 - `--fill` writes the size as a decimal, rounded to two places, halves up, with no trailing zeros or
   bare point. It still counts as one symbol, and the `size` line shows what was typed.
-- The filled formula has to hold as it's written, with every part in range: within the tolerance, or
-  for a rung within its figure, and within the tolerance too if the ladder stops there. If it doesn't
-  at two places, it takes the fewest more at which it does, so one ladder may write a size in several
-  ways. Past 50 places, they're doubled until it holds.
+- The owner has settled that a true formula comes before two places. The filled formula has to hold
+  as it's written, with every part in range: within the tolerance, or for a rung within its figure,
+  and within the tolerance too if the ladder stops there. If it doesn't at two places, it takes the
+  fewest more at which it does, so one ladder may write a size in several ways. Past 50 places,
+  they're doubled until it holds.
 
 These are the builder's choices.
 - Of the shortest expressions for one value, the one that's printed is the first by its outermost
