@@ -14,6 +14,9 @@ Finds the shortest formula that links your shoe size to pi, to within a toleranc
     $ out/shoe-to-pi 42 1e-9 --limit 3
     No formula with up to 3 symbols on each side holds within 1e-9.
 
+The `gap` line is the true gap, rounded up, so you can quote it, or give it back as the tolerance and
+get the same formula. It has three digits, or more if three would be above your tolerance.
+
 It exits with 0 for a formula, 1 if there's none, and 2 for a mistake in the command line. It uses
 every core, unless `STET_CORES` says how many.
 
@@ -83,6 +86,10 @@ default limit, and up to a minute and 12 GB at 11. If the size matches to over 2
 those pairs needs big numbers too: the default limit takes 6 s for 30 digits, and 50 s for 1,000.
 A whole ladder has the same costs for such a size, and took 10 s for 30 digits.
 
+Otherwise a long number costs little, since its digits are only used as far as they're needed. A
+ladder takes about 0.1 s for a size or a step with 100,000 digits. If the last of those decides
+something, such as a `(shared)` mark, that adds about 3 s.
+
 ## How it works
 A *level* is the sorted table of one side's values of one length. An entry is 24 bytes: bounds on
 its value, an offset that places it between them to about 28 digits, and a number that points back
@@ -97,11 +104,12 @@ to its operation and operands (src/entry.stet, src/precise.stet, src/level.stet)
 3. Only the entries at those spots are built (src/excerpts.stet).
 4. Threads sweep the size's entries against pi's (src/search.stet), and each pair that may be near
    enough is worked out afresh with big numbers, to as many digits as it takes to decide
-   (src/exact.stet).
+   (src/exact.stet). A pair that needs more digits than the threads have is settled after them, and
+   they then have those digits for the longer formulas.
 
 A ladder is one such search, whose tolerance narrows to each rung's gap as it's found. Its figures
-and marks come from the big numbers too (src/figure.stet, src/ladder.stet). So does the number that
-`--fill` writes, which is chosen after the search (src/fill.stet).
+and marks come from the big numbers too (src/figure.stet, src/ladder.stet). So do the `gap` line and the
+number that `--fill` writes, which are chosen after the search (src/fill.stet).
 
 ## What's proved, and what isn't
 It's proved that a formula is true if the command prints it. It's only tested that the command finds
@@ -109,8 +117,9 @@ the shortest, and that "No formula" is right.
 
 The proofs start once your numbers have been read, and stop before the answer is turned into text.
 So these are **only tested**, in every section below: reading a decimal or a label, writing a formula
-out, the lines under it, the exit code, and that the command ends without a panic. Printed formulas
-are read back and worked out again to 60 digits in Python.
+out, laying out the lines under it, the `left`, `right` and `length` lines, the exit code, and that
+the command ends without a panic. Printed formulas are read back and worked out again to 60 digits in
+Python.
 
 ### The printed formula is true
 **Checked on every run:** a formula is worked out afresh with big numbers, and is printed only if it
@@ -127,6 +136,17 @@ side of each value. It takes for granted Machin's formula for pi, and that an ar
 between any two successive sums of its series.
 
 **Only tested:** that each part is in range, and that each side is at least 1 and within the limit.
+
+### The formula is true within its `gap` line
+**Checked on every run:** the gap is read back from its text, the formula is worked out afresh against
+it, and it's compared with your tolerance. The program panics if either check fails.
+
+**Proved:** so the formula is true within that gap, for your exact size, and the gap is never above
+your tolerance.
+
+**Only tested:** that it's rounded up no further, and to no more digits, than it has to be, and that
+giving it back prints the same formula. test/gap_line.py checks these to 60 digits, for drawn sizes
+and tolerances.
 
 ### Every rung is true within its figure
 **Checked on every run:** each figure is read back from its text, and its rung is worked out afresh
@@ -201,4 +221,5 @@ no search, which takes for granted that pi is transcendental.
 ### The same answer every time
 It's **only tested** that the answer and the ladder are the same for any number of threads and any
 size of shard. The times above were measured by hand. test/near_pi.py checks that sizes near pi stay
-quick, and test/ladder.py that the longest ladder does.
+quick, test/ladder.py that the longest ladder does, and test/long_numbers.py that a ladder does for a
+size, a step or a tolerance with 100,000 digits.
