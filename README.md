@@ -69,7 +69,8 @@ size, a whole ladder takes under 0.1 s at the default limit, and about 3 s and 3
   symbols on each side, from 1 to 11, and a formula's length counts both.
 - An expression is discarded if any part of it is undefined, below 0.001 or above 1,000,000, or if
   rounding leaves a part with fewer than about six good digits. A whole side has to be at least 1.
-- A formula holds if its sides differ by no more than the tolerance.
+- A formula holds if its sides differ by no more than the tolerance. That's absolute, but each side
+  is at least 1, so it holds on a relative reading too. A tolerance of 0 never has a formula.
 - Among the shortest, the smallest gap wins. Ties then go to the shorter left side, the smaller left
   side and the smaller right side.
 
@@ -80,7 +81,7 @@ size, a whole ladder takes under 0.1 s at the default limit, and about 3 s and 3
 | 11 | some 350 million | 1e-15 | 1 s | 300 MB |
 
 A short formula is found sooner. The exception is a size that matches pi, or something as simple as
-its root, to eight digits or more, with a tolerance that's too small for that match. So many pairs
+its root or 31.41592653589793, to eight digits or more, with a tolerance that's too small for that match. So many pairs
 then nearly meet that the tables may have to be built whole. That takes about 1 s and 260 MB at the
 default limit, and up to a minute and 12 GB at 11. If the size matches to over 25 digits, each of
 those pairs needs big numbers too: the default limit takes 6 s for 30 digits, and 50 s for 1,000.
