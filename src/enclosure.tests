@@ -1,10 +1,10 @@
+import ./truth { fraction }
+
 const pi_digits = "31415926535897932384626433832795028841971693993751058209749445923078164062862089"
 
 fn between(low: u64, high: u64) -> Enclosure {
   Enclosure { low: Nat.from_u64(low), high: Nat.from_u64(high) }
 }
-
-fn fraction(text: Str) -> Fraction { Fraction.parse(text) else panic("not a number") }
 
 test "pi is closely enclosed at every precision" {
   places = each(1..pi_digits.size)

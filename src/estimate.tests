@@ -1,14 +1,9 @@
 import big { Integer, Nat }
 import ./enclosure { Enclosure }
 import ./fraction { Fraction }
-
-type Thousandths = Int where 1 <= it <= 1_000_000_000
-
-const bits = 200
+import ./truth { Thousandths, bits, one }
 
 fn estimate(number: Thousandths) -> Estimate { Estimate.around(F64(number) / 1000.0) }
-
-fn one() -> Nat { Nat.from_u64(1).shl(bits) }
 
 fn exact(number: Thousandths) -> Enclosure {
   Enclosure.of(

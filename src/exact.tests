@@ -1,4 +1,5 @@
 import ./reader { read_expression }
+import ./truth { fraction }
 
 fn check(size: Str, left: Str, right: Str, tolerance: Str) -> F64? {
   var checker = Checker.new(fraction(size))
@@ -9,8 +10,6 @@ fn value_of(size: Str, side: Str) -> F64 {
   var checker = Checker.new(fraction(size))
   checker.value_of(read_expression(side))
 }
-
-fn fraction(text: Str) -> Fraction { Fraction.parse(text) else panic("not a number") }
 
 test "22/7 is within 0.0013 of pi, but not 0.0012" {
   expect check("22", "size / 7", "pi", "0.0013") == 0.0012644892673496187

@@ -1,7 +1,6 @@
 import ./search { Limit }
-import ./truth { NearlySimple, fraction }
+import ./truth { NearlySimple, Thousandths, fraction }
 
-type Thousandths = Int where 1 <= it <= 1_000_000_000
 type SmallLimit = Int where 1 <= it <= 5
 
 fn lines_for(size: Str, limit: Limit, step: Str = "0.5") -> List<Line> {

@@ -1,9 +1,7 @@
 import ./enclosure { Enclosure }
 import ./expression { Digit, Expression }
 import ./reader { read_expression }
-import ./truth { NearlySimple, fraction, one, true_value }
-
-type Thousandths = Int where 1 <= it <= 1_000_000_000
+import ./truth { NearlySimple, Thousandths, bits, fraction, one, true_value }
 
 // Each of these takes an expression to a longer one.
 type Move = unary(Unary) | after(Binary, Number) | before(Binary, Number)
@@ -40,7 +38,7 @@ fn place_of(text: Str, size: Str) -> Place {
 fn Place.overlaps(self, other: Place) -> Bool { @low <= other.high and other.low <= @high }
 
 fn units(value: F64) -> Integer {
-  Integer.from_float(value.ldexp(one().bit_length() - 1)) else panic("it isn't finite")
+  Integer.from_float(value.ldexp(bits)) else panic("it isn't finite")
 }
 
 // It asks for a quarter of the error that's allowed.

@@ -1,12 +1,9 @@
 import ./model
 import ./plain
+import ./truth { Halves, Thousandths, fraction }
 
-type Halves = Int where 1 <= it <= 700
 type Places = Int where 0 <= it <= 6
-type Thousandths = Int where 1 <= it <= 1_000_000_000
 type SmallLimit = Int where 1 <= it <= 4
-
-fn fraction(text: Str) -> Fraction { Fraction.parse(text) else panic("not a number") }
 
 fn written(size: Str, tolerance: Str, limit: Limit) -> Text? {
   formula = try shortest_formula(fraction(size), fraction(tolerance), limit)

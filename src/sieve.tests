@@ -3,8 +3,8 @@ import ./precise { Precise }
 import ./runs { Runs }
 import ./samples { entry_of }
 import ./sweep
+import ./truth { Halves }
 
-type Halves = Int where 1 <= it <= 700
 type SmallLimit = Int where 2 <= it <= 5
 type Bits = Int where 0 <= it <= 31
 

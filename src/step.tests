@@ -1,4 +1,4 @@
-type Thousandths = Int where 1 <= it <= 1_000_000_000
+import ./truth { Thousandths }
 
 fn blurred(number: Thousandths, width: u16) -> Estimate {
   Estimate.of_bits((F64(number) / 1000.0).bits(), u32(width))

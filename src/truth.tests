@@ -1,10 +1,17 @@
-// Works values out to 60 digits, for tests that floats are too coarse to judge.
+// Has the numbers that tests share, and works values out to 60 digits where floats are too coarse
+// to judge.
 import big { Nat }
 import ./enclosure { Enclosure }
 import ./expression { Binary, Expression, Unary }
 import ./fraction { Fraction }
 
-const bits = 200
+pub const bits = 200
+
+// Counts the thousandths in any value that's in range.
+pub type Thousandths = Int where 1 <= it <= 1_000_000_000
+
+// Counts the halves in a shoe size, which may be in millimeters.
+pub type Halves = Int where 1 <= it <= 700
 
 // A number from 1 to 20 that's a whole number of sixths, or nearly. It's off by one digit that's
 // from 12 to 19 places after the point, as when a program prints a float.
