@@ -8,40 +8,31 @@ type Places = Int where 0 <= it <= 4
 
 fn with_tool(scene: fn()) { scenarios.run(main, autostart: false, scene) }
 
-test "it prints the formula and its working" with scenarios {
-  stdout = """
-    size / 7 = pi
+fn expect_output(arguments: Str, exit_code: u8, stdout: Str) {
+  with_tool(() => {
+    expect run_command(arguments) == CommandResult { exit_code, stdout }
+  })
+}
 
-      size    22
-      left    3.142857142857143
-      right   3.141592653589793
-      gap     1.27e-03
-      length  4 symbols
+// What's printed for one formula.
+data Answer { formula: Text, size: Text, sides: (Text, Text), gap: Text, length: Int }
+
+fn Answer.written(self) -> Text {
+  """
+    {@formula}
+
+      size    {@size}
+      left    {@sides.0}
+      right   {@sides.1}
+      gap     {@gap}
+      length  {@length} symbols
 
     """
-  with_tool(() => { expect run_command("22 0.01") == CommandResult { stdout } })
 }
 
-test "it says when there's no formula" with scenarios {
-  stdout = "No formula with up to 3 symbols on each side holds within 1e-9.\n"
-  with_tool(() => {
-    expect run_command("42 1e-9 --limit 3") == CommandResult { exit_code: 1, stdout }
-  })
-}
+fn expect_answer(arguments: Str, answer: Answer) { expect_output(arguments, 0, answer.written()) }
 
-test "the printed formula holds when it's read back" (halves: Halves, places: Places)
-    with scenarios {
-  size = F64(halves) / 2.0
-  with_tool(() => {
-    result = run_command("{size} 1e-{places} -l 6")
-    expect result.exit_code == 0
-    (left, some(right)) = result.stdout.lines()[0].cut_text(" = ") else panic("no formula")
-    gap = model.evaluate(read_expression(left), size) - model.evaluate(read_expression(right), size)
-    expect gap.abs() <= 0.1.powi(places)
-    expect left.count("size") == 1 and left.count("pi") == 0
-    expect right.count("pi") == 1 and right.count("size") == 0
-  })
-}
+// ---- The command line ----
 
 test "a mistake in the command line is named" with scenarios {
   (arguments, culprit) = each(
@@ -85,11 +76,128 @@ test "a mistake in the command line is named" with scenarios {
   })
 }
 
-fn expect_output(arguments: Str, exit_code: u8, stdout: Str) {
+test "the help describes the ladder's options" with scenarios {
   with_tool(() => {
-    expect run_command(arguments) == CommandResult { exit_code, stdout }
+    help = run_command("--help").stdout
+    expect help.contains("--ladder  ") and help.contains("--step STEP  ")
   })
 }
+
+test "the help describes labels and --fill" with scenarios {
+  with_tool(() => {
+    help = run_command("--help").stdout
+    expect help.contains("9 1/2") and help.contains("2/3") and help.contains("--fill  ")
+  })
+}
+
+// ---- A single formula ----
+
+test "it prints the formula and its working" with scenarios {
+  answer = Answer {
+    formula: "size / 7 = pi",
+    size: "22",
+    sides: ("3.142857142857143", "3.141592653589793"),
+    gap: "1.27e-03",
+    length: 4,
+  }
+
+  expect_answer("22 0.01", answer)
+}
+
+test "it says when there's no formula" with scenarios {
+  stdout = "No formula with up to 3 symbols on each side holds within 1e-9.\n"
+  expect_output("42 1e-9 --limit 3", 1, stdout)
+}
+
+test "the printed formula holds when it's read back" (halves: Halves, places: Places)
+    with scenarios {
+  size = F64(halves) / 2.0
+  with_tool(() => {
+    result = run_command("{size} 1e-{places} -l 6")
+    expect result.exit_code == 0
+    (left, some(right)) = result.stdout.lines()[0].cut_text(" = ") else panic("no formula")
+    gap = model.evaluate(read_expression(left), size) - model.evaluate(read_expression(right), size)
+    expect gap.abs() <= 0.1.powi(places)
+    expect left.count("size") == 1 and left.count("pi") == 0
+    expect right.count("pi") == 1 and right.count("size") == 0
+  })
+}
+
+test "the last digit of a long size still decides which float a side is nearest" with scenarios {
+  // With a 5 after it, this is halfway from 42 to the next float.
+  start = "42.00000000000000355271367880050092935562133789062"
+  (rest, left) = each(
+    ("4{"9".repeat(2000)}", "42"),
+    ("5{"0".repeat(2000)}", "42"),
+    ("5{"0".repeat(2000)}1", "42.00000000000001"),
+  )
+
+  with_tool(() => {
+    expect run_command("{start}{rest} 40").stdout.lines().has("  left    {left}")
+  })
+}
+
+// ---- The gap line ----
+
+test "the gap is rounded up, so giving it back prints the same answer" with scenarios {
+  answer = Answer {
+    formula: "sqrt(sqrt(size)) = 8 / pi",
+    size: "42",
+    sides: ("2.5457298950218306", "2.5464790894703255"),
+    gap: "7.50e-04",
+    length: 6,
+  }
+
+  expect_answer(each("42 1e-3 -l 6", "42 7.50e-04"), answer)
+}
+
+test "the gap takes more digits if three would be above the tolerance" with scenarios {
+  (tolerance, gap) =
+    each(("2.67e-7", "2.67e-07"), ("2.669e-7", "2.668e-07"), ("2.6677e-7", "2.6677e-07"))
+
+  answer = Answer {
+    formula: "6 / (size + 3 / 8) + 3 = pi",
+    size: "42",
+    sides: ("3.1415929203539825", "3.141592653589793"),
+    gap,
+    length: 10,
+  }
+
+  expect_answer("42 {tolerance}", answer)
+}
+
+test "a large gap is written as a figure too" with scenarios {
+  answer = Answer {
+    formula: "size = pi",
+    size: "270",
+    sides: ("270", "3.141592653589793"),
+    gap: "2.67e+02",
+    length: 2,
+  }
+
+  expect_answer("270 {each("300", "1e9999")} -l 3", answer)
+}
+
+test "so is a gap that's too small for a float to have three digits of it" with scenarios {
+  size = [
+    "3.14159265358979323846264338327950288419716939937510582097494459230781640628620899",
+    "8628034825342117067982148086513282306647093844609550582231725359408128481117450284",
+    "1027019385211055596446229489549303819644288109756659334461284756482337867831652712",
+    "0190914564856692346034861045432664821339360726024914127372458700660631558817",
+  ].join("")
+
+  answer = Answer {
+    formula: "size = pi",
+    size,
+    sides: ("3.141592653589793", "3.141592653589793"),
+    gap: "4.89e-321",
+    length: 2,
+  }
+
+  expect_answer("{size} {each("1e-6", "4.89e-321")} -l 1", answer)
+}
+
+// ---- The ladder ----
 
 test "a ladder stops at the first rung that's within the tolerance" with scenarios {
   stdout = """
@@ -134,6 +242,43 @@ test "if no rung is within the tolerance, it says so below them" with scenarios 
 
     """
   expect_output("42 1e-9 --ladder --limit 3", 1, stdout)
+}
+
+test "with no rungs, there's only a line that says so" with scenarios {
+  (arguments, line) = each(
+    ("0.5 --ladder -l 1", "No formula has up to 1 symbol on each side."),
+    ("0.5 --ladder -l 2", "No formula has up to 2 symbols on each side."),
+    ("0.5 9 --ladder -l 1", "No formula with up to 1 symbol on each side holds within 9."),
+  )
+
+  expect_output(arguments, 1, "{line}\n")
+}
+
+test "a ladder stops by a rung's true gap, and not by its figure" with scenarios {
+  table_text = "length  within    formula\n     2  1.42e-01  size = pi\n"
+  none_holds = "No formula with up to 1 symbol on each side holds within"
+  expect_output("3 0.14159265358979323847 --ladder -l 1", 0, table_text)
+  tolerance = each("0.14159265358979323846", "0")
+  expect_output("3 {tolerance} --ladder -l 1", 1, "{table_text}\n{none_holds} {tolerance}.\n")
+}
+
+test "a ladder doesn't say that no formula holds, if one that ties with a rung does"
+    with scenarios {
+  // The gap is 0.772453850905516027288… for the size, and 0.772453850905516027278… for its square.
+  arguments = "1.00000000000000000001 0.77245385090551602728 -l 2"
+  with_tool(() => {
+    answer = run_command(arguments).stdout
+    stdout = """
+      length  within    formula
+           2  2.15e+00  size = pi  (shared)
+           3  7.73e-01  size = sqrt(pi)  (shared)
+
+      {answer}
+      """
+    expect answer.starts_with("size^2 = sqrt(pi)\n")
+    expect answer.contains("  gap     7.7245385090551602728e-01\n")
+    expect run_command("{arguments} --ladder") == CommandResult { stdout }
+  })
 }
 
 test "a figure that needs more digits pushes its formula along" with scenarios {
@@ -181,62 +326,18 @@ test "a neighbor of zero doesn't count" with scenarios {
   expect_output("0.3 --ladder --step 0.3 -l 3", 0, stdout)
 }
 
-test "with no rungs, there's only a line that says so" with scenarios {
-  (arguments, line) = each(
-    ("0.5 --ladder -l 1", "No formula has up to 1 symbol on each side."),
-    ("0.5 --ladder -l 2", "No formula has up to 2 symbols on each side."),
-    ("0.5 9 --ladder -l 1", "No formula with up to 1 symbol on each side holds within 9."),
-  )
-
-  expect_output(arguments, 1, "{line}\n")
-}
-
-test "a ladder stops by a rung's true gap, and not by its figure" with scenarios {
-  table_text = "length  within    formula\n     2  1.42e-01  size = pi\n"
-  none_holds = "No formula with up to 1 symbol on each side holds within"
-  expect_output("3 0.14159265358979323847 --ladder -l 1", 0, table_text)
-  tolerance = each("0.14159265358979323846", "0")
-  expect_output("3 {tolerance} --ladder -l 1", 1, "{table_text}\n{none_holds} {tolerance}.\n")
-}
-
-test "a ladder doesn't say that no formula holds, if one that ties with a rung does"
-    with scenarios {
-  // The gap is 0.772453850905516027288… for the size, and 0.772453850905516027278… for its square.
-  arguments = "1.00000000000000000001 0.77245385090551602728 -l 2"
-  with_tool(() => {
-    answer = run_command(arguments).stdout
-    stdout = """
-      length  within    formula
-           2  2.15e+00  size = pi  (shared)
-           3  7.73e-01  size = sqrt(pi)  (shared)
-
-      {answer}
-      """
-    expect answer.starts_with("size^2 = sqrt(pi)\n")
-    expect answer.contains("  gap     7.7245385090551602728e-01\n")
-    expect run_command("{arguments} --ladder") == CommandResult { stdout }
-  })
-}
-
-test "the help describes the ladder's options" with scenarios {
-  with_tool(() => {
-    help = run_command("--help").stdout
-    expect help.contains("--ladder  ") and help.contains("--step STEP  ")
-  })
-}
+// ---- Labels ----
 
 test "a size may be a shoe's label" with scenarios {
-  stdout = """
-    4 - 7 / sqrt(size) = sqrt((6 - pi) * 3)
+  answer = Answer {
+    formula: "4 - 7 / sqrt(size) = sqrt((6 - pi) * 3)",
+    size: "42 2/3",
+    sides: ("2.9283482375323597", "2.928348005143962"),
+    gap: "2.33e-07",
+    length: 12,
+  }
 
-      size    42 2/3
-      left    2.9283482375323597
-      right   2.928348005143962
-      gap     2.33e-07
-      length  12 symbols
-
-    """
-  expect_output("'42 2/3' 1e-6 -l 6", 0, stdout)
+  expect_answer("'42 2/3' 1e-6 -l 6", answer)
 }
 
 test "a step may be a fraction" with scenarios {
@@ -272,39 +373,48 @@ test "a size gets the same formulas however it's written" with scenarios {
   })
 }
 
-test "the help describes labels and --fill" with scenarios {
-  with_tool(() => {
-    help = run_command("--help").stdout
-    expect help.contains("9 1/2") and help.contains("2/3") and help.contains("--fill  ")
-  })
-}
+// ---- Filling in the size ----
 
 test "--fill writes the size in the formula" with scenarios {
-  stdout = """
-    6 / (42 + 3 / 8) + 3 = pi
+  answer = Answer {
+    formula: "6 / (42 + 3 / 8) + 3 = pi",
+    size: "42",
+    sides: ("3.1415929203539825", "3.141592653589793"),
+    gap: "2.67e-07",
+    length: 10,
+  }
 
-      size    42
-      left    3.1415929203539825
-      right   3.141592653589793
-      gap     2.67e-07
-      length  10 symbols
-
-    """
-  expect_output("42 1e-6 --fill", 0, stdout)
+  expect_answer("42 1e-6 --fill", answer)
 }
 
 test "a label is filled in as a decimal, and shown as it was typed" with scenarios {
-  stdout = """
-    3 / 10.25 * 5 = sqrt(pi - 1)
+  answer = Answer {
+    formula: "3 / 10.25 * 5 = sqrt(pi - 1)",
+    size: "10 1/4",
+    sides: ("1.4634146341463414", "1.4634181403788165"),
+    gap: "3.51e-06",
+    length: 9,
+  }
 
-      size    10 1/4
-      left    1.4634146341463414
-      right   1.4634181403788165
-      gap     3.51e-06
-      length  9 symbols
+  expect_answer("'10 1/4' 1e-4 --fill -l 5", answer)
+}
 
-    """
-  expect_output("'10 1/4' 1e-4 --fill -l 5", 0, stdout)
+test "with --fill, the gap is still that of the exact size" with scenarios {
+  answer = Answer {
+    formula: "9.5 / 8 = pi / sqrt(7)",
+    size: "9 1/2",
+    sides: ("1.1875", "1.1874104117237259"),
+    gap: "8.96e-05",
+    length: 7,
+  }
+
+  expect_answer("'9 1/2' 1e-4 --fill -l 4", answer)
+
+  // The gap is 0.19174… for the size, and 0.18840… for 3.33.
+  with_tool(() => {
+    lines = run_command("'3 1/3' 1 --fill").stdout.lines().map(line => copy line)
+    expect lines[0] == "3.33 = pi" and lines.has("  gap     1.92e-01")
+  })
 }
 
 test "--fill writes the size in every rung" with scenarios {
@@ -354,105 +464,5 @@ test "a filled formula takes more places only where two would make it false" wit
 
   with_tool(() => {
     expect run_command("{arguments} --fill").stdout.lines().has(line)
-  })
-}
-
-test "the gap is rounded up, so giving it back prints the same answer" with scenarios {
-  stdout = """
-    sqrt(sqrt(size)) = 8 / pi
-
-      size    42
-      left    2.5457298950218306
-      right   2.5464790894703255
-      gap     7.50e-04
-      length  6 symbols
-
-    """
-  expect_output(each("42 1e-3 -l 6", "42 7.50e-04"), 0, stdout)
-}
-
-test "the gap takes more digits if three would be above the tolerance" with scenarios {
-  (tolerance, gap) =
-    each(("2.67e-7", "2.67e-07"), ("2.669e-7", "2.668e-07"), ("2.6677e-7", "2.6677e-07"))
-
-  stdout = """
-    6 / (size + 3 / 8) + 3 = pi
-
-      size    42
-      left    3.1415929203539825
-      right   3.141592653589793
-      gap     {gap}
-      length  10 symbols
-
-    """
-  expect_output("42 {tolerance}", 0, stdout)
-}
-
-test "a large gap is written as a figure too" with scenarios {
-  stdout = """
-    size = pi
-
-      size    270
-      left    270
-      right   3.141592653589793
-      gap     2.67e+02
-      length  2 symbols
-
-    """
-  expect_output("270 {each("300", "1e9999")} -l 3", 0, stdout)
-}
-
-test "so is a gap that's too small for a float to have three digits of it" with scenarios {
-  size = [
-    "3.14159265358979323846264338327950288419716939937510582097494459230781640628620899",
-    "8628034825342117067982148086513282306647093844609550582231725359408128481117450284",
-    "1027019385211055596446229489549303819644288109756659334461284756482337867831652712",
-    "0190914564856692346034861045432664821339360726024914127372458700660631558817",
-  ].join("")
-
-  stdout = """
-    size = pi
-
-      size    {size}
-      left    3.141592653589793
-      right   3.141592653589793
-      gap     4.89e-321
-      length  2 symbols
-
-    """
-  expect_output("{size} {each("1e-6", "4.89e-321")} -l 1", 0, stdout)
-}
-
-test "with --fill, the gap is still that of the exact size" with scenarios {
-  stdout = """
-    9.5 / 8 = pi / sqrt(7)
-
-      size    9 1/2
-      left    1.1875
-      right   1.1874104117237259
-      gap     8.96e-05
-      length  7 symbols
-
-    """
-  expect_output("'9 1/2' 1e-4 --fill -l 4", 0, stdout)
-
-  // The gap is 0.19174… for the size, and 0.18840… for 3.33.
-  with_tool(() => {
-    lines = run_command("'3 1/3' 1 --fill").stdout.lines().map(line => copy line)
-    expect lines[0] == "3.33 = pi" and lines.has("  gap     1.92e-01")
-  })
-}
-
-test "the last digit of a long size still decides which float a side is nearest" with scenarios {
-  // With a 5 after it, this is halfway from 42 to the next float.
-  start = "42.00000000000000355271367880050092935562133789062"
-  (rest, left) = each(
-    ("4{"9".repeat(2000)}", "42"),
-    ("5{"0".repeat(2000)}", "42"),
-    ("5{"0".repeat(2000)}1", "42.00000000000001"),
-  )
-
-  with_tool(() => {
-    expect run_command("{start}{rest} 40").stdout.lines().has("  left    {left}")
   })
 }
