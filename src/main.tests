@@ -76,6 +76,16 @@ test "a mistake in the command line is named" with scenarios {
   })
 }
 
+test "of several mistakes, the size's is named first and the tolerance's last" with scenarios {
+  (arguments, culprit) = each(
+    ("0 nan --step 0", "SIZE must"),
+    ("42 nan --step 0", "--step needs --ladder"),
+    ("42 nan --ladder --step 0", "--step must"),
+  )
+
+  with_tool(() => { expect run_command(arguments).stderr.contains(culprit) })
+}
+
 test "the help describes the ladder's options" with scenarios {
   with_tool(() => {
     help = run_command("--help").stdout
@@ -266,19 +276,23 @@ test "a ladder doesn't say that no formula holds, if one that ties with a rung d
     with scenarios {
   // The gap is 0.772453850905516027288… for the size, and 0.772453850905516027278… for its square.
   arguments = "1.00000000000000000001 0.77245385090551602728 -l 2"
-  with_tool(() => {
-    answer = run_command(arguments).stdout
-    stdout = """
-      length  within    formula
-           2  2.15e+00  size = pi  (shared)
-           3  7.73e-01  size = sqrt(pi)  (shared)
+  answer = Answer {
+    formula: "size^2 = sqrt(pi)",
+    size: "1.00000000000000000001",
+    sides: ("1", "1.772453850905516"),
+    gap: "7.7245385090551602728e-01",
+    length: 4,
+  }
 
-      {answer}
-      """
-    expect answer.starts_with("size^2 = sqrt(pi)\n")
-    expect answer.contains("  gap     7.7245385090551602728e-01\n")
-    expect run_command("{arguments} --ladder") == CommandResult { stdout }
-  })
+  stdout = """
+    length  within    formula
+         2  2.15e+00  size = pi  (shared)
+         3  7.73e-01  size = sqrt(pi)  (shared)
+
+    {answer.written()}
+    """
+  expect_answer(arguments, answer)
+  expect_output("{arguments} --ladder", 0, stdout)
 }
 
 test "a figure that needs more digits pushes its formula along" with scenarios {
@@ -465,4 +479,37 @@ test "a filled formula takes more places only where two would make it false" wit
   with_tool(() => {
     expect run_command("{arguments} --fill").stdout.lines().has(line)
   })
+}
+
+test "the lines under a formula are those of the exact size, however many places it takes"
+    with scenarios {
+  answer = Answer {
+    formula: "4 - 7 / sqrt(42.6667) = sqrt((6 - pi) * 3)",
+    size: "42 2/3",
+    sides: ("2.9283482375323597", "2.928348005143962"),
+    gap: "2.33e-07",
+    length: 12,
+  }
+
+  expect_answer("'42 2/3' 1e-6 -l 6 --fill", answer)
+}
+
+test "one ladder may write a size in several ways" with scenarios {
+  stdout = """
+    length  within    formula
+         2  3.42e+01  37.33 = pi  (shared)
+         3  2.97e+00  sqrt(37.33) = pi  (shared)
+         4  6.70e-01  sqrt(sqrt(37.33)) = pi  (shared)
+         5  3.15e-02  sqrt(37.3333) = pi + 3  (shared)
+         6  6.56e-03  37.33 / 9 = pi + 1
+         7  1.06e-03  sqrt(37.33 - 3) = 9 - pi
+         8  6.20e-04  sqrt(37.333333) - 5 = pi / sqrt(8)
+
+    """
+  expect_output("'37 1/3' --ladder -l 4 --fill", 0, stdout)
+}
+
+test "the rung that a filled ladder stops at is still within the tolerance" with scenarios {
+  stdout = "length  within    formula\n     2  3.96e+01  42.667 = pi  (shared)\n"
+  expect_output("'42 2/3' 39.526 --ladder -l 3 --fill", 0, stdout)
 }
