@@ -8,6 +8,9 @@ import ./expression { Binary, Unary }
 pub const smallest_value = 0.001
 pub const largest_value = 1_000_000.0
 
+// A float's last bits, which place it within its octave.
+pub const mantissa_bits = 52
+
 // Multiplying by these moves a float by at least one place, which is more than an operation's
 // error.
 const round_down = 1.0 - F64.epsilon()

@@ -114,10 +114,10 @@ fn admits_shorter(
 fn neighbors_of(size: Fraction, step: Fraction) -> List<Fraction> {
   var sizes: List<Fraction> = [size.add(step)]
   if size.checked_sub(step) is some(smaller) { sizes.push(smaller) }
-  sizes.filter(neighbor => rules.is_allowed_size(neighbor))
+  sizes.filter(neighbor => rules.is_in_range(neighbor))
 }
 
 // The exact check can only take a formula whose parts are all defined, so the rules come first.
 fn fits(formula: Formula, size: Fraction, within: Fraction) -> Bool {
-  rules.is_allowed_side(formula.left, size) and formula.holds(Checker.new(size), within)
+  rules.can_be_side(formula.left, size) and formula.holds(Checker.new(size), within)
 }

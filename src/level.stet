@@ -1,7 +1,7 @@
 // A sorted table of values, with an index that finds a value's place in one step.
 import parallel
 import ./entry { Entry }
-import ./estimate { Estimate }
+import ./estimate { Estimate, mantissa_bits }
 import ./precise { Precise }
 import ./presence { Presence }
 
@@ -20,8 +20,6 @@ const index_octaves = 32
 const floor_bits = index_floor.bits()
 const ceiling_bits = index_ceiling.bits()
 
-const fraction_bits = 52
-
 // An index of more than 1,024 buckets to the octave would crowd the cache.
 const most_bucket_bits = 10
 
@@ -31,7 +29,7 @@ const entries_per_job = 16_384
 // Enough to keep the cores busy, in a few megabytes.
 const shards_per_wave = 256
 
-type Shift = Int where fraction_bits - most_bucket_bits <= it <= fraction_bits
+type Shift = Int where mantissa_bits - most_bucket_bits <= it <= mantissa_bits
 
 // Its entries are in order of their low ends, and may overlap. They're kept in columns, each of
 // which has a spare row at its end, so that a loop can read whole rows.
@@ -132,7 +130,7 @@ fn Columns.into_level(take self) -> Level {
   Columns { size, lows, widths, offsets, recipes } = take self
   check_order(size, lows, widths)
   bucket_bits = min(u64(size / 8).bit_width(), most_bucket_bits)
-  shift = Shift(fraction_bits - bucket_bits)
+  shift = Shift(mantissa_bits - bucket_bits)
   Level {
     size,
     offsets,
@@ -297,7 +295,7 @@ fn bucket_starts(lows: [u64], shift: Shift) -> List<u32> {
 
   claim every bucket, start in result { is_start(lows, shift, bucket, start) }
 
-  var starts = List.filled((index_octaves << (fraction_bits - shift)) + 2, u32(0))
+  var starts = List.filled((index_octaves << (mantissa_bits - shift)) + 2, u32(0))
   jobs = lows.size / entries_per_job + 1
   starts.parallel_chunks(starts.size.ceil_div(jobs), (first, edit part) => {
     fill_starts(edit part, first, lows, shift)

@@ -130,7 +130,7 @@ fn print_ladder(
 
 fn in_range(take number: Fraction?) -> Fraction? {
   size = try number
-  if rules.is_allowed_size(size) { size } else { none }
+  if rules.is_in_range(size) { size } else { none }
 }
 
 fn refuse(message: LogLine) -> u8 { cli.report(cli.invalid("shoe-to-pi", message)) }

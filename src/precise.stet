@@ -5,7 +5,7 @@
 // is. Each operation works out that offset from its operands', and from what its own rounding lost.
 import big { Integer, Nat }
 import math
-import ./estimate { Estimate }
+import ./estimate { Estimate, mantissa_bits }
 import ./expression { Binary, Unary }
 import ./fraction { Fraction }
 
@@ -21,8 +21,6 @@ const offset_bits = 44
 
 // A place has this many bits more than a float.
 const place_bits = 48
-
-const fraction_bits = 52
 
 // How far pi is above its nearest float.
 const pi_remainder = 1.2246467991473532e-16
@@ -82,7 +80,7 @@ pub fn Precise.try_place(self) -> Place? {
 
   nearest = @nearest()
   remainder = @offset - (nearest - @estimate.low)
-  step = F64.from_bits(nearest.bits() >> fraction_bits << fraction_bits) * F64.epsilon()
+  step = F64.from_bits(nearest.bits() >> mantissa_bits << mantissa_bits) * F64.epsilon()
   parts = try (remainder / step * F64(1 << place_bits)).to_int()
   middle = (i128(nearest.bits()) << place_bits) + parts
   error = i128(@estimate.width()) << (place_bits - offset_bits)

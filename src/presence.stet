@@ -1,6 +1,6 @@
 // A bitmap of where a small level has entries. Most searches for a narrow span find nothing, and
 // this says so without a branch.
-import ./estimate { Estimate }
+import ./estimate { Estimate, mantissa_bits }
 
 // A level's densest octave has about an eighth of its entries, so this leaves most cells empty.
 const cells_per_entry_in_octave = 16
@@ -8,7 +8,7 @@ const cells_per_entry_in_octave = 16
 // A larger level isn't searched often enough to pay for its bitmap.
 const most_entries = 20_000
 
-type Shift = Int where 0 <= it <= 52
+type Shift = Int where 0 <= it <= mantissa_bits
 
 // A cell is the bits of a float without the last `shift`. Cells wrap around the bitmap, whose size
 // is a power of two. One is set if an entry is in it or in the next.
@@ -34,7 +34,7 @@ pub fn Presence.new(count: Int, value: fn(Int) -> Estimate) -> Presence {
   if count > most_entries { return Presence { words: [u64.max_value()], shift: 0 } }
   var presence = Presence {
     words: List.filled(1 << u64(count).bit_width(), u64(0)),
-    shift: Shift(52 - u64(count * cells_per_entry_in_octave).bit_width()),
+    shift: Shift(mantissa_bits - u64(count * cells_per_entry_in_octave).bit_width()),
   }
 
   for at in 0..count { presence.add(value(at)) }

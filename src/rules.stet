@@ -7,11 +7,9 @@ import ./fraction { Fraction }
 // Any two numbers are close if they're small enough, so a side has to be at least this.
 pub const smallest_side = 1.0
 
-pub fn is_allowed_size(size: Fraction) -> Bool {
-  smallest_value <= size.to_float() <= largest_value
-}
+pub fn is_in_range(size: Fraction) -> Bool { smallest_value <= size.to_float() <= largest_value }
 
-pub fn is_allowed_side(side: Expression, size: Fraction) -> Bool {
+pub fn can_be_side(side: Expression, size: Fraction) -> Bool {
   estimate_of(side, size.to_float()) is some(value) and value.high >= smallest_side
 }
 

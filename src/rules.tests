@@ -13,8 +13,8 @@ test "a side is discarded if it's under 1, or a part is undefined, out of range 
     ("1 / (size - (9^2 * 9)^2)", "531441.5", "531441.003"),
   )
 
-  expect is_allowed_side(read_expression(side), fraction(allowed))
-  expect not is_allowed_side(read_expression(side), fraction(discarded))
+  expect can_be_side(read_expression(side), fraction(allowed))
+  expect not can_be_side(read_expression(side), fraction(discarded))
 }
 
 test "an expression gets the estimate that it has in a table" {

@@ -1,3 +1,4 @@
+import ./estimate { mantissa_bits }
 import ./precise { Precise }
 import ./tables { Family, LevelId, Tables }
 
@@ -59,8 +60,8 @@ test "few values straddle cells of a usual width, even if they're whole numbers"
 // The proof of the error bound stops at this.
 test "a float is between half an epsilon and a whole one of its value" (place: u64, floats: u32) {
   octave = each(-11..22)
-  for fraction in [u64(0), place >> 12, (1 << 52) - 1] {
-    value = Estimate.of_bits(1.0.ldexp(octave).bits() + fraction, floats)
+  for mantissa in [u64(0), place >> (64 - mantissa_bits), (1 << mantissa_bits) - 1] {
+    value = Estimate.of_bits(1.0.ldexp(octave).bits() + mantissa, floats)
     share = F64(floats) * F64.epsilon()
     expect value.low * share / 2.0 <= value.high - value.low <= value.high * share
   }

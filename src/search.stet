@@ -1,7 +1,7 @@
 // Finds the shortest formula, by sweeping the size's tables against pi's on all cores.
 //
-// Each shard is swept by itself, and the shards' results are compared in a fixed order, so nothing
-// depends on which thread ran which, or when.
+// The sweep is cut into jobs, whose results are compared in a fixed order, so nothing depends on
+// which thread ran which, or when.
 import parallel
 import ./estimate { Estimate, all_values }
 import ./exact { Checker, Verdict }
@@ -60,6 +60,7 @@ pub data Ladder { rungs: List<Formula>, is_within_tolerance: Bool }
 
 // How the work is divided. It only affects the speed.
 pub data Tuning {
+  // It's also how many of the size's entries one job sweeps.
   shard_size: ShardSize = 512,
   marks_per_run: Int = 16,
   uses_prebuilt: Bool = true,
@@ -68,7 +69,7 @@ pub data Tuning {
 }
 
 // Some of the size's entries of one length, to be swept against all of pi's of another.
-data Shard { left: LevelId, right: LevelId, start: Int, end: Int }
+data SweepJob { left: LevelId, right: LevelId, start: Int, end: Int }
   where left.family == :size and right.family == :pi
 
 // Two sides that the sweep found near each other, and what the exact check first made of them.
@@ -269,17 +270,17 @@ fn Search.closest(self, spots: [Spot], edit checker: Checker) -> Formula? {
   claim if result is some(formula) { formula.is_true(checker.size, @tolerance) }
   claim if result is some(formula) { formula.links_size_to_pi() }
 
-  var shards = List<Shard>()
+  var jobs = List<SweepJob>()
   for Spot { left, right, span } in spots {
     if @tables.level(right).size == 0 { continue }
     (first, last) = @tables.level(left).overlapping(span)
     for start in first..last by @tuning.shard_size {
-      shards.push(Shard { left, right, start, end: min(start + @tuning.shard_size, last) })
+      jobs.push(SweepJob { left, right, start, end: min(start + @tuning.shard_size, last) })
     }
   }
 
   checker.relax()
-  pairs = parallel.map(shards, shard => pairs_in(shard, @tables, @tolerance, @reach, checker))
+  pairs = parallel.map(jobs, job => pairs_in(job, @tables, @tolerance, @reach, checker))
 
   // The threads share the checker, so it's only sharpened here. That then serves the longer
   // formulas too, of which there are far more.
@@ -301,7 +302,7 @@ fn Search.closest(self, spots: [Spot], edit checker: Checker) -> Formula? {
 
 // The sweep proposes pairs, and the exact check drops those that it can tell are too far apart.
 fn pairs_in(
-  shard: Shard,
+  job: SweepJob,
   tables: Tables,
   tolerance: Fraction,
   reach: F64,
@@ -314,19 +315,19 @@ fn pairs_in(
   }
 
   claim every pair in result {
-    shard.left.describes(pair.left) and shard.right.describes(pair.right)
+    job.left.describes(pair.left) and job.right.describes(pair.right)
   }
 
-  (lefts, rights) = (tables.level(shard.left), tables.level(shard.right))
+  (lefts, rights) = (tables.level(job.left), tables.level(job.right))
   var found = List<Pair>()
-  for (left_at, right_at) in sweep.near_pairs(lefts, shard.start, shard.end, rights, reach) {
+  for (left_at, right_at) in sweep.near_pairs(lefts, job.start, job.end, rights, reach) {
     if min(lefts.value(left_at).high, rights.value(right_at).high) < smallest_side { continue }
 
     // For a size that's nearly pi, floats can't tell millions of pairs apart, and the check is
     // slow.
     if lefts.precise(left_at).is_far_from(rights.precise(right_at), reach) { continue }
-    left = tables.expression(shard.left, left_at)
-    right = tables.expression(shard.right, right_at)
+    left = tables.expression(job.left, left_at)
+    right = tables.expression(job.right, right_at)
     verdict = checker.judge(left, right, tolerance)
     if verdict is not :misses { found.push(Pair { left, right, verdict }) }
   }

@@ -23,6 +23,7 @@ pub data Goal { shortest: Int, longest: Int, limit: Int, sides: Estimate, tolera
 // One family's levels are marked, and the other's, which are at least as long, are tested.
 data Pass { marked_family: Family, marked: List<Stream>, tested: List<Stream> }
 
+// A span of the number line for one pass, and about how many values are marked and tested in it.
 data Shard { pass: Int, span: Estimate, marks: Int, tests: Int }
 
 // A value that got through a filter.
