@@ -75,10 +75,15 @@ data SweepJob { left: LevelId, right: LevelId, start: Int, end: Int }
 // Two sides that the sweep found near each other, and what the exact check first made of them.
 data Pair { left: Expression, right: Expression, verdict: Verdict }
 
+// The tables hold floats, so pairs are proposed by the rounded tolerance, and then settled by the
+// exact one. It's rounded just once, since it may have thousands of digits.
+data Tolerance { exact: Fraction, rounded: F64 }
+
+fn Tolerance.of(exact: Fraction) -> Tolerance { Tolerance { exact, rounded: exact.to_float() } }
+
 type Search {
   tables: Tables,
-  tolerance: Fraction,
-  reach: F64,
+  tolerance: Tolerance,
   limit: Limit,
   tuning: Tuning,
   // What the sieve last found, which covers formulas of up to `sifted_to` symbols.
@@ -178,8 +183,7 @@ fn Search.new(size: Fraction, tolerance: Fraction, limit: Limit, tuning: Tuning)
   given = if tuning.uses_prebuilt { prebuilt[..] } else { nothing_given[..] }
   Search {
     tables: Tables.new(Precise.of(size), tuning.shard_size, given),
-    tolerance,
-    reach: tolerance.to_float(),
+    tolerance: Tolerance.of(tolerance),
     limit,
     tuning,
   }
@@ -187,18 +191,17 @@ fn Search.new(size: Fraction, tolerance: Fraction, limit: Limit, tuning: Tuning)
 
 // The spots for a wider tolerance cover this one too.
 fn Search.narrow_to(edit self, tolerance: F64) {
-  @tolerance = Fraction.of_float(tolerance)
-  @reach = tolerance
+  @tolerance = Tolerance.of(Fraction.of_float(tolerance))
 }
 
 // Returns the closest formula of one length that holds. The lengths have to be asked for in order.
 fn Search.closest_of(edit self, length: Int, edit checker: Checker) -> Formula? {
   claim @tolerance == old @tolerance and checker.size == old checker.size
   claim if result is some(formula) {
-    formula.is_true(checker.size, @tolerance) and formula.links_size_to_pi()
+    formula.is_true(checker.size, @tolerance.exact) and formula.links_size_to_pi()
   }
 
-  sift_from = @tuning.sift_from else usual_sift_from(@reach, @limit)
+  sift_from = @tuning.sift_from else usual_sift_from(@tolerance.rounded, @limit)
   if length >= sift_from and length > @sifted_to and not @is_crowded {
     goal = @goal_from(length)
     {
@@ -228,8 +231,8 @@ fn usual_sift_from(tolerance: F64, limit: Limit) -> Int {
 // Sifting costs much the same for each length, so it covers as many as are likely to be needed. An
 // odd length comes free with the one before it.
 fn Search.goal_from(self, shortest: Int) -> Goal {
-  longest = min(max(shortest, likely_length(@reach)) | 1, 2 * @limit)
-  Goal { shortest, longest, limit: @limit, sides: all_sides, tolerance: @reach }
+  longest = min(max(shortest, likely_length(@tolerance.rounded)) | 1, 2 * @limit)
+  Goal { shortest, longest, limit: @limit, sides: all_sides, tolerance: @tolerance.rounded }
 }
 
 // Builds the entries at the spots for formulas of one length, and returns those spots in order.
@@ -257,7 +260,10 @@ fn Search.provide_partners(edit self, length: Int) -> List<Spot> {
     if longer.length == shorter.length { @tables.extend(longer.family, longer.length) }
     if @tables.is_whole(longer) { continue }
     sides = @tables.level(shorter).values().filter(value => value.high >= smallest_side)
-    requests.push(Request { id: longer, spans: sides.map(value => value.blurred(@reach)) })
+    requests.push(Request {
+      id: longer,
+      spans: sides.map(value => value.blurred(@tolerance.rounded)),
+    })
   }
 
   @tables.provide(requests)
@@ -267,7 +273,7 @@ fn Search.provide_partners(edit self, length: Int) -> List<Spot> {
 // Sweeps the tables at the spots, and returns the first of the formulas with the smallest gap.
 fn Search.closest(self, spots: [Spot], edit checker: Checker) -> Formula? {
   claim checker.size == old checker.size
-  claim if result is some(formula) { formula.is_true(checker.size, @tolerance) }
+  claim if result is some(formula) { formula.is_true(checker.size, @tolerance.exact) }
   claim if result is some(formula) { formula.links_size_to_pi() }
 
   var jobs = List<SweepJob>()
@@ -280,18 +286,18 @@ fn Search.closest(self, spots: [Spot], edit checker: Checker) -> Formula? {
   }
 
   checker.relax()
-  pairs = parallel.map(jobs, job => pairs_in(job, @tables, @tolerance, @reach, checker))
+  pairs = parallel.map(jobs, job => pairs_in(job, @tables, @tolerance, checker))
 
   // The threads share the checker, so it's only sharpened here. That then serves the longer
   // formulas too, of which there are far more.
   var found = List<Formula>()
   for Pair { left, right, verdict } in pairs.flatten() {
-    invariant every formula in found { formula.is_true(checker.size, @tolerance) }
+    invariant every formula in found { formula.is_true(checker.size, @tolerance.exact) }
     invariant every formula in found { formula.links_size_to_pi() }
 
     gap = match verdict {
       :holds(known) => known
-      else => checker.check(left, right, @tolerance) else continue
+      else => checker.check(left, right, @tolerance.exact) else continue
     }
 
     found.push(Formula { left, right, gap })
@@ -301,16 +307,10 @@ fn Search.closest(self, spots: [Spot], edit checker: Checker) -> Formula? {
 }
 
 // The sweep proposes pairs, and the exact check drops those that it can tell are too far apart.
-fn pairs_in(
-  job: SweepJob,
-  tables: Tables,
-  tolerance: Fraction,
-  reach: F64,
-  checker: Checker,
-) -> List<Pair> {
+fn pairs_in(job: SweepJob, tables: Tables, tolerance: Tolerance, checker: Checker) -> List<Pair> {
   claim every pair in result {
     if pair.verdict is :holds(_) {
-      is_true(pair.left, pair.right, checker.size.ratio(), tolerance.ratio())
+      is_true(pair.left, pair.right, checker.size.ratio(), tolerance.exact.ratio())
     }
   }
 
@@ -319,6 +319,7 @@ fn pairs_in(
   }
 
   (lefts, rights) = (tables.level(job.left), tables.level(job.right))
+  reach = tolerance.rounded
   var found = List<Pair>()
   for (left_at, right_at) in sweep.near_pairs(lefts, job.start, job.end, rights, reach) {
     if min(lefts.value(left_at).high, rights.value(right_at).high) < smallest_side { continue }
@@ -328,7 +329,7 @@ fn pairs_in(
     if lefts.precise(left_at).is_far_from(rights.precise(right_at), reach) { continue }
     left = tables.expression(job.left, left_at)
     right = tables.expression(job.right, right_at)
-    verdict = checker.judge(left, right, tolerance)
+    verdict = checker.judge(left, right, tolerance.exact)
     if verdict is not :misses { found.push(Pair { left, right, verdict }) }
   }
 
