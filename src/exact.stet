@@ -26,7 +26,11 @@ type Precision {
   claim @one.value() > 0
   claim @size.bounds(@one).cover(@exact_size, @exact_size) and @pi.bounds(@one).hold_pi()
 
-// It keeps the precision that it last needed, since pi is slow to work out to thousands of digits.
+// Answers questions about one size. It keeps the precision that it last needed, since pi is slow to
+// work out to thousands of digits, and every later question is then worked out to that precision.
+//
+// So it's made by a function whose questions need about the same digits, such as those about one
+// formula. That function owns it, and lends it with `edit`.
 pub type Checker { pub readonly size: Fraction, precision: Precision }
   claim @precision.exact_size == @size.ratio()
 

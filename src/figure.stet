@@ -39,7 +39,7 @@ pub fn within_tolerance(formula: Formula, edit checker: Checker, tolerance: Frac
   loop {
     (low, high) = checker.gap_bounds(formula.left, formula.right)
     if figure_between(low, high, digits_below(low, tolerance)) is some(figure) {
-      within = checked(figure, formula, checker)
+      within = checked(figure, formula, edit checker)
       if not within.is_at_most(tolerance) { panic("a figure is above the tolerance") }
       return figure
     }
@@ -49,12 +49,13 @@ pub fn within_tolerance(formula: Formula, edit checker: Checker, tolerance: Frac
 }
 
 // Reads a figure back from its text, so that what's checked is what's printed.
-pub fn checked(figure: Str, formula: Formula, checker: Checker) -> Fraction {
+pub fn checked(figure: Str, formula: Formula, edit checker: Checker) -> Fraction {
+  claim checker.size == old checker.size
   claim Fraction.parse_tolerance(figure, checker.size) == result
   claim formula.is_true(checker.size, result)
 
   within = Fraction.parse_tolerance(figure, checker.size) else panic("a figure can't be read back")
-  if not formula.holds(checker, within) { panic("a figure is below its gap") }
+  if not formula.holds(edit checker, within) { panic("a figure is below its gap") }
   within
 }
 

@@ -28,10 +28,23 @@ pub fn number_for(formula: Formula, size: Fraction, tolerances: [Fraction]) -> T
 
     // The exact check can only take a formula whose parts are all defined.
     if rules.has_usable_parts(formula.left, number)
-        and tolerances.all(tolerance => formula.holds(Checker.new(number), tolerance)) {
+        and holds_within_all(formula, number, tolerances) {
       return text
     }
 
     places = if places < doubles_from { places + 1 } else { places * 2 }
   }
+}
+
+fn holds_within_all(formula: Formula, size: Fraction, tolerances: [Fraction]) -> Bool {
+  claim if result {
+    every tolerance in tolerances { formula.is_true(size, tolerance) }
+  }
+
+  var checker = Checker.new(size)
+  for tolerance in tolerances {
+    if not formula.holds(edit checker, tolerance) { return false }
+  }
+
+  true
 }

@@ -56,8 +56,9 @@ pub fn Line.fill_in(edit self, size: Fraction, tolerance: Fraction?) {
   var tolerances: List<Fraction> = [within]
 
   // The last rung's figure may be above the tolerance that the ladder stopped for.
-  if tolerance is some(asked) and @formula.holds(Checker.new(size), asked) {
-    tolerances.push(asked)
+  if tolerance is some(asked) {
+    var checker = Checker.new(size)
+    if @formula.holds(edit checker, asked) { tolerances.push(asked) }
   }
 
   @number = fill.number_for(@formula, size, tolerances)
@@ -87,8 +88,8 @@ fn figure_of(
   var checker = Checker.new(size), digits: Digits = usual_digits
   loop {
     text = figure.of_gap(formula.left, formula.right, edit checker, digits)
-    within = figure.checked(text, formula, checker)
-    if above is some(rung) and admits_shorter(checker, within, rung, formula.length(), limit) {
+    within = figure.checked(text, formula, edit checker)
+    if above is some(rung) and admits_shorter(edit checker, within, rung, formula.length(), limit) {
       digits += 1
     } else {
       return (text, within)
@@ -99,15 +100,15 @@ fn figure_of(
 // Whether a formula with fewer than `length` symbols holds. If the rung above doesn't, only one
 // that ties with it can, and only if the tolerance is the same float as their gaps.
 fn admits_shorter(
-  checker: Checker,
+  edit checker: Checker,
   within: Fraction,
   above: Formula,
   length: Int,
   limit: Limit,
 ) -> Bool {
-  if above.holds(checker, within) { return true }
+  if above.holds(edit checker, within) { return true }
   above.ties_with(within)
-    and search.shortest_formula(checker.size, within, limit) is some(shortest)
+    and search.shortest_formula(edit checker, within, limit) is some(shortest)
     and shortest.length() < length
 }
 
@@ -119,5 +120,7 @@ fn neighbors_of(size: Fraction, step: Fraction) -> List<Fraction> {
 
 // The exact check can only take a formula whose parts are all defined, so the rules come first.
 fn fits(formula: Formula, size: Fraction, within: Fraction) -> Bool {
-  rules.can_be_side(formula.left, size) and formula.holds(Checker.new(size), within)
+  if not rules.can_be_side(formula.left, size) { return false }
+  var checker = Checker.new(size)
+  formula.holds(edit checker, within)
 }

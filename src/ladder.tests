@@ -18,7 +18,8 @@ test "a figure has more digits only if it needs them to be below the gap above" 
 
 fn expect_figures_lead_back(size: Str, limit: Limit) {
   for line in lines_for(size, limit) {
-    expect search.shortest_formula(fraction(size), fraction(line.figure), limit) == line.formula
+    var checker = Checker.new(fraction(size))
+    expect search.shortest_formula(edit checker, fraction(line.figure), limit) == line.formula
   }
 }
 

@@ -104,8 +104,8 @@ fn main() -> u8 {
   }
 
   var checker = Checker.new(size)
-  formula =
-    search.shortest_by(edit checker, tolerance, options.limit) else return report_none(none_holds)
+  formula = search.shortest_formula(edit checker, tolerance, options.limit)
+    else return report_none(none_holds)
   number = if options.fill { fill.number_for(formula, size, [tolerance]) } else { none }
   gap = figure.within_tolerance(formula, edit checker, tolerance)
   sides = (checker.value_of(formula.left), checker.value_of(formula.right))

@@ -31,8 +31,9 @@ pub fn Formula.written(self, number: Str? = none) -> Text {
 }
 
 // Works it out afresh, for the checker's size.
-pub fn Formula.holds(self, take checker: Checker, tolerance: Fraction) -> Bool {
+pub fn Formula.holds(self, edit checker: Checker, tolerance: Fraction) -> Bool {
   spec size = old checker.size
+  claim checker.size == size
   claim if result { @is_true(size, tolerance) } else { @is_false(size, tolerance) }
 
   checker.check(@left, @right, tolerance) is not none
@@ -92,24 +93,10 @@ type Search {
   is_crowded: Bool = false,
 }
 
-// Returns the shortest formula that holds, if any does. Ties go to the one with the smallest gap,
-// and then to the shorter left side, the smaller left side and the smaller right side.
+// Returns the shortest formula that holds for the checker's size, if any does. Ties go to the one
+// with the smallest gap, and then to the shorter left side, the smaller left side and the smaller
+// right side.
 pub fn shortest_formula(
-  size: Fraction,
-  tolerance: Fraction,
-  limit: Limit,
-  tuning: Tuning = Tuning {},
-) -> Formula? {
-  claim if result is some(formula) {
-    formula.is_true(size, tolerance) and formula.links_size_to_pi()
-  }
-
-  var checker = Checker.new(size)
-  shortest_by(edit checker, tolerance, limit, tuning)
-}
-
-// The same, for a caller that has more to ask the checker about the formula.
-pub fn shortest_by(
   edit checker: Checker,
   tolerance: Fraction,
   limit: Limit,
@@ -154,7 +141,9 @@ pub fn ladder(
     }
   }
 
-  var checker = Checker.new(size)
+  // The tolerance has a checker to itself. One that nearly matches a rung's gap can take thousands
+  // of digits, which the search has no use for and would be slowed by.
+  var search_checker = Checker.new(size), tolerance_checker = Checker.new(size)
   var search = Search.new(size, Fraction.of_float(all_sides.high), limit, tuning)
   var rungs = List<Formula>()
   for length in 2..=2 * limit {
@@ -162,12 +151,12 @@ pub fn ladder(
       every rung in rungs { rung.is_false(size, within) }
     }
 
-    formula = search.closest_of(length, edit checker) else continue
+    formula = search.closest_of(length, edit search_checker) else continue
     gap = formula.gap
     if rungs.last() is some(above) and gap >= above.gap { continue }
 
     rungs.push(formula)
-    if tolerance is some(within) and formula.holds(Checker.new(size), within) {
+    if tolerance is some(within) and formula.holds(edit tolerance_checker, within) {
       return Ladder { rungs, is_within_tolerance: true }
     }
 

@@ -5,14 +5,24 @@ import ./truth { Halves, Thousandths, fraction }
 type Places = Int where 0 <= it <= 6
 type SmallLimit = Int where 1 <= it <= 4
 
+fn shortest_for(
+  size: Fraction,
+  tolerance: Fraction,
+  limit: Limit,
+  tuning: Tuning = Tuning {},
+) -> Formula? {
+  var checker = Checker.new(size)
+  shortest_formula(edit checker, tolerance, limit, tuning)
+}
+
 fn written(size: Str, tolerance: Str, limit: Limit) -> Text? {
-  formula = try shortest_formula(fraction(size), fraction(tolerance), limit)
+  formula = try shortest_for(fraction(size), fraction(tolerance), limit)
   "{formula.left.written()} = {formula.right.written()}"
 }
 
 fn expect_same_as_model(size: Str, tolerance: Str, limit: Limit) {
   (shoe, reach) = (size.to_float() else panic("size"), tolerance.to_float() else panic("tolerance"))
-  found = shortest_formula(fraction(size), fraction(tolerance), limit)
+  found = shortest_for(fraction(size), fraction(tolerance), limit)
   expected = model.best_match(shoe, reach, limit)
   expect (found is none) == (expected is none)
   if found is some(formula) and expected is some(best) { expect_match(formula, best, shoe) }
@@ -48,7 +58,7 @@ const tunings = [
 fn expect_same_as_plain(size: Str, tolerance: Str, limit: Limit) {
   expected = plain.shortest_formula(fraction(size), fraction(tolerance), limit)
   for tuning in tunings {
-    found = shortest_formula(fraction(size), fraction(tolerance), limit, tuning)
+    found = shortest_for(fraction(size), fraction(tolerance), limit, tuning)
     expect found.map(formula => (formula.left, formula.right, formula.gap)) == expected
   }
 }
@@ -78,19 +88,18 @@ test "it gives the plain version's formula for real and odd sizes" {
 
 test "a formula is still found at a tolerance just above its gap" (halves: Halves, places: Places) {
   size = fraction("{F64(halves) / 2.0}")
-  formula = shortest_formula(size, fraction("3e-{places}"), 7) else panic("there's no formula")
+  formula = shortest_for(size, fraction("3e-{places}"), 7) else panic("there's no formula")
   tolerance = fraction("{formula.gap * (1.0 + 1e-15)}")
   for sift_from in [2, 99] {
-    expect shortest_formula(size, tolerance, 7, Tuning { sift_from }) == formula
+    expect shortest_for(size, tolerance, 7, Tuning { sift_from }) == formula
   }
 }
 
 test "the answer doesn't depend on how the tables are split" {
   (size, tolerance) = (fraction(each("7", "38.5")), fraction(each("1e-2", "1e-4", "1e-5")))
-  whole =
-    shortest_formula(size, tolerance, 5, Tuning { uses_prebuilt: false, shard_size: 1_000_000 })
+  whole = shortest_for(size, tolerance, 5, Tuning { uses_prebuilt: false, shard_size: 1_000_000 })
   expect whole is not none or tolerance == fraction("1e-5")
-  expect shortest_formula(size, tolerance, 5, Tuning {
+  expect shortest_for(size, tolerance, 5, Tuning {
     uses_prebuilt: false,
     shard_size: each(1, 2, 7, 100),
   }) == whole
@@ -154,7 +163,7 @@ test "a ladder has the plain version's rungs for real and odd sizes" {
 test "a ladder stops at the shortest formula that holds" (halves: Halves, places: Places) {
   (size, tolerance) = (fraction("{F64(halves) / 2.0}"), fraction("3e-{places}"))
   (whole, found) = (ladder(size, none, 5).rungs, ladder(size, tolerance, 5))
-  expected = match shortest_formula(size, tolerance, 5) {
+  expected = match shortest_for(size, tolerance, 5) {
     some(formula) => Ladder {
       rungs: whole[..(whole.find(formula) else panic("it isn't a rung")) + 1],
       is_within_tolerance: true,
