@@ -2,7 +2,6 @@
 import big { Nat }
 import ./enclosure { divide_down, divide_up }
 import ./exact { Checker }
-import ./expression { Expression }
 import ./fraction { Fraction }
 import ./search { Formula }
 
@@ -11,52 +10,58 @@ pub type Digits = Int where it >= 2
 
 pub const usual_digits = 3
 
-// The text can be given as a tolerance. The formula is true within it, and it's no larger than the
-// tolerance that was asked for.
-pub spec fn is_quotable(figure: Str, formula: Formula, size: Fraction, asked: Fraction) -> Bool {
-  Fraction.parse_tolerance(figure, size) is some(within)
-    and formula.is_true(size, within)
-    and within.ratio().is_at_most(asked.ratio())
+// The text that's printed, and the number that's read back from it. Only `checked` makes one.
+pub type Figure { pub readonly text: Text, pub readonly value: Fraction }
+
+// Given as a tolerance, its text stands for its value, and the formula is true within that.
+pub spec fn Figure.covers(self, formula: Formula, size: Fraction) -> Bool {
+  Fraction.parse_tolerance(@text, size) == @value and formula.is_true(size, @value)
+}
+
+// It covers the formula, and it's no larger than the tolerance that was asked for.
+pub spec fn Figure.is_quotable(self, formula: Formula, size: Fraction, asked: Fraction) -> Bool {
+  @covers(formula, size) and @value.ratio().is_at_most(asked.ratio())
 }
 
 // The formula has to be one that `Checker.check` can take. Its gap is then transcendental, so it
 // isn't exactly any figure, and at some precision both of its bounds round alike.
-pub fn of_gap(left: Expression, right: Expression, edit checker: Checker, digits: Digits) -> Text {
-  claim checker.size == old checker.size
-
-  loop {
-    (low, high) = checker.gap_bounds(left, right)
-    if figure_between(low, high, digits) is some(figure) { return figure }
-    checker.sharpen()
-  }
-}
-
-// Rounds the gap up to the usual digits, or to the fewest more at which it isn't above the
-// tolerance. That has to be a decimal, within which the formula holds.
-pub fn within_tolerance(formula: Formula, edit checker: Checker, tolerance: Fraction) -> Text {
-  claim checker.size == old checker.size and is_quotable(result, formula, checker.size, tolerance)
+pub fn of_gap(formula: Formula, edit checker: Checker, digits: Digits) -> Figure {
+  claim checker.size == old checker.size and result.covers(formula, checker.size)
 
   loop {
     (low, high) = checker.gap_bounds(formula.left, formula.right)
-    if figure_between(low, high, digits_below(low, tolerance)) is some(figure) {
-      within = checked(figure, formula, edit checker)
-      if not within.is_at_most(tolerance) { panic("a figure is above the tolerance") }
-      return figure
+    if figure_between(low, high, digits) is some(text) {
+      return checked(text, formula, edit checker)
     }
 
     checker.sharpen()
   }
 }
 
-// Reads a figure back from its text, so that what's checked is what's printed.
-pub fn checked(figure: Str, formula: Formula, edit checker: Checker) -> Fraction {
-  claim checker.size == old checker.size
-  claim Fraction.parse_tolerance(figure, checker.size) == result
-  claim formula.is_true(checker.size, result)
+// Rounds the gap up to the usual digits, or to the fewest more at which it isn't above the
+// tolerance. The formula has to hold within the tolerance, or no number of digits would do.
+pub fn within_tolerance(formula: Formula, edit checker: Checker, tolerance: Fraction) -> Figure {
+  claim checker.size == old checker.size and result.is_quotable(formula, checker.size, tolerance)
 
-  within = Fraction.parse_tolerance(figure, checker.size) else panic("a figure can't be read back")
-  if not formula.holds(edit checker, within) { panic("a figure is below its gap") }
-  within
+  var digits: Digits = usual_digits
+  loop {
+    figure = of_gap(formula, edit checker, digits)
+    if figure.value.is_at_most(tolerance) { return figure }
+
+    // Rounding up at a digit that the gap shares with the tolerance always goes past it, as when
+    // 0.141592 becomes 0.14160 and passes 0.141599. So it skips those, which may be thousands.
+    (low, _) = checker.gap_bounds(formula.left, formula.right)
+    digits = max(digits, shared_digits(low, tolerance)) + 1
+  }
+}
+
+// Reads a figure back from its text, so that what's checked is what's printed.
+fn checked(take text: Text, formula: Formula, edit checker: Checker) -> Figure {
+  claim checker.size == old checker.size and result.covers(formula, checker.size)
+
+  value = Fraction.parse_tolerance(text, checker.size) else panic("a figure can't be read back")
+  if not formula.holds(edit checker, value) { panic("a figure is below its gap") }
+  Figure { text, value }
 }
 
 // Returns the figure that all numbers from `low` to `high` round up to, if there's just one.
@@ -66,15 +71,16 @@ fn figure_between(low: Fraction, high: Fraction, digits: Digits) -> Text? {
   if rounded_up(low, digits) == figure { figure } else { none }
 }
 
-// A figure for anything that's just above the number is within a larger decimal once it reaches the
-// first digit at which the two differ. They may share thousands, too many to round to one by one.
-fn digits_below(number: Fraction, decimal: Fraction) -> Digits {
-  below = divide_down(number.numerator.mul(decimal.denominator), number.denominator).decimal()
-  above = decimal.numerator.decimal()
-  if below.size < above.size { return usual_digits }
+// Counts the significant digits at the start of both numbers that are the same. It looks at as many
+// places as the first one's bottom has digits.
+fn shared_digits(a: Fraction, b: Fraction) -> Int {
+  scale = Nat.from_u64(10).pow(a.denominator.decimal().size)
+  first = divide_down(a.numerator.mul(scale), a.denominator).decimal()
+  second = divide_down(b.numerator.mul(scale), b.denominator).decimal()
+  if first.size != second.size { return 0 }
   var shared = 0
-  while shared < below.size and below[shared] == above[shared] { shared += 1 }
-  max(usual_digits, shared + 1)
+  while shared < first.size and first[shared] == second[shared] { shared += 1 }
+  shared
 }
 
 fn rounded_up(number: Fraction, digits: Digits) -> Text {

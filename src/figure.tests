@@ -43,7 +43,7 @@ test "a figure is the least that isn't below the number" (
 
 fn gap(size: Str, left: Str, digits: Digits) -> Text {
   var checker = Checker.new(fraction(size))
-  of_gap(read_expression(left), :pi, edit checker, digits)
+  of_gap(Formula { left: read_expression(left), right: :pi, gap: 0.0 }, edit checker, digits).text
 }
 
 test "a gap is rounded from its true value, to any number of digits" {
@@ -60,7 +60,7 @@ test "floats don't decide which side of a figure a gap is on" {
 fn gap_within(size: Str, tolerance: Str) -> Text {
   formula = Formula { left: :size, right: :pi, gap: 0.0 }
   var checker = Checker.new(fraction(size))
-  within_tolerance(formula, edit checker, fraction(tolerance))
+  within_tolerance(formula, edit checker, fraction(tolerance)).text
 }
 
 test "a figure takes the fewest digits at which it's within the tolerance" {
@@ -80,6 +80,25 @@ test "a figure takes the fewest digits at which it's within the tolerance" {
   )
 
   expect gap_within(size, tolerance) == figure
+}
+
+test "the tolerance needn't be a decimal" {
+  // This is 0.14159292…, and the gap is 0.14159265…
+  tolerance = Fraction { numerator: Nat.from_u64(16), denominator: Nat.from_u64(113) }
+  formula = Formula { left: :size, right: :pi, gap: 0.0 }
+  var checker = Checker.new(fraction("3"))
+  expect within_tolerance(formula, edit checker, tolerance).text == "1.415927e-01"
+}
+
+test "digits are only shared if they're in the same places" {
+  (a, b, shared) = each(
+    ("0.141592", "0.141599", 5),
+    ("0.000141592", "0.0001416", 3),
+    ("0.141592", "1.41592", 0),
+    ("9.9999", "10", 0),
+  )
+
+  expect shared_digits(fraction(a), fraction(b)) == shared
 }
 
 type ManyDigits = Int where 2 <= it <= 80

@@ -1,20 +1,19 @@
 // Turns the rungs that the search found into the lines that are printed.
 import ./exact { Checker }
-import ./figure { Digits, usual_digits }
+import ./figure { Digits, Figure, usual_digits }
 import ./fill { is_true_with }
 import ./fraction { Fraction }
 import ./rules
 import ./search { Formula, Limit }
 
 // If it has a number, that's written in place of the size.
-pub data Line { formula: Formula, figure: Text, is_shared: Bool, number: Text? = none }
+pub data Line { formula: Formula, figure: Figure, is_shared: Bool, number: Text? = none }
 
 // The formula is true within the number that the figure's text stands for, both for the size and as
 // it's written.
 pub spec fn Line.is_true(self, size: Fraction) -> Bool {
-  Fraction.parse_tolerance(@figure, size) is some(within)
-    and @formula.is_true(size, within)
-    and if @number is some(number) { is_true_with(@formula, number, within) }
+  @figure.covers(@formula, size)
+    and if @number is some(number) { is_true_with(@formula, number, @figure.value) }
 }
 
 // If its formula is within the tolerance for the size, then it still is as it's written.
@@ -24,22 +23,19 @@ pub spec fn Line.stays_within(self, size: Fraction, tolerance: Fraction) -> Bool
   }
 }
 
-// Its figure is too small for the other formula.
-spec fn Line.rules_out(self, other: Formula, size: Fraction) -> Bool {
-  Fraction.parse_tolerance(@figure, size) is some(within) and other.is_false(size, within)
-}
-
 pub fn lines_of(rungs: [Formula], size: Fraction, step: Fraction, limit: Limit) -> List<Line> {
   claim result.size == rungs.size
   claim every at, line in result { identical(line.formula, rungs[at]) and line.is_true(size) }
   claim every line in result { line.number is none }
-  claim every at in 1..result.size { result[at].rules_out(rungs[at - 1], size) }
+
+  // Each figure is too small for the rung above.
+  claim every at in 1..result.size { rungs[at - 1].is_false(size, result[at].figure.value) }
 
   neighbors = neighbors_of(size, step)
   var lines = List<Line>()
   for at, formula in rungs {
-    (figure, within) = figure_of(formula, rungs.get(at - 1), size, limit)
-    is_shared = neighbors.any(neighbor => fits(formula, neighbor, within))
+    figure = figure_of(formula, rungs.get(at - 1), size, limit)
+    is_shared = neighbors.any(neighbor => fits(formula, neighbor, figure.value))
     lines.push(Line { formula, figure, is_shared })
   }
 
@@ -52,8 +48,7 @@ pub fn Line.fill_in(edit self, size: Fraction, tolerance: Fraction?) {
   claim if (old self).is_true(size) { @is_true(size) }
   claim if tolerance is some(asked) { @stays_within(size, asked) }
 
-  within = Fraction.parse_tolerance(@figure, size) else panic("a figure can't be read back")
-  var tolerances: List<Fraction> = [within]
+  var tolerances: List<Fraction> = [@figure.value]
 
   // The last rung's figure may be above the tolerance that the ladder stopped for.
   if tolerance is some(asked) {
@@ -68,32 +63,27 @@ pub fn written(lines: [Line]) -> Text {
   var text = "length  within    formula"
   for Line { formula, figure, is_shared, number } in lines {
     length = "{formula.length()}".pad_start(6)
-    text.add("\n{length}  {figure}  {formula.written(number)}")
+    text.add("\n{length}  {figure.text}  {formula.written(number)}")
     if is_shared { text.add("  (shared)") }
   }
 
   text
 }
 
-// Returns a rung's figure, as text and as a number.
-fn figure_of(
-  formula: Formula,
-  above: read Formula?,
-  size: Fraction,
-  limit: Limit,
-) -> (Text, Fraction) {
-  claim Fraction.parse_tolerance(result.0, size) == result.1 and formula.is_true(size, result.1)
-  claim if above is some(rung) { rung.is_false(size, result.1) }
+// Rounds a rung's gap up to the fewest digits at which no shorter formula is within it.
+fn figure_of(formula: Formula, above: read Formula?, size: Fraction, limit: Limit) -> Figure {
+  claim result.covers(formula, size)
+  claim if above is some(rung) { rung.is_false(size, result.value) }
 
   var checker = Checker.new(size), digits: Digits = usual_digits
   loop {
-    text = figure.of_gap(formula.left, formula.right, edit checker, digits)
-    within = figure.checked(text, formula, edit checker)
-    if above is some(rung) and admits_shorter(edit checker, within, rung, formula.length(), limit) {
-      digits += 1
-    } else {
-      return (text, within)
+    within = figure.of_gap(formula, edit checker, digits)
+    rung = above else return within
+    if not admits_shorter(edit checker, within.value, rung, formula.length(), limit) {
+      return within
     }
+
+    digits += 1
   }
 }
 

@@ -8,18 +8,18 @@ fn lines_for(size: Str, limit: Limit, step: Str = "0.5") -> List<Line> {
 }
 
 test "a figure has more digits only if it needs them to be below the gap above" {
-  expect lines_for("13.6", 6).last_items(3).map(line => copy line.figure)
+  expect lines_for("13.6", 6).last_items(3).map(line => copy line.figure.text)
     == ["4.64e-07", "4.632e-07", "1.18e-07"]
 
   // The gaps are 0.77245385090551582… and 0.77245385090551562…
-  expect lines_for("1.0000000000000002", 2).map(line => copy line.figure)
+  expect lines_for("1.0000000000000002", 2).map(line => copy line.figure.text)
     == ["2.15e+00", "7.73e-01", "7.724538509055157e-01"]
 }
 
 fn expect_figures_lead_back(size: Str, limit: Limit) {
   for line in lines_for(size, limit) {
     var checker = Checker.new(fraction(size))
-    expect search.shortest_formula(edit checker, fraction(line.figure), limit) == line.formula
+    expect search.shortest_formula(edit checker, fraction(line.figure.text), limit) == line.formula
   }
 }
 
@@ -35,7 +35,7 @@ test "a figure is also below the gap of a formula that ties with the rung above"
   // 4.719755119659775e-02 is below the gap of size = pi / 3, but not that of sqrt(size) = pi / 3.
   size = "0.999999999999999994"
   line = lines_for(size, 3).first_where(line => line.formula.written() == "2 - size = pi / 3")
-  expect line?.figure == "4.7197551196597741e-02"
+  expect line?.figure.text == "4.7197551196597741e-02"
   expect_figures_lead_back(size, 3)
 }
 
@@ -67,7 +67,7 @@ test "a rung is shared if it holds within its figure for a neighbor that counts"
 test "the last digit of a long step still decides whether a rung is shared" {
   // This is the gap of 2.858 from pi, rounded up. It takes 3 to just beyond pi + 0.142.
   var checker = Checker.new(fraction("2.858"))
-  beyond = figure.of_gap(:size, :pi, edit checker, 2000)
+  beyond = figure.of_gap(Formula { left: :size, right: :pi, gap: 0.0 }, edit checker, 2000).text
   within = fraction(beyond).checked_sub(fraction("1e-2000")) else panic("it's positive")
   expect not lines_for("3", 1, beyond)[0].is_shared
   expect lines_for("3", 1, within.rounded(2000))[0].is_shared

@@ -5,7 +5,7 @@
 // exits with 1 if there's none, and with 2 for a mistake in the command line.
 import cli
 import ./exact { Checker }
-import ./figure { is_quotable }
+import ./figure { Figure }
 import ./fill { is_true_with }
 import ./fraction { Fraction }
 import ./ladder
@@ -51,7 +51,7 @@ fn main() -> u8 {
       Fraction.parse_size(options.size) is some(size)
         and options.tolerance is some(tolerance_text)
         and Fraction.parse_tolerance(tolerance_text, size) is some(tolerance)
-        and is_quotable(gap, formula, size, tolerance)
+        and gap.is_quotable(formula, size, tolerance)
     }
   }
 
@@ -140,14 +140,14 @@ fn report_none(message: Str) -> u8 {
   1
 }
 
-fn describe(formula: Formula, size: Str, number: Str?, sides: (F64, F64), gap: Str) -> Text {
+fn describe(formula: Formula, size: Str, number: Str?, sides: (F64, F64), gap: Figure) -> Text {
   """
     {formula.written(number)}
 
       size    {size}
       left    {sides.0}
       right   {sides.1}
-      gap     {gap}
+      gap     {gap.text}
       length  {formula.length()} symbols
     """
 }
