@@ -12,6 +12,8 @@ pub data Line { formula: Formula, figure: Figure, is_shared: Bool, number: Text?
 // The formula is true within the number that the figure's text stands for, both for the size and as
 // it's written.
 pub spec fn Line.is_true(self, size: Fraction) -> Bool {
+  opaque
+
   @figure.covers(@formula, size)
     and if @number is some(number) { is_true_with(@formula, number, @figure.value) }
 }

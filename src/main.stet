@@ -9,131 +9,119 @@ import ./figure { Figure }
 import ./fill { is_true_with }
 import ./fraction { Fraction }
 import ./ladder
-import ./rules
-import ./search { Formula, Limit }
+import ./question { Question, Typed }
+import ./search { Formula }
 
-const usual_step = "0.5"
-
-// Finds the shortest formula that links your shoe size to pi.
-data Options {
-  size: Text,        // your shoe size, such as 42, 9.5 or "9 1/2"
-  tolerance: Text?,  // how far apart the two sides may be, such as 1e-9 (optional with --ladder)
-  limit: Limit = 9,  // the most symbols on each side
-  ladder: Bool,      // list ever closer formulas, shortest first, until one is within TOLERANCE
-  // with --ladder, mark what also fits a size this far away, such as 2/3 (0.5 by default)
-  step: Text?,
-  // write your number in place of "size", to two places, or more if the formula needs them
-  fill: Bool,
-}
-
-Options is cli.Cli {
-  size as "SIZE", tolerance as "TOLERANCE", limit as "-l --limit N", step as "--step STEP"
-}
-
+// These claims are about the question, which has a claim of its own that it's what was typed.
 fn main() -> u8 {
-  // A formula is only shown if it's true and links the size to pi, as the command line asked.
+  // A formula is only shown if it links the size to pi and is true within the tolerance, both for
+  // the size and as it's written.
   claim before describe(formula, shown_size, number, _, _) {
-    any cli.read<Options>(_, _, _, _, _) returned options {
-      shown_size == options.size
-        and Fraction.parse_size(options.size) is some(size)
-        and options.tolerance is some(tolerance_text)
-        and Fraction.parse_tolerance(tolerance_text, size) is some(tolerance)
-        and formula.is_true(size, tolerance)
+    any Question.from_command_line() returned asked {
+      asked.tolerance() is some(tolerance)
+        and shown_size == asked.size.text
         and formula.links_size_to_pi()
-        and (number is not none) == options.fill
-        and if number is some(text) { is_true_with(formula, text, tolerance) }
+        and formula.is_true(asked.size.value, tolerance.value)
+        and (number is not none) == asked.fill
+        and if number is some(text) { is_true_with(formula, text, tolerance.value) }
     }
   }
 
   // It's also true within the gap that's shown, which is never above the tolerance.
   claim before describe(formula, _, _, _, gap) {
-    any cli.read<Options>(_, _, _, _, _) returned options {
-      Fraction.parse_size(options.size) is some(size)
-        and options.tolerance is some(tolerance_text)
-        and Fraction.parse_tolerance(tolerance_text, size) is some(tolerance)
-        and gap.is_quotable(formula, size, tolerance)
+    any Question.from_command_line() returned asked {
+      asked.tolerance() is some(tolerance)
+        and gap.is_quotable(formula, asked.size.value, tolerance.value)
     }
   }
 
   // Each rung of a ladder links the size to pi too, and is true within its own figure.
   claim before ladder.written(lines) {
-    any cli.read<Options>(_, _, _, _, _) returned options {
-      Fraction.parse_size(options.size) is some(size)
-        and every line in lines { line.is_true(size) and line.formula.links_size_to_pi() }
-        and every line in lines { (line.number is not none) == options.fill }
-        and if options.tolerance is some(tolerance_text) {
-          Fraction.parse_tolerance(tolerance_text, size) is some(tolerance)
-            and every line in lines { line.stays_within(size, tolerance) }
+    any Question.from_command_line() returned asked {
+      every line in lines {
+        line.formula.links_size_to_pi() and line.is_true(asked.size.value)
+      }
+    }
+  }
+
+  // The rungs have numbers just with --fill, and no number takes its rung outside the tolerance.
+  claim before ladder.written(lines) {
+    any Question.from_command_line() returned asked {
+      (every line in lines { (line.number is not none) == asked.fill })
+        and if asked.tolerance() is some(tolerance) {
+          every line in lines { line.stays_within(asked.size.value, tolerance.value) }
         }
     }
   }
 
-  options = cli.read<Options>("shoe-to-pi") catch e { return cli.report(e) }
-  size = in_range(Fraction.parse_size(options.size))
-    else return refuse("SIZE must be a number from 0.001 to 1000000, such as 42, 9.5 or \"9 1/2\"")
+  question = Question.from_command_line() catch e { return cli.report(e) }
+  match question.reading {
+    :formula(tolerance) => answer_with_formula(question, tolerance)
+    :whole_ladder(step) => answer_with_whole_ladder(question, step)
+    :ladder_within(tolerance, step) => answer_with_ladder_within(question, tolerance, step)
+  }
+}
 
-  if options.step is not none and not options.ladder { return refuse("--step needs --ladder") }
-  step = in_range(Fraction.parse_step(options.step else usual_step))
-    else return refuse("--step must be a number from 0.001 to 1000000, such as 0.5, 2/3 or 5")
+fn answer_with_formula(question: Question, tolerance: Typed) -> u8 {
+  size = question.size
+  var checker = Checker.new(size.value)
+  formula = search.shortest_formula(edit checker, tolerance.value, question.limit)
+    else return report_none_within(question, tolerance)
 
-  symbols = options.limit.with_noun("symbol", "symbols")
-  tolerance_text = options.tolerance else {
-    if not options.ladder { return refuse("TOLERANCE is needed without --ladder") }
-    rungs = search.ladder(size, none, options.limit).rungs
-    if rungs.is_empty() {
-      return report_none("No formula has up to {symbols} on each side.")
-    }
-
-    print_ladder(rungs, size, step, none, options)
-    return 0
+  number = if question.fill {
+    fill.number_for(formula, size.value, [tolerance.value])
+  } else {
+    none
   }
 
-  tolerance = Fraction.parse_tolerance(tolerance_text, size)
-    else return refuse("TOLERANCE must be a number that's 0 or more, such as 0.001 or 1e-9")
-
-  none_holds = "No formula with up to {symbols} on each side holds within {tolerance_text}."
-  if options.ladder {
-    found = search.ladder(size, tolerance, options.limit)
-    if found.rungs.is_empty() { return report_none(none_holds) }
-    print_ladder(found.rungs, size, step, tolerance, options)
-    if found.is_within_tolerance { return 0 }
-    Console.print("")
-
-    // A formula that ties with a rung may hold where the rung just misses, so that takes a search.
-    if not found.rungs.any(rung => rung.ties_with(tolerance)) { return report_none(none_holds) }
-  }
-
-  var checker = Checker.new(size)
-  formula = search.shortest_formula(edit checker, tolerance, options.limit)
-    else return report_none(none_holds)
-  number = if options.fill { fill.number_for(formula, size, [tolerance]) } else { none }
-  gap = figure.within_tolerance(formula, edit checker, tolerance)
+  gap = figure.within_tolerance(formula, edit checker, tolerance.value)
   sides = (checker.value_of(formula.left), checker.value_of(formula.right))
-  Console.print(describe(formula, options.size, number, sides, gap))
+  Console.print(describe(formula, size.text, number, sides, gap))
   0
 }
 
-fn print_ladder(
-  rungs: [Formula],
-  size: Fraction,
-  step: Fraction,
-  tolerance: Fraction?,
-  options: Options,
-) {
-  var lines = ladder.lines_of(rungs, size, step, options.limit)
-  if options.fill {
+fn answer_with_whole_ladder(question: Question, step: Fraction) -> u8 {
+  rungs = search.ladder(question.size.value, none, question.limit).rungs
+  if rungs.is_empty() {
+    return report_none("No formula has {limit_in_words(question)}.")
+  }
+
+  print_rungs(rungs, question, step, none)
+  0
+}
+
+fn answer_with_ladder_within(question: Question, tolerance: Typed, step: Fraction) -> u8 {
+  found = search.ladder(question.size.value, tolerance.value, question.limit)
+  if found.rungs.is_empty() { return report_none_within(question, tolerance) }
+  print_rungs(found.rungs, question, step, tolerance.value)
+  if found.is_within_tolerance { return 0 }
+  Console.print("")
+
+  // A formula that ties with a rung may hold where the rung just misses, so that takes a search.
+  if found.rungs.any(rung => rung.ties_with(tolerance.value)) {
+    answer_with_formula(question, tolerance)
+  } else {
+    report_none_within(question, tolerance)
+  }
+}
+
+fn print_rungs(rungs: [Formula], question: Question, step: Fraction, tolerance: Fraction?) {
+  size = question.size.value
+  var lines = ladder.lines_of(rungs, size, step, question.limit)
+  if question.fill {
     for edit line in lines { line.fill_in(size, tolerance) }
   }
 
   Console.print(ladder.written(lines))
 }
 
-fn in_range(take number: Fraction?) -> Fraction? {
-  size = try number
-  if rules.is_in_range(size) { size } else { none }
+fn limit_in_words(question: Question) -> Text {
+  "up to {question.limit.with_noun("symbol", "symbols")} on each side"
 }
 
-fn refuse(message: LogLine) -> u8 { cli.report(cli.invalid("shoe-to-pi", message)) }
+fn report_none_within(question: Question, tolerance: Typed) -> u8 {
+  report_none("No formula with {limit_in_words(question)} holds within {tolerance.text}.")
+}
 
 fn report_none(message: Str) -> u8 {
   Console.print(message)

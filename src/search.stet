@@ -185,7 +185,7 @@ fn Search.narrow_to(edit self, tolerance: F64) {
 
 // Returns the closest formula of one length that holds. The lengths have to be asked for in order.
 fn Search.closest_of(edit self, length: Int, edit checker: Checker) -> Formula? {
-  claim @tolerance == old @tolerance and checker.size == old checker.size
+  claim @tolerance.exact == old @tolerance.exact and checker.size == old checker.size
   claim if result is some(formula) {
     formula.is_true(checker.size, @tolerance.exact) and formula.links_size_to_pi()
   }
