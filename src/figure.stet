@@ -39,8 +39,10 @@ pub fn of_gap(formula: Formula, edit checker: Checker, digits: Digits) -> Figure
 }
 
 // Rounds the gap up to the usual digits, or to the fewest more at which it isn't above the
-// tolerance. The formula has to hold within the tolerance, or no number of digits would do.
+// tolerance.
 pub fn within_tolerance(formula: Formula, edit checker: Checker, tolerance: Fraction) -> Figure {
+  // Otherwise no number of digits would do, and the loop wouldn't end.
+  proved require formula.is_true(checker.size, tolerance)
   claim checker.size == old checker.size and result.is_quotable(formula, checker.size, tolerance)
 
   var digits: Digits = usual_digits
