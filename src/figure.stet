@@ -73,10 +73,10 @@ fn figure_between(low: Fraction, high: Fraction, digits: Digits) -> Text? {
   if rounded_up(low, digits) == figure { figure } else { none }
 }
 
-// Counts the significant digits at the start of both numbers that are the same. It looks at as many
-// places as the first one's bottom has digits.
+// Counts the significant digits at the start of both numbers that are the same. It only looks at
+// the places that the first one has.
 fn shared_digits(a: Fraction, b: Fraction) -> Int {
-  scale = Nat.from_u64(10).pow(a.denominator.decimal().size)
+  scale = Nat.from_u64(10).pow(places_in(a))
   first = divide_down(a.numerator.mul(scale), a.denominator).decimal()
   second = divide_down(b.numerator.mul(scale), b.denominator).decimal()
   if first.size != second.size { return 0 }
@@ -90,7 +90,7 @@ fn rounded_up(number: Fraction, digits: Digits) -> Text {
 
   // It starts with too many places, however small the number is.
   ten = Nat.from_u64(10)
-  var places = digits + number.denominator.decimal().size
+  var places = digits + places_in(number)
   var units = divide_up(number.numerator.mul(ten.pow(places)), number.denominator)
 
   // If rounding up carries, as from 9.999, it takes a second round.
@@ -104,3 +104,7 @@ fn rounded_up(number: Fraction, digits: Digits) -> Text {
   sign = if exponent < 0 { "-" } else { "+" }
   "{written[..1]}.{written[1..]}e{sign}{exponent.abs().zero_pad(2)}"
 }
+
+// It's at least the number of digits in its bottom, as a bit is less than 0.302 of a digit. Writing
+// them out to count them would be slow.
+fn places_in(number: Fraction) -> Int { number.denominator.bit_length() * 302 / 1000 + 1 }
