@@ -141,9 +141,7 @@ pub fn ladder(
     }
   }
 
-  // The tolerance has a checker to itself. One that nearly matches a rung's gap can take thousands
-  // of digits, which the search has no use for and would be slowed by.
-  var search_checker = Checker.new(size), tolerance_checker = Checker.new(size)
+  var checker = Checker.new(size)
   var search = Search.new(size, Fraction.of_float(all_sides.high), limit, tuning)
   var rungs = List<Formula>()
   for length in 2..=2 * limit {
@@ -151,13 +149,18 @@ pub fn ladder(
       every rung in rungs { rung.is_false(size, within) }
     }
 
-    formula = search.closest_of(length, edit search_checker) else continue
+    formula = search.closest_of(length, edit checker) else continue
     gap = formula.gap
     if rungs.last() is some(above) and gap >= above.gap { continue }
 
     rungs.push(formula)
-    if tolerance is some(within) and formula.holds(edit tolerance_checker, within) {
-      return Ladder { rungs, is_within_tolerance: true }
+    if tolerance is some(within) {
+      // A tolerance that nearly matches this gap can take thousands of digits. They'd only slow
+      // down the search and the later rungs, so this question has a checker to itself.
+      var rung_checker = Checker.new(size)
+      if formula.holds(edit rung_checker, within) {
+        return Ladder { rungs, is_within_tolerance: true }
+      }
     }
 
     // Any smaller gap would round to the same float.
