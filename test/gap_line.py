@@ -5,9 +5,10 @@ import random
 import re
 from decimal import ROUND_CEILING, Context, Decimal
 
-from labels import answer, drawn_label
+from labels import drawn_label
 from ladder import ladder
 from many_digits import nearly_simple
+from program import run
 from readings import PI, evaluate
 
 GAP = re.compile(r"  gap     (\d\.\d{2,}e[-+]\d{2,})")
@@ -20,17 +21,18 @@ def rounded_up(gap, digits):
 def check_gap(size, tolerance, limit):
     """It's rounded up to the fewest digits that are within the tolerance, and it leads back."""
     case = str(size), str(tolerance), limit
-    code, lines = answer(size, tolerance, "-l", limit)
-    if code == 1:
+    result = run(size, tolerance, "-l", limit)
+    if result.code == 1:
         return
+    lines = result.lines
     left, right = (evaluate(side, size) for side in lines[0].split(" = "))
     gap = abs(left - right)
     digits = next(n for n in itertools.count(3) if rounded_up(gap, n) <= tolerance)
     assert (shown := GAP.fullmatch(lines[5])), (case, lines[5])
     figure = Decimal(shown[1])
     assert figure.as_tuple() == rounded_up(gap, digits).as_tuple(), (case, lines[5], gap)
-    assert answer(size, shown[1], "-l", limit) == (0, lines), (case, lines[5])
-    assert answer(size, tolerance, "-l", limit, "--fill")[1][1:] == lines[1:], case
+    assert run(size, shown[1], "-l", limit) == result, (case, lines[5])
+    assert run(size, tolerance, "-l", limit, "--fill").lines[1:] == lines[1:], case
 
 
 def drawn_size(rng):

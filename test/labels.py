@@ -1,12 +1,11 @@
 #!/usr/bin/env python3
 """Checks labels and --fill in the built program, $PROGRAM, by NOTES.md's rules and to 60 digits."""
-import os
 import random
-import subprocess
 from decimal import ROUND_HALF_UP, Decimal
 
 from ladder import LINE, Kept, check_figures, check_marks, check_none_missing, ladder
 from many_digits import NUDGE
+from program import Result, run
 from readings import evaluate
 
 
@@ -19,13 +18,6 @@ class Label(Decimal):
         return label
 
     def __str__(self): return self.text
-
-
-def answer(*arguments):
-    command = [os.environ["PROGRAM"], *map(str, arguments)]
-    result = subprocess.run(command, capture_output=True, text=True, timeout=300)
-    assert result.returncode in (0, 1) and not result.stderr, (command, result)
-    return result.returncode, result.stdout.splitlines()
 
 
 def gap_of(formula, number):
@@ -49,9 +41,9 @@ def filled(formula, size, within):
 def check_fill(size, tolerance, *options):
     """The output and the exit code are as without --fill, but for the size in each formula."""
     arguments = [size, *([] if tolerance is None else [tolerance]), *options]
-    code, lines = answer(*arguments)
+    plain = run(*arguments)
     expected = []
-    for line in lines:
+    for line in plain.lines:
         if rung := LINE.fullmatch(line):
             within, formula = Decimal(rung[2]), rung[3]
             if tolerance is not None and gap_of(formula, size) <= tolerance:
@@ -60,7 +52,8 @@ def check_fill(size, tolerance, *options):
         elif " = " in line:
             line = filled(line, size, tolerance)
         expected.append(line)
-    assert answer(*arguments, "--fill") == (code, expected), (list(map(str, arguments)), expected)
+    case = list(map(str, arguments))
+    assert run(*arguments, "--fill") == Result(plain.code, expected), (case, expected)
 
 
 def drawn_label(rng):
@@ -95,8 +88,8 @@ def check_spellings(rng):
     for _ in range(10):
         whole, top, scale = rng.randint(0, 50), rng.randint(1, 7), rng.randint(2, 10**40)
         labels = Label(whole, top, 8), Label(whole, top * scale, 8 * scale)
-        expected = answer(Decimal(labels[0]), "--ladder", "--fill")
-        assert all(answer(label, "--ladder", "--fill") == expected for label in labels), labels
+        expected = run(Decimal(labels[0]), "--ladder", "--fill")
+        assert all(run(label, "--ladder", "--fill") == expected for label in labels), labels
 
 
 if __name__ == "__main__":

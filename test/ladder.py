@@ -1,15 +1,13 @@
 #!/usr/bin/env python3
 """Checks the ladders of the built program, $PROGRAM, by README.md's rules and to 60 digits."""
 import collections
-import os
 import random
 import re
-import subprocess
 from decimal import ROUND_CEILING, Context, Decimal, getcontext, localcontext
 
 from many_digits import NUDGE, SLACK, nearly_simple, smallest_gap
-from near_pi import seconds_so_far, seconds_taken
-from readings import evaluate, run
+from program import longest_search_seconds, run, seconds_so_far
+from readings import evaluate, shortest
 
 LINE = re.compile(r"([ \d]{6})  (\d\.\d{2,}e[-+]\d{2,})  (.+? = .+?)(  \(shared\))?")
 SMALLEST, LARGEST = Decimal("0.001"), Decimal(1_000_000)
@@ -17,14 +15,8 @@ SMALLEST, LARGEST = Decimal("0.001"), Decimal(1_000_000)
 Rung = collections.namedtuple("Rung", "length figure formula is_shared gap")
 
 
-def output(*arguments, cores=4):
-    command = [os.environ["PROGRAM"], *map(str, arguments)]
-    environment = {**os.environ, "STET_CORES": str(cores)}
-    return subprocess.run(command, capture_output=True, text=True, env=environment).stdout
-
-
 def ladder(size, limit, step="0.5"):
-    heading, *lines = output(size, "--ladder", "--limit", limit, "--step", step).splitlines()
+    heading, *lines = run(size, "--ladder", "--limit", limit, "--step", step, cores=4).lines
     assert heading == "length  within    formula", (size, limit, heading)
     rungs = []
     for line in lines:
@@ -67,8 +59,9 @@ def check_figures(size, limit, rungs):
         assert Decimal(rung.figure) == figures[-1], (size, limit, rung)
         assert not above or figures[-1] < above.gap, (size, limit, rung)
         for fewer in figures[:-1]:
-            assert fewer >= above.gap or run(size, fewer, limit).length < rung.length, (size, rung)
-        found = run(size, rung.figure, limit)
+            is_too_wide = fewer >= above.gap or shortest(size, fewer, limit).length < rung.length
+            assert is_too_wide, (size, rung)
+        found = shortest(size, rung.figure, limit)
         assert (found.length, found.formula) == (rung.length, rung.formula), (size, limit, rung)
 
 
@@ -114,18 +107,19 @@ def check_long_ladder(size, limit):
     check_figures(size, limit, rungs)
     check_marks(size, "0.5", rungs)
     for rung, below in zip(rungs, [*rungs[1:], None]):
-        found = run(size, rung.gap * (1 - NUDGE), limit)
+        found = shortest(size, rung.gap * (1 - NUDGE), limit)
         assert (found and found.formula) == (below and below.formula), (size, limit, rung, found)
 
 
 def check_threads(size, limit):
-    outputs = {output(size, "--ladder", "--limit", limit, cores=n) for n in (1, 2, 3, 8)}
-    assert len(outputs) == 1 and outputs.pop().startswith("length"), (size, limit)
+    first, *others = (run(size, "--ladder", "--limit", limit, cores=n) for n in (1, 2, 3, 8))
+    assert first.code == 0 and first.lines[0].startswith("length"), (size, limit)
+    assert all(other == first for other in others), (size, limit)
 
 
 def check_speed():
     """On the processor, the longest ladder costs only a few single searches."""
-    search = seconds_taken("42", "1e-17", 11, most=600)
+    search = longest_search_seconds()
     before = seconds_so_far()
     assert ladder("42", 11)[-1].length == 22
     assert seconds_so_far() - before < 5 * search
@@ -145,9 +139,9 @@ def check_thousands_of_digits():
         pi = long_pi()
         size = round(pi, 10_050)
         figure = f"{Context(3, ROUND_CEILING).plus(abs(size - pi)):e}"
-    assert output(size, "--ladder").splitlines()[1:] == [f"     2  {figure}  size = pi"]
-    assert output(size, figure).startswith("size = pi\n")
-    assert f"  gap     {figure}\n" in output(size, 1)
+    assert run(size, "--ladder").lines[1:] == [f"     2  {figure}  size = pi"]
+    assert run(size, figure).lines[0] == "size = pi"
+    assert f"  gap     {figure}" in run(size, 1).lines
 
 
 if __name__ == "__main__":

@@ -4,33 +4,18 @@
 It counts time on the processor, against an ordinary search on this machine, so load can't fail it.
 """
 import math
-import os
 import random
-import resource
-import subprocess
 from decimal import ROUND_CEILING, Context, Decimal, localcontext
 
 from ladder import long_pi
-from near_pi import seconds_taken
+from program import longest_search_seconds, run
 
 DIGITS = 100_000
 
 
-def lines_within(most, *arguments):
-    """Returns what the program prints, and stops it if it takes more than `most` seconds."""
-    result = subprocess.run(
-        [os.environ["PROGRAM"], *arguments],
-        capture_output=True,
-        text=True,
-        preexec_fn=lambda: resource.setrlimit(resource.RLIMIT_CPU, (most, most)),
-    )
-    shown = [argument[:60] for argument in arguments]
-    assert result.returncode == 0, f"{shown} failed, or took over {most} s: {result.stderr}"
-    return result.stdout.splitlines()
-
-
 def check_same(most, long, short, *options):
-    assert lines_within(most, *long, *options) == lines_within(most, *short, *options), short
+    result = run(*long, *options, most_seconds=most)
+    assert result.code == 0 and result == run(*short, *options, most_seconds=most), short
 
 
 def drawn_number(rng):
@@ -70,12 +55,12 @@ def check_every_digit_needed(most):
         pi = long_pi()
         gap = Context(10_000, ROUND_CEILING).plus(pi - 3)
         size = round(pi, 10_000)
-    assert Decimal(lines_within(most, "3", str(gap))[5].split()[1]) == gap
-    seconds_taken(size, "1e-20000", 4, most)
+    assert Decimal(run("3", gap, most_seconds=most).lines[5].split()[1]) == gap
+    run(size, "1e-20000", "--limit", 4, most_seconds=most)
 
 
 if __name__ == "__main__":
-    allowed = math.ceil(2 * seconds_taken("42", "1e-17", 11, most=600))
+    allowed = math.ceil(2 * longest_search_seconds())
     check_drawn_numbers(random.Random(1), allowed)
     check_every_digit_needed(allowed)
 

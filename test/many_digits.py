@@ -8,7 +8,7 @@ import functools
 import random
 from decimal import Decimal
 
-from readings import PI, evaluate, run
+from readings import PI, evaluate, shortest
 
 # Gaps that agree to within a float tie, so a tolerance is moved by a little more than that.
 NUDGE = Decimal("1e-15")
@@ -51,7 +51,7 @@ def check_every_answer(size, limit):
     edges = [gap for gap in gaps.values() if gap.is_finite()]
     for tolerance in (gap * (1 + nudge) for gap in edges for nudge in (NUDGE, -NUDGE)):
         length = min((n for n, gap in gaps.items() if gap <= tolerance), default=None)
-        found = run(size, tolerance, limit)
+        found = shortest(size, tolerance, limit)
         if found and 1 - ROUNDING < evaluate(found.formula.split(" = ")[0], size) < 1 - SLACK:
             # NOTES.md lets such a side count as 1, so the program may do better than this search.
             assert length is None or found.length <= length, (size, tolerance, limit, found)

@@ -8,7 +8,7 @@ reaches every limit.
 import random
 from decimal import Decimal
 
-from readings import HAIR, PI, run
+from readings import HAIR, PI, shortest
 
 # Each operation on x and a number n, and how to get x back from its result y.
 POWERS = [
@@ -97,7 +97,7 @@ def check_planted(limit, count, places):
         lengths = rng.sample([limit, rng.choice([limit, rng.randint(1, limit)])], 2)
         gap = Decimal(rng.randint(10, 99)).scaleb(-2 - rng.randint(places, 17))
         formula, size = any_formula(rng, lengths, gap)
-        found = run(size, gap * (1 + HAIR), limit)
+        found = shortest(size, gap * (1 + HAIR), limit)
         assert found and found.length <= sum(lengths), (formula, size, gap, limit, found)
         unbeaten += found.length == sum(lengths)
         if unbeaten == count:

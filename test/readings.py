@@ -1,9 +1,9 @@
-"""Runs the built program, $PROGRAM, and works out what it prints afresh, to 60 digits."""
+"""Reads the formulas that the program prints, and works them out afresh to 60 digits."""
 import collections
-import os
 import re
-import subprocess
 from decimal import Decimal, getcontext
+
+from program import run
 
 getcontext().prec = 60
 PI = Decimal("3.14159265358979323846264338327950288419716939937510582097494459")
@@ -20,18 +20,17 @@ def evaluate(side, size, number=Decimal):
     return eval(code, names)
 
 
-def run(size, tolerance, limit):
+def shortest(size, tolerance, limit):
     """Returns the formula, once it's been worked out afresh and seen to hold, or else None."""
-    command = [os.environ["PROGRAM"], str(size), str(tolerance), "--limit", str(limit)]
-    result = subprocess.run(command, capture_output=True, text=True)
-    if result.returncode == 1 and result.stdout.startswith("No formula"):
+    case = size, tolerance, limit
+    result = run(size, tolerance, "--limit", limit)
+    formula = result.lines[0]
+    if formula.startswith("No formula"):
         return None
-    assert result.returncode == 0, (command, result)
-    formula = result.stdout.splitlines()[0]
-    assert re.findall("size|=|pi", formula) == ["size", "=", "pi"], (command, formula)
+    assert re.findall("size|=|pi", formula) == ["size", "=", "pi"], (case, formula)
     left, right = formula.split(" = ")
     gap = abs(evaluate(left, size) - evaluate(right, size))
-    assert gap <= Decimal(tolerance), (command, formula, gap)
+    assert gap <= Decimal(tolerance), (case, formula, gap)
     lengths = [len(re.findall(r"sqrt|size|pi|\^2|[-+*/\d]", side)) for side in (left, right)]
-    assert max(lengths) <= limit, (command, formula)
+    assert max(lengths) <= limit, (case, formula)
     return Reading(sum(lengths), gap, formula)

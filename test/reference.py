@@ -4,7 +4,7 @@ import bisect
 import functools
 import math
 
-from readings import HAIR, run
+from readings import HAIR, shortest
 
 SLACK = 1e-11
 
@@ -46,10 +46,10 @@ def check_every_record(size, limit):
         if gap < (records[-1][1] * 0.99 if records else math.inf):
             records.append((length, gap))
     for at, (length, gap) in enumerate(records):
-        found = run(size, repr(gap * 1.001), limit)
+        found = shortest(size, repr(gap * 1.001), limit)
         assert found and found[0] == length, (size, length, gap, found)
         assert math.isclose(found[1], gap, rel_tol=1e-4), (size, length, gap, found)
-        longer = run(size, repr(gap * 0.999), limit)
+        longer = shortest(size, repr(gap * 0.999), limit)
         expected = records[at + 1][0] if at + 1 < len(records) else None
         assert (longer and longer[0]) == expected, (size, expected, longer)
 
@@ -58,11 +58,11 @@ def check_every_edge(size, limit):
     """Tries a tolerance a hair above and a hair below the gap of every answer that the size has."""
     gaps = {n: smallest_gap(float(size), n, limit) for n in range(2, 2 * limit + 1)}
     tolerance = 10**7
-    while found := run(size, tolerance, limit):
+    while found := shortest(size, tolerance, limit):
         assert abs(gaps[found.length] - float(found.gap)) <= noise(found.gap), (size, found)
         shorter = [gaps[n] for n in range(2, found.length)]
         assert all(gap > float(tolerance) - noise(gap) for gap in shorter), (size, found)
-        assert run(size, found.gap * (1 + HAIR), limit) == found, (size, found)
+        assert shortest(size, found.gap * (1 + HAIR), limit) == found, (size, found)
         tolerance = found.gap * (1 - HAIR)
     assert all(gap > float(tolerance) - noise(gap) for gap in gaps.values()), (size, tolerance)
 
@@ -79,6 +79,6 @@ if __name__ == "__main__":
     check_every_edge("42", limit=8)
 
     # These tables are too large for the reference, but the formulas can still be worked out.
-    assert run("38.5", "1e-11", 9)
-    assert run("44", "1e-13", 10)
-    assert run("3.141592653589793", "1e-18", 9)
+    assert shortest("38.5", "1e-11", 9)
+    assert shortest("44", "1e-13", 10)
+    assert shortest("3.141592653589793", "1e-18", 9)
