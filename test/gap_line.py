@@ -3,19 +3,14 @@
 import itertools
 import random
 import re
-from decimal import ROUND_CEILING, Context, Decimal
+from decimal import Decimal
 
-from labels import drawn_label
-from ladder import ladder
-from many_digits import nearly_simple
 from program import run
-from readings import PI, evaluate
+from readings import PI, evaluate, rounded_up
+from rungs import ladder
+from sizes import drawn_label, nearly_simple
 
 GAP = re.compile(r"  gap     (\d\.\d{2,}e[-+]\d{2,})")
-
-
-def rounded_up(gap, digits):
-    return Context(digits, ROUND_CEILING).plus(gap)
 
 
 def check_gap(size, tolerance, limit):

@@ -3,21 +3,10 @@
 import random
 from decimal import ROUND_HALF_UP, Decimal
 
-from ladder import LINE, Kept, check_figures, check_marks, check_none_missing, ladder
-from many_digits import NUDGE
 from program import Result, run
-from readings import evaluate
-
-
-class Label(Decimal):
-    """A number that's given to the program as a label."""
-
-    def __new__(cls, whole, top, bottom):
-        label = super().__new__(cls, Decimal(whole * bottom + top) / bottom)
-        label.text = f"{whole} {top}/{bottom}"
-        return label
-
-    def __str__(self): return self.text
+from readings import NUDGE, Kept, evaluate
+from rungs import LINE, check_figures, check_marks, check_none_missing, ladder
+from sizes import Label, drawn_label
 
 
 def gap_of(formula, number):
@@ -54,12 +43,6 @@ def check_fill(size, tolerance, *options):
         expected.append(line)
     case = list(map(str, arguments))
     assert run(*arguments, "--fill") == Result(plain.code, expected), (case, expected)
-
-
-def drawn_label(rng):
-    bottom = rng.choice([2, 3, 3, 4, 6, 7, 8, 9, 12, 113, 999])
-    whole = rng.choice([0, rng.randint(1, 9), rng.randint(1, 50), rng.randint(1, 999_999)])
-    return Label(whole, rng.randint(1, bottom - 1), bottom)
 
 
 def check_drawn_labels(rng):

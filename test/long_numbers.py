@@ -5,10 +5,10 @@ It counts time on the processor, against an ordinary search on this machine, so 
 """
 import math
 import random
-from decimal import ROUND_CEILING, Context, Decimal, localcontext
+from decimal import Decimal, localcontext
 
-from ladder import long_pi
 from program import longest_search_seconds, run
+from readings import long_pi, rounded_up
 
 DIGITS = 100_000
 
@@ -53,7 +53,7 @@ def check_every_digit_needed(most):
     """Pi isn't worked out again for each digit of a gap line, or for each pair that's near."""
     with localcontext(prec=10_100):
         pi = long_pi()
-        gap = Context(10_000, ROUND_CEILING).plus(pi - 3)
+        gap = rounded_up(pi - 3, 10_000)
         size = round(pi, 10_000)
     assert Decimal(run("3", gap, most_seconds=most).lines[5].split()[1]) == gap
     run(size, "1e-20000", "--limit", 4, most_seconds=most)
