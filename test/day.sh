@@ -1,6 +1,6 @@
 #!/bin/sh
 # Runs the built program, $PROGRAM, on a numerologist's day of readings. The answers are those of
-# the first version, which built every table whole.
+# the first version, which built every table whole. The last is a whole search at the largest limit.
 set -eu
 
 while read -r size tolerance limit expected; do

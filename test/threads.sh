@@ -1,5 +1,6 @@
 #!/bin/sh
-# Runs the built program, $PROGRAM, on tables of millions of entries and with real threads.
+# Checks that the built program, $PROGRAM, gives one answer for any number of real threads, on
+# tables of millions of entries.
 set -eu
 
 # Checks the exit code and the first line, and that the whole output is the same however many
