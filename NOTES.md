@@ -1,11 +1,11 @@
 # Notes
 README.md explains the words that are used here. A *figure* is the number on a `gap` line, or in a
-ladder's `within` column.
+ladder's `within` column. A size's *neighbors* are the sizes one step smaller and larger.
 
 ## Rules that must always hold
-1. **A printed formula is true.** Worked out afresh, in exact arithmetic, its sides differ by no more
-   than its figure, and a `gap` line is never above my tolerance. Giving any figure back as the
-   tolerance, with the same size and limit and no `--ladder`, prints that figure's formula.
+1. **A printed formula is true.** Worked out afresh for my size, in exact arithmetic, its sides differ
+   by no more than its figure, and a `gap` line is never above my tolerance. Giving any figure back as
+   the tolerance, with the same size and limit and no `--ladder`, prints that figure's formula.
 2. **It really links my size to pi.** My size is on the left, pi is on the right, and no part of it
    is undefined or has overflowed.
 3. **No formula within the limit is missed.** None that's shorter than the answer is true, and I'm
